@@ -1,0 +1,126 @@
+// Every drop of syrup on the vine, and who is guarding whom. Other modules can read a Market, but
+// can only change it by `apply`, so what promises.stet says of that holds whatever they do.
+import ./memory { Note }
+import ./promises
+import ./terms { AntId, LeafId, Rate, ant_count, leaf_count }
+import ./worker { Worker }
+
+pub const puddle_rate = 5
+
+// A caterpillar's side of the bargain. It never offers more than it has, so an empty leaf offers
+// nothing.
+pub data Purse { reserve: Size = 0, rate: Rate = 0 } where rate <= reserve
+
+pub type Fate = opened | taken
+
+pub type Move =
+  | graze(LeafId)
+  | offer(LeafId, Rate)
+  | end(LeafId, Fate)
+  | hear(AntId, Note)
+  | approach(AntId, LeafId)
+  | pay(AntId)
+  | reflect(AntId)
+  | sip(AntId, joint: Int)
+  | unload(AntId)
+  | spill(joint: Int, drops: Size)
+
+// The last five fields are running totals, of where drops have come from and where they've gone.
+pub type Market {
+  pub readonly purses: List<Purse>,
+  pub readonly workers: List<Worker>,
+  pub readonly puddles: Map<Int, Size> = Map(),
+  pub readonly grazed: Int = 0,
+  pub readonly spilled: Int = 0,
+  pub readonly in_nest: Int = 0,
+  pub readonly in_wings: Int = 0,
+  pub readonly in_wasps: Int = 0,
+} where purses.size == leaf_count and workers.size == ant_count
+  // No drop is ever made from nothing, or lost.
+  claim @grazed + @spilled
+    == @purses.sum(purse => purse.reserve)
+      + @workers.sum(ant => Int(ant.crop))
+      + @puddles.values().sum()
+      + @in_nest
+      + @in_wings
+      + @in_wasps
+
+pub fn Market.new() -> Market {
+  Market { purses: List.filled(leaf_count, Purse {}), workers: List.filled(ant_count, Worker {}) }
+}
+
+pub fn Market.apply(edit self, move: Move) {
+  claim every ant: AntId { promises.is_loyal(old self, self, ant) }
+  claim every ant: AntId { promises.leaves_slowly(old self, self, ant) }
+  claim every ant: AntId { promises.has_one_post(old self, self, ant) }
+  claim every ant: AntId { promises.gains_only_her_due(old self, self, ant, move) }
+  claim every leaf: LeafId { promises.loses_only_wages(old self, self, leaf, move) }
+  claim if move is :pay(ant) { promises.is_paid_in_full(old self, self, ant) }
+
+  match move {
+    :graze(leaf) => @graze(leaf)
+    :offer(leaf, rate) => @purses[leaf] = purse_of(@purses[leaf].reserve, rate)
+    :end(leaf, fate) => @end(leaf, fate)
+    :hear(ant, note) => @workers[ant].memory.learn(note)
+    :approach(ant, leaf) => @workers[ant].consider_offer(leaf, @purses[leaf].rate)
+    :pay(ant) => @pay(ant)
+    :reflect(ant) => @reflect(ant)
+    :sip(ant, joint) => @sip(ant, joint)
+    :unload(ant) => @unload(ant)
+    :spill(joint, drops) => @spill(joint, drops)
+  }
+}
+
+// All who guard this caterpillar, including those who have begun to walk away.
+pub fn Market.guards(self, leaf: LeafId) -> Int { @workers.count(ant => ant.post == leaf) }
+
+pub fn Market.steady_guards(self, leaf: LeafId) -> Int {
+  @workers.count(ant => ant.post == leaf and not ant.is_wavering())
+}
+
+fn purse_of(reserve: Size, rate: Rate) -> Purse { Purse { reserve, rate: min(rate, reserve) } }
+
+fn Market.graze(edit self, leaf: LeafId) {
+  @purses[leaf].reserve += 1
+  @grazed += 1
+}
+
+fn Market.end(edit self, leaf: LeafId, fate: Fate) {
+  match fate {
+    :opened => @in_wings += @purses[leaf].reserve
+    :taken => @in_wasps += @purses[leaf].reserve
+  }
+
+  @purses[leaf] = Purse {}
+}
+
+fn Market.pay(edit self, ant: AntId) {
+  leaf = @workers[ant].post else return
+  purse = @purses[leaf]
+  wage = @workers[ant].swallow(purse.rate)
+  @purses[leaf] = purse_of(purse.reserve - wage, purse.rate)
+}
+
+// One beat passes in an ant's mind.
+fn Market.reflect(edit self, ant: AntId) {
+  if @workers[ant].post is some(leaf) { @workers[ant].consider_leaving(@purses[leaf].rate) }
+  @workers[ant].memory.fade()
+}
+
+fn Market.sip(edit self, ant: AntId, joint: Int) {
+  if @workers[ant].post is not none { return }
+  drops = @puddles.get(joint) else return
+  left = drops - @workers[ant].swallow(min(drops, puddle_rate))
+  if left == 0 { _ = @puddles.swap_remove(joint) } else { @puddles[joint] = left }
+}
+
+fn Market.unload(edit self, ant: AntId) {
+  if @workers[ant].post is not none { return }
+  @in_nest += @workers[ant].crop
+  @workers[ant].crop = 0
+}
+
+fn Market.spill(edit self, joint: Int, drops: Size) {
+  @puddles.get_or_insert(joint, 0) += drops
+  @spilled += drops
+}

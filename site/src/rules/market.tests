@@ -1,0 +1,88 @@
+import ./terms { crop_size }
+
+// The caterpillar on leaf 2 has this reserve, offers this rate, and is guarded by ant 0.
+fn guarded(reserve: Size, rate: Rate) -> Market {
+  var market = Market()
+  for _ in 0..reserve { market.apply(:graze(2)) }
+  market.apply(:offer(2, rate))
+  market.apply(:approach(0, 2))
+  market
+}
+
+fn Market.wait(edit self, beats: Size) {
+  for _ in 0..beats { @apply(:reflect(0)) }
+}
+
+test "a payday moves the rate from the reserve to one guard" {
+  var market = guarded(10, 3)
+  market.apply(:approach(1, 2))
+  market.apply(:pay(0))
+  expect market.purses[2].reserve == 7
+  expect market.workers[0].crop == 3 and market.workers[1].crop == 0
+}
+
+test "a caterpillar can't offer what it doesn't have" {
+  var market = guarded(4, 3)
+  market.apply(:pay(0))
+  expect market.purses[2] == Purse { reserve: 1, rate: 1 }
+}
+
+test "a guard turns down a second caterpillar, however well it pays" {
+  var market = guarded(10, 1)
+  for _ in 0..10 { market.apply(:graze(3)) }
+  market.apply(:offer(3, 6))
+  market.apply(:approach(0, 3))
+  expect market.guards(2) == 1 and market.guards(3) == 0
+}
+
+test "a passing ant turns down less than she remembers, and nothing at all" {
+  var market = guarded(10, 2)
+  market.apply(:hear(1, Note { stop: :puddle(9), rate: 3 }))
+  market.apply(:approach(1, 2))
+  market.apply(:approach(2, 5))
+  expect market.workers[1].post is none and market.workers[2].post is none
+}
+
+test "a tempted guard takes five beats to walk away" {
+  var market = guarded(10, 2)
+  market.apply(:hear(0, Note { stop: :puddle(9), rate: 3 }))
+  market.wait(5)
+  expect market.guards(2) == 1 and market.steady_guards(2) == 0
+  market.wait(1)
+  expect market.guards(2) == 0
+}
+
+test "a matching offer at the last moment brings her back" {
+  var market = guarded(10, 2)
+  market.apply(:hear(0, Note { stop: :puddle(9), rate: 3 }))
+  market.wait(5)
+  market.apply(:offer(2, 3))
+  market.wait(1)
+  expect market.steady_guards(2) == 1
+}
+
+test "a full guard leaves the best rate, and takes her pay to the nest" {
+  var market = guarded(100, 5)
+  for _ in 0..5 { market.apply(:pay(0)) }
+  market.apply(:unload(0))
+  expect market.workers[0].crop == crop_size and market.purses[2].reserve == 76
+  market.wait(1)
+  market.apply(:unload(0))
+  expect market.guards(2) == 0 and market.in_nest == 24 and market.workers[0].crop == 0
+}
+
+test "the guards of a caterpillar that's gone drift away" {
+  var market = guarded(10, 2)
+  market.apply(:end(2, :taken))
+  market.wait(6)
+  expect market.guards(2) == 0 and market.in_wasps == 10 and market.in_wings == 0
+}
+
+test "a puddle is sipped until it's gone" {
+  var market = Market()
+  market.apply(:spill(9, 7))
+  market.apply(:sip(0, 9))
+  expect market.puddles.get(9) == 2
+  market.apply(:sip(1, 9))
+  expect market.puddles.size == 0 and market.workers[0].crop == 5 and market.workers[1].crop == 2
+}

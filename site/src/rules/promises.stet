@@ -1,0 +1,59 @@
+// What is proved of every move in the market. Each promise compares the market before a move with
+// the market after it. They read plain fields, and share no helpers with the code that they judge.
+import ./market { Market, Move }
+import ./terms { AntId, LeafId, Stop, crop_size }
+
+// An ant never leaves a rate that beats every alternative she remembers, unless she's full. Going
+// without pay is always an alternative, so a rate of nothing beats nothing.
+pub spec fn is_loyal(before: Market, after: Market, ant: AntId) -> Bool {
+  (was, now) = (before.workers[ant], after.workers[ant])
+  leaf = was.post else return true
+  rate = before.purses[leaf].rate
+  is_best =
+    rate > 0 and was.memory.notes.all(note => note.stop == Stop.leaf(leaf) or note.rate < rate)
+  now.post == leaf or not is_best or was.crop == crop_size
+}
+
+// No caterpillar is deserted without warning. Unless a guard is full, she only leaves after five
+// beats of doubt, and her doubt grows by at most one at a time.
+pub spec fn leaves_slowly(before: Market, after: Market, ant: AntId) -> Bool {
+  (was, now) = (before.workers[ant], after.workers[ant])
+  if was.post is none { return now.post is none or now.doubt == 0 }
+  if now.post == was.post { return now.doubt <= was.doubt + 1 }
+  was.crop == crop_size or was.doubt >= 5
+}
+
+// She has to give up one caterpillar before she takes another.
+pub spec fn has_one_post(before: Market, after: Market, ant: AntId) -> Bool {
+  (was, now) = (before.workers[ant], after.workers[ant])
+  was.post is none or now.post is none or now.post == was.post
+}
+
+// A payday moves the rate that was offered, or as much of it as she has room for, from the reserve
+// of the caterpillar that she guards to her crop. An ant who guards nobody gets nothing.
+pub spec fn is_paid_in_full(before: Market, after: Market, ant: AntId) -> Bool {
+  (was, now) = (before.workers[ant], after.workers[ant])
+  leaf = was.post else return now.crop == was.crop
+  wage = min(before.purses[leaf].rate, crop_size - was.crop)
+  now.crop == was.crop + wage and after.purses[leaf].reserve == before.purses[leaf].reserve - wage
+}
+
+// No ant gets another's pay, or drinks from a puddle while she's on guard.
+pub spec fn gains_only_her_due(before: Market, after: Market, ant: AntId, move: Move) -> Bool {
+  if after.workers[ant].crop <= before.workers[ant].crop { return true }
+  match move {
+    :pay(paid) => paid == ant
+    :sip(drinker, _) => drinker == ant and before.workers[ant].post is none
+    else => false
+  }
+}
+
+// While a caterpillar lives, nothing leaves its reserve but the pay of its own guards.
+pub spec fn loses_only_wages(before: Market, after: Market, leaf: LeafId, move: Move) -> Bool {
+  if after.purses[leaf].reserve >= before.purses[leaf].reserve { return true }
+  match move {
+    :pay(ant) => before.workers[ant].post == leaf
+    :end(ended, _) => ended == leaf
+    else => false
+  }
+}
