@@ -1,0 +1,66 @@
+// How a caterpillar sets its rate: just enough guards, at the lowest pay that keeps them.
+import ./terms { Rate, top_rate }
+
+// A temper is inherited. `ceiling` is the most that it will bid when there's no wasp about.
+pub table Temper | label: Str | usual_guards: Size | ceiling: Rate {
+  thrifty        | "Thrifty"  | 1                  | 3
+  steady         | "Steady"   | 2                  | 4
+  wary           | "Wary"     | 3                  | 5
+}
+
+const extra_guards_for_wasps = 2
+const beats_before_advertising = 4
+const beats_before_a_cut = 5
+
+// `steady` guards are staying, and `wavering` ones have begun to walk away. `beats_held` is how
+// long the rate has stood.
+pub data Outlook {
+  temper: Temper,
+  steady: Size,
+  wavering: Size = 0,
+  is_hunted: Bool = false,
+  beats_held: Size = 0,
+}
+
+pub fn guards_wanted(temper: Temper, is_hunted: Bool) -> Size {
+  claim result >= 1
+  claim if is_hunted { result > temper.usual_guards } else { result == temper.usual_guards }
+
+  temper.usual_guards + (if is_hunted { extra_guards_for_wasps } else { 0 })
+}
+
+pub fn Outlook.is_short(self) -> Bool { @steady < guards_wanted(@temper, @is_hunted) }
+
+// The rate for the next beat.
+pub fn next_rate(rate: Rate, outlook: Outlook) -> Rate {
+  spec is_short = outlook.steady < guards_wanted(outlook.temper, outlook.is_hunted)
+
+  // It pays more for a wasp, and to call back a guard that it needs.
+  claim if outlook.is_hunted and is_short { result == min(rate + 1, top_rate) }
+  claim if outlook.wavering > 0 and is_short and rate < outlook.temper.ceiling {
+    result == rate + 1
+  }
+
+  // It tries a lower rate once it has had enough guards for a while.
+  claim if not outlook.is_hunted and not is_short and outlook.beats_held >= 5 {
+    result == max(rate - 1, 1)
+  }
+
+  // It never cuts the pay under a wasp, bids for guards that it doesn't need, or offers nothing.
+  claim if outlook.is_hunted { result >= rate }
+  claim if not is_short { result <= max(rate, 1) }
+  claim result >= 1
+
+  if rate == 0 { return 1 }
+  if outlook.is_hunted {
+    return if outlook.is_short() { min(rate + 1, top_rate) } else { rate }
+  }
+
+  is_dear = not outlook.is_short() or rate > outlook.temper.ceiling
+  if is_dear {
+    return if outlook.beats_held >= beats_before_a_cut { max(rate - 1, 1) } else { rate }
+  }
+
+  is_pressed = outlook.wavering > 0 or outlook.beats_held >= beats_before_advertising
+  if is_pressed { min(rate + 1, outlook.temper.ceiling) } else { rate }
+}

@@ -1,0 +1,21 @@
+test "a vacancy raises the rate slowly, and a guard walking away raises it at once" {
+  expect next_rate(2, Outlook { temper: :steady, steady: 1, beats_held: 3 }) == 2
+  expect next_rate(2, Outlook { temper: :steady, steady: 1, beats_held: 4 }) == 3
+  expect next_rate(2, Outlook { temper: :steady, steady: 1, wavering: 1 }) == 3
+}
+
+test "a spare guard is let go" {
+  expect next_rate(2, Outlook { temper: :steady, steady: 2, wavering: 1 }) == 2
+}
+
+test "only a wasp makes a caterpillar bid past its ceiling, and it comes down afterward" {
+  expect next_rate(3, Outlook { temper: :thrifty, steady: 0, wavering: 1 }) == 3
+  expect next_rate(3, Outlook { temper: :thrifty, steady: 2, is_hunted: true }) == 4
+  expect next_rate(6, Outlook { temper: :thrifty, steady: 0, beats_held: 5 }) == 5
+}
+
+test "a well guarded caterpillar waits five beats between cuts, and stops at one drop" {
+  expect next_rate(3, Outlook { temper: :wary, steady: 3, beats_held: 4 }) == 3
+  expect next_rate(3, Outlook { temper: :wary, steady: 3, beats_held: 5 }) == 2
+  expect next_rate(1, Outlook { temper: :wary, steady: 3, beats_held: 50 }) == 1
+}
