@@ -1,0 +1,44 @@
+// Draws the world, from back to front.
+import browser
+import gpu { Buffer }
+import graphics { Frame, RenderPass }
+import shading { Camera2d, black, transparent }
+import ../life/vine
+import ../life/world { World }
+import ./air { Air }
+import ./figure { draw, draw_buffer }
+import ./foliage { Blade }
+import ./meadow
+import ./stems
+
+// The meadow has one pixel for this many of the screen's, each way.
+const meadow_blur = 3
+
+// The parts of the picture that never change, which stay on the GPU.
+pub type Scenery { fronds: Buffer<meadow.Frond>, stems: Buffer<stems.Stroke> }
+
+pub fn Scenery.new() -> Scenery {
+  Scenery { fronds: Buffer.of(meadow.fronds()), stems: Buffer.of(stems.painted(stems.of_vine())) }
+}
+
+pub fn Scenery.draw(self, canvas: HTMLCanvasElement, world: World, view: Camera2d) {
+  var frame = Frame.new(canvas)
+  air = Air.new(world.time, view, frame.height)
+  backdrop = frame.render_to_texture(
+    frame.width.ceil_div(meadow_blur),
+    frame.height.ceil_div(meadow_blur),
+    transparent,
+    (edit pass) => meadow.draw(edit pass, @fronds, air),
+  )
+
+  frame.render_to_screen(black, (edit pass) => {
+    pass.camera = view
+    pass.fill(pixel => pixel.sample(backdrop, pixel.uv).rgb())
+    @draw_vine(edit pass, world, air)
+  })
+}
+
+fn Scenery.draw_vine(self, edit pass: RenderPass, world: World, air: Air) {
+  draw_buffer(edit pass, @stems, air)
+  draw(edit pass, vine.leaves.map(leaf => Blade { center: leaf.center, facing: leaf.facing }), air)
+}
