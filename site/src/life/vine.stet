@@ -44,10 +44,8 @@ fn grow() -> Plan {
   var grown: List<Joint> = [Joint { at: nest, parent: 0, depth: 0 }]
   var blades = List<Leaf>()
   for stem in stems {
-    var points = stem.map(((x, y)) => vec2(x, y))
-    var parent = nearest_of(grown, points[0])
-    points[0] = grown[parent].at
-    for at in curve_through(points) {
+    var parent = nearest_of(grown, vec2(stem[0].0, stem[0].1))
+    for at in curve_through([(grown[parent].at.x, grown[parent].at.y)] + stem[1..]) {
       grown.push(Joint { at, parent, depth: grown[parent].depth + 1 })
       parent = grown.size - 1
     }
@@ -61,7 +59,8 @@ fn grow() -> Plan {
 }
 
 // A Catmull-Rom spline, which leaves out the first point.
-fn curve_through(points: [Vec2]) -> List<Vec2> {
+pub fn curve_through(corners: [(F32, F32)]) -> List<Vec2> {
+  points = corners.map(((x, y)) => vec2(x, y))
   var curve = List<Vec2>()
   for bend in 1..points.size {
     (from, to) = (points[bend - 1], points[bend])

@@ -6,6 +6,9 @@ import ../life/vine
 // `pixel` is the size of one of the screen's pixels, in the garden's units.
 pub data Air { time: F32, view: Camera2d, pixel: F32, sun: Vec2, night: F32, dusk: F32, light: Rgb }
 
+// The color that plants fade to with distance.
+pub const haze_color = rgb(0.3, 0.48, 0.2)
+
 // Shadows fall this way, whatever the hour.
 pub const shadow_offset = vec2(0.3, 0.45)
 

@@ -3,12 +3,12 @@ import graphics { Fragment }
 import math { pi }
 import shading { Quad, Rgba, Vec2, fract, noise, random, rgb, saturate, sin, smoothstep, vec2 }
 import ../life/vine
-import ./air { Air, shadow_offset }
+import ./air { Air, haze_color, shadow_offset }
 import ./figure { Figure }
 import ./shapes { coat, local, shadow, unturn }
 
 // `scale` is 1 for a leaf that a caterpillar can live on. `eaten` runs from 0 to 1.
-pub data Blade { center: Vec2, facing: Vec2, scale: F32 = 1, eaten: F32 = 0, shade: F32 = 0 }
+pub data Blade { center: Vec2, facing: Vec2, scale: F32 = 1, eaten: F32 = 0, haze: F32 = 0 }
 
 const reach = vec2(17, 12)
 
@@ -34,8 +34,8 @@ pub Blade is Figure {
     green = rgb(0.012, 0.11, 0.05)
       .mix(rgb(0.085, 0.3, 0.055), tone)
       .mix(rgb(0.25, 0.48, 0.12), max(vein * 0.55, smoothstep(-0.5, 0, edge) * 0.6))
-      .mix(rgb(0.16, 0.38, 0.14), @shade)
-    under = shadow(outline(at - unturn(shadow_offset * 1.8, @facing)), 1.2, 0.2)
+      .mix(haze_color, @haze)
+    under = shadow(outline(at - unturn(shadow_offset * 1.8, @facing)), 1.2, 0.2 * (1 - @haze))
     air.lit(coat(under, green, air.cover(edge * @scale)))
   }
 }

@@ -6,8 +6,11 @@ import shading { Camera2d, black, transparent }
 import ../life/vine
 import ../life/world { World }
 import ./air { Air }
+import ./blossoms { Blossom }
+import ./creepers
 import ./figure { draw, draw_buffer }
 import ./foliage { Blade }
+import ./ground { Ground }
 import ./meadow
 import ./stems
 
@@ -15,10 +18,23 @@ import ./stems
 const meadow_blur = 3
 
 // The parts of the picture that never change, which stay on the GPU.
-pub type Scenery { fronds: Buffer<meadow.Frond>, stems: Buffer<stems.Stroke> }
+pub type Scenery {
+  fronds: Buffer<meadow.Frond>,
+  far_stems: Buffer<stems.Stroke>,
+  far_leaves: Buffer<Blade>,
+  blossoms: Buffer<Blossom>,
+  stems: Buffer<stems.Stroke>,
+}
 
 pub fn Scenery.new() -> Scenery {
-  Scenery { fronds: Buffer.of(meadow.fronds()), stems: Buffer.of(stems.painted(stems.of_vine())) }
+  shoots = creepers.grow()
+  Scenery {
+    fronds: Buffer.of(meadow.fronds()),
+    far_stems: Buffer.of(stems.painted(shoots.strokes)),
+    far_leaves: Buffer.of(shoots.leaves),
+    blossoms: Buffer.of(shoots.blossoms),
+    stems: Buffer.of(stems.painted(stems.of_vine())),
+  }
 }
 
 pub fn Scenery.draw(self, canvas: HTMLCanvasElement, world: World, view: Camera2d) {
@@ -39,6 +55,10 @@ pub fn Scenery.draw(self, canvas: HTMLCanvasElement, world: World, view: Camera2
 }
 
 fn Scenery.draw_vine(self, edit pass: RenderPass, world: World, air: Air) {
+  draw_buffer(edit pass, @far_stems, air)
+  draw_buffer(edit pass, @far_leaves, air)
+  draw_buffer(edit pass, @blossoms, air)
+  draw(edit pass, [Ground { nest: vine.nest }], air)
   draw_buffer(edit pass, @stems, air)
   draw(edit pass, vine.leaves.map(leaf => Blade { center: leaf.center, facing: leaf.facing }), air)
 }

@@ -2,11 +2,12 @@
 import graphics { Fragment }
 import shading { Quad, Rgb, Rgba, Vec2, rgb, vec2 }
 import ../life/vine
-import ./air { Air }
+import ./air { Air, haze_color }
 import ./figure { Figure }
 import ./shapes { limb }
 
-pub data Stroke { from: Vec2, to: Vec2, radius: F32, color: Rgb = rgb(0, 0, 0) }
+// `haze` runs from 0 to 1, and pales a stroke that's farther away.
+pub data Stroke { from: Vec2, to: Vec2, radius: F32, haze: F32 = 0, color: Rgb = rgb(0, 0, 0) }
 
 pub fn of_vine() -> List<Stroke> {
   vine.joints[1..].map(joint => Stroke {
@@ -25,7 +26,12 @@ pub fn painted(strokes: [Stroke]) -> List<Stroke> {
 
 fn Stroke.coat(self, width: F32, lift: F32, color: Rgb) -> Stroke {
   shift = vec2(-0.6, -0.8) * (lift * @radius)
-  Stroke { from: @from + shift, to: @to + shift, radius: @radius * width, color }
+  Stroke {
+    from: @from + shift,
+    to: @to + shift,
+    radius: @radius * width,
+    color: color.mix(haze_color, @haze),
+  }
 }
 
 pub Stroke is Figure {
