@@ -3,9 +3,12 @@ import browser
 import gpu
 import graphics
 import shading { Camera2d, vec2 }
+import ./life/tick
 import ./life/vine
-import ./life/world { World, step_seconds }
+import ./life/world { World }
 import ./paint/scene { Scenery }
+
+const step_seconds = 1.0 / F64(tick.per_second)
 
 var screen: HTMLCanvasElement? = none
 var has_gpu: Bool? = none
@@ -36,7 +39,7 @@ task play {
     unspent += min((now - last_frame) / 1000.0, 0.25)
     last_frame = now
     while unspent >= step_seconds {
-      @world.step(F32(step_seconds))
+      @world.step()
       unspent -= step_seconds
     }
 

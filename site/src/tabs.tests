@@ -1,31 +1,55 @@
 // Helpers for the tests that open the page and look at its picture.
-import shading { Vec2 }
+import shading { Camera2d, Vec2 }
 import test_tabs { BrowserTab, TestColor, css, open_blank_tab, wait }
+import ./life/tick
+import ./life/vine
+import ./life/world { World }
+import ./paint/air { Air }
 
 // The window has the garden's own shape, with this many pixels to each of its units.
-const scale = 5.0
+pub const scale = 6.0
 
-// The page draws four frames a second here, since the GPU is only software.
-pub fn open_garden() -> BrowserTab {
+// The GPU is only software here, so the page is given few frames.
+const frames_per_second = 4
+
+// The world is the same on every run. So `twin`, which takes the same steps as the page's own,
+// says where each thing should be in the picture.
+pub data Visit { tab: BrowserTab, twin: World }
+
+pub fn Visit.new() -> Visit {
   tab = open_blank_tab()
   tab.add_gpu()
-  tab.resize(800, 500)
-  tab.set_frame_rate(4)
+  tab.resize(960, 600)
+  tab.set_frame_rate(frames_per_second)
   tab.visit("/")
-  wait(600ms)
-  tab
+
+  // The page's first frame only starts its clock.
+  wait(350ms)
+  var visit = Visit { tab, twin: World() }
+  visit.pass(250ms)
+  visit
 }
 
-// Lets time pass, and only draws the end of it.
-pub fn skip(tab: BrowserTab, time: Duration) {
-  tab.set_gpu_drawing(false)
+// Lets some whole frames pass, and only draws the last.
+pub fn Visit.pass(edit self, time: Duration) {
+  @tab.set_gpu_drawing(false)
   wait(time - 250ms)
-  tab.set_gpu_drawing(true)
+  @tab.set_gpu_drawing(true)
   wait(250ms)
+  for _ in 0..time.ms() * tick.per_second / 1000 { @twin.step() }
 }
 
-pub fn color(tab: BrowserTab, at: Vec2) -> TestColor {
-  tab.color_at(css("canvas"), F64(at.x) * scale, F64(at.y) * scale)
+// The color at a fixed place in the garden.
+pub fn Visit.color(self, at: Vec2) -> TestColor {
+  @tab.color_at(css("canvas"), F64(at.x) * scale, F64(at.y) * scale)
+}
+
+// The color at a place on the vine, wherever the breeze has moved that to.
+pub fn Visit.color_on_vine(self, at: Vec2) -> TestColor {
+  whole = Camera2d { top_left: Vec2.zero(), size: vine.garden_size }
+  @color(Air.new(@twin.now.time(), whole, 600).sway(at))
 }
 
 pub fn is_green(seen: TestColor) -> Bool { seen.g > Int(seen.r) + 25 and seen.g > Int(seen.b) + 25 }
+
+pub fn is_blue(seen: TestColor) -> Bool { seen.b > Int(seen.r) + 60 and seen.b > 170 }

@@ -1,5 +1,5 @@
 // The light and the breeze, which every shader shares so that the parts look like one place.
-import shading { Camera2d, Quad, Rgb, Rgba, Vec2, rgb, sin, smoothstep, vec2 }
+import shading { Camera2d, Quad, Rgb, Rgba, Vec2, rgb, sin, smoothstep, vec2, white }
 import ../life/day
 import ../life/vine
 
@@ -44,4 +44,7 @@ pub fn Air.quad(self, at: Vec2, facing: Vec2, reach: Vec2) -> Quad {
 // How much of a pixel is covered by a shape whose edge is this far away.
 pub fn Air.cover(self, distance: F32) -> F32 { smoothstep(@pixel * 0.8, @pixel * -0.8, distance) }
 
-pub fn Air.lit(self, paint: Rgba) -> Rgba { (paint.rgb() * @light).with_alpha(paint.a) }
+// `glow` runs from 0 to 1, and keeps what the viewer is watching from being lost in the dark.
+pub fn Air.lit(self, paint: Rgba, glow: F32 = 0) -> Rgba {
+  (paint.rgb() * @light.mix(white, glow)).with_alpha(paint.a)
+}

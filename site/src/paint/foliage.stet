@@ -1,43 +1,71 @@
 // The vine's leaves.
 import graphics { Fragment }
 import math { pi }
-import shading { Quad, Rgba, Vec2, fract, noise, random, rgb, saturate, sin, smoothstep, vec2 }
+import shading { Quad, Rgb, Rgba, Vec2, fract, noise, rgb, saturate, sin, smoothstep, vec2 }
+import ../life/caterpillars { Caterpillar }
 import ../life/vine
-import ./air { Air, haze_color, shadow_offset }
+import ./air { Air, haze_color }
 import ./figure { Figure }
-import ./shapes { coat, local, shadow, unturn }
+import ./shapes { coat, local, shadow }
 
 // `scale` is 1 for a leaf that a caterpillar can live on. `eaten` runs from 0 to 1.
 pub data Blade { center: Vec2, facing: Vec2, scale: F32 = 1, eaten: F32 = 0, haze: F32 = 0 }
 
 const reach = vec2(17, 12)
 
+const bites = 9
+
+pub fn Blade.under(caterpillar: Caterpillar) -> Blade {
+  leaf = vine.leaves[caterpillar.leaf]
+  Blade { center: leaf.center, facing: leaf.facing, eaten: caterpillar.eaten }
+}
+
 pub Blade is Figure {
   fn quad(self, air: Air) -> Quad { air.quad(@center, @facing, reach * @scale) }
 
   fn color_at(self, pixel: Fragment, air: Air) -> Rgba? {
     at = local(pixel, reach)
-    edge = outline(at)
-    if edge > 2.4 { return none }
+    whole = outline(at)
+    if whole > 1.2 { return none }
 
-    grain = at + @center
-    ribs = (fract((at.x - at.y.abs() * 0.75 - at.y * at.y * 0.035) / 4.2 + 0.3) - 0.5) * 4.2
-    vein = max(
-      smoothstep(0.34 - at.x * 0.014, 0.08, at.y.abs()),
-      smoothstep(0.24, 0.03, ribs.abs()) * smoothstep(11, 0, at.y.abs()) * 0.7,
-    )
-
-    // The half that's turned to the sky is brighter, and the blade puffs up between its ribs.
-    upward = smoothstep(-0.4, 0.4, at.y * -@facing.x) * 0.22 + sin(ribs * 1.5) * 0.05
-    tone =
-      saturate(0.25 + upward + at.x * 0.016 + noise(grain * 0.25) * 0.3 + noise(grain * 3) * 0.05)
-    green = rgb(0.012, 0.11, 0.05)
-      .mix(rgb(0.085, 0.3, 0.055), tone)
-      .mix(rgb(0.25, 0.48, 0.12), max(vein * 0.55, smoothstep(-0.5, 0, edge) * 0.6))
+    bitten = if @eaten > 0 { @distance_to_bites(at) } else { 9 }
+    edge = max(whole, -bitten)
+    green = @green_at(at)
+      .mix(rgb(0.25, 0.48, 0.12), smoothstep(-0.5, 0, whole) * 0.6)
+      .mix(rgb(0.36, 0.3, 0.06), smoothstep(0.45, 0.1, bitten) * 0.8)
       .mix(haze_color, @haze)
-    under = shadow(outline(at - unturn(shadow_offset * 1.8, @facing)), 1.2, 0.2 * (1 - @haze))
-    air.lit(coat(under, green, air.cover(edge * @scale)))
+    air.lit(coat(shadow(edge, 1.2, 0.3 * (1 - @haze)), green, air.cover(edge * @scale)))
   }
+}
+
+fn Blade.green_at(self, at: Vec2) -> Rgb {
+  ribs = (fract((at.x - at.y.abs() * 0.75 - at.y * at.y * 0.035) / 4.2 + 0.3) - 0.5) * 4.2
+  vein = max(
+    smoothstep(0.34 - at.x * 0.014, 0.08, at.y.abs()),
+    smoothstep(0.24, 0.03, ribs.abs()) * smoothstep(11, 0, at.y.abs()) * 0.7,
+  )
+
+  // The half that's turned to the sky is brighter, and the blade puffs up between its ribs.
+  upward = smoothstep(-0.4, 0.4, at.y * -@facing.x) * 0.22 + sin(ribs * 1.5) * 0.05
+  mottling = noise((at + @center) * 0.25) * 0.3 + noise(at * 3) * 0.05
+  rgb(0.008, 0.085, 0.045)
+    .mix(rgb(0.06, 0.25, 0.055), saturate(0.25 + upward + at.x * 0.016 + mottling))
+    .mix(rgb(0.2, 0.42, 0.12), vein * 0.45)
+}
+
+// Bites open one after another along the edge, which leaves the middle for the ants to stand on.
+fn Blade.distance_to_bites(self, at: Vec2) -> F32 {
+  var nearest: F32 = 9
+  for k in 0..bites {
+    chance = fract(F32(k) * 0.618 + @center.x * 0.37)
+    along = 0.2 + chance * 0.62
+    side: F32 = if k % 2 == 0 { 1 } else { -1 }
+    middle = vec2((along - 0.44) * vine.leaf_length, half_width(along) * side)
+    radius = saturate(@eaten * F32(bites) - F32(k)) * (2.6 - chance * 0.9)
+    nearest = min(nearest, (at - middle).length() - radius + 0.4)
+  }
+
+  nearest + sin(at.x * 5) * sin(at.y * 5) * 0.09
 }
 
 // The distance from the edge of a whole leaf. Shearing it backward makes the lobes at its base.

@@ -3,6 +3,7 @@ import browser
 import gpu { Buffer }
 import graphics { Frame, RenderPass }
 import shading { Camera2d, black, transparent }
+import ../life/caterpillars { Caterpillar }
 import ../life/vine
 import ../life/world { World }
 import ./air { Air }
@@ -11,6 +12,7 @@ import ./creepers
 import ./figure { draw, draw_buffer }
 import ./foliage { Blade }
 import ./ground { Ground }
+import ./larvae { Chrysalis, Egg, Larva }
 import ./meadow
 import ./stems
 
@@ -39,7 +41,7 @@ pub fn Scenery.new() -> Scenery {
 
 pub fn Scenery.draw(self, canvas: HTMLCanvasElement, world: World, view: Camera2d) {
   var frame = Frame.new(canvas)
-  air = Air.new(world.time, view, frame.height)
+  air = Air.new(world.now.time(), view, frame.height)
   backdrop = frame.render_to_texture(
     frame.width.ceil_div(meadow_blur),
     frame.height.ceil_div(meadow_blur),
@@ -51,6 +53,7 @@ pub fn Scenery.draw(self, canvas: HTMLCanvasElement, world: World, view: Camera2
     pass.camera = view
     pass.fill(pixel => pixel.sample(backdrop, pixel.uv).rgb())
     @draw_vine(edit pass, world, air)
+    draw_brood(edit pass, world.caterpillars, air)
   })
 }
 
@@ -60,5 +63,11 @@ fn Scenery.draw_vine(self, edit pass: RenderPass, world: World, air: Air) {
   draw_buffer(edit pass, @blossoms, air)
   draw(edit pass, [Ground { nest: vine.nest }], air)
   draw_buffer(edit pass, @stems, air)
-  draw(edit pass, vine.leaves.map(leaf => Blade { center: leaf.center, facing: leaf.facing }), air)
+  draw(edit pass, world.caterpillars.map(Blade.under), air)
+}
+
+fn draw_brood(edit pass: RenderPass, brood: [Caterpillar], air: Air) {
+  draw(edit pass, brood.filter(it => it.stage == :egg).map(Egg.of), air)
+  draw(edit pass, brood.filter(it => it.stage == :feeding).map(Larva.of), air)
+  draw(edit pass, brood.filter(it => it.stage == :chrysalis).map(Chrysalis.of), air)
 }

@@ -1,7 +1,7 @@
 // Helpers for cutting shapes out of quads. A shape is given by the distance to its edge, which is
 // negative inside it. Paint is an Rgba whose color is already scaled by its alpha.
 import graphics { Fragment }
-import shading { Rgb, Rgba, Vec2, black, mix, saturate, smoothstep }
+import shading { Rgb, Rgba, Vec2, black, gray, mix, saturate, smoothstep, vec2 }
 
 // The pixel's place from the center of a quad that reaches this far each way.
 pub fn local(pixel: Fragment, reach: Vec2) -> Vec2 { (pixel.uv * 2 - 1) * reach }
@@ -31,4 +31,12 @@ pub fn coat(under: Rgba, color: Rgb, coverage: F32) -> Rgba { under.mix(color.op
 
 pub fn shadow(distance: F32, softness: F32, depth: F32) -> Rgba {
   black.with_alpha(smoothstep(softness, -softness, distance) * depth)
+}
+
+// Shades a color as if it were on a glossy ball that's lit from the top left. `at` is the place on
+// a ball of radius 1, as it's seen by something that faces this way.
+pub fn rounded(color: Rgb, at: Vec2, facing: Vec2) -> Rgb {
+  from_light = (at.rotate(facing) + vec2(0.25, 0.35)).length()
+  color * mix(1.08, 0.42, smoothstep(0.35, 1.45, from_light))
+    + gray(smoothstep(0.32, 0, from_light) * 0.22)
 }

@@ -1,0 +1,90 @@
+// A caterpillar's life: it hatches, grazes, haggles, and seals itself into a chrysalis.
+import shading { Vec2, direction, mix, sin, vec2 }
+import ../rules/haggling { Outlook, Temper }
+import ../rules/market { Market }
+import ../rules/terms { LeafId }
+import ./tick { Tick }
+import ./vine
+
+const ticks_per_mouthful = 20
+const egg_seconds: F32 = 5
+pub const feeding_seconds: F32 = 75
+pub const ripening_seconds: F32 = 14
+const regrowing_seconds: F32 = 8
+
+// One that has kept less than this has to go on feeding.
+pub const least_reserve = 90
+
+pub type Stage = egg | feeding | chrysalis | gone
+
+// There's always one of these for each leaf, and it's `gone` while the leaf is empty. `number`
+// tells it from the others that have lived there, and `age` is the seconds spent in this stage.
+pub data Caterpillar {
+  leaf: LeafId,
+  number: Int,
+  temper: Temper,
+  stage: Stage = :egg,
+  age: F32 = 0,
+  beats_held: Size = 0,
+  length: F32 = 3,
+  roamed: F32 = 0,
+  eaten: F32 = 0,  // The share of its leaf's edge that has been bitten away.
+}
+
+pub fn Caterpillar.step(edit self, edit market: Market, now: Tick) {
+  @age += tick.seconds
+  match @stage {
+    :egg => if @age > egg_seconds { @become(:feeding) }
+    :feeding => @feed(edit market, now)
+    :chrysalis => {}
+    :gone => @eaten = max(@eaten - tick.seconds / regrowing_seconds, 0)
+  }
+}
+
+pub fn Caterpillar.become(edit self, stage: Stage) { (@stage, @age) = (stage, 0) }
+
+fn Caterpillar.feed(edit self, edit market: Market, now: Tick) {
+  if now.is_turn(@leaf, ticks_per_mouthful) { market.apply(:graze(@leaf)) }
+  if now.is_turn(@leaf) { @haggle(edit market) }
+
+  reserve = market.purses[@leaf].reserve
+  @length = mix(@length, length_for(reserve), tick.seconds * 3)
+  @roamed += tick.seconds
+  @eaten = min(@age / feeding_seconds, 1)
+
+  // A chrysalis is too hard for a wasp, so it has no more need of guards.
+  if @age > feeding_seconds and reserve >= least_reserve {
+    market.apply(:offer(@leaf, 0))
+    @become(:chrysalis)
+  }
+}
+
+// Its body is its reserve, so a caterpillar that pays more than it grazes visibly shrinks.
+pub fn length_for(reserve: Size) -> F32 { 4 + (F32(min(reserve, 225)) / 225).sqrt() * 7.5 }
+
+pub fn Caterpillar.outlook(self, market: Market) -> Outlook {
+  steady = market.steady_guards(@leaf)
+  Outlook {
+    temper: @temper,
+    steady,
+    wavering: market.guards(@leaf) - steady,
+    beats_held: @beats_held,
+  }
+}
+
+fn Caterpillar.haggle(edit self, edit market: Market) {
+  before = market.purses[@leaf].rate
+  market.apply(:offer(@leaf, haggling.next_rate(before, @outlook(market))))
+  @beats_held = if market.purses[@leaf].rate == before { @beats_held + 1 } else { 0 }
+}
+
+// It wanders slowly about the middle of its leaf.
+pub fn Caterpillar.at(self) -> Vec2 {
+  drift = @roamed * 0.11 + F32(@number % 100)
+  vine.leaves[@leaf].place(vec2(sin(drift) * 1.2 - 1, sin(drift * 1.7) * 0.9))
+}
+
+pub fn Caterpillar.facing(self) -> Vec2 {
+  turn = sin(@roamed * 0.13 + F32(@number % 100) * 2.1) * 0.75
+  vine.leaves[@leaf].facing.rotate(direction(turn))
+}

@@ -1,0 +1,59 @@
+// These look in the picture for each kind of thing that the viewer watches.
+import shading { vec2 }
+import test_tabs { TestColor }
+import ./life/vine
+import ./paint/creepers
+import ./tabs { Visit, is_blue, is_green }
+
+with test_tabs
+
+fn flank(visit: Visit, leaf: Int) -> TestColor {
+  it = visit.twin.caterpillars[leaf]
+  visit.color_on_vine(it.at() + vec2(0.03, -0.06).rotate(it.facing()) * it.length)
+}
+
+test "the vine's leaves and stems stand against the sky" {
+  set_time_limit(3m)
+  visit = Visit()
+  for leaf in vine.leaves {
+    expect is_green(visit.color_on_vine(leaf.place(vec2(10, 0.8))))
+  }
+
+  expect is_green(visit.color(vec2(76.5, 82)))
+  expect visit.color(vec2(112, 3)).b > 180
+}
+
+test "the vine flowers, and grows from a nest in the ground" {
+  set_time_limit(3m)
+  visit = Visit()
+  petal = visit.color_on_vine(creepers.grow().blossoms[0].at + vec2(1.6, 0))
+  expect petal.r > 200 and petal.r > petal.g
+  (soil, door) = (visit.color(vec2(86, 93)), visit.color(vine.nest + vec2(2.6, 0.6)))
+  expect soil.r > soil.g > soil.b and Int(door.r) * 2 < soil.r
+}
+
+test "caterpillars wear their tempers' colors, and one is still an egg" {
+  set_time_limit(3m)
+  visit = Visit()
+  (lime, cream, lilac) = (flank(visit, 3), flank(visit, 1), flank(visit, 8))
+  expect lime.g > lime.r > 150 and lime.b < 150
+  expect cream.r > cream.g > cream.b > 150
+  expect lilac.b > lilac.r > lilac.g
+  egg = visit.twin.caterpillars[5]
+  expect egg.stage == :egg and visit.color_on_vine(egg.at()).b > 180
+}
+
+test "a chrysalis turns blue as it ripens" {
+  set_time_limit(3m)
+  var visit = Visit()
+  visit.pass(15s)
+  expect is_blue(flank(visit, 0))
+}
+
+test "night falls" {
+  set_time_limit(3m)
+  var visit = Visit()
+  visit.pass(140s)
+  sky = visit.color(vec2(112, 3))
+  expect sky.r < sky.b < 130
+}
