@@ -3,7 +3,8 @@ import shading { vec2 }
 import test_tabs { TestColor }
 import ./life/vine
 import ./paint/creepers
-import ./tabs { Visit, is_blue, is_green }
+import ./paint/syrup { Bead }
+import ./tabs { Visit, is_blue, is_gold, is_green, is_russet }
 
 with test_tabs
 
@@ -48,6 +49,24 @@ test "a chrysalis turns blue as it ripens" {
   var visit = Visit()
   visit.pass(15s)
   expect is_blue(flank(visit, 0))
+}
+
+test "every ant that's out of the nest is drawn where she stands" {
+  set_time_limit(3m)
+  var visit = Visit()
+  visit.pass(2s)
+  out = visit.twin.ants.filter(ant => ant.errand is not :rest(_))
+
+  // A drop or a label may be passing over a few of them.
+  seen = out.count(ant => is_russet(visit.color_on_vine(ant.body.at + ant.body.facing * 0.9)))
+  expect seen >= out.size - 3 > 25
+}
+
+test "drops of syrup fly to the guards" {
+  set_time_limit(3m)
+  visit = Visit()
+  beads = visit.twin.droplets.filter_map(droplet => Bead.in_flight(droplet, visit.twin))
+  expect beads.size > 2 and beads.all(bead => is_gold(visit.color_on_vine(bead.at)))
 }
 
 test "night falls" {

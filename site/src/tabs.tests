@@ -23,8 +23,6 @@ pub fn Visit.new() -> Visit {
   tab.set_frame_rate(frames_per_second)
   tab.visit("/")
 
-  // The page's first frame only starts its clock.
-  wait(350ms)
   var visit = Visit { tab, twin: World() }
   visit.pass(250ms)
   visit
@@ -53,3 +51,9 @@ pub fn Visit.color_on_vine(self, at: Vec2) -> TestColor {
 pub fn is_green(seen: TestColor) -> Bool { seen.g > Int(seen.r) + 25 and seen.g > Int(seen.b) + 25 }
 
 pub fn is_blue(seen: TestColor) -> Bool { seen.b > Int(seen.r) + 60 and seen.b > 170 }
+
+pub fn is_gold(seen: TestColor) -> Bool {
+  seen.r > 220 and seen.g > 150 and Int(seen.b) + 50 < seen.g
+}
+
+pub fn is_russet(seen: TestColor) -> Bool { seen.r > Int(seen.g) + 40 and seen.g < 150 }

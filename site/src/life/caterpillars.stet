@@ -2,7 +2,7 @@
 import shading { Vec2, direction, mix, sin, vec2 }
 import ../rules/haggling { Outlook, Temper }
 import ../rules/market { Market }
-import ../rules/terms { LeafId }
+import ../rules/terms { LeafId, Rate }
 import ./tick { Tick }
 import ./vine
 
@@ -60,7 +60,7 @@ fn Caterpillar.feed(edit self, edit market: Market, now: Tick) {
 }
 
 // Its body is its reserve, so a caterpillar that pays more than it grazes visibly shrinks.
-pub fn length_for(reserve: Size) -> F32 { 4 + (F32(min(reserve, 225)) / 225).sqrt() * 7.5 }
+fn length_for(reserve: Size) -> F32 { 4 + (F32(min(reserve, 225)) / 225).sqrt() * 7.5 }
 
 pub fn Caterpillar.outlook(self, market: Market) -> Outlook {
   steady = market.steady_guards(@leaf)
@@ -70,6 +70,11 @@ pub fn Caterpillar.outlook(self, market: Market) -> Outlook {
     wavering: market.guards(@leaf) - steady,
     beats_held: @beats_held,
   }
+}
+
+// What a newcomer is offered, which is nothing unless it's short of guards.
+pub fn Caterpillar.asking_rate(self, market: Market) -> Rate {
+  if @outlook(market).is_short() { market.purses[@leaf].rate } else { 0 }
 }
 
 fn Caterpillar.haggle(edit self, edit market: Market) {

@@ -1,7 +1,7 @@
 // The vine, which is a tree of joints that grows from the ants' nest. It never changes shape.
 // Places are measured from the top left of the garden, with y running down.
 import shading { Vec2, mix, smoothstep, vec2 }
-import ../rules/terms { LeafId, leaf_count }
+import ../rules/terms { Stop }
 
 pub const garden_size = vec2(160, 100)
 pub const ground_y: F32 = 93
@@ -86,6 +86,13 @@ fn nearest_of(choices: [Joint], at: Vec2) -> Int {
 }
 
 pub fn nearest_joint(at: Vec2) -> Int { nearest_of(joints, at) }
+
+pub fn joint_of(stop: Stop) -> Int {
+  match stop {
+    :leaf(leaf) => leaves[leaf].joint
+    :puddle(joint) => joint
+  }
+}
 
 // The next joint on the only way from one joint to another.
 pub fn next_joint(from: Int, to: Int) -> Int {

@@ -1,3 +1,5 @@
+import ../rules/terms { LeafId, leaf_count }
+
 test "there's a leaf for each caterpillar, inside the garden and clear of the others" {
   expect leaves.size == leaf_count
   for k, leaf in leaves {

@@ -1,36 +1,58 @@
 // Everything that lives on the vine. It has nothing on the GPU, so it outlasts the loss of one.
+import random { Rng }
 import ../rules/haggling { Temper }
 import ../rules/market { Market }
-import ../rules/terms { LeafId, leaf_count }
+import ../rules/terms { LeafId, ant_count, leaf_count }
+import ./ants { Ant, Surroundings }
 import ./caterpillars { Caterpillar }
+import ./gossip
 import ./tick { Tick }
+import ./wages { Droplet }
+
+// The world runs for this long before it's shown, so that the first guards are at their posts.
+const settling_seconds = 12
+const first_egg: LeafId = 5
 
 pub type World {
   pub readonly now: Tick = Tick {},
   pub readonly market: Market,
   pub readonly caterpillars: List<Caterpillar>,
+  pub readonly ants: List<Ant>,
+  pub readonly droplets: List<Droplet> = [],
+  dice: Rng,
+}
+
+pub fn World.new(seed: Int = 1) -> World {
+  var market = Market(), dice = random.new(seed)
+  brood = List.filled_by(leaf_count, leaf => founder(leaf, edit market))
+  colony = List.filled_by(ant_count, id => Ant.new(id, edit dice))
+  var world = World { market, caterpillars: brood, ants: colony, dice }
+  for _ in 0..settling_seconds * tick.per_second { world.step() }
+  world.caterpillars[first_egg].become(:egg)
+  world
 }
 
 // The first caterpillars are of all ages, so that the viewer doesn't wait long for wings.
-pub fn World.new() -> World {
-  var market = Market(), brood = List<Caterpillar>()
-  for leaf in 0..leaf_count {
-    age = 72 - leaf * 5 % leaf_count * 6
-    for _ in 0..age * 2 { market.apply(:graze(leaf)) }
-    brood.push(Caterpillar {
-      leaf,
-      number: leaf,
-      temper: Temper.all[leaf % 3],
-      stage: if age == 0 { :egg } else { :feeding },
-      age: F32(age),
-      length: caterpillars.length_for(age * 2),
-    })
+fn founder(leaf: LeafId, edit market: Market) -> Caterpillar {
+  age = 60 - leaf * 5 % leaf_count * 5
+  for _ in 0..age * 2 { market.apply(:graze(leaf)) }
+  Caterpillar {
+    leaf,
+    number: leaf,
+    temper: Temper.all[leaf % 3],
+    stage: if leaf == first_egg { :gone } else { :feeding },
+    age: F32(age),
   }
-
-  World { market, caterpillars: brood }
 }
 
 pub fn World.step(edit self) {
   @now.count += 1
   for edit caterpillar in @caterpillars { caterpillar.step(edit @market, @now) }
+
+  queues = ants.queues(@ants)
+  around = Surroundings { now: @now, brood: @caterpillars, queues }
+  for edit ant in @ants { ant.step(edit @market, around, edit @dice) }
+
+  gossip.spread(edit @market, @ants, @caterpillars, @now)
+  wages.pay(edit @market, edit @droplets, @now)
 }

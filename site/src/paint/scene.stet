@@ -7,6 +7,7 @@ import ../life/caterpillars { Caterpillar }
 import ../life/vine
 import ../life/world { World }
 import ./air { Air }
+import ./ants { AntFigure }
 import ./blossoms { Blossom }
 import ./creepers
 import ./figure { draw, draw_buffer }
@@ -15,6 +16,7 @@ import ./ground { Ground }
 import ./larvae { Chrysalis, Egg, Larva }
 import ./meadow
 import ./stems
+import ./syrup { Bead }
 
 // The meadow has one pixel for this many of the screen's, each way.
 const meadow_blur = 3
@@ -54,6 +56,8 @@ pub fn Scenery.draw(self, canvas: HTMLCanvasElement, world: World, view: Camera2
     pass.fill(pixel => pixel.sample(backdrop, pixel.uv).rgb())
     @draw_vine(edit pass, world, air)
     draw_brood(edit pass, world.caterpillars, air)
+    draw(edit pass, world.ants.map(AntFigure.of), air)
+    draw(edit pass, world.droplets.filter_map(droplet => Bead.in_flight(droplet, world)), air)
   })
 }
 

@@ -63,12 +63,12 @@ test "a matching offer at the last moment brings her back" {
 
 test "a full guard leaves the best rate, and takes her pay to the nest" {
   var market = guarded(100, 5)
-  for _ in 0..5 { market.apply(:pay(0)) }
+  for _ in 0..4 { market.apply(:pay(0)) }
   market.apply(:unload(0))
-  expect market.workers[0].crop == crop_size and market.purses[2].reserve == 76
+  expect market.workers[0].crop == crop_size and market.purses[2].reserve == 82
   market.wait(1)
   market.apply(:unload(0))
-  expect market.guards(2) == 0 and market.in_nest == 24 and market.workers[0].crop == 0
+  expect market.guards(2) == 0 and market.in_nest == 18 and market.workers[0].crop == 0
 }
 
 test "the guards of a caterpillar that's gone drift away" {

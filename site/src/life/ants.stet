@@ -1,0 +1,143 @@
+// Where each ant goes, and when she puts a question to the market. Whether she takes a post or
+// leaves one is the market's to say.
+import math { tau }
+import random { Rng }
+import shading { Vec2, direction, mix, sin, vec2 }
+import ../rules/market { Market }
+import ../rules/memory { Note }
+import ../rules/terms { AntId, LeafId, Stop, leaf_count }
+import ../rules/worker { Worker }
+import ./caterpillars { Caterpillar }
+import ./tick { Tick }
+import ./vine
+import ./walking { Walker }
+
+const running_speed: F32 = 13
+const leaf_speed: F32 = 8
+const wavering_speed: F32 = 2
+
+// An ant with this many drops goes home rather than look for another post.
+const heavy_load = 12
+
+// She can smell how many have gone ahead to a leaf, and won't follow this many.
+const long_queue = 3
+
+// The numbers are seconds still to wait.
+pub type Errand = travel(Stop) | inquire(LeafId, wait: F32) | guard | go_home | rest(wait: F32)
+
+// `belly` follows the drops in her crop, smoothly.
+pub data Ant { id: AntId, body: Walker, errand: Errand, belly: F32 = 0 }
+
+// What an ant can sense. `queues` has the number of ants on their way to each leaf.
+pub data Surroundings { now: Tick, brood: [Caterpillar], queues: [Int] }
+
+pub fn queues(colony: [Ant]) -> List<Int> {
+  var counts = List.filled(leaf_count, 0)
+  for ant in colony {
+    if ant.errand is :travel(:leaf(leaf)) { counts[leaf] += 1 }
+  }
+
+  counts
+}
+
+// The best stop that she remembers, of those that are worth the walk.
+fn Surroundings.prospect(self, worker: Worker) -> Note? {
+  worker.memory.notes.first_where(note => note.rate > 0 and not @is_crowded(note.stop))
+}
+
+fn Surroundings.is_crowded(self, stop: Stop) -> Bool {
+  stop is :leaf(leaf) and @queues[leaf] >= long_queue
+}
+
+pub fn Ant.new(id: AntId, edit dice: Rng) -> Ant {
+  Ant { id, body: Walker(dice.below(vine.joints.size)), errand: :travel(:leaf(id % leaf_count)) }
+}
+
+pub fn Ant.step(edit self, edit market: Market, around: Surroundings, edit dice: Rng) {
+  if around.now.is_turn(@id) { market.apply(:reflect(@id)) }
+  @belly = mix(@belly, F32(market.workers[@id].crop), tick.seconds * 1.5)
+
+  is_done = match @errand {
+    :travel(stop) => @travel(stop, market.workers[@id], around)
+    :inquire(leaf, wait) => @inquire(around.brood[leaf], wait, edit market)
+    :guard => @guard(around.brood, market, around.now)
+    :go_home => @go_home(edit market, edit dice)
+    :rest(wait) => {
+      @errand = :rest(wait - tick.seconds)
+      wait < 0
+    }
+  }
+
+  if is_done {
+    @errand = @next_errand(market.workers[@id], around, edit dice)
+  }
+}
+
+fn Ant.next_errand(self, worker: Worker, around: Surroundings, edit dice: Rng) -> Errand {
+  if worker.post is not none { return :guard }
+  if worker.crop >= heavy_load { return :go_home }
+  if around.prospect(worker) is some(note) { return :travel(note.stop) }
+  if dice.chance(0.15) { return :go_home }
+
+  // With nothing to go on, she tries the nearer of two leaves.
+  (one, other) = (dice.below(leaf_count), dice.below(leaf_count))
+  :travel(:leaf(if @distance_to(one) < @distance_to(other) { one } else { other }))
+}
+
+fn Ant.distance_to(self, leaf: LeafId) -> F32 { (vine.leaves[leaf].center - @body.at).length() }
+
+// Each errand's function takes one step of it, and returns true when it's time to choose another.
+
+fn Ant.travel(edit self, stop: Stop, worker: Worker, around: Surroundings) -> Bool {
+  if around.now.is_turn(@id) and around.prospect(worker) is some(note) {
+    if note.rate > worker.memory.rate_at(stop) { return true }
+  }
+
+  // Some ants are quicker than others, which keeps them from marching in step.
+  if not @body.follow_vine(vine.joint_of(stop), running_speed + F32(@id % 5) * 0.6) { return false }
+  :leaf(leaf) = stop else return true
+  @errand = :inquire(leaf, 0.6)
+  false
+}
+
+// She walks up to the caterpillar, drums on it for a moment, and hears its offer.
+fn Ant.inquire(edit self, host: Caterpillar, wait: F32, edit market: Market) -> Bool {
+  if not @body.walk_to(vine.leaves[host.leaf].place(vec2(-7, F32(@id % 5) - 2)), leaf_speed) {
+    return false
+  }
+
+  @errand = :inquire(host.leaf, wait - tick.seconds)
+  if wait > 0 { return false }
+  offer = host.asking_rate(market)
+  market.apply(:hear(@id, Note { stop: :leaf(host.leaf), rate: offer }))
+  if offer > 0 { market.apply(:approach(@id, host.leaf)) }
+  true
+}
+
+fn Ant.guard(edit self, brood: [Caterpillar], market: Market, now: Tick) -> Bool {
+  leaf = market.workers[@id].post else return true
+  if market.workers[@id].is_wavering() {
+    _ = @body.walk_to(vine.joints[@body.joint].at, wavering_speed)
+  } else if @body.walk_to(@station(brood[leaf], market, now), leaf_speed) {
+    @body.turn_to(brood[leaf].at() - @body.at)
+  }
+
+  false
+}
+
+// The guards space themselves round their caterpillar, and shift their places now and then.
+fn Ant.station(self, host: Caterpillar, market: Market, now: Tick) -> Vec2 {
+  rank = market.workers[..@id].count(other => other.post == host.leaf)
+  shift = sin(F32((now.count + @id * 53) / 200 % 1000) * 2.4) * 0.45
+  angle = (F32(rank) / F32(market.guards(host.leaf)) + 0.25) * tau + shift
+  host.at() + (direction(angle) * vec2(host.length / 2 + 2.2, 4.1)).rotate(host.facing())
+}
+
+fn Ant.go_home(edit self, edit market: Market, edit dice: Rng) -> Bool {
+  if @body.follow_vine(0, running_speed) {
+    market.apply(:unload(@id))
+    @errand = :rest(F32(1.0 + dice.float() * 3.0))
+  }
+
+  false
+}
