@@ -1,5 +1,5 @@
 // These look in the picture for each kind of thing that the viewer watches.
-import shading { vec2 }
+import shading { Vec2, vec2 }
 import test_tabs { TestColor }
 import ./life/vine
 import ./paint/creepers
@@ -11,6 +11,18 @@ with test_tabs
 fn flank(visit: Visit, leaf: Int) -> TestColor {
   it = visit.twin.caterpillars[leaf]
   visit.color_on_vine(it.at() + vec2(0.03, -0.06).rotate(it.facing()) * it.length)
+}
+
+// Counts the separate patches of some color along a price tag's row.
+fn runs_along(visit: Visit, middle: Vec2, is_match: fn(TestColor) -> Bool) -> Int {
+  matches =
+    List.filled_by(33, k => is_match(visit.color_on_vine(middle + vec2(F32(k - 16) / 6, 0))))
+  var runs = 0
+  for k, is_in in matches {
+    if is_in and (k == 0 or not matches[k - 1]) { runs += 1 }
+  }
+
+  runs
 }
 
 test "the vine's leaves and stems stand against the sky" {
@@ -67,6 +79,30 @@ test "drops of syrup fly to the guards" {
   visit = Visit()
   beads = visit.twin.droplets.filter_map(droplet => Bead.in_flight(droplet, visit.twin))
   expect beads.size > 2 and beads.all(bead => is_gold(visit.color_on_vine(bead.at)))
+}
+
+test "each price tag has a drop for each that's paid, and a dot for each guard" {
+  set_time_limit(3m)
+  var visit = Visit()
+  visit.pass(1s)
+  market = visit.twin.market
+  for it in visit.twin.caterpillars.filter(it => it.stage == :feeding) {
+    tag = vine.leaves[it.leaf].center - vec2(0, 9.2)
+    drops = runs_along(visit, tag - vec2(0, 0.45), is_gold)
+    dots = runs_along(visit, tag + vec2(0, 0.95), seen => seen.r > 235 and 110 < seen.g < 145)
+    expect drops == market.purses[it.leaf].rate and dots == market.steady_guards(it.leaf)
+  }
+}
+
+test "a wavering guard has a bubble over her" {
+  set_time_limit(3m)
+  var visit = Visit()
+  visit.pass(5s)
+  wavering = visit.twin.ants.filter(ant => visit.twin.market.workers[ant.id].is_wavering())
+  expect not wavering.is_empty()
+  for ant in wavering {
+    expect visit.color_on_vine(ant.body.at + vec2(1.9, -2.1)).b > 230
+  }
 }
 
 test "night falls" {

@@ -26,6 +26,7 @@ pub data Caterpillar {
   stage: Stage = :egg,
   age: F32 = 0,
   beats_held: Size = 0,
+  last_change: Int = 0,  // This is 1 if its rate last went up, and -1 if it went down.
   length: F32 = 3,
   roamed: F32 = 0,
   eaten: F32 = 0,  // The share of its leaf's edge that has been bitten away.
@@ -80,7 +81,8 @@ pub fn Caterpillar.asking_rate(self, market: Market) -> Rate {
 fn Caterpillar.haggle(edit self, edit market: Market) {
   before = market.purses[@leaf].rate
   market.apply(:offer(@leaf, haggling.next_rate(before, @outlook(market))))
-  @beats_held = if market.purses[@leaf].rate == before { @beats_held + 1 } else { 0 }
+  change = market.purses[@leaf].rate - before
+  if change == 0 { @beats_held += 1 } else { (@beats_held, @last_change) = (0, change) }
 }
 
 // It wanders slowly about the middle of its leaf.

@@ -17,6 +17,7 @@ import ./larvae { Chrysalis, Egg, Larva }
 import ./meadow
 import ./stems
 import ./syrup { Bead }
+import ./tags { PriceTag, Query }
 
 // The meadow has one pixel for this many of the screen's, each way.
 const meadow_blur = 3
@@ -58,6 +59,7 @@ pub fn Scenery.draw(self, canvas: HTMLCanvasElement, world: World, view: Camera2
     draw_brood(edit pass, world.caterpillars, air)
     draw(edit pass, world.ants.map(AntFigure.of), air)
     draw(edit pass, world.droplets.filter_map(droplet => Bead.in_flight(droplet, world)), air)
+    draw_labels(edit pass, world, air)
   })
 }
 
@@ -74,4 +76,11 @@ fn draw_brood(edit pass: RenderPass, brood: [Caterpillar], air: Air) {
   draw(edit pass, brood.filter(it => it.stage == :egg).map(Egg.of), air)
   draw(edit pass, brood.filter(it => it.stage == :feeding).map(Larva.of), air)
   draw(edit pass, brood.filter(it => it.stage == :chrysalis).map(Chrysalis.of), air)
+}
+
+fn draw_labels(edit pass: RenderPass, world: World, air: Air) {
+  feeding = world.caterpillars.filter(it => it.stage == :feeding)
+  wavering = world.ants.filter(ant => world.market.workers[ant.id].is_wavering())
+  draw(edit pass, feeding.map(it => PriceTag.of(it, world.market)), air)
+  draw(edit pass, wavering.map(Query.over), air)
 }
