@@ -4,6 +4,7 @@ import test_tabs { TestColor }
 import ./life/vine
 import ./paint/creepers
 import ./paint/syrup { Bead }
+import ./paint/wings { Wings }
 import ./tabs { Visit, is_blue, is_gold, is_green, is_russet }
 
 with test_tabs
@@ -11,6 +12,10 @@ with test_tabs
 fn flank(visit: Visit, leaf: Int) -> TestColor {
   it = visit.twin.caterpillars[leaf]
   visit.color_on_vine(it.at() + vec2(0.03, -0.06).rotate(it.facing()) * it.length)
+}
+
+fn on_forewing(wings: Wings) -> Vec2 {
+  wings.at + vec2(0.25, 0.45 * wings.spread).rotate(wings.facing) * wings.scale
 }
 
 // Counts the separate patches of some color along a price tag's row.
@@ -56,11 +61,15 @@ test "caterpillars wear their tempers' colors, and one is still an egg" {
   expect egg.stage == :egg and visit.color_on_vine(egg.at()).b > 180
 }
 
-test "a chrysalis turns blue as it ripens" {
+test "a chrysalis turns blue as it ripens, and opens into a cloud of wings" {
   set_time_limit(3m)
   var visit = Visit()
   visit.pass(15s)
   expect is_blue(flank(visit, 0))
+  visit.pass(7s)
+  cloud = visit.twin.butterflies.map(Wings.of).filter(it => it.spread > 0.6 and it.scale > 1)
+  expect cloud.size > 25
+  expect cloud.count(it => is_blue(visit.color_on_vine(on_forewing(it)))) >= cloud.size * 4 / 5
 }
 
 test "every ant that's out of the nest is drawn where she stands" {

@@ -8,7 +8,7 @@ pub const day_seconds = 200.0
 // x runs from -1 in the morning to 1 in the evening, and y is its height.
 pub fn sun(time: F64) -> Vec2 {
   turned = direction(F32(time % day_seconds / day_seconds) * tau + 0.35)
-  Vec2 { x: -turned.x, y: turned.y + 0.6 }
+  Vec2 { x: -turned.x, y: turned.y + 0.75 }
 }
 
 // This is 0 by day, and 1 in the middle of the night.

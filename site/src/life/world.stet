@@ -4,14 +4,15 @@ import ../rules/haggling { Temper }
 import ../rules/market { Market }
 import ../rules/terms { LeafId, ant_count, leaf_count }
 import ./ants { Ant, Surroundings }
+import ./butterflies { Butterfly }
 import ./caterpillars { Caterpillar }
+import ./generations
 import ./gossip
 import ./tick { Tick }
 import ./wages { Droplet }
 
 // The world runs for this long before it's shown, so that the first guards are at their posts.
 const settling_seconds = 12
-const first_egg: LeafId = 5
 
 pub type World {
   pub readonly now: Tick = Tick {},
@@ -19,6 +20,7 @@ pub type World {
   pub readonly caterpillars: List<Caterpillar>,
   pub readonly ants: List<Ant>,
   pub readonly droplets: List<Droplet> = [],
+  pub readonly butterflies: List<Butterfly> = [],
   dice: Rng,
 }
 
@@ -28,7 +30,7 @@ pub fn World.new(seed: Int = 1) -> World {
   colony = List.filled_by(ant_count, id => Ant.new(id, edit dice))
   var world = World { market, caterpillars: brood, ants: colony, dice }
   for _ in 0..settling_seconds * tick.per_second { world.step() }
-  world.caterpillars[first_egg].become(:egg)
+
   world
 }
 
@@ -40,15 +42,29 @@ fn founder(leaf: LeafId, edit market: Market) -> Caterpillar {
     leaf,
     number: leaf,
     temper: Temper.all[leaf % 3],
-    stage: if leaf == first_egg { :gone } else { :feeding },
+    stage: if age == 0 { :gone } else { :feeding },
     age: F32(age),
+    eaten: 0.5,
   }
 }
 
 pub fn World.step(edit self) {
   @now.count += 1
-  for edit caterpillar in @caterpillars { caterpillar.step(edit @market, @now) }
+  @step_caterpillars()
+  @step_ants()
+  generations.step(edit @butterflies, edit @caterpillars, edit @dice)
+}
 
+fn World.step_caterpillars(edit self) {
+  for edit caterpillar in @caterpillars {
+    caterpillar.step(edit @market, @now)
+    if generations.is_ready_to_open(caterpillar, @now) {
+      @butterflies.append(generations.open(edit caterpillar, edit @market, edit @dice))
+    }
+  }
+}
+
+fn World.step_ants(edit self) {
   queues = ants.queues(@ants)
   around = Surroundings { now: @now, brood: @caterpillars, queues }
   for edit ant in @ants { ant.step(edit @market, around, edit @dice) }

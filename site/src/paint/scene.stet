@@ -18,6 +18,7 @@ import ./meadow
 import ./stems
 import ./syrup { Bead }
 import ./tags { PriceTag, Query }
+import ./wings { Wings }
 
 // The meadow has one pixel for this many of the screen's, each way.
 const meadow_blur = 3
@@ -60,6 +61,7 @@ pub fn Scenery.draw(self, canvas: HTMLCanvasElement, world: World, view: Camera2
     draw(edit pass, world.ants.map(AntFigure.of), air)
     draw(edit pass, world.droplets.filter_map(droplet => Bead.in_flight(droplet, world)), air)
     draw_labels(edit pass, world, air)
+    draw(edit pass, world.butterflies.map(Wings.of), air)
   })
 }
 
