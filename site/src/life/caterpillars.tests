@@ -22,8 +22,8 @@ test "one that has kept too little goes on feeding" {
   expect caterpillar.stage == :chrysalis
 }
 
-test "with no ants about, it bids up to its ceiling and no further" (temper: Temper) {
+test "with no ants about, it advertises three drops and no more" (temper: Temper) {
   var caterpillar = Caterpillar { leaf: 0, number: 0, temper, stage: :feeding }, market = Market()
   live_for(edit caterpillar, edit market, 60)
-  expect market.purses[0].rate == temper.ceiling
+  expect market.purses[0].rate == 3
 }

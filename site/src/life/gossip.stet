@@ -7,9 +7,12 @@ import ./caterpillars { Caterpillar }
 import ./tick { Tick }
 import ./vine
 
-const earshot: F32 = 27
+const earshot: F32 = 20
 const feeler_reach: F32 = 4
 const ticks_between_touches = 20
+
+// Older news than this isn't worth passing on.
+const fresh_beats = 3
 
 pub fn spread(edit market: Market, colony: [Ant], brood: [Caterpillar], now: Tick) {
   for caterpillar in brood {
@@ -21,7 +24,9 @@ pub fn spread(edit market: Market, colony: [Ant], brood: [Caterpillar], now: Tic
   for ant in colony {
     if not now.is_turn(ant.id, ticks_between_touches) { continue }
     tip = market.workers[ant.id].memory.favorite() else continue
-    announce(edit market, colony, tip, ant.body.at, feeler_reach)
+    if tip.age < fresh_beats {
+      announce(edit market, colony, tip, ant.body.at, feeler_reach)
+    }
   }
 }
 

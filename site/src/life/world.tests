@@ -36,3 +36,17 @@ test "each drop that's paid is seen to fly, and ends up in the nest" {
   paid = world.market.in_nest + world.market.workers.sum(ant => Int(ant.crop))
   expect seen == paid - paid_before and world.market.in_nest > 200
 }
+
+test "left in peace, caterpillars are seldom unguarded, and the pay stays low" {
+  var world = World(), seen = 0, unguarded = 0, offered = 0
+  for _ in 0..600 {
+    world.run(1)
+    for it in world.caterpillars.filter(it => it.stage == :feeding and it.age > 5) {
+      seen += 1
+      if world.market.guards(it.leaf) == 0 { unguarded += 1 }
+      offered += world.market.purses[it.leaf].rate
+    }
+  }
+
+  expect unguarded < seen / 10 and seen * 11 / 10 < offered < seen * 5 / 2
+}

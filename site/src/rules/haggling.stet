@@ -1,7 +1,8 @@
 // How a caterpillar sets its rate: just enough guards, at the lowest pay that keeps them.
 import ./terms { Rate, top_rate }
 
-// A temper is inherited. `ceiling` is the most that it will bid when there's no wasp about.
+// A temper is inherited. `ceiling` is the most that it will bid to call a guard back, when there's
+// no wasp about.
 pub table Temper | label: Str | usual_guards: Size | ceiling: Rate {
   thrifty        | "Thrifty"  | 1                  | 3
   steady         | "Steady"   | 2                  | 4
@@ -11,6 +12,10 @@ pub table Temper | label: Str | usual_guards: Size | ceiling: Rate {
 const extra_guards_for_wasps = 2
 const beats_before_advertising = 4
 const beats_before_a_cut = 5
+
+// All tempers advertise up to the same rate. If one could outbid the rest for good, every ant would
+// hold out for its few places.
+const top_advertised_rate = 3
 
 // `steady` guards are staying, and `wavering` ones have begun to walk away. `beats_held` is how
 // long the rate has stood.
@@ -56,11 +61,12 @@ pub fn next_rate(rate: Rate, outlook: Outlook) -> Rate {
     return if outlook.is_short() { min(rate + 1, top_rate) } else { rate }
   }
 
-  is_dear = not outlook.is_short() or rate > outlook.temper.ceiling
-  if is_dear {
-    return if outlook.beats_held >= beats_before_a_cut { max(rate - 1, 1) } else { rate }
+  needs_guards = outlook.is_short()
+  if needs_guards and outlook.wavering > 0 and rate < outlook.temper.ceiling { return rate + 1 }
+  if needs_guards and rate <= top_advertised_rate {
+    is_due = outlook.beats_held >= beats_before_advertising
+    return if is_due { min(rate + 1, top_advertised_rate) } else { rate }
   }
 
-  is_pressed = outlook.wavering > 0 or outlook.beats_held >= beats_before_advertising
-  if is_pressed { min(rate + 1, outlook.temper.ceiling) } else { rate }
+  if outlook.beats_held >= beats_before_a_cut { max(rate - 1, 1) } else { rate }
 }

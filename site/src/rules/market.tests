@@ -82,7 +82,7 @@ test "a puddle is sipped until it's gone" {
   var market = Market()
   market.apply(:spill(9, 7))
   market.apply(:sip(0, 9))
-  expect market.puddles.get(9) == 2
+  expect market.puddles.get(9) == 3
   market.apply(:sip(1, 9))
-  expect market.puddles.size == 0 and market.workers[0].crop == 5 and market.workers[1].crop == 2
+  expect market.puddles.size == 0 and market.workers[0].crop == 4 and market.workers[1].crop == 3
 }

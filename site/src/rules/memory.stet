@@ -2,7 +2,7 @@
 import ./terms { Rate, Stop }
 
 const most_notes = 3
-pub const beats_remembered = 12
+pub const beats_remembered = 8
 
 // `age` counts the beats since some ant learned this at first hand. It's passed on with the rest,
 // so that a rumor can't go round for ever.

@@ -26,9 +26,9 @@ test "a stop that pays nothing is no favorite" {
   expect memory_of([Note { stop: :leaf(0), rate: 0 }]).favorite() is none
 }
 
-test "a note lasts twelve beats" {
+test "a note lasts eight beats" {
   var memory = memory_of([Note { stop: :leaf(0), rate: 2 }])
-  for _ in 0..11 { memory.fade() }
+  for _ in 0..7 { memory.fade() }
   expect memory.notes.size == 1
   memory.fade()
   expect memory.notes.is_empty()
