@@ -1,7 +1,9 @@
 // These look in the picture for each kind of thing that the viewer watches.
 import shading { Vec2, vec2 }
 import test_tabs { TestColor }
+import ./life/ants { Ant }
 import ./life/vine
+import ./life/world { World }
 import ./paint/creepers
 import ./paint/syrup { Bead }
 import ./paint/wings { Wings }
@@ -16,6 +18,19 @@ fn flank(visit: Visit, leaf: Int) -> TestColor {
 
 fn on_forewing(wings: Wings) -> Vec2 {
   wings.at + vec2(0.25, 0.45 * wings.spread).rotate(wings.facing) * wings.scale
+}
+
+fn is_near(a: Vec2, b: Vec2, distance: F32) -> Bool { (a - b).length() < distance }
+
+// She's out of the nest, and her head isn't under another ant, a bubble, a drop or a price tag.
+fn is_in_full_view(ant: Ant, twin: World) -> Bool {
+  head = ant.body.at + ant.body.facing
+  beads = twin.droplets.filter_map(droplet => Bead.in_flight(droplet, twin))
+  not is_near(head, vine.nest, 5)
+    and not twin.market.workers[ant.id].is_wavering()
+    and not twin.ants.any(other => other.id != ant.id and is_near(other.body.at, head, 4))
+    and not beads.any(bead => is_near(bead.at, head, 2))
+    and not vine.leaves.any(leaf => is_near(leaf.center - vec2(0, 9.2), head, 3.5))
 }
 
 // Counts the separate patches of some color along a price tag's row.
@@ -37,7 +52,10 @@ test "the vine's leaves and stems stand against the sky" {
     expect is_green(visit.color_on_vine(leaf.place(vec2(10, 0.8))))
   }
 
-  expect is_green(visit.color(vec2(76.5, 82)))
+  clear = vine.joints[8..].filter(
+    joint => visit.twin.ants.all(ant => not is_near(ant.body.at, joint.at, 4))
+  )
+  expect clear.size > 20 and clear[..20].all(joint => is_green(visit.color_on_vine(joint.at)))
   expect visit.color(vec2(112, 3)).b > 180
 }
 
@@ -58,7 +76,7 @@ test "caterpillars wear their tempers' colors, and one is still an egg" {
   expect cream.r > cream.g > cream.b > 150
   expect lilac.b > lilac.r > lilac.g
   egg = visit.twin.caterpillars[5]
-  expect egg.stage == :egg and visit.color_on_vine(egg.at()).b > 180
+  expect egg.stage == :egg and visit.color_on_vine(egg.at()).r > 200
 }
 
 test "a chrysalis turns blue as it ripens, and opens into a cloud of wings" {
@@ -72,15 +90,15 @@ test "a chrysalis turns blue as it ripens, and opens into a cloud of wings" {
   expect cloud.count(it => is_blue(visit.color_on_vine(on_forewing(it)))) >= cloud.size * 4 / 5
 }
 
-test "every ant that's out of the nest is drawn where she stands" {
+test "each ant is drawn where she stands" {
   set_time_limit(3m)
   var visit = Visit()
   visit.pass(2s)
-  out = visit.twin.ants.filter(ant => ant.errand is not :rest(_))
-
-  // A drop or a label may be passing over a few of them.
-  seen = out.count(ant => is_russet(visit.color_on_vine(ant.body.at + ant.body.facing * 0.9)))
-  expect seen >= out.size - 3 > 25
+  in_view = visit.twin.ants.filter(ant => is_in_full_view(ant, visit.twin))
+  expect in_view.size > 10
+  for ant in in_view {
+    expect is_russet(visit.color_on_vine(ant.body.at + ant.body.facing))
+  }
 }
 
 test "drops of syrup fly to the guards" {
@@ -112,6 +130,15 @@ test "a wavering guard has a bubble over her" {
   for ant in wavering {
     expect visit.color_on_vine(ant.body.at + vec2(1.9, -2.1)).b > 230
   }
+}
+
+test "a wild wasp comes by, in yellow and black" {
+  set_time_limit(3m)
+  var visit = Visit()
+  visit.pass(37s)
+  wasp = visit.twin.wasps[0]
+  along = List.filled_by(12, k => visit.color_on_vine(wasp.at - wasp.facing * (1.2 + F32(k) * 0.2)))
+  expect along.any(seen => seen.r > 200 and seen.b < 110) and along.any(seen => seen.g < 90)
 }
 
 test "night falls" {

@@ -2,7 +2,7 @@
 // leaves one is the market's to say.
 import math { tau }
 import random { Rng }
-import shading { Vec2, direction, mix, sin, vec2 }
+import shading { Vec2, direction, mix, sin, smoothstep, vec2 }
 import ../rules/market { Market }
 import ../rules/memory { Note }
 import ../rules/terms { AntId, LeafId, Stop, leaf_count }
@@ -54,12 +54,16 @@ pub fn Ant.new(id: AntId, edit dice: Rng) -> Ant {
 }
 
 pub fn Ant.step(edit self, edit market: Market, around: Surroundings, edit dice: Rng) {
-  if around.now.is_turn(@id) { market.apply(:reflect(@id)) }
+  if around.now.is_turn(@id) {
+    @write_off_crowded_stops(edit market, around)
+    market.apply(:reflect(@id))
+  }
+
   @belly = mix(@belly, F32(market.workers[@id].crop), tick.seconds * 1.5)
 
   is_done = match @errand {
     :travel(stop) => @travel(stop, market.workers[@id], around)
-    :inquire(leaf, wait) => @inquire(around.brood[leaf], wait, edit market)
+    :inquire(leaf, wait) => @inquire(around.brood[leaf], wait, edit market, around)
     :guard => @guard(around.brood, market, around.now)
     :go_home => @go_home(edit market, edit dice)
     :rest(wait) => {
@@ -70,6 +74,15 @@ pub fn Ant.step(edit self, edit market: Market, around: Surroundings, edit dice:
 
   if is_done {
     @errand = @next_errand(market.workers[@id], around, edit dice)
+  }
+}
+
+// A place that others will reach first is no reason to leave a post, or to turn one down.
+fn Ant.write_off_crowded_stops(self, edit market: Market, around: Surroundings) {
+  for note in copy market.workers[@id].memory.notes {
+    if around.is_crowded(note.stop) and @errand != :travel(note.stop) {
+      market.apply(:hear(@id, Note { stop: note.stop, rate: 0 }))
+    }
   }
 }
 
@@ -101,13 +114,20 @@ fn Ant.travel(edit self, stop: Stop, worker: Worker, around: Surroundings) -> Bo
 }
 
 // She walks up to the caterpillar, drums on it for a moment, and hears its offer.
-fn Ant.inquire(edit self, host: Caterpillar, wait: F32, edit market: Market) -> Bool {
+fn Ant.inquire(
+  edit self,
+  host: Caterpillar,
+  wait: F32,
+  edit market: Market,
+  around: Surroundings,
+) -> Bool {
   if not @body.walk_to(vine.leaves[host.leaf].place(vec2(-7, F32(@id % 5) - 2)), leaf_speed) {
     return false
   }
 
   @errand = :inquire(host.leaf, wait - tick.seconds)
   if wait > 0 { return false }
+  @write_off_crowded_stops(edit market, around)
   offer = host.asking_rate(market)
   market.apply(:hear(@id, Note { stop: :leaf(host.leaf), rate: offer }))
   if offer > 0 { market.apply(:approach(@id, host.leaf)) }
@@ -118,11 +138,21 @@ fn Ant.guard(edit self, brood: [Caterpillar], market: Market, now: Tick) -> Bool
   leaf = market.workers[@id].post else return true
   if market.workers[@id].is_wavering() {
     _ = @body.walk_to(vine.joints[@body.joint].at, wavering_speed)
+  } else if brood[leaf].is_hunted() {
+    @face_threat(brood[leaf], @station(brood[leaf], market, now))
   } else if @body.walk_to(@station(brood[leaf], market, now), leaf_speed) {
     @body.turn_to(brood[leaf].at() - @body.at)
   }
 
   false
+}
+
+// She keeps her jaws toward the wasp, and lunges when it comes close.
+fn Ant.face_threat(edit self, host: Caterpillar, station: Vec2) {
+  lunge = smoothstep(7, 3, (host.threat - host.at()).length()) * 0.6
+  if @body.walk_to(station.mix(host.threat, lunge), leaf_speed * (1 + lunge * 2)) {
+    @body.turn_to(host.threat - @body.at)
+  }
 }
 
 // The guards space themselves round their caterpillar, and shift their places now and then.

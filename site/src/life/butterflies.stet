@@ -55,7 +55,7 @@ pub fn Butterfly.step(edit self) -> LeafId? {
   }
 
   // It doesn't leave with the others until its egg is laid.
-  @lifetime = max(@lifetime, @age + 6)
+  @lifetime = max(@lifetime, @age + 9)
   spot = vine.leaves[leaf].center
   if (spot - @at).length() > 2 {
     @fly_to(spot)
@@ -75,10 +75,9 @@ pub fn Butterfly.is_gone(self) -> Bool { @age > @lifetime }
 fn Butterfly.place_in_cloud(self) -> Vec2 {
   journey = @age - @chance * 3.5
   tour = journey * 0.3 + @birthplace.x * 0.7
-  aloft = vec2(80 + sin(tour) * 58, 17 + sin(tour * 2) * 9)
+  aloft = vec2(80 + sin(tour) * 58, 12 + sin(tour * 2) * 7)
   whirl = direction(@chance * 37 * tau + @age * (1.5 - @chance * 0.7))
-  @birthplace.mix(aloft, smoothstep(1, 11, journey))
-    + whirl * (5 + shading.fract(@chance * 13) * 11)
+  @birthplace.mix(aloft, smoothstep(1, 9, journey)) + whirl * (5 + shading.fract(@chance * 13) * 11)
 }
 
 fn Butterfly.fly_to(edit self, goal: Vec2) {

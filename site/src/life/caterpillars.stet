@@ -10,6 +10,7 @@ const ticks_per_mouthful = 20
 const egg_seconds: F32 = 5
 pub const feeding_seconds: F32 = 75
 pub const ripening_seconds: F32 = 14
+const calming_seconds: F32 = 2
 const regrowing_seconds: F32 = 8
 
 // One that has kept less than this has to go on feeding.
@@ -26,7 +27,9 @@ pub data Caterpillar {
   stage: Stage = :egg,
   age: F32 = 0,
   beats_held: Size = 0,
-  last_change: Int = 0,  // This is 1 if its rate last went up, and -1 if it went down.
+  last_change: Int = 0,        // This is 1 if its rate last went up, and -1 if it went down.
+  fright: F32 = 0,             // The seconds until it calms down.
+  threat: Vec2 = Vec2.zero(),  // Where it last saw a wasp.
   length: F32 = 3,
   roamed: F32 = 0,
   eaten: F32 = 0,  // The share of its leaf's edge that has been bitten away.
@@ -34,6 +37,7 @@ pub data Caterpillar {
 
 pub fn Caterpillar.step(edit self, edit market: Market, now: Tick) {
   @age += tick.seconds
+  @fright = max(@fright - tick.seconds, 0)
   match @stage {
     :egg => if @age > egg_seconds { @become(:feeding) }
     :feeding => @feed(edit market, now)
@@ -43,6 +47,10 @@ pub fn Caterpillar.step(edit self, edit market: Market, now: Tick) {
 }
 
 pub fn Caterpillar.become(edit self, stage: Stage) { (@stage, @age) = (stage, 0) }
+
+pub fn Caterpillar.frighten(edit self, wasp: Vec2) { (@fright, @threat) = (calming_seconds, wasp) }
+
+pub fn Caterpillar.is_hunted(self) -> Bool { @stage == :feeding and @fright > 0 }
 
 fn Caterpillar.feed(edit self, edit market: Market, now: Tick) {
   if now.is_turn(@leaf, ticks_per_mouthful) { market.apply(:graze(@leaf)) }
@@ -69,6 +77,7 @@ pub fn Caterpillar.outlook(self, market: Market) -> Outlook {
     temper: @temper,
     steady,
     wavering: market.guards(@leaf) - steady,
+    is_hunted: @is_hunted(),
     beats_held: @beats_held,
   }
 }

@@ -8,6 +8,7 @@ import ./tick { Tick }
 import ./vine
 
 const earshot: F32 = 20
+pub const alarm_earshot: F32 = 32
 const feeler_reach: F32 = 4
 const ticks_between_touches = 20
 
@@ -18,7 +19,8 @@ pub fn spread(edit market: Market, colony: [Ant], brood: [Caterpillar], now: Tic
   for caterpillar in brood {
     if not now.is_turn(caterpillar.leaf) { continue }
     offer = Note { stop: :leaf(caterpillar.leaf), rate: caterpillar.asking_rate(market) }
-    announce(edit market, colony, offer, vine.joints[vine.joint_of(offer.stop)].at, earshot)
+    reach = if caterpillar.is_hunted() { alarm_earshot } else { earshot }
+    announce(edit market, colony, offer, vine.joints[vine.joint_of(offer.stop)].at, reach)
   }
 
   for ant in colony {

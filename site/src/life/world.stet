@@ -1,18 +1,24 @@
 // Everything that lives on the vine. It has nothing on the GPU, so it outlasts the loss of one.
 import random { Rng }
+import shading { Vec2, vec2 }
 import ../rules/haggling { Temper }
 import ../rules/market { Market }
 import ../rules/terms { LeafId, ant_count, leaf_count }
 import ./ants { Ant, Surroundings }
 import ./butterflies { Butterfly }
 import ./caterpillars { Caterpillar }
+import ./day
 import ./generations
 import ./gossip
 import ./tick { Tick }
+import ./vine
 import ./wages { Droplet }
+import ./wasps { Wasp }
 
 // The world runs for this long before it's shown, so that the first guards are at their posts.
 const settling_seconds = 12
+const most_wasps = 10
+const ticks_between_wild_wasps = 45 * tick.per_second
 
 pub type World {
   pub readonly now: Tick = Tick {},
@@ -21,6 +27,7 @@ pub type World {
   pub readonly ants: List<Ant>,
   pub readonly droplets: List<Droplet> = [],
   pub readonly butterflies: List<Butterfly> = [],
+  pub readonly wasps: List<Wasp> = [],
   dice: Rng,
 }
 
@@ -48,10 +55,18 @@ fn founder(leaf: LeafId, edit market: Market) -> Caterpillar {
   }
 }
 
+// Returns false if there are too many about already.
+pub fn World.release_wasp(edit self, at: Vec2) -> ignorable Bool {
+  if @wasps.size >= most_wasps { return false }
+  @wasps.push(Wasp(at, @caterpillars))
+  true
+}
+
 pub fn World.step(edit self) {
   @now.count += 1
   @step_caterpillars()
   @step_ants()
+  @step_wasps()
   generations.step(edit @butterflies, edit @caterpillars, edit @dice)
 }
 
@@ -71,4 +86,16 @@ fn World.step_ants(edit self) {
 
   gossip.spread(edit @market, @ants, @caterpillars, @now)
   wages.pay(edit @market, edit @droplets, @now)
+}
+
+// A few wasps come by themselves, by day, so that guards are always worth something.
+fn World.step_wasps(edit self) {
+  if @now.is_turn(0, ticks_between_wild_wasps) and not day.is_night(@now.time()) {
+    side = F32(@dice.below(2))
+    @release_wasp(vec2(side * vine.garden_size.x, F32(@dice.below(70))))
+  }
+
+  for edit wasp in @wasps { _ = wasp.step(edit @caterpillars, edit @market, edit @dice) }
+
+  @wasps.retain(wasp => not wasp.is_gone())
 }

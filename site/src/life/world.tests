@@ -1,5 +1,3 @@
-import ./vine
-
 fn World.run(edit self, seconds: Size) {
   for _ in 0..seconds * tick.per_second { @step() }
 }
@@ -37,7 +35,7 @@ test "each drop that's paid is seen to fly, and ends up in the nest" {
   expect seen == paid - paid_before and world.market.in_nest > 200
 }
 
-test "left in peace, caterpillars are seldom unguarded, and the pay stays low" {
+test "left to themselves, caterpillars are seldom unguarded, and the pay stays low" {
   var world = World(), seen = 0, unguarded = 0, offered = 0
   for _ in 0..600 {
     world.run(1)
@@ -49,4 +47,21 @@ test "left in peace, caterpillars are seldom unguarded, and the pay stays low" {
   }
 
   expect unguarded < seen / 10 and seen * 11 / 10 < offered < seen * 5 / 2
+}
+
+test "a caterpillar bids up and gains guards while a wasp circles it, and bids down afterward" {
+  var world = World()
+  (rate, guards) = (world.market.purses[4].rate, world.market.guards(4))
+  world.release_wasp(vine.leaves[4].center)
+  world.run(7)
+  bid = world.market.purses[4].rate
+  expect bid >= rate + 2 and world.market.guards(4) > guards
+  world.run(10)
+  expect not world.caterpillars[4].is_hunted() and world.caterpillars[4].stage == :feeding
+  expect world.market.purses[4].rate < bid
+}
+
+test "no more than ten wasps come at once" {
+  var world = World()
+  expect List.filled_by(11, _ => world.release_wasp(vec2(80, 50))).count(came => came) == 10
 }

@@ -14,7 +14,7 @@ table color_of(temper: Temper) -> Rgb {
 }
 
 // These shaders measure in halves of the body's length, which is `scale`, with the head toward x.
-pub data Larva { at: Vec2, facing: Vec2, scale: F32, color: Rgb, crawl: F32 }
+pub data Larva { at: Vec2, facing: Vec2, scale: F32, color: Rgb, crawl: F32, fright: F32 }
 
 const reach = vec2(1.6, 1)
 const segments = 9
@@ -28,6 +28,7 @@ pub fn Larva.of(it: Caterpillar) -> Larva {
     scale: it.length / 2,
     color: color_of(it.temper),
     crawl,
+    fright: min(it.fright, 1),
   }
 }
 
@@ -43,7 +44,7 @@ pub Larva is Figure {
       paint = @coat_segment(paint, at, F32(k) / F32(segments - 1), air)
     }
 
-    air.lit(@coat_head(paint, at, air), glow: 0.22)
+    air.lit(@coat_tentacles(@coat_head(paint, at, air), at, air), glow: 0.3)
   }
 }
 
@@ -67,6 +68,17 @@ fn Larva.coat_head(self, under: Rgba, at: Vec2, air: Air) -> Rgba {
   paint = coat(paint, skin, air.cover(oval(face, vec2(0.19, 0.22)) * @scale))
   paint = coat(paint, ink, air.cover((eye.length() - 0.052) * @scale))
   coat(paint, white, air.cover(((eye - vec2(0.014, 0.014)).length() - 0.014) * @scale))
+}
+
+// A frightened caterpillar puts out two tufted tentacles near its tail, to call for ants.
+fn Larva.coat_tentacles(self, under: Rgba, at: Vec2, air: Air) -> Rgba {
+  if @fright == 0 { return under }
+  root = vec2(-0.68, 0.14)
+  tip = root + vec2(-0.3, 0.4 + sin(air.time * 11) * 0.07) * @fright
+  from_tip = mirrored(at) - tip
+  tuft = from_tip.length() - (0.1 + cos(from_tip.y.atan2(from_tip.x) * 9) * 0.03) * @fright
+  stalk = coat(under, white, air.cover(limb(mirrored(at), root, tip, 0.04, 0.025) * @scale))
+  coat(stalk, rgb(1, 0.2, 0.25), air.cover(tuft * @scale))
 }
 
 // `ripeness` runs from 0 to 1, as the blue of the wings begins to show through.

@@ -18,6 +18,7 @@ import ./meadow
 import ./stems
 import ./syrup { Bead }
 import ./tags { PriceTag, Query }
+import ./wasps { WaspFigure }
 import ./wings { Wings }
 
 // The meadow has one pixel for this many of the screen's, each way.
@@ -60,8 +61,8 @@ pub fn Scenery.draw(self, canvas: HTMLCanvasElement, world: World, view: Camera2
     draw_brood(edit pass, world.caterpillars, air)
     draw(edit pass, world.ants.map(AntFigure.of), air)
     draw(edit pass, world.droplets.filter_map(droplet => Bead.in_flight(droplet, world)), air)
+    draw_fliers(edit pass, world, air)
     draw_labels(edit pass, world, air)
-    draw(edit pass, world.butterflies.map(Wings.of), air)
   })
 }
 
@@ -85,4 +86,10 @@ fn draw_labels(edit pass: RenderPass, world: World, air: Air) {
   wavering = world.ants.filter(ant => world.market.workers[ant.id].is_wavering())
   draw(edit pass, feeding.map(it => PriceTag.of(it, world.market)), air)
   draw(edit pass, wavering.map(Query.over), air)
+}
+
+fn draw_fliers(edit pass: RenderPass, world: World, air: Air) {
+  draw(edit pass, world.butterflies.map(Wings.of), air)
+  draw(edit pass, world.wasps.filter_map(wasps.prize_of), air)
+  draw(edit pass, world.wasps.map(WaspFigure.of), air)
 }

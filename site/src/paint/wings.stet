@@ -14,7 +14,7 @@ const ink = rgb(0.01, 0.015, 0.06)
 
 // It grows as it comes out, and dwindles as it flies off into the distance.
 pub fn Wings.of(it: Butterfly) -> Wings {
-  presence = smoothstep(0, 0.6, it.age) * smoothstep(0, 4, it.lifetime - it.age)
+  presence = smoothstep(0, 0.6, it.age) * smoothstep(0, 14, it.lifetime - it.age).sqrt()
   beat = if it.perched > 0 { it.perched * 4 } else { it.age * (13 + it.chance * 6) }
   Wings {
     at: it.at,

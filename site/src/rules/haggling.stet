@@ -12,6 +12,7 @@ pub table Temper | label: Str | usual_guards: Size | ceiling: Rate {
 const extra_guards_for_wasps = 2
 const beats_before_advertising = 4
 const beats_before_a_cut = 5
+const beats_before_calming = 2
 
 // All tempers advertise up to the same rate. If one could outbid the rest for good, every ant would
 // hold out for its few places.
@@ -68,5 +69,7 @@ pub fn next_rate(rate: Rate, outlook: Outlook) -> Rate {
     return if is_due { min(rate + 1, top_advertised_rate) } else { rate }
   }
 
-  if outlook.beats_held >= beats_before_a_cut { max(rate - 1, 1) } else { rate }
+  // A bid that was made in a panic is taken back sooner.
+  wait = if rate > top_advertised_rate { beats_before_calming } else { beats_before_a_cut }
+  if outlook.beats_held >= wait { max(rate - 1, 1) } else { rate }
 }

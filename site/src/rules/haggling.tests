@@ -11,7 +11,7 @@ test "a spare guard is let go" {
 test "only a wasp makes a caterpillar bid past its ceiling, and it comes down afterward" {
   expect next_rate(3, Outlook { temper: :thrifty, steady: 0, wavering: 1 }) == 3
   expect next_rate(3, Outlook { temper: :thrifty, steady: 2, is_hunted: true }) == 4
-  expect next_rate(6, Outlook { temper: :thrifty, steady: 0, beats_held: 5 }) == 5
+  expect next_rate(6, Outlook { temper: :thrifty, steady: 0, beats_held: 2 }) == 5
 }
 
 test "a well guarded caterpillar waits five beats between cuts, and stops at one drop" {

@@ -1,0 +1,127 @@
+// Wasps, which circle a caterpillar for long enough that it can hire help, and then dive at it.
+import random { Rng }
+import shading { Vec2, direction, sign, sin, vec2 }
+import ../rules/market { Market }
+import ../rules/terms { LeafId }
+import ./caterpillars { Caterpillar }
+import ./events { Event }
+import ./tick
+
+const alarming_distance: F32 = 16
+const circle_radius: F32 = 9.5
+const circling_seconds: F32 = 7
+const reeling_seconds: F32 = 1.4
+
+// Guards who have begun to walk away don't count.
+pub table chance_of_catch(steady_guards: Size) -> F64 {
+  0    => 1.0
+  1    => 0.6
+  2    => 0.25
+  3    => 0.08
+  else => 0.0
+}
+
+pub type Intent = stalk(LeafId) | dive(LeafId) | reel(LeafId) | leave
+
+// `timer` counts the seconds spent on her intent, and `prize` is what she's carrying off.
+pub data Wasp {
+  at: Vec2,
+  velocity: Vec2 = Vec2.zero(),
+  facing: Vec2 = vec2(0, 1),
+  intent: Intent = :leave,
+  timer: F32 = 0,
+  age: F32 = 0,
+  dives_left: Int = 3,
+  prize: Caterpillar? = none,
+}
+
+// She begins with the nearest caterpillar, however well it's guarded.
+pub fn Wasp.new(at: Vec2, brood: [Caterpillar]) -> Wasp {
+  nearest = brood.filter(it => it.stage == :feeding).min_by(it => (it.at() - at).length())
+  Wasp { at, intent: if nearest is some(prey) { :stalk(prey.leaf) } else { :leave } }
+}
+
+pub fn Wasp.is_gone(self) -> Bool { @intent == :leave and @timer > 6 }
+
+pub fn Wasp.step(
+  edit self,
+  edit brood: [Caterpillar],
+  edit market: Market,
+  edit dice: Rng,
+) -> Event? {
+  (@timer, @age) = (@timer + tick.seconds, @age + tick.seconds)
+  if @intent != :leave { @frighten(edit brood) }
+
+  match @intent {
+    :stalk(leaf) | :dive(leaf) if brood[leaf].stage != :feeding => @move_on(leaf, brood, market)
+    :stalk(leaf) => @stalk(brood[leaf])
+    :dive(leaf) => {
+      @fly_to(brood[leaf].at(), 45)
+      if (brood[leaf].at() - @at).length() < 2.5 {
+        return @strike(edit brood[leaf], edit market, edit dice)
+      }
+    }
+    :reel(leaf) => {
+      @fly_to(@at, 0)
+      @facing = @facing.rotate(direction(0.3 * (1 - @timer / reeling_seconds)))
+      if @timer > reeling_seconds { @move_on(leaf, brood, market) }
+    }
+    :leave => @fly_to(vec2(@at.x + sign(@at.x - 80) * 30, @at.y - 50), 20)
+  }
+
+  none
+}
+
+fn Wasp.decide(edit self, intent: Intent) { (@intent, @timer) = (intent, 0) }
+
+fn Wasp.frighten(self, edit brood: [Caterpillar]) {
+  for edit caterpillar in brood {
+    if (caterpillar.at() - @at).length() < alarming_distance { caterpillar.frighten(@at) }
+  }
+}
+
+fn Wasp.stalk(edit self, prey: Caterpillar) {
+  from_prey = @at - prey.at()
+
+  // The count only starts once the caterpillar has had the chance to notice her.
+  if from_prey.length() > alarming_distance { @timer = 0 }
+  outward = from_prey.normalize() else vec2(0, -1)
+  radius = circle_radius + sin(@age * 2.3) * 2
+  @fly_to(prey.at() + outward.rotate(direction(0.5)) * radius, 26)
+  if @timer > circling_seconds { @decide(:dive(prey.leaf)) }
+}
+
+fn Wasp.strike(edit self, edit prey: Caterpillar, edit market: Market, edit dice: Rng) -> Event {
+  guards = market.steady_guards(prey.leaf)
+  @dives_left -= 1
+  if not dice.chance(chance_of_catch(guards)) {
+    @velocity = @velocity.normalize_or_zero() * -42
+    @decide(:reel(prey.leaf))
+    return Event { who: prey, outcome: :defended(guards) }
+  }
+
+  @prize = prey
+  @decide(:leave)
+  market.apply(:end(prey.leaf, :taken))
+  prey.become(:gone)
+  Event { who: prey, outcome: :taken(guards) }
+}
+
+// She has learned something, so now she'll fly farther for a caterpillar with fewer guards.
+fn Wasp.move_on(edit self, tried: LeafId, brood: [Caterpillar], market: Market) {
+  easiest = brood
+    .filter(it => it.stage == :feeding and it.leaf != tried)
+    .min_by(it => (it.at() - @at).length() + F32(market.steady_guards(it.leaf)) * 25)
+  @decide(if easiest is some(prey) and @dives_left > 0 { :stalk(prey.leaf) } else { :leave })
+}
+
+fn Wasp.fly_to(edit self, goal: Vec2, top_speed: F32) {
+  gap = goal - @at
+  wanted =
+    gap.normalize_or_zero() * min(gap.length() * top_speed * 0.13 + top_speed * 0.1, top_speed)
+  @velocity = @velocity.mix(wanted, tick.seconds * 5)
+  @at += @velocity * tick.seconds
+  if top_speed > 0 {
+    @facing = (@facing + @velocity * 0.02).normalize() else @facing
+  }
+}

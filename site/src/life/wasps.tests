@@ -1,0 +1,59 @@
+import ../rules/terms { leaf_count }
+
+// Only leaf 3 has a caterpillar, with a reserve of 50 and this many guards.
+data Hunt { wasp: Wasp, brood: List<Caterpillar>, market: Market, events: List<Event> = [] }
+
+fn Hunt.new(guards: Size, stage: caterpillars.Stage = :feeding) -> Hunt {
+  brood = List.filled_by(leaf_count, leaf => Caterpillar {
+    leaf,
+    number: leaf,
+    temper: :steady,
+    stage: if leaf == 3 { stage } else { :gone },
+  })
+
+  var market = Market()
+  for _ in 0..50 { market.apply(:graze(3)) }
+  market.apply(:offer(3, 1))
+  for ant in 0..guards { market.apply(:approach(ant, 3)) }
+  Hunt { wasp: Wasp(brood[3].at(), brood), brood, market }
+}
+
+fn Hunt.run(edit self, seconds: Size, seed: Int = 1) {
+  var dice = random.new(seed)
+  for _ in 0..seconds * tick.per_second {
+    if @wasp.step(edit @brood, edit @market, edit dice) is some(event) { @events.push(event) }
+  }
+}
+
+test "a wasp gives seven seconds' warning, and then carries off an unguarded caterpillar" {
+  var hunt = Hunt(0)
+  hunt.run(7)
+  expect hunt.brood[3].is_hunted() and hunt.events.is_empty()
+  hunt.run(9)
+  expect hunt.events.map(event => event.outcome) == [:taken(0)]
+  expect hunt.brood[3].stage == :gone and hunt.market.in_wasps == 50 and hunt.wasp.is_gone()
+}
+
+test "four guards always drive her off" (seed: u8) {
+  var hunt = Hunt(4)
+  hunt.run(20, seed: seed)
+  expect hunt.events.map(event => event.outcome) == [:defended(4)]
+  expect hunt.market.purses[3].reserve == 50 and hunt.wasp.is_gone()
+}
+
+test "guards who are walking away are no defense" {
+  var hunt = Hunt(4)
+  hunt.market.apply(:offer(3, 0))
+  for ant in 0..4 { hunt.market.apply(:reflect(ant)) }
+  hunt.run(10)
+  expect hunt.events.map(event => event.outcome) == [:taken(0)]
+}
+
+test "a chrysalis is safe, even one that was sealed while she circled" {
+  var sealed = Hunt(0, stage: :chrysalis), sealing = Hunt(0)
+  sealed.run(20)
+  sealing.run(6)
+  sealing.brood[3].become(:chrysalis)
+  sealing.run(20)
+  expect sealed.events.is_empty() and sealing.events.is_empty() and sealing.wasp.is_gone()
+}
