@@ -3,13 +3,15 @@
 import math { tau }
 import random { Rng }
 import shading { Vec2, direction, mix, sin, smoothstep, vec2 }
-import ../rules/market { Market }
+import ../rules/market { Market, puddle_rate }
 import ../rules/memory { Note }
 import ../rules/terms { AntId, LeafId, Stop, leaf_count }
 import ../rules/worker { Worker }
 import ./caterpillars { Caterpillar }
+import ./spills
 import ./tick { Tick }
 import ./vine
+import ./wages
 import ./walking { Walker }
 
 const running_speed: F32 = 13
@@ -23,7 +25,13 @@ const heavy_load = 12
 const long_queue = 3
 
 // The numbers are seconds still to wait.
-pub type Errand = travel(Stop) | inquire(LeafId, wait: F32) | guard | go_home | rest(wait: F32)
+pub type Errand =
+  | travel(Stop)
+  | inquire(LeafId, wait: F32)
+  | guard
+  | drink(joint: Int)
+  | go_home
+  | rest(wait: F32)
 
 // `belly` follows the drops in her crop, smoothly.
 pub data Ant { id: AntId, body: Walker, errand: Errand, belly: F32 = 0 }
@@ -65,6 +73,7 @@ pub fn Ant.step(edit self, edit market: Market, around: Surroundings, edit dice:
     :travel(stop) => @travel(stop, market.workers[@id], around)
     :inquire(leaf, wait) => @inquire(around.brood[leaf], wait, edit market, around)
     :guard => @guard(around.brood, market, around.now)
+    :drink(joint) => @drink(joint, edit market, around.now)
     :go_home => @go_home(edit market, edit dice)
     :rest(wait) => {
       @errand = :rest(wait - tick.seconds)
@@ -108,8 +117,11 @@ fn Ant.travel(edit self, stop: Stop, worker: Worker, around: Surroundings) -> Bo
 
   // Some ants are quicker than others, which keeps them from marching in step.
   if not @body.follow_vine(vine.joint_of(stop), running_speed + F32(@id % 5) * 0.6) { return false }
-  :leaf(leaf) = stop else return true
-  @errand = :inquire(leaf, 0.6)
+  @errand = match stop {
+    :leaf(leaf) => :inquire(leaf, 0.6)
+    :puddle(joint) => :drink(joint)
+  }
+
   false
 }
 
@@ -161,6 +173,22 @@ fn Ant.station(self, host: Caterpillar, market: Market, now: Tick) -> Vec2 {
   shift = sin(F32((now.count + @id * 53) / 200 % 1000) * 2.4) * 0.45
   angle = (F32(rank) / F32(market.guards(host.leaf)) + 0.25) * tau + shift
   host.at() + (direction(angle) * vec2(host.length / 2 + 2.2, 4.1)).rotate(host.facing())
+}
+
+// A puddle pays on the same days that a caterpillar would, so their rates can be compared.
+fn Ant.drink(edit self, joint: Int, edit market: Market, now: Tick) -> Bool {
+  drops = market.puddles.get(joint) else {
+    market.apply(:hear(@id, Note { stop: :puddle(joint), rate: 0 }))
+    return true
+  }
+
+  middle = vine.joints[joint].at
+  rim = middle + direction(F32(@id) * 2.4) * (spills.radius_for(drops) + 0.7)
+  if @body.walk_to(rim, leaf_speed) { @body.turn_to(middle - @body.at) }
+  if wages.is_payday(@id, now) { market.apply(:sip(@id, joint)) }
+
+  worker = market.workers[@id]
+  worker.is_full() or worker.memory.knows_better(:puddle(joint), puddle_rate)
 }
 
 fn Ant.go_home(edit self, edit market: Market, edit dice: Rng) -> Bool {

@@ -1,6 +1,7 @@
-// How word of the pay gets about: caterpillars call through the stems, and ants touch feelers.
+// How word of the pay gets about: caterpillars call through the stems, sugar smells, and ants
+// touch feelers.
 import shading { Vec2 }
-import ../rules/market { Market }
+import ../rules/market { Market, puddle_rate }
 import ../rules/memory { Note }
 import ./ants { Ant }
 import ./caterpillars { Caterpillar }
@@ -9,6 +10,7 @@ import ./vine
 
 const earshot: F32 = 20
 pub const alarm_earshot: F32 = 32
+pub const scent_reach: F32 = 34
 const feeler_reach: F32 = 4
 const ticks_between_touches = 20
 
@@ -17,18 +19,31 @@ const fresh_beats = 3
 
 pub fn spread(edit market: Market, colony: [Ant], brood: [Caterpillar], now: Tick) {
   for caterpillar in brood {
-    if not now.is_turn(caterpillar.leaf) { continue }
-    offer = Note { stop: :leaf(caterpillar.leaf), rate: caterpillar.asking_rate(market) }
-    reach = if caterpillar.is_hunted() { alarm_earshot } else { earshot }
-    announce(edit market, colony, offer, vine.joints[vine.joint_of(offer.stop)].at, reach)
+    if now.is_turn(caterpillar.leaf) { call(edit market, colony, caterpillar) }
+  }
+
+  for joint in market.puddles.keys() {
+    scent = Note { stop: :puddle(joint), rate: puddle_rate }
+    if now.is_turn(joint) {
+      announce(edit market, colony, scent, vine.joints[joint].at, scent_reach)
+    }
   }
 
   for ant in colony {
-    if not now.is_turn(ant.id, ticks_between_touches) { continue }
-    tip = market.workers[ant.id].memory.favorite() else continue
-    if tip.age < fresh_beats {
-      announce(edit market, colony, tip, ant.body.at, feeler_reach)
-    }
+    if now.is_turn(ant.id, ticks_between_touches) { pass_on_tip(edit market, colony, ant) }
+  }
+}
+
+fn call(edit market: Market, colony: [Ant], caller: Caterpillar) {
+  offer = Note { stop: :leaf(caller.leaf), rate: caller.asking_rate(market) }
+  reach = if caller.is_hunted() { alarm_earshot } else { earshot }
+  announce(edit market, colony, offer, vine.joints[vine.joint_of(offer.stop)].at, reach)
+}
+
+fn pass_on_tip(edit market: Market, colony: [Ant], teller: Ant) {
+  tip = market.workers[teller.id].memory.favorite() else return
+  if tip.age < fresh_beats {
+    announce(edit market, colony, tip, teller.body.at, feeler_reach)
   }
 }
 

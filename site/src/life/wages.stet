@@ -10,12 +10,14 @@ const flight_seconds: F32 = 0.8
 // runs from 0 to 1, and is negative while it waits behind the drops before it.
 pub data Droplet { from: LeafId, to: AntId, progress: F32 }
 
+pub fn is_payday(ant: AntId, now: Tick) -> Bool { now.is_turn(ant, ticks_between_paydays) }
+
 pub fn pay(edit market: Market, edit droplets: List<Droplet>, now: Tick) {
   for edit droplet in droplets { droplet.progress += tick.seconds / flight_seconds }
 
   droplets.retain(droplet => droplet.progress < 1)
   for ant in 0..ant_count {
-    if not now.is_turn(ant, ticks_between_paydays) { continue }
+    if not is_payday(ant, now) { continue }
     leaf = market.workers[ant].post else continue
     before = market.workers[ant].crop
     market.apply(:pay(ant))

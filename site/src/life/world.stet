@@ -10,6 +10,7 @@ import ./caterpillars { Caterpillar }
 import ./day
 import ./generations
 import ./gossip
+import ./spills { Puddle }
 import ./tick { Tick }
 import ./vine
 import ./wages { Droplet }
@@ -28,6 +29,7 @@ pub type World {
   pub readonly droplets: List<Droplet> = [],
   pub readonly butterflies: List<Butterfly> = [],
   pub readonly wasps: List<Wasp> = [],
+  pub readonly puddles: List<Puddle> = [],
   dice: Rng,
 }
 
@@ -62,11 +64,17 @@ pub fn World.release_wasp(edit self, at: Vec2) -> ignorable Bool {
   true
 }
 
+// Returns false if the vine can hold no more.
+pub fn World.spill_sugar(edit self, at: Vec2) -> ignorable Bool {
+  spills.pour(edit @puddles, edit @market, at)
+}
+
 pub fn World.step(edit self) {
   @now.count += 1
   @step_caterpillars()
   @step_ants()
   @step_wasps()
+  spills.step(edit @puddles, @market)
   generations.step(edit @butterflies, edit @caterpillars, edit @dice)
 }
 

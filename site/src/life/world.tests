@@ -1,3 +1,5 @@
+import ../rules/worker { Worker }
+
 fn World.run(edit self, seconds: Size) {
   for _ in 0..seconds * tick.per_second { @step() }
 }
@@ -64,4 +66,21 @@ test "a caterpillar bids up and gains guards while a wasp circles it, and bids d
 test "no more than ten wasps come at once" {
   var world = World()
   expect List.filled_by(11, _ => world.release_wasp(vec2(80, 50))).count(came => came) == 10
+}
+
+fn World.wavering(self) -> Int { @market.workers.count(Worker.is_wavering) }
+
+fn World.pay_on_the_left(self) -> Int { [1, 4, 6, 7].sum(leaf => Int(@market.purses[leaf].rate)) }
+
+test "spilled sugar tempts guards, drives up the pay nearby, and is carried home" {
+  var sweet = World(), plain = World()
+  sweet.spill_sugar(vec2(45, 61))
+  sweet.run(1)
+  plain.run(1)
+  expect sweet.wavering() >= plain.wavering() + 4
+  sweet.run(5)
+  plain.run(5)
+  expect sweet.pay_on_the_left() >= plain.pay_on_the_left() + 4
+  sweet.run(54)
+  expect sweet.puddles.is_empty() and sweet.market.puddles.size == 0 and sweet.market.in_nest > 240
 }

@@ -16,7 +16,7 @@ import ./ground { Ground }
 import ./larvae { Chrysalis, Egg, Larva }
 import ./meadow
 import ./stems
-import ./syrup { Bead }
+import ./syrup { Bead, Glob }
 import ./tags { PriceTag, Query }
 import ./wasps { WaspFigure }
 import ./wings { Wings }
@@ -59,8 +59,7 @@ pub fn Scenery.draw(self, canvas: HTMLCanvasElement, world: World, view: Camera2
     pass.fill(pixel => pixel.sample(backdrop, pixel.uv).rgb())
     @draw_vine(edit pass, world, air)
     draw_brood(edit pass, world.caterpillars, air)
-    draw(edit pass, world.ants.map(AntFigure.of), air)
-    draw(edit pass, world.droplets.filter_map(droplet => Bead.in_flight(droplet, world)), air)
+    draw_trade(edit pass, world, air)
     draw_fliers(edit pass, world, air)
     draw_labels(edit pass, world, air)
   })
@@ -79,6 +78,13 @@ fn draw_brood(edit pass: RenderPass, brood: [Caterpillar], air: Air) {
   draw(edit pass, brood.filter(it => it.stage == :egg).map(Egg.of), air)
   draw(edit pass, brood.filter(it => it.stage == :feeding).map(Larva.of), air)
   draw(edit pass, brood.filter(it => it.stage == :chrysalis).map(Chrysalis.of), air)
+}
+
+fn draw_trade(edit pass: RenderPass, world: World, air: Air) {
+  wages = world.droplets.filter_map(droplet => Bead.in_flight(droplet, world))
+  draw(edit pass, world.puddles.map(Glob.of), air)
+  draw(edit pass, world.ants.map(AntFigure.of), air)
+  draw(edit pass, wages + world.puddles.flat_map(syrup.pouring), air)
 }
 
 fn draw_labels(edit pass: RenderPass, world: World, air: Air) {
