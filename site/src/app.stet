@@ -1,62 +1,23 @@
-// The page: it steps the world 60 times a second, and draws it on each frame.
-import browser
-import gpu
-import graphics
-import shading { Camera2d, vec2 }
-import ./life/tick
-import ./life/vine
-import ./life/world { World }
-import ./paint/scene { Scenery }
-
-const step_seconds = 1.0 / F64(tick.per_second)
-
-var screen: HTMLCanvasElement? = none
-var has_gpu: Bool? = none
-var world = World()
-
-// A browser may take its GPU away, as after a long sleep, and then have none for a while.
-task find_gpu {
-  loop {
-    @has_gpu = await gpu.start()
-    if @has_gpu == true {
-      await gpu.lost()
-      @has_gpu = none
-    }
-
-    await sleep(2s)
-  }
-}
-
-task play {
-  run while @has_gpu == true and @screen is some(canvas)
-
-  scenery = Scenery()
-  var last_frame = await Window.next_frame(), unspent = step_seconds / 4.0
-  loop {
-    now = await Window.next_frame()
-
-    // Steps are all the same length. A hidden tab gets no frames, so the gap is limited.
-    unspent += min((now - last_frame) / 1000.0, 0.25)
-    last_frame = now
-    while unspent >= step_seconds {
-      @world.step()
-      unspent -= step_seconds
-    }
-
-    graphics.resize_to_display(canvas)
-    window = vec2(F32(canvas.width), F32(canvas.height))
-    size = window * (vine.garden_size / window).max_abs_component()
-    scenery.draw(canvas, @world, Camera2d { top_left: (vine.garden_size - size) / 2, size })
-  }
-}
+// The page. Its rules are in rules/, its creatures in life/, its shaders in paint/, and its state
+// and panels in page/.
+import widgets/shortcuts
+import widgets/toasts
+import widgets/tooltips
+import ./page/stage { Stage }
+import ./page/toolbar { Toolbar }
 
 view Page() {
-  <main>
-    <canvas
-      role="img"
-      aria-label="A sprawling vine, where caterpillars pay ants in syrup to guard them from wasps."
-      on.mount={@screen = element}
-    ></canvas>
-    if @has_gpu == false { <p>"This page needs WebGPU."</p> }
+  var listener = shortcuts.Listener()
+
+  <main
+    class="dark"
+    on.keydown={
+      if @listener.press(event, toolbar.commands) is some(action) { toolbar.perform(action) }
+    }
+  >
+    <Stage/>
+    <Toolbar/>
+    <toasts.ToastList/>
+    <tooltips.Tooltips/>
   </main>
 }

@@ -1,6 +1,7 @@
 import shading { vec2 }
-import test_tabs { open_tab, wait }
-import ./tabs { Visit, is_green }
+import test_tabs { css, open_tab, wait }
+import ./life/vine
+import ./tabs { Visit, is_gold, is_green, is_soil }
 
 with test_tabs
 
@@ -16,4 +17,69 @@ test "a browser without WebGPU is told so" {
   tab = open_tab("/")
   wait(100ms)
   expect tab.is_visible("This page needs WebGPU.")
+}
+
+test "a tap brings a wasp, which circles the nearest caterpillar" {
+  set_time_limit(3m)
+  var visit = Visit()
+  expect visit.tab.is_visible("Tap near a caterpillar, and watch its price climb.")
+  visit.tap(vec2(110, 30))
+  visit.twin.release_wasp(vec2(110, 30))
+  visit.pass(3s)
+  expect visit.shows_wasp(visit.twin.wasps[0])
+}
+
+test "with the sugar tool, a tap leaves a puddle on the stem" {
+  set_time_limit(3m)
+  var visit = Visit()
+  visit.tab.click("Sugar")
+  expect visit.tab.is_visible("Tap a stem to tempt the guards away.")
+  visit.tap(vec2(100, 44))
+  visit.twin.spill_sugar(vec2(100, 44))
+  beside_stem = visit.twin.puddles[0].at() + vec2(1.5, 0.5)
+  expect not is_gold(visit.color_on_vine(beside_stem))
+  visit.pass(1s)
+  expect is_gold(visit.color_on_vine(beside_stem))
+}
+
+test "the wheel zooms in, and a drag pans" {
+  set_time_limit(3m)
+  visit = Visit()
+  expect is_soil(visit.color(vec2(80, 98)))
+  visit.tab.point_at(css("canvas"), 300.0, 60.0)
+  visit.tab.scroll_by(css("canvas"), 0.0, -300.0)
+  wait(250ms)
+  expect not is_soil(visit.color(vec2(80, 98)))
+
+  visit.tab.point_at(css("canvas"), 600.0, 550.0)
+  visit.tab.pointer_down()
+  visit.tab.point_at(css("canvas"), 600.0, 20.0)
+  visit.tab.pointer_up()
+  wait(250ms)
+  expect is_soil(visit.color(vec2(80, 98)))
+}
+
+test "the keys choose tools, and an eleventh wasp is refused" {
+  tab = open_tab("/")
+  tab.press("s")
+  expect tab.attribute("Sugar", "aria-pressed") == "true"
+  tab.press("w")
+  for _ in 0..10 { tab.press_in(css("canvas"), "enter") }
+  expect not tab.is_visible("That's enough wasps for now.")
+  tab.press_in(css("canvas"), "enter")
+  expect tab.is_visible("That's enough wasps for now.")
+}
+
+test "the world stops while it's paused, and runs three times as fast on request" {
+  set_time_limit(3m)
+  var visit = Visit()
+  visit.tap(vec2(110, 30))
+  visit.twin.release_wasp(vec2(110, 30))
+  visit.tab.click("Pause")
+  wait(1s)
+  visit.tab.click("Pause")
+  visit.tab.click("Go faster")
+  visit.pass(1s)
+  for _ in 0..120 { visit.twin.step() }
+  expect visit.shows_wasp(visit.twin.wasps[0])
 }

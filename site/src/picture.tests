@@ -136,9 +136,7 @@ test "a wild wasp comes by, in yellow and black" {
   set_time_limit(3m)
   var visit = Visit()
   visit.pass(37s)
-  wasp = visit.twin.wasps[0]
-  along = List.filled_by(12, k => visit.color_on_vine(wasp.at - wasp.facing * (1.2 + F32(k) * 0.2)))
-  expect along.any(seen => seen.r > 200 and seen.b < 110) and along.any(seen => seen.g < 90)
+  expect visit.shows_wasp(visit.twin.wasps[0])
 }
 
 test "night falls" {

@@ -3,6 +3,7 @@ import shading { Camera2d, Vec2 }
 import test_tabs { BrowserTab, TestColor, css, open_blank_tab, wait }
 import ./life/tick
 import ./life/vine
+import ./life/wasps { Wasp }
 import ./life/world { World }
 import ./paint/air { Air }
 
@@ -37,6 +38,12 @@ pub fn Visit.pass(edit self, time: Duration) {
   for _ in 0..time.ms() * tick.per_second / 1000 { @twin.step() }
 }
 
+pub fn Visit.tap(self, at: Vec2) {
+  @tab.point_at(css("canvas"), F64(at.x) * scale, F64(at.y) * scale)
+  @tab.pointer_down()
+  @tab.pointer_up()
+}
+
 // The color at a fixed place in the garden.
 pub fn Visit.color(self, at: Vec2) -> TestColor {
   @tab.color_at(css("canvas"), F64(at.x) * scale, F64(at.y) * scale)
@@ -52,8 +59,14 @@ pub fn is_green(seen: TestColor) -> Bool { seen.g > Int(seen.r) + 25 and seen.g 
 
 pub fn is_blue(seen: TestColor) -> Bool { seen.b > Int(seen.r) + 60 and seen.b > 170 }
 
-pub fn is_gold(seen: TestColor) -> Bool {
-  seen.r > 220 and seen.g > 150 and Int(seen.b) + 50 < seen.g
-}
+pub fn is_gold(seen: TestColor) -> Bool { seen.r > 220 and seen.g > 150 and seen.b < 130 }
 
 pub fn is_russet(seen: TestColor) -> Bool { seen.r > Int(seen.g) + 40 and seen.g < 150 }
+
+// Whether the wasp's abdomen shows both yellow and black.
+pub fn Visit.shows_wasp(self, wasp: Wasp) -> Bool {
+  along = List.filled_by(12, k => @color_on_vine(wasp.at - wasp.facing * (1.2 + F32(k) * 0.2)))
+  along.any(seen => seen.r > 200 and seen.b < 110) and along.any(seen => seen.g < 90)
+}
+
+pub fn is_soil(seen: TestColor) -> Bool { 160 > seen.r > seen.g > seen.b }

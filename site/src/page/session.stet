@@ -1,0 +1,57 @@
+// The page's state: the world, and what the viewer is doing with it.
+import shading { Vec2 }
+import extra/gestures { Motion }
+import widgets/toasts
+import ../life/tick
+import ../life/world { World }
+import ./camera { Camera }
+
+pub type Tool = wasp | sugar
+
+const tick_seconds = 1.0 / F64(tick.per_second)
+const fast_speed = 3.0
+
+pub var world = World()
+pub var camera = fit_window()
+pub var tool = Tool.wasp
+pub var is_paused = false
+pub var is_fast = false
+
+// This starts part of the way to a tick, so that rounding doesn't make the steps uneven.
+var unspent_seconds = tick_seconds / 4.0
+
+fn fit_window() -> Camera {
+  (width, height) = Window.size()
+  Camera(F64(width), F64(height))
+}
+
+// Takes as many ticks as fit in the time since the last frame.
+pub fn advance(seconds: F64) {
+  (width, height) = Window.size()
+  @camera.resize(F64(width), F64(height))
+  if @is_paused { return }
+
+  // A hidden tab gets no frames, so the gap is limited.
+  @unspent_seconds += min(seconds, 0.25) * (if @is_fast { fast_speed } else { 1.0 })
+  while @unspent_seconds >= tick_seconds {
+    @world.step()
+    @unspent_seconds -= tick_seconds
+  }
+}
+
+pub fn choose(chosen: Tool) { @tool = chosen }
+
+pub fn toggle_pause() { @is_paused = not @is_paused }
+
+pub fn toggle_speed() { @is_fast = not @is_fast }
+
+pub fn move_camera(motion: Motion) { @camera.follow(motion) }
+
+pub fn use_tool(at: Vec2) {
+  match @tool {
+    :wasp => if not @world.release_wasp(at) { toasts.show("That's enough wasps for now.") }
+    :sugar => if not @world.spill_sugar(at) {
+      toasts.show("Let the ants drink some of that first.")
+    }
+  }
+}

@@ -1,0 +1,60 @@
+// The viewer's tools, and their keys.
+import icons { Icon }
+import widgets/shortcuts { Command }
+import ./session { Tool }
+
+pub type Action = choose(Tool) | pause | hurry
+
+pub const commands: List<Command<Action>> = [
+  Command { id: :choose(:wasp), label: "Bring wasps", keys: "w" },
+  Command { id: :choose(:sugar), label: "Spill sugar", keys: "s" },
+  Command { id: :pause, label: "Pause", keys: "p" },
+  Command { id: :hurry, label: "Go faster", keys: "f" },
+]
+
+table hint_for(tool: Tool) -> Str {
+  :wasp  => "Tap near a caterpillar, and watch its price climb."
+  :sugar => "Tap a stem to tempt the guards away."
+}
+
+pub fn perform(action: Action) {
+  match action {
+    :choose(tool) => session.choose(tool)
+    :pause => session.toggle_pause()
+    :hurry => session.toggle_speed()
+  }
+}
+
+pub view Toolbar() {
+  <div class="panel controls">
+    <p class="hint">{hint_for(session.tool)}</p>
+    <div class="row">
+      <div class="segmented" role="group" aria-label="Tool">
+        <ToolButton tool={:wasp}><Icon name={icons.bug}/>"Wasp"</ToolButton>
+        <ToolButton tool={:sugar}><Icon name={icons.droplets}/>"Sugar"</ToolButton>
+      </div>
+      <button
+        class="ghost icon"
+        aria-label="Pause"
+        data-tip="Pause"
+        aria-pressed={session.is_paused}
+        on.click={perform(:pause)}
+      >
+        <Icon name={icons.pause}/>
+      </button>
+      <button
+        class="ghost icon"
+        aria-label="Go faster"
+        data-tip="Go faster"
+        aria-pressed={session.is_fast}
+        on.click={perform(:hurry)}
+      >
+        <Icon name={icons.fast_forward}/>
+      </button>
+    </div>
+  </div>
+}
+
+view ToolButton(tool: Tool, children: view()) {
+  <button aria-pressed={session.tool == tool} on.click={session.choose(tool)}>children()</button>
+}
