@@ -1,11 +1,14 @@
 // These look in the picture for each kind of thing that the viewer watches.
-import shading { Vec2, vec2 }
+import shading { Vec2, direction, vec2 }
 import test_tabs { TestColor }
 import ./life/ants { Ant }
 import ./life/vine
 import ./life/world { World }
 import ./paint/creepers
+import ./paint/motes
+import ./paint/rings { Ring }
 import ./paint/syrup { Bead }
+import ./paint/tags
 import ./paint/wings { Wings }
 import ./tabs { Visit, is_blue, is_gold, is_green, is_russet }
 
@@ -30,7 +33,7 @@ fn is_in_full_view(ant: Ant, twin: World) -> Bool {
     and not twin.market.workers[ant.id].is_wavering()
     and not twin.ants.any(other => other.id != ant.id and is_near(other.body.at, head, 4))
     and not beads.any(bead => is_near(bead.at, head, 2))
-    and not vine.leaves.any(leaf => is_near(leaf.center - vec2(0, 9.2), head, 3.5))
+    and not vine.leaves.any(leaf => is_near(tags.place_on(leaf), head, 3.5))
 }
 
 // Counts the separate patches of some color along a price tag's row.
@@ -114,7 +117,7 @@ test "each price tag has a drop for each that's paid, and a dot for each guard" 
   visit.pass(1s)
   market = visit.twin.market
   for it in visit.twin.caterpillars.filter(it => it.stage == :feeding) {
-    tag = vine.leaves[it.leaf].center - vec2(0, 9.2)
+    tag = tags.place_on(vine.leaves[it.leaf])
     drops = runs_along(visit, tag - vec2(0, 0.45), is_gold)
     dots = runs_along(visit, tag + vec2(0, 0.95), seen => seen.r > 235 and 110 < seen.g < 145)
     expect drops == market.purses[it.leaf].rate and dots == market.steady_guards(it.leaf)
@@ -139,10 +142,33 @@ test "a wild wasp comes by, in yellow and black" {
   expect visit.shows_wasp(visit.twin.wasps[0])
 }
 
-test "night falls" {
+test "a hunted caterpillar's alarm spreads as a red ring" {
+  set_time_limit(3m)
+  var visit = Visit()
+  visit.tap(vine.leaves[3].center)
+  visit.twin.release_wasp(vine.leaves[3].center)
+  visit.pass(1s)
+  ring = Ring.of(visit.twin.ripples.first_where(it => it.cause == :alarm) else panic("no alarm"))
+  redness = List.filled_by(
+    2,
+    k => List
+      .filled_by(16, turn => {
+        seen =
+          visit.color_on_vine(ring.at + direction(F32(turn) * 0.39) * (ring.radius + F32(k) * 1.2))
+        Int(seen.r) - seen.g
+      })
+      .sum(),
+  )
+  expect redness[0] > redness[1] + 16 * 20
+}
+
+test "night falls, and fireflies come out" {
   set_time_limit(3m)
   var visit = Visit()
   visit.pass(140s)
   sky = visit.color(vec2(112, 3))
   expect sky.r < sky.b < 130
+  places = motes.scatter().map(mote => mote.at(F32(visit.twin.now.time())))
+  in_view = places.filter(at => 1 < at.x < 159 and 70 < at.y < 99)
+  expect in_view.count(at => visit.color(at).g > 200) > 5
 }

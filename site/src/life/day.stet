@@ -12,6 +12,6 @@ pub fn sun(time: F64) -> Vec2 {
 }
 
 // This is 0 by day, and 1 in the middle of the night.
-pub fn darkness(time: F64) -> F32 { smoothstep(0.15, -0.25, sun(time).y) }
+pub fn darkness(time: F64) -> F32 { smoothstep(0.2, -0.15, sun(time).y) }
 
 pub fn is_night(time: F64) -> Bool { sun(time).y < 0 }

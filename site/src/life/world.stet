@@ -8,8 +8,10 @@ import ./ants { Ant, Surroundings }
 import ./butterflies { Butterfly }
 import ./caterpillars { Caterpillar }
 import ./day
+import ./events { Event }
 import ./generations
 import ./gossip
+import ./ripples { Cause, Ripple }
 import ./spills { Puddle }
 import ./tick { Tick }
 import ./vine
@@ -30,6 +32,7 @@ pub type World {
   pub readonly butterflies: List<Butterfly> = [],
   pub readonly wasps: List<Wasp> = [],
   pub readonly puddles: List<Puddle> = [],
+  pub readonly ripples: List<Ripple> = [],
   dice: Rng,
 }
 
@@ -76,13 +79,16 @@ pub fn World.step(edit self) {
   @step_wasps()
   spills.step(edit @puddles, @market)
   generations.step(edit @butterflies, edit @caterpillars, edit @dice)
+  @step_ripples()
 }
 
 fn World.step_caterpillars(edit self) {
-  for edit caterpillar in @caterpillars {
-    caterpillar.step(edit @market, @now)
-    if generations.is_ready_to_open(caterpillar, @now) {
-      @butterflies.append(generations.open(edit caterpillar, edit @market, edit @dice))
+  for leaf in 0..leaf_count {
+    @caterpillars[leaf].step(edit @market, @now)
+    if generations.is_ready_to_open(@caterpillars[leaf], @now) {
+      cloud = generations.open(edit @caterpillars[leaf], edit @market, edit @dice)
+      @record(Event { who: @caterpillars[leaf], outcome: :opened(cloud.size) })
+      @butterflies.append(cloud)
     }
   }
 }
@@ -103,7 +109,36 @@ fn World.step_wasps(edit self) {
     @release_wasp(vec2(side * vine.garden_size.x, F32(@dice.below(70))))
   }
 
-  for edit wasp in @wasps { _ = wasp.step(edit @caterpillars, edit @market, edit @dice) }
+  for k in 0..@wasps.size {
+    if @wasps[k].step(edit @caterpillars, edit @market, edit @dice) is some(event) {
+      @record(event)
+    }
+  }
 
   @wasps.retain(wasp => not wasp.is_gone())
+}
+
+fn World.step_ripples(edit self) {
+  ripples.step(edit @ripples)
+  for caller in @caterpillars {
+    if caller.is_hunted() and caller.asking_rate(@market) > 0 and @now.is_turn(caller.leaf) {
+      @ripples.push(Ripple { at: caller.at(), cause: :alarm })
+    }
+  }
+
+  for puddle in @puddles {
+    if @now.is_turn(puddle.joint, 2 * tick.per_second) {
+      @ripples.push(Ripple { at: puddle.at(), cause: :scent })
+    }
+  }
+}
+
+fn World.record(edit self, event: Event) {
+  cause: Cause = match event.outcome {
+    :opened(_) => :opening
+    :defended(_) => :clash
+    :taken(_) => :snatch
+  }
+
+  @ripples.push(Ripple { at: event.who.at(), cause })
 }

@@ -1,5 +1,5 @@
 // The light and the breeze, which every shader shares so that the parts look like one place.
-import shading { Camera2d, Quad, Rgb, Rgba, Vec2, rgb, sin, smoothstep, vec2, white }
+import shading { Camera2d, Quad, Rgb, Rgba, Vec2, rgb, sin, smoothstep, vec2 }
 import ../life/day
 import ../life/vine
 
@@ -15,7 +15,7 @@ pub const shadow_offset = vec2(0.3, 0.45)
 pub fn Air.new(time: F64, view: Camera2d, pixels_high: Int) -> Air {
   (sun, night) = (day.sun(time), day.darkness(time))
   dusk = smoothstep(0.85, 0.2, sun.y)
-  light = rgb(1.05, 1.02, 0.92).mix(rgb(1.1, 0.76, 0.6), dusk).mix(rgb(0.3, 0.4, 0.66), night)
+  light = rgb(1.05, 1.02, 0.92).mix(rgb(1.1, 0.76, 0.6), dusk).mix(rgb(0.2, 0.3, 0.6), night)
 
   // An F32 is too coarse for a large time, so the shaders' clock starts over every few hours.
   Air {
@@ -46,5 +46,5 @@ pub fn Air.cover(self, distance: F32) -> F32 { smoothstep(@pixel * 0.8, @pixel *
 
 // `glow` runs from 0 to 1, and keeps what the viewer is watching from being lost in the dark.
 pub fn Air.lit(self, paint: Rgba, glow: F32 = 0) -> Rgba {
-  (paint.rgb() * @light.mix(white, glow)).with_alpha(paint.a)
+  (paint.rgb() * @light.mix(rgb(1, 0.96, 0.85), glow)).with_alpha(paint.a)
 }

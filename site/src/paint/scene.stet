@@ -15,6 +15,8 @@ import ./foliage { Blade }
 import ./ground { Ground }
 import ./larvae { Chrysalis, Egg, Larva }
 import ./meadow
+import ./motes
+import ./rings { Ring }
 import ./stems
 import ./syrup { Bead, Glob }
 import ./tags { PriceTag, Query }
@@ -31,6 +33,7 @@ pub type Scenery {
   far_leaves: Buffer<Blade>,
   blossoms: Buffer<Blossom>,
   stems: Buffer<stems.Stroke>,
+  motes: Buffer<motes.Mote>,
 }
 
 pub fn Scenery.new() -> Scenery {
@@ -41,6 +44,7 @@ pub fn Scenery.new() -> Scenery {
     far_leaves: Buffer.of(shoots.leaves),
     blossoms: Buffer.of(shoots.blossoms),
     stems: Buffer.of(stems.painted(stems.of_vine())),
+    motes: Buffer.of(motes.scatter()),
   }
 }
 
@@ -60,8 +64,12 @@ pub fn Scenery.draw(self, canvas: HTMLCanvasElement, world: World, view: Camera2
     @draw_vine(edit pass, world, air)
     draw_brood(edit pass, world.caterpillars, air)
     draw_trade(edit pass, world, air)
-    draw_fliers(edit pass, world, air)
+    draw(edit pass, world.ripples.map(Ring.of), air)
+    draw_buffer(edit pass, @motes, air)
+    draw(edit pass, world.butterflies.map(Wings.of), air)
     draw_labels(edit pass, world, air)
+    draw(edit pass, world.wasps.filter_map(wasps.prize_of), air)
+    draw(edit pass, world.wasps.map(WaspFigure.of), air)
   })
 }
 
@@ -92,10 +100,4 @@ fn draw_labels(edit pass: RenderPass, world: World, air: Air) {
   wavering = world.ants.filter(ant => world.market.workers[ant.id].is_wavering())
   draw(edit pass, feeding.map(it => PriceTag.of(it, world.market)), air)
   draw(edit pass, wavering.map(Query.over), air)
-}
-
-fn draw_fliers(edit pass: RenderPass, world: World, air: Air) {
-  draw(edit pass, world.butterflies.map(Wings.of), air)
-  draw(edit pass, world.wasps.filter_map(wasps.prize_of), air)
-  draw(edit pass, world.wasps.map(WaspFigure.of), air)
 }

@@ -18,15 +18,20 @@ import ./syrup
 pub data PriceTag { at: Vec2, rate: F32, steady: F32, wavering: F32, places: F32, trend: F32 }
 
 const reach = vec2(8, 2.4)
-pub const drop_spacing: F32 = 1.35
+const drop_spacing: F32 = 1.35
 const dot_spacing: F32 = 1.05
 const slate = rgb(0.008, 0.022, 0.026)
+
+// A tag goes below a leaf that hangs down, or it would hide the ants that come by the stalk.
+pub fn place_on(leaf: vine.Leaf) -> Vec2 {
+  leaf.center + vec2(0, if leaf.facing.y > 0.3 { 9.2 } else { -9.2 })
+}
 
 pub fn PriceTag.of(caterpillar: Caterpillar, market: Market) -> PriceTag {
   outlook = caterpillar.outlook(market)
   wanted = haggling.guards_wanted(outlook.temper, outlook.is_hunted)
   PriceTag {
-    at: vine.leaves[caterpillar.leaf].center - vec2(0, 9.2),
+    at: place_on(vine.leaves[caterpillar.leaf]),
     rate: F32(market.purses[caterpillar.leaf].rate),
     steady: F32(outlook.steady),
     wavering: F32(outlook.wavering),
