@@ -39,3 +39,60 @@ canvas {
 .hint { margin: 0 2px 8px; font-size: 13px; }
 
 .toasts { --toasts-inset: 5rem 1rem auto auto; }
+
+.title { top: var(--inset); left: var(--inset); padding: 6px 14px; }
+.title h1 { margin: 0; font-size: 19px; font-weight: 600; white-space: nowrap; }
+
+.news {
+  bottom: var(--inset);
+  left: 50%;
+  translate: -50%;
+  padding: 5px 14px;
+  white-space: nowrap;
+  pointer-events: none;
+}
+
+.ledger { right: var(--inset); bottom: var(--inset); width: 290px; }
+
+.figures { display: flex; justify-content: space-between; gap: 10px; margin: 0; }
+.figures dt { font-size: 11px; color: #b4c4bc; white-space: nowrap; }
+.figures dd { margin: 0; font-size: 18px; font-weight: 600; line-height: 1.2; font-variant-numeric: tabular-nums; }
+.wings { color: #6fbcff; }
+.syrup { color: #ffc94a; }
+
+.chart { display: block; width: 100%; height: 30px; margin: 4px 0; overflow: visible; border-bottom: 1px solid #ffffff30; }
+.chart polyline { fill: none; stroke: #ffc94a; stroke-width: 1.6; vector-effect: non-scaling-stroke; }
+
+.tempers { display: flex; justify-content: space-between; margin: 0; padding: 0; list-style: none; font-size: 12px; }
+.tempers li { margin: 0; }
+
+[class^="temper-"]::before {
+  content: "";
+  display: inline-block;
+  width: 16px;
+  height: 8px;
+  margin-right: 6px;
+  border-radius: 4px;
+  background: var(--skin);
+}
+
+.temper-thrifty { --skin: #dcee60; }
+.temper-steady { --skin: #fff1d4; }
+.temper-wary { --skin: #e4b3f5; }
+
+@media (max-width: 900px) {
+  .news { bottom: 130px; }
+}
+
+/* On a phone the panels are stacked above and below the vine. */
+@media (max-width: 600px) {
+  .controls, .title { right: var(--inset); }
+  .controls .row { justify-content: space-between; }
+  .ledger { top: 64px; bottom: auto; left: var(--inset); width: auto; }
+  .chart { display: none; }
+  .news { bottom: 104px; font-size: 13px; }
+}
+
+@media (max-height: 500px) {
+  .chart, .tempers, .hint { display: none; }
+}

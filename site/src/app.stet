@@ -3,6 +3,7 @@
 import widgets/shortcuts
 import widgets/toasts
 import widgets/tooltips
+import ./page/ledger { Ledger, News }
 import ./page/stage { Stage }
 import ./page/toolbar { Toolbar }
 
@@ -16,7 +17,10 @@ view Page() {
     }
   >
     <Stage/>
+    <header class="panel title"><h1>"Sugar for Bodyguards"</h1></header>
     <Toolbar/>
+    <Ledger/>
+    <News/>
     <toasts.ToastList/>
     <tooltips.Tooltips/>
   </main>

@@ -1,6 +1,7 @@
 import shading { vec2 }
 import test_tabs { css, open_tab, wait }
 import ./life/vine
+import ./page/words
 import ./tabs { Visit, is_gold, is_green, is_soil }
 
 with test_tabs
@@ -82,4 +83,30 @@ test "the world stops while it's paused, and runs three times as fast on request
   visit.pass(1s)
   for _ in 0..120 { visit.twin.step() }
   expect visit.shows_wasp(visit.twin.wasps[0])
+}
+
+test "the ledger and the news follow the world" {
+  set_time_limit(3m)
+  var visit = Visit()
+  expect visit.tab.texts(css(".ledger dt")) == ["Butterflies", "Defended", "Taken", "Going rate"]
+  expect visit.tab.texts(css(".ledger dd"))[..3] == ["0", "0", "0"]
+  expect visit.tab.count(css(".news")) == 0
+
+  for leaf in [1, 9, 11] {
+    visit.tap(vine.leaves[leaf].center)
+    visit.twin.release_wasp(vine.leaves[leaf].center)
+  }
+
+  visit.pass(21s)
+  (story, brood) = (visit.twin.chronicle, visit.twin.caterpillars)
+  expect story.wings > 0 and story.defended != story.taken
+  expect visit.tab.texts(css(".ledger dd")) == [
+    "{story.wings}",
+    "{story.defended}",
+    "{story.taken}",
+    (story.going_rates.last() else 0.0).to_fixed(1),
+  ]
+  wary = brood.count(it => it.temper == :wary and it.stage != :gone)
+  expect visit.tab.texts(css(".tempers li"))[2] == "{wary} wary"
+  expect visit.tab.texts(css(".news")) == [words.headline(story.news else panic("no news"))]
 }

@@ -7,6 +7,7 @@ import ../rules/terms { LeafId, ant_count, leaf_count }
 import ./ants { Ant, Surroundings }
 import ./butterflies { Butterfly }
 import ./caterpillars { Caterpillar }
+import ./chronicle { Chronicle }
 import ./day
 import ./events { Event }
 import ./generations
@@ -33,6 +34,7 @@ pub type World {
   pub readonly wasps: List<Wasp> = [],
   pub readonly puddles: List<Puddle> = [],
   pub readonly ripples: List<Ripple> = [],
+  pub readonly chronicle: Chronicle = Chronicle(),
   dice: Rng,
 }
 
@@ -80,6 +82,7 @@ pub fn World.step(edit self) {
   spills.step(edit @puddles, @market)
   generations.step(edit @butterflies, edit @caterpillars, edit @dice)
   @step_ripples()
+  @chronicle.step(@caterpillars, @market, @now)
 }
 
 fn World.step_caterpillars(edit self) {
@@ -141,4 +144,5 @@ fn World.record(edit self, event: Event) {
   }
 
   @ripples.push(Ripple { at: event.who.at(), cause })
+  @chronicle.record(event, @now)
 }
