@@ -80,7 +80,16 @@ canvas {
 .temper-steady { --skin: #fff1d4; }
 .temper-wary { --skin: #e4b3f5; }
 
-@media (max-width: 900px) {
+.inspector { top: var(--inset); right: var(--inset); width: 270px; font-size: 13px; }
+.inspector.on-left { top: 64px; right: auto; left: var(--inset); }
+.inspector header { display: flex; justify-content: space-between; align-items: center; }
+.inspector h2 { margin: 0; font-size: 17px; }
+.inspector p { margin: 0 0 6px; color: #ffc94a; }
+.inspector dl, .inspector dd { margin: 0; text-align: right; }
+.inspector dl div { display: flex; justify-content: space-between; gap: 12px; }
+.inspector dt { color: #b4c4bc; white-space: nowrap; }
+
+@media (max-width: 1020px) {
   .news { bottom: 130px; }
 }
 
@@ -90,6 +99,7 @@ canvas {
   .controls .row { justify-content: space-between; }
   .ledger { top: 64px; bottom: auto; left: var(--inset); width: auto; }
   .chart { display: none; }
+  .inspector, .inspector.on-left { inset: 64px var(--inset) auto; width: auto; background: #0e2020; }
   .news { bottom: 104px; font-size: 13px; }
 }
 

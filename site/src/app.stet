@@ -3,7 +3,9 @@
 import widgets/shortcuts
 import widgets/toasts
 import widgets/tooltips
+import ./page/inspector { Inspector }
 import ./page/ledger { Ledger, News }
+import ./page/session
 import ./page/stage { Stage }
 import ./page/toolbar { Toolbar }
 
@@ -21,6 +23,7 @@ view Page() {
     <Toolbar/>
     <Ledger/>
     <News/>
+    if session.subject is some(subject) { <Inspector subject={subject}/> }
     <toasts.ToastList/>
     <tooltips.Tooltips/>
   </main>

@@ -110,3 +110,35 @@ test "the ledger and the news follow the world" {
   expect visit.tab.texts(css(".tempers li"))[2] == "{wary} wary"
   expect visit.tab.texts(css(".news")) == [words.headline(story.news else panic("no news"))]
 }
+
+test "the look tool rings a caterpillar and shows its card, until that's closed" {
+  set_time_limit(3m)
+  var visit = Visit()
+  visit.tab.click("Look")
+  visit.tap(visit.twin.caterpillars[9].at())
+  visit.pass(250ms)
+  (it, purse) = (visit.twin.caterpillars[9], visit.twin.market.purses[9])
+  expect visit.tab.texts(css(".inspector h2")) == ["Teasel the Thrifty"]
+  expect visit.tab.texts(css(".inspector dd"))[0] == "{purse.reserve} drops"
+  expect visit.color_on_vine(it.at() + vec2(0, it.length / 2 + 1.2)).b > 220
+  visit.tab.click("Stop following")
+  expect visit.tab.count(css(".inspector")) == 0
+}
+
+test "a followed ant has a dotted line to a stop that she remembers" {
+  set_time_limit(3m)
+  var visit = Visit()
+  visit.tab.click("Sugar")
+  visit.tap(vec2(45, 61))
+  visit.twin.spill_sugar(vec2(45, 61))
+  visit.pass(1s)
+  ant = visit.twin.ants.find_where(it => visit.twin.market.workers[it.id].post == 6)
+    else panic("none")
+  visit.tab.click("Look")
+  visit.tap(visit.twin.ants[ant].body.at)
+  visit.pass(250ms)
+  expect visit.tab.texts(css(".inspector h2")) == ["Ant {ant + 1}"]
+  (from, to) = (visit.twin.ants[ant].body.at, visit.twin.puddles[0].at())
+  along = List.filled_by(20, k => visit.color_on_vine(from.mix(to, 0.3 + F32(k) * 0.02)))
+  expect 3 < along.count(seen => seen.b > 235) < 17
+}

@@ -2,11 +2,12 @@
 import shading { Vec2 }
 import extra/gestures { Motion }
 import widgets/toasts
+import ../life/subjects { Subject }
 import ../life/tick
 import ../life/world { World }
 import ./camera { Camera }
 
-pub type Tool = wasp | sugar
+pub type Tool = wasp | sugar | look
 
 const tick_seconds = 1.0 / F64(tick.per_second)
 const fast_speed = 3.0
@@ -14,6 +15,10 @@ const fast_speed = 3.0
 pub var world = World()
 pub var camera = fit_window()
 pub var tool = Tool.wasp
+pub var subject: Subject? = none
+
+// The card goes on the other side of the window from where the viewer tapped.
+pub var is_subject_on_right = false
 pub var is_paused = false
 pub var is_fast = false
 
@@ -41,6 +46,8 @@ pub fn advance(seconds: F64) {
 
 pub fn choose(chosen: Tool) { @tool = chosen }
 
+pub fn stop_following() { @subject = none }
+
 pub fn toggle_pause() { @is_paused = not @is_paused }
 
 pub fn toggle_speed() { @is_fast = not @is_fast }
@@ -49,6 +56,11 @@ pub fn move_camera(motion: Motion) { @camera.follow(motion) }
 
 pub fn use_tool(at: Vec2) {
   match @tool {
+    :look => {
+      view = @camera.view()
+      @subject = subjects.nearest(at, @world)
+      @is_subject_on_right = at.x > view.top_left.x + view.size.x / 2
+    }
     :wasp => if not @world.release_wasp(at) { toasts.show("That's enough wasps for now.") }
     :sugar => if not @world.spill_sugar(at) {
       toasts.show("Let the ants drink some of that first.")

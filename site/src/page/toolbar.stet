@@ -8,6 +8,7 @@ pub type Action = choose(Tool) | pause | hurry
 pub const commands: List<Command<Action>> = [
   Command { id: :choose(:wasp), label: "Bring wasps", keys: "w" },
   Command { id: :choose(:sugar), label: "Spill sugar", keys: "s" },
+  Command { id: :choose(:look), label: "Look at a creature", keys: "l" },
   Command { id: :pause, label: "Pause", keys: "p" },
   Command { id: :hurry, label: "Go faster", keys: "f" },
 ]
@@ -15,6 +16,7 @@ pub const commands: List<Command<Action>> = [
 table hint_for(tool: Tool) -> Str {
   :wasp  => "Tap near a caterpillar, and watch its price climb."
   :sugar => "Tap a stem to tempt the guards away."
+  :look  => "Tap a caterpillar or an ant to read its mind."
 }
 
 pub fn perform(action: Action) {
@@ -32,6 +34,7 @@ pub view Toolbar() {
       <div class="segmented" role="group" aria-label="Tool">
         <ToolButton tool={:wasp}><Icon name={icons.bug}/>"Wasp"</ToolButton>
         <ToolButton tool={:sugar}><Icon name={icons.droplets}/>"Sugar"</ToolButton>
+        <ToolButton tool={:look}><Icon name={icons.search}/>"Look"</ToolButton>
       </div>
       <button
         class="ghost icon"

@@ -4,6 +4,7 @@ import gpu { Buffer }
 import graphics { Frame, RenderPass }
 import shading { Camera2d, black, transparent }
 import ../life/caterpillars { Caterpillar }
+import ../life/subjects { Subject }
 import ../life/vine
 import ../life/world { World }
 import ./air { Air }
@@ -17,6 +18,7 @@ import ./larvae { Chrysalis, Egg, Larva }
 import ./meadow
 import ./motes
 import ./rings { Ring }
+import ./spotlight { Halo }
 import ./stems
 import ./syrup { Bead, Glob }
 import ./tags { PriceTag, Query }
@@ -48,7 +50,13 @@ pub fn Scenery.new() -> Scenery {
   }
 }
 
-pub fn Scenery.draw(self, canvas: HTMLCanvasElement, world: World, view: Camera2d) {
+pub fn Scenery.draw(
+  self,
+  canvas: HTMLCanvasElement,
+  world: World,
+  view: Camera2d,
+  followed: Subject?,
+) {
   var frame = Frame.new(canvas)
   air = Air.new(world.now.time(), view, frame.height)
   backdrop = frame.render_to_texture(
@@ -67,6 +75,11 @@ pub fn Scenery.draw(self, canvas: HTMLCanvasElement, world: World, view: Camera2
     draw(edit pass, world.ripples.map(Ring.of), air)
     draw_buffer(edit pass, @motes, air)
     draw(edit pass, world.butterflies.map(Wings.of), air)
+    if followed is some(subject) {
+      draw(edit pass, spotlight.threads(subject, world), air)
+      draw(edit pass, [Halo.round(subject, world)], air)
+    }
+
     draw_labels(edit pass, world, air)
     draw(edit pass, world.wasps.filter_map(wasps.prize_of), air)
     draw(edit pass, world.wasps.map(WaspFigure.of), air)

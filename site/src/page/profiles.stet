@@ -1,0 +1,94 @@
+// What the page says of the creature that the viewer is following.
+import ../life/ants { Ant }
+import ../life/caterpillars { Caterpillar }
+import ../life/subjects { Subject }
+import ../life/world { World }
+import ../rules/haggling
+import ../rules/market { Market }
+import ../rules/terms { Stop, crop_size }
+import ./words { name_of }
+
+pub data Fact { key label: Text, value: Text }
+pub data Profile { name: Text, doing: Text, facts: List<Fact> = [] }
+
+pub fn of(subject: Subject, world: World) -> Profile {
+  match subject {
+    :caterpillar(leaf) => of_caterpillar(world.caterpillars[leaf], world.market)
+    :ant(id) => of_ant(world.ants[id], world)
+  }
+}
+
+fn drops(count: Int) -> Text { count.with_noun("drop", "drops") }
+
+fn of_caterpillar(it: Caterpillar, market: Market) -> Profile {
+  (name, purse) = ("{name_of(it)} the {it.temper.label}", market.purses[it.leaf])
+  reserve = Fact { label: "Reserve", value: drops(purse.reserve) }
+  match it.stage {
+    :gone => Profile { name: "An empty leaf", doing: "Waiting for a butterfly to lay on it." }
+    :egg => Profile { name, doing: "About to hatch." }
+    :chrysalis => Profile {
+      name,
+      doing: "Safe in a chrysalis, which opens by day.",
+      facts: [reserve],
+    }
+    :feeding => {
+      outlook = it.outlook(market)
+      wanted = haggling.guards_wanted(it.temper, outlook.is_hunted)
+      pay = Fact { label: "Pays each guard", value: drops(purse.rate) }
+      guards = Fact { label: "Steady guards", value: "{outlook.steady}, and wants {wanted}" }
+      doing = mood(outlook.is_hunted, outlook.is_short(), outlook.wavering > 0)
+      Profile { name, doing, facts: [reserve, pay, guards] }
+    }
+  }
+}
+
+table mood(is_hunted: Bool, is_short: Bool, is_being_left: Bool) -> Str {
+  true  | true  | _     => "A wasp! Bidding for more guards."
+  true  | false | _     => "Holding its price until the wasp has gone."
+  false | true  | true  => "Trying to talk a guard into staying."
+  false | true  | false => "Calling to passing ants."
+  false | false | true  => "Letting a spare guard go."
+  false | false | false => "Well guarded, and paying as little as it dares."
+}
+
+fn of_ant(ant: Ant, world: World) -> Profile {
+  worker = world.market.workers[ant.id]
+  var facts: List<Fact> = [Fact { label: "Carrying", value: "{worker.crop} of {crop_size} drops" }]
+  if worker.post is some(leaf) {
+    facts.push(Fact { label: "Her pay", value: drops(world.market.purses[leaf].rate) })
+  }
+
+  elsewhere = worker.memory.notes
+    .filter(note => note.rate > 0 and not (note.stop is :leaf(leaf) and worker.post == leaf))
+    .map(note => "{note.rate} from {name_of_stop(note.stop, world)}")
+  remembered = if elsewhere.is_empty() { "no other offer" } else { elsewhere.join(", ") }
+  facts.push(Fact { label: "Remembers", value: remembered })
+  Profile { name: "Ant {ant.id + 1}", doing: errand_of(ant, world), facts }
+}
+
+fn errand_of(ant: Ant, world: World) -> Text {
+  worker = world.market.workers[ant.id]
+  if worker.post is some(leaf) {
+    host = name_of_stop(:leaf(leaf), world)
+    return if worker.is_wavering() {
+      "Slowly walking away from {host}."
+    } else {
+      "Guarding {host}."
+    }
+  }
+
+  match ant.errand {
+    :travel(stop) => "On her way to {name_of_stop(stop, world)}."
+    :inquire(leaf, _) => "Calling on {name_of_stop(:leaf(leaf), world)}."
+    :guard => "Leaving her post."
+    :drink(_) => "Drinking spilled sugar."
+    :go_home => "Going home."
+    :rest(_) => "Resting in the nest."
+  }
+}
+
+fn name_of_stop(stop: Stop, world: World) -> Text {
+  :leaf(leaf) = stop else return "a puddle"
+  tenant = world.caterpillars[leaf]
+  if tenant.stage == :gone { "an empty leaf" } else { name_of(tenant) }
+}

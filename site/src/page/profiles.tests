@@ -1,0 +1,26 @@
+import shading
+
+test "a caterpillar's profile has its reserve, its rate and its guards" {
+  var market = Market()
+  for _ in 0..20 { market.apply(:graze(1)) }
+  market.apply(:offer(1, 3))
+  market.apply(:approach(7, 1))
+  vetch = Caterpillar { leaf: 1, number: 1, temper: :steady, stage: :feeding }
+  calm = of_caterpillar(vetch, market)
+  expect (calm.name, calm.doing) == ("Vetch the Steady", "Calling to passing ants.")
+  expect calm.facts.map(fact => fact.value) == ["20 drops", "3 drops", "1, and wants 2"]
+  hunted = of_caterpillar(Caterpillar { ..vetch, fright: 1 }, market)
+  expect hunted.doing == "A wasp! Bidding for more guards."
+  expect hunted.facts[2].value == "1, and wants 4"
+}
+
+test "a guard who has smelled sugar is said to be leaving, and why" {
+  var world = World()
+  world.spill_sugar(shading.vec2(45, 61))
+  for _ in 0..60 { world.step() }
+  leaving = world.ants.first_where(ant => world.market.workers[ant.id].post == 6)
+  profile = of_ant(leaving else panic("leaf 6 has no guard"), world)
+  expect profile.doing == "Slowly walking away from Burnet."
+  expect profile.facts.map(fact => fact.label) == ["Carrying", "Her pay", "Remembers"]
+  expect profile.facts[2].value == "4 from Vetch, 4 from a puddle"
+}
