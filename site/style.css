@@ -40,7 +40,16 @@ canvas {
 
 .toasts { --toasts-inset: 5rem 1rem auto auto; }
 
-.title { top: var(--inset); left: var(--inset); padding: 6px 14px; }
+.title {
+  top: var(--inset);
+  left: var(--inset);
+  display: flex;
+  justify-content: space-between;
+  align-items: center;
+  gap: 10px;
+  padding: 5px 6px 5px 14px;
+}
+
 .title h1 { margin: 0; font-size: 19px; font-weight: 600; white-space: nowrap; }
 
 .news {
@@ -79,6 +88,10 @@ canvas {
 .temper-thrifty { --skin: #dcee60; }
 .temper-steady { --skin: #fff1d4; }
 .temper-wary { --skin: #e4b3f5; }
+
+.guide { color: #f4f1e4; background: #0e2020; }
+.guide ul { padding-left: 1.2em; }
+.guards { color: #ff8a50; }
 
 .inspector { top: var(--inset); right: var(--inset); width: 270px; font-size: 13px; }
 .inspector.on-left { top: 64px; right: auto; left: var(--inset); }

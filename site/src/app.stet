@@ -3,6 +3,7 @@
 import widgets/shortcuts
 import widgets/toasts
 import widgets/tooltips
+import ./page/guide { Title }
 import ./page/inspector { Inspector }
 import ./page/ledger { Ledger, News }
 import ./page/session
@@ -19,7 +20,7 @@ view Page() {
     }
   >
     <Stage/>
-    <header class="panel title"><h1>"Sugar for Bodyguards"</h1></header>
+    <Title/>
     <Toolbar/>
     <Ledger/>
     <News/>

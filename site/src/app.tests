@@ -142,3 +142,22 @@ test "a followed ant has a dotted line to a stop that she remembers" {
   along = List.filled_by(20, k => visit.color_on_vine(from.mix(to, 0.3 + F32(k) * 0.02)))
   expect 3 < along.count(seen => seen.b > 235) < 17
 }
+
+test "the guide opens and closes" {
+  tab = open_tab("/")
+  expect tab.texts(css("h1")) == ["Sugar for Bodyguards"] and not tab.is_visible("What's going on")
+  tab.click("Guide")
+  expect tab.is_visible("What's going on") and tab.has_text(css(".guide"), "Spill sugar")
+  tab.click("Back to the vine")
+  expect not tab.is_visible("What's going on")
+}
+
+test "the panels fit a phone, and don't cover each other" {
+  set_time_limit(3m)
+  tab = open_tab("/")
+  tab.resize(360, 700)
+  boxes = [".title", ".ledger", ".controls"].map(name => tab.bounding_box(css(name)))
+  expect boxes.all(box => box.x >= 0.0 and box.x + box.width <= 360.0)
+  expect boxes[0].y + boxes[0].height < boxes[1].y and boxes[1].y + boxes[1].height < boxes[2].y
+  expect not tab.overflows_horizontally(css(".controls"))
+}

@@ -1,0 +1,50 @@
+// The page's title, and the guide that opens from it.
+import icons { Icon }
+import widgets/dialog
+import widgets/shortcuts
+import ./toolbar
+
+pub view Title() {
+  var is_guide_open = false
+
+  <header class="panel title">
+    <h1>"Sugar for Bodyguards"</h1>
+    <button class="ghost small" on.click={@is_guide_open = true}>
+      <Icon name={icons.book_open}/>
+      "Guide"
+    </button>
+  </header>
+  if @is_guide_open { <Guide on.close={@is_guide_open = false}/> }
+}
+
+view Guide(on.close) {
+  <dialog.Dialog class="guide" aria-label="Guide" on.close={on.close()}>
+    <h2>"What's going on"</h2>
+    <p>
+      "These caterpillars pay ants in syrup to keep the wasps off. Every drop comes out of their own "
+      "growth, so each tries to keep just enough guards at the lowest rate. Every two drops that it "
+      "keeps become a butterfly."
+    </p>
+    <ul>
+      <li><b class="syrup">"Drops"</b>" on a tag are what each guard gets, every three seconds."</li>
+      <li><b class="guards">"Dots"</b>" are its guards, and empty rings are the ones it still wants."</li>
+      <li>
+        <b>"A question mark"</b>
+        " is a guard who knows of better pay, or is getting none. She takes five seconds to walk "
+        "off, and a matching offer brings her back."
+      </li>
+      <li><b class="syrup">"A golden belly"</b>" is filling up. A full ant goes home at any price."</li>
+    </ul>
+    <p>
+      <span class="temper-thrifty">"Thrifty"</span>" caterpillars want one guard, "
+      <span class="temper-steady">"steady"</span>" ones two and "
+      <span class="temper-wary">"wary"</span>" ones three. Most eggs take after their mothers."
+    </p>
+    <p>
+      "Try spilling sugar to lure the guards away, and then bringing a wasp. Or wait for dawn, when "
+      "a whole night's chrysalises open together. Drag to pan, and scroll or pinch to zoom."
+    </p>
+    <shortcuts.Sheet class="wide-only" commands={toolbar.commands}/>
+    <footer><button class="primary" on.click={on.close()}>"Back to the vine"</button></footer>
+  </dialog.Dialog>
+}
