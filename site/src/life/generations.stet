@@ -1,5 +1,5 @@
 // How one generation gives way to the next. Any butterfly on the wing may lay the next egg, so a
-// temper that makes large clouds spreads along the vine.
+// temper that makes large clouds tends to spread along the vine.
 import random { Rng }
 import ../rules/haggling { Temper }
 import ../rules/market { Market }

@@ -84,3 +84,34 @@ test "spilled sugar tempts guards, drives up the pay nearby, and is carried home
   sweet.run(54)
   expect sweet.puddles.is_empty() and sweet.market.puddles.size == 0 and sweet.market.in_nest > 240
 }
+
+// A tap may be well outside the garden, since a window of another shape shows more than that.
+data Tap { is_wasp: Bool, x: i8, y: i8, ticks_after: u8 }
+
+test "the vine recovers from whatever the viewer does" (taps: List<Tap>) {
+  set_time_limit(3m)
+  var world = World()
+  for tap in taps {
+    at = vec2(80 + F32(tap.x) * 1.5, 50 + F32(tap.y))
+    if tap.is_wasp { world.release_wasp(at) } else { world.spill_sugar(at) }
+    for _ in 0..tap.ticks_after / 4 { world.step() }
+  }
+
+  world.run(75)
+  expect world.wasps.all(wasp => wasp.age < 60)
+  expect world.caterpillars.count(it => it.stage != :gone) >= 4
+  expect world.ants.all(ant => (ant.body.at - vec2(80, 50)).length() < 80)
+}
+
+test "caterpillars that are left in peace open into more wings than those beset by wasps and sugar" {
+  var calm = World(), beset = World()
+  for round in 0..30 {
+    beset.spill_sugar(vine.leaves[round * 5 % leaf_count].center)
+    beset.release_wasp(vine.leaves[round * 3 % leaf_count].center)
+    calm.run(10)
+    beset.run(10)
+  }
+
+  expect calm.chronicle.wings > beset.chronicle.wings * 3 / 2 > 0
+  expect beset.chronicle.taken > calm.chronicle.taken + 10
+}

@@ -26,14 +26,20 @@ view Guide(on.close) {
       "keeps become a butterfly."
     </p>
     <ul>
-      <li><b class="syrup">"Drops"</b>" on a tag are what each guard gets, every three seconds."</li>
-      <li><b class="guards">"Dots"</b>" are its guards, and empty rings are the ones it still wants."</li>
+      <li>
+        <b class="syrup">"Drops"</b>" on a tag are what each guard gets, every three seconds."
+      </li>
+      <li>
+        <b class="guards">"Dots"</b>" are its guards, and empty rings are the ones it still wants."
+      </li>
       <li>
         <b>"A question mark"</b>
         " is a guard who knows of better pay, or is getting none. She takes five seconds to walk "
         "off, and a matching offer brings her back."
       </li>
-      <li><b class="syrup">"A golden belly"</b>" is filling up. A full ant goes home at any price."</li>
+      <li>
+        <b class="syrup">"A golden belly"</b>" is filling up. A full ant goes home at any price."
+      </li>
     </ul>
     <p>
       <span class="temper-thrifty">"Thrifty"</span>" caterpillars want one guard, "

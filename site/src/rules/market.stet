@@ -55,6 +55,8 @@ pub fn Market.apply(edit self, move: Move) {
   claim every ant: AntId { promises.has_one_post(old self, self, ant) }
   claim every ant: AntId { promises.gains_only_her_due(old self, self, ant, move) }
   claim every leaf: LeafId { promises.loses_only_wages(old self, self, leaf, move) }
+  claim every leaf: LeafId { promises.grows_only_by_grazing(old self, self, leaf, move) }
+  claim if move is :reflect(ant) { promises.answers_to_the_pay(old self, self, ant) }
   claim if move is :pay(ant) { promises.is_paid_in_full(old self, self, ant) }
 
   match move {

@@ -57,3 +57,21 @@ pub spec fn loses_only_wages(before: Market, after: Market, leaf: LeafId, move: 
     else => false
   }
 }
+
+// Only grazing adds to a reserve, so pay can't come back or go to another caterpillar.
+pub spec fn grows_only_by_grazing(before: Market, after: Market, leaf: LeafId, move: Move) -> Bool {
+  gain = after.purses[leaf].reserve - before.purses[leaf].reserve
+  if move == Move.graze(leaf) { gain == 1 } else { gain <= 0 }
+}
+
+// Loyalty isn't a trap. At each beat a full guard leaves, and one who knows of better pay comes
+// closer to leaving. One whose pay has been matched forgets her doubts.
+pub spec fn answers_to_the_pay(before: Market, after: Market, ant: AntId) -> Bool {
+  (was, now) = (before.workers[ant], after.workers[ant])
+  leaf = was.post else return true
+  if was.crop == crop_size { return now.post is none }
+  rate = before.purses[leaf].rate
+  is_outbid = was.memory.notes.any(note => note.stop != Stop.leaf(leaf) and note.rate > rate)
+  if rate > 0 and not is_outbid { return now.post == leaf and now.doubt == 0 }
+  if was.doubt >= 5 { now.post is none } else { now.doubt == was.doubt + 1 }
+}
