@@ -103,7 +103,8 @@ canvas {
 .inspector dt { color: #b4c4bc; white-space: nowrap; }
 
 @media (max-width: 1020px) {
-  .news { bottom: 130px; }
+  .inspector { top: 64px; }
+  .news { inset: var(--inset) var(--inset) auto auto; translate: none; }
 }
 
 /* On a phone the panels are stacked above and below the vine. */
@@ -113,7 +114,7 @@ canvas {
   .ledger { top: 64px; bottom: auto; left: var(--inset); width: auto; }
   .chart { display: none; }
   .inspector, .inspector.on-left { inset: 64px var(--inset) auto; width: auto; background: #0e2020; }
-  .news { bottom: 104px; font-size: 13px; }
+  .news { inset: auto auto 104px 50%; translate: -50%; font-size: 13px; }
 }
 
 @media (max-height: 500px) {

@@ -9,6 +9,7 @@ import ./paint/motes
 import ./paint/rings { Ring }
 import ./paint/syrup { Bead }
 import ./paint/tags
+import ./paint/wasps
 import ./paint/wings { Wings }
 import ./tabs { Visit, is_blue, is_gold, is_green, is_russet }
 
@@ -36,6 +37,26 @@ fn is_in_full_view(ant: Ant, twin: World) -> Bool {
     and not vine.leaves.any(leaf => is_near(tags.place_on(leaf), head, 3.5))
 }
 
+fn changed_tags(twin: World) -> List<tags.PriceTag> {
+  feeding = twin.caterpillars.filter(it => it.stage == :feeding)
+  feeding.map(it => tags.PriceTag.of(it, twin.market)).filter(tag => tag.trend != 0)
+}
+
+fn laden_ants(twin: World) -> List<Ant> {
+  twin.ants.filter(ant => ant.belly > 11 and is_in_full_view(ant, twin))
+}
+
+// Counts the leaf green at twenty places just inside the widest part of a leaf's edges.
+fn dark_along_edge(visit: Visit, leaf: Int) -> Int {
+  List
+    .filled_by(20, k => {
+      along = F32(k / 2) * 0.9 - 6
+      at = vec2(along, (7.9 - max(along + 2, 0) * 0.25) * (F32(k % 2) * 2 - 1))
+      visit.color_on_vine(vine.leaves[leaf].place(at))
+    })
+    .count(seen => is_green(seen) and seen.r < 100)
+}
+
 // Counts the separate patches of some color along a price tag's row.
 fn runs_along(visit: Visit, middle: Vec2, is_match: fn(TestColor) -> Bool) -> Int {
   matches =
@@ -60,6 +81,13 @@ test "the vine's leaves and stems stand against the sky" {
   )
   expect clear.size > 20 and clear[..20].all(joint => is_green(visit.color_on_vine(joint.at)))
   expect visit.color(vec2(112, 3)).b > 180
+}
+
+test "an old caterpillar's leaf has a bite out of it, and a new leaf doesn't" {
+  set_time_limit(3m)
+  visit = Visit()
+  (old_leaf, new_leaf) = (dark_along_edge(visit, 0), dark_along_edge(visit, 5))
+  expect new_leaf >= 18 and old_leaf <= 13
 }
 
 test "the vine flowers, and grows from a nest in the ground" {
@@ -160,6 +188,45 @@ test "a hunted caterpillar's alarm spreads as a red ring" {
       .sum(),
   )
   expect redness[0] > redness[1] + 16 * 20
+}
+
+test "a wasp is seen to carry off the caterpillar that she catches" {
+  set_time_limit(3m)
+  var visit = Visit()
+  for leaf in [0, 1, 4, 7, 9, 12] {
+    visit.tap(vine.leaves[leaf].center)
+    visit.twin.release_wasp(vine.leaves[leaf].center)
+  }
+
+  visit.pass_until(world => world.wasps.any(wasp => wasp.prize is not none and wasp.timer > 0.5))
+  prize = visit.twin.wasps.filter_map(wasps.prize_of)[0]
+
+  // This one is thrifty, and so lime. Its body wriggles, and has spots and highlights, so the test
+  // looks all along it.
+  along = List.filled_by(12, k => {
+    visit.color_on_vine(prize.at + prize.facing * (prize.scale * (F32(k) / 8 - 0.7)))
+  })
+
+  expect along.count(seen => seen.g > seen.r > 170 and seen.b < 150) >= 6
+}
+
+test "a raise shows as an orange arrow, a cut as a green one, and a full ant is golden" {
+  set_time_limit(3m)
+  var visit = Visit()
+  visit.pass_until(world => {
+    trends = changed_tags(world).map(tag => tag.trend)
+    trends.has(1) and trends.has(-1) and not laden_ants(world).is_empty()
+  })
+
+  for tag in changed_tags(visit.twin) {
+    half_width = max(tag.rate * 1.35, tag.places * 1.05) / 2 + 0.6
+    point = visit.color_on_vine(tag.at + vec2(half_width + 1.2, -0.35 * tag.trend))
+    expect if tag.trend > 0 { point.r > point.g } else { point.g > 220 and point.g > point.r }
+  }
+
+  for ant in laden_ants(visit.twin) {
+    expect visit.color_on_vine(ant.body.at - ant.body.facing * 1.65).g > 160
+  }
 }
 
 test "night falls, and fireflies come out" {

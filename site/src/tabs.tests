@@ -38,6 +38,17 @@ pub fn Visit.pass(edit self, time: Duration) {
   for _ in 0..time.ms() * tick.per_second / 1000 { @twin.step() }
 }
 
+// Lets frames pass until the world is as a test needs it. A copy runs ahead to find the moment.
+pub fn Visit.pass_until(edit self, is_ready: fn(World) -> Bool) {
+  var ahead = copy @twin
+  for frames in 1..=60 * frames_per_second {
+    for _ in 0..tick.per_second / frames_per_second { ahead.step() }
+    if is_ready(ahead) { return @pass(250ms * frames) }
+  }
+
+  panic("the moment didn't come within a minute")
+}
+
 pub fn Visit.tap(self, at: Vec2) {
   @tab.point_at(css("canvas"), F64(at.x) * scale, F64(at.y) * scale)
   @tab.pointer_down()

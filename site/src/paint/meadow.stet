@@ -53,7 +53,7 @@ fn haze(at: Vec2, air: Air) -> Rgb {
     .mix(rgb(0.006, 0.012, 0.05), air.night)
   low = rgb(0.9, 0.8, 0.42)
     .mix(rgb(1.1, 0.45, 0.2), air.dusk)
-    .mix(rgb(0.025, 0.06, 0.14), air.night)
+    .mix(rgb(0.025, 0.06, 0.14), air.night.sqrt())
   grass = rgb(0.1, 0.3, 0.12) * air.light * (1 - air.night * 0.7)
   high.mix(low, smoothstep(-15, 58, at.y)).mix(grass, smoothstep(48, 100, at.y))
 }

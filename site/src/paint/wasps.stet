@@ -23,12 +23,12 @@ pub fn WaspFigure.of(wasp: Wasp) -> WaspFigure {
   WaspFigure { at: wasp.at, facing: wasp.facing, scale: presence(wasp) * 1.1 }
 }
 
-// The caterpillar that's wriggling in her grip, if there is one.
+// The caterpillar that's wriggling in her jaws, if there is one.
 pub fn prize_of(wasp: Wasp) -> Larva? {
   larva = Larva.of(try wasp.prize)
   Larva {
     ..larva,
-    at: wasp.at + wasp.facing,
+    at: wasp.at + wasp.facing * (3.8 * presence(wasp)),
     facing: wasp.facing.perpendicular(),
     scale: larva.scale * presence(wasp),
     crawl: wasp.age * 40,
