@@ -1,7 +1,7 @@
 // The clouds of blue wings that chrysalises open into, and the eggs that they lay.
 import math { tau }
 import random { Rng }
-import shading { Vec2, direction, sin, smoothstep, vec2 }
+import shading { Vec2, direction, fract, sin, smoothstep, vec2 }
 import ../rules/haggling { Temper }
 import ../rules/terms { LeafId }
 import ./tick
@@ -77,7 +77,7 @@ fn Butterfly.place_in_cloud(self) -> Vec2 {
   tour = journey * 0.3 + @birthplace.x * 0.7
   aloft = vec2(80 + sin(tour) * 58, 12 + sin(tour * 2) * 7)
   whirl = direction(@chance * 37 * tau + @age * (1.5 - @chance * 0.7))
-  @birthplace.mix(aloft, smoothstep(1, 9, journey)) + whirl * (5 + shading.fract(@chance * 13) * 11)
+  @birthplace.mix(aloft, smoothstep(1, 9, journey)) + whirl * (5 + fract(@chance * 13) * 11)
 }
 
 fn Butterfly.fly_to(edit self, goal: Vec2) {

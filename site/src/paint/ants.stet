@@ -1,6 +1,6 @@
 // Ants, seen from above. An ant's abdomen swells and turns to amber as she fills with syrup.
 import graphics { Fragment }
-import shading { Quad, Rgba, Vec2, mix, rgb, sin, smoothstep, vec2 }
+import shading { Quad, Rgba, Vec2, mix, rgb, sign, sin, smoothstep, vec2 }
 import ../life/ants { Ant }
 import ../life/vine
 import ../rules/terms { crop_size }
@@ -54,7 +54,7 @@ pub AntFigure is Figure {
 
 // She walks on three legs at a time: the middle one of one side, and the outer two of the other.
 fn AntFigure.distance_to_legs(self, at: Vec2, air: Air) -> F32 {
-  (side, folded) = (shading.sign(at.y), mirrored(at))
+  (side, folded) = (sign(at.y), mirrored(at))
   twitch = sin(air.time * 7 + @stride + side) * 0.18
   elbow = vec2(1.45, 0.62)
   var nearest = min(

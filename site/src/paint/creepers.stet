@@ -1,6 +1,6 @@
 // The vine's young shoots, which sprawl behind it with their tendrils and flowers. Nothing lives on
 // them.
-import shading { Vec2, direction, mix, random, vec2 }
+import shading { Vec2, direction, mix, random }
 import ../life/vine
 import ./blossoms { Blossom }
 import ./foliage { Blade }

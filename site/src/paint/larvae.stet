@@ -1,6 +1,6 @@
 // Caterpillars, seen from above, with their eggs and chrysalises.
 import graphics { Fragment }
-import shading { Quad, Rgb, Rgba, Vec2, cos, mix, rgb, sin, smoothstep, transparent, vec2, white }
+import shading { Quad, Rgb, Rgba, Vec2, cos, direction, mix, rgb, sin, smoothstep, vec2, white }
 import ../life/caterpillars { Caterpillar }
 import ../rules/haggling { Temper }
 import ./air { Air, shadow_offset }
@@ -87,7 +87,7 @@ pub data Chrysalis { at: Vec2, facing: Vec2, scale: F32, color: Rgb, ripeness: F
 pub fn Chrysalis.of(it: Caterpillar) -> Chrysalis {
   Chrysalis {
     at: it.at(),
-    facing: it.facing().rotate(shading.direction(sin(it.age * 14) * sin(it.age).powi(8) * 0.05)),
+    facing: it.facing().rotate(direction(sin(it.age * 14) * sin(it.age).powi(8) * 0.05)),
     scale: it.length * mix(0.5, 0.42, smoothstep(0, 2, it.age)),
     color: color_of(it.temper).mix(rgb(0.62, 0.36, 0.08), smoothstep(0, 3, it.age)),
     ripeness: smoothstep(3, caterpillars.ripening_seconds, it.age),

@@ -46,7 +46,8 @@ pub Ring is Figure {
     coat(
       paint,
       @color,
-      air.cover(from_spark.length() - min(@radius * 0.05, 0.45) * @fading) * smoothstep(0, 0.2, @fading),
+      air.cover(from_spark.length() - min(@radius * 0.05, 0.45) * @fading)
+        * smoothstep(0, 0.2, @fading),
     )
   }
 }

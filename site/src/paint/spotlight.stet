@@ -1,6 +1,6 @@
 // Marks the creature that the viewer is following, and the stops that a followed ant remembers.
 import graphics { Fragment }
-import shading { Quad, Rgba, Vec2, fract, sin, transparent, vec2, white }
+import shading { Quad, Rgba, Vec2, black, fract, sin, transparent, vec2, white }
 import ../life/subjects { Subject }
 import ../life/vine
 import ../life/world { World }
@@ -43,6 +43,6 @@ pub Thread is Figure {
   fn color_at(self, pixel: Fragment, air: Air) -> Rgba? {
     along = (pixel.position_2d() - air.sway(@to)).length() / dot_spacing + air.time
     dot = vec2((fract(along) - 0.5) * dot_spacing, pixel.uv.y * 2 - 1).length() - @dot_radius
-    coat(coat(transparent, shading.black, air.cover(dot - 0.14) * 0.7), white, air.cover(dot))
+    coat(coat(transparent, black, air.cover(dot - 0.14) * 0.7), white, air.cover(dot))
   }
 }

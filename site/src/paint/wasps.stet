@@ -1,6 +1,6 @@
 // Wasps, seen from above.
 import graphics { Fragment }
-import shading { Quad, Rgba, Vec2, direction, rgb, sin, smoothstep, vec2 }
+import shading { Quad, Rgba, Vec2, direction, rgb, sin, smoothstep, transparent, vec2 }
 import ../life/wasps { Wasp }
 import ./air { Air }
 import ./figure { Figure }
@@ -40,8 +40,7 @@ pub WaspFigure is Figure {
 
   fn color_at(self, pixel: Fragment, air: Air) -> Rgba? {
     at = local(pixel, reach)
-    paint =
-      coat(shading.transparent, rgb(0.3, 0.14, 0.01), air.cover(distance_to_legs(mirrored(at))))
+    paint = coat(transparent, rgb(0.3, 0.14, 0.01), air.cover(distance_to_legs(mirrored(at))))
     air.lit(coat_wings(@coat_body(paint, at, air), mirrored(at), air), glow: 0.5)
   }
 }
