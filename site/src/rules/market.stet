@@ -44,20 +44,32 @@ pub type Market {
       + @in_nest
       + @in_wings
       + @in_wasps
+  // The brief's rules about posts also bind any method that's added later.
+  claim every pub method {
+    every ant: AntId { promises.is_loyal(old self, self, ant) }
+  }
+  claim every pub method {
+    every ant: AntId { promises.has_one_post(old self, self, ant) }
+  }
 
 pub fn Market.new() -> Market {
   Market { purses: List.filled(leaf_count, Purse {}), workers: List.filled(ant_count, Worker {}) }
 }
 
 pub fn Market.apply(edit self, move: Move) {
-  claim every ant: AntId { promises.is_loyal(old self, self, ant) }
-  claim every ant: AntId { promises.leaves_slowly(old self, self, ant) }
-  claim every ant: AntId { promises.has_one_post(old self, self, ant) }
-  claim every ant: AntId { promises.gains_only_her_due(old self, self, ant, move) }
+  // Posts.
+  claim every ant: AntId { promises.leaves_slowly(old self, self, ant, move) }
+  claim every ant: AntId { promises.takes_a_fair_offer(old self, self, ant, move) }
+  claim if move is :reflect(ant) { promises.answers_to_the_pay(old self, self, ant) }
+
+  // Drops.
+  claim every leaf: LeafId { promises.sets_its_own_rate(old self, self, leaf, move) }
   claim every leaf: LeafId { promises.loses_only_wages(old self, self, leaf, move) }
   claim every leaf: LeafId { promises.grows_only_by_grazing(old self, self, leaf, move) }
-  claim if move is :reflect(ant) { promises.answers_to_the_pay(old self, self, ant) }
   claim if move is :pay(ant) { promises.is_paid_in_full(old self, self, ant) }
+  claim every ant: AntId { promises.gains_only_her_due(old self, self, ant, move) }
+  claim every ant: AntId { promises.keeps_her_pay(old self, self, ant, move) }
+  claim promises.keeps_true_totals(old self, self, move)
 
   match move {
     :graze(leaf) => @graze(leaf)

@@ -15,10 +15,11 @@ pub spec fn is_loyal(before: Market, after: Market, ant: AntId) -> Bool {
 }
 
 // No caterpillar is deserted without warning. Unless a guard is full, she only leaves after five
-// beats of doubt, and her doubt grows by at most one at a time.
-pub spec fn leaves_slowly(before: Market, after: Market, ant: AntId) -> Bool {
+// beats of doubt. Nothing but a beat of her own adds to her doubt or takes her from her post.
+pub spec fn leaves_slowly(before: Market, after: Market, ant: AntId, move: Move) -> Bool {
   (was, now) = (before.workers[ant], after.workers[ant])
   if was.post is none { return now.post is none or now.doubt == 0 }
+  if move != Move.reflect(ant) { return now.post == was.post and now.doubt == was.doubt }
   if now.post == was.post { return now.doubt <= was.doubt + 1 }
   was.crop == crop_size or was.doubt >= 5
 }
@@ -27,6 +28,28 @@ pub spec fn leaves_slowly(before: Market, after: Market, ant: AntId) -> Bool {
 pub spec fn has_one_post(before: Market, after: Market, ant: AntId) -> Bool {
   (was, now) = (before.workers[ant], after.workers[ant])
   was.post is none or now.post is none or now.post == was.post
+}
+
+// A free ant takes the post that she asks for if it pays, she knows of no better, and she has room.
+// She gets a post in no other way.
+pub spec fn takes_a_fair_offer(before: Market, after: Market, ant: AntId, move: Move) -> Bool {
+  (was, now) = (before.workers[ant], after.workers[ant])
+  if was.post is not none { return true }
+  :approach(asker, leaf) = move else return now.post is none
+  rate = before.purses[leaf].rate
+  is_outbid = was.memory.notes.any(note => note.stop != Stop.leaf(leaf) and note.rate > rate)
+  is_fair = rate > 0 and not is_outbid and was.crop < crop_size
+  if asker == ant and is_fair { now.post == leaf } else { now.post is none }
+}
+
+// A caterpillar's rate is its last offer, lowered only when its reserve can't cover that.
+pub spec fn sets_its_own_rate(before: Market, after: Market, leaf: LeafId, move: Move) -> Bool {
+  offered = match move {
+    :offer(bidder, rate) if bidder == leaf => rate
+    else => before.purses[leaf].rate
+  }
+
+  after.purses[leaf].rate == min(offered, after.purses[leaf].reserve)
 }
 
 // A payday moves the rate that was offered, or as much of it as she has room for, from the reserve
@@ -48,6 +71,12 @@ pub spec fn gains_only_her_due(before: Market, after: Market, ant: AntId, move: 
   }
 }
 
+// What she's been paid stays in her crop until she's off duty and unloads it, and then it all goes.
+pub spec fn keeps_her_pay(before: Market, after: Market, ant: AntId, move: Move) -> Bool {
+  (was, now) = (before.workers[ant], after.workers[ant])
+  if move == Move.unload(ant) and was.post is none { now.crop == 0 } else { now.crop >= was.crop }
+}
+
 // While a caterpillar lives, nothing leaves its reserve but the pay of its own guards.
 pub spec fn loses_only_wages(before: Market, after: Market, leaf: LeafId, move: Move) -> Bool {
   if after.purses[leaf].reserve >= before.purses[leaf].reserve { return true }
@@ -62,6 +91,27 @@ pub spec fn loses_only_wages(before: Market, after: Market, leaf: LeafId, move: 
 pub spec fn grows_only_by_grazing(before: Market, after: Market, leaf: LeafId, move: Move) -> Bool {
   gain = after.purses[leaf].reserve - before.purses[leaf].reserve
   if move == Move.graze(leaf) { gain == 1 } else { gain <= 0 }
+}
+
+// A whole reserve goes to wings when it opens, and to the wasp when it's taken. No total changes
+// but by its own move, so the books can't be balanced by making up an entry.
+pub spec fn keeps_true_totals(before: Market, after: Market, move: Move) -> Bool {
+  grazed = if move is :graze(_) { 1 } else { 0 }
+  spilled = if move is :spill(_, drops) { drops } else { 0 }
+  opened = if move is :end(leaf, :opened) { before.purses[leaf].reserve } else { 0 }
+  taken = if move is :end(leaf, :taken) { before.purses[leaf].reserve } else { 0 }
+  unloaded = if move is :unload(ant) {
+    before.workers[ant].crop - after.workers[ant].crop
+  } else {
+    0
+  }
+
+  after.grazed == before.grazed + grazed
+    and after.spilled == before.spilled + spilled
+    and after.in_wings == before.in_wings + opened
+    and after.in_wasps == before.in_wasps + taken
+    and after.in_nest == before.in_nest + unloaded
+    and if move is :end(leaf, _) { after.purses[leaf].reserve == 0 }
 }
 
 // Loyalty isn't a trap. At each beat a full guard leaves, and one who knows of better pay comes
