@@ -90,7 +90,7 @@ pub fn Ant.step(edit self, edit market: Market, around: Surroundings, edit dice:
 fn Ant.write_off_crowded_stops(self, edit market: Market, around: Surroundings) {
   for note in copy market.workers[@id].memory.notes {
     if around.is_crowded(note.stop) and @errand != :travel(note.stop) {
-      market.apply(:hear(@id, Note { stop: note.stop, rate: 0 }))
+      market.apply(:write_off(@id, note.stop))
     }
   }
 }
@@ -140,9 +140,13 @@ fn Ant.inquire(
   @errand = :inquire(host.leaf, wait - tick.seconds)
   if wait > 0 { return false }
   @write_off_crowded_stops(edit market, around)
-  offer = host.asking_rate(market)
-  market.apply(:hear(@id, Note { stop: :leaf(host.leaf), rate: offer }))
-  if offer > 0 { market.apply(:approach(@id, host.leaf)) }
+  if host.asking_rate(market) > 0 {
+    market.apply(:hear(@id, :leaf(host.leaf)))
+    market.apply(:approach(@id, host.leaf))
+  } else {
+    market.apply(:write_off(@id, :leaf(host.leaf)))
+  }
+
   true
 }
 
@@ -178,7 +182,7 @@ fn Ant.station(self, host: Caterpillar, market: Market, now: Tick) -> Vec2 {
 // A puddle pays on the same days that a caterpillar would, so their rates can be compared.
 fn Ant.drink(edit self, joint: Int, edit market: Market, now: Tick) -> Bool {
   drops = market.puddles.get(joint) else {
-    market.apply(:hear(@id, Note { stop: :puddle(joint), rate: 0 }))
+    market.apply(:hear(@id, :puddle(joint)))
     return true
   }
 

@@ -1,8 +1,8 @@
 // How word of the pay gets about: caterpillars call through the stems, sugar smells, and ants
 // touch feelers.
 import shading { Vec2 }
-import ../rules/market { Market, puddle_rate }
-import ../rules/memory { Note }
+import ../rules/market { Market, Move }
+import ../rules/terms { AntId, Stop }
 import ./ants { Ant }
 import ./caterpillars { Caterpillar }
 import ./tick { Tick }
@@ -23,9 +23,14 @@ pub fn spread(edit market: Market, colony: [Ant], brood: [Caterpillar], now: Tic
   }
 
   for joint in market.puddles.keys() {
-    scent = Note { stop: :puddle(joint), rate: puddle_rate }
     if now.is_turn(joint) {
-      announce(edit market, colony, scent, vine.joints[joint].at, scent_reach)
+      announce(
+        edit market,
+        colony,
+        vine.joints[joint].at,
+        scent_reach,
+        ant => :hear(ant, :puddle(joint)),
+      )
     }
   }
 
@@ -34,21 +39,30 @@ pub fn spread(edit market: Market, colony: [Ant], brood: [Caterpillar], now: Tic
   }
 }
 
+// One that has all the guards it wants says so, and the ants who hear it write it off.
 fn call(edit market: Market, colony: [Ant], caller: Caterpillar) {
-  offer = Note { stop: :leaf(caller.leaf), rate: caller.asking_rate(market) }
+  (stop, is_hiring) = (Stop.leaf(caller.leaf), caller.asking_rate(market) > 0)
   reach = if caller.is_hunted() { alarm_earshot } else { earshot }
-  announce(edit market, colony, offer, vine.joints[vine.joint_of(offer.stop)].at, reach)
+  announce(edit market, colony, vine.joints[vine.joint_of(stop)].at, reach, ant => {
+    if is_hiring { :hear(ant, stop) } else { :write_off(ant, stop) }
+  })
 }
 
 fn pass_on_tip(edit market: Market, colony: [Ant], teller: Ant) {
   tip = market.workers[teller.id].memory.favorite() else return
   if tip.age < fresh_beats {
-    announce(edit market, colony, tip, teller.body.at, feeler_reach)
+    announce(
+      edit market,
+      colony,
+      teller.body.at,
+      feeler_reach,
+      ant => :tip(teller.id, ant, tip.stop),
+    )
   }
 }
 
-fn announce(edit market: Market, colony: [Ant], news: Note, from: Vec2, reach: F32) {
+fn announce(edit market: Market, colony: [Ant], from: Vec2, reach: F32, news: fn(AntId) -> Move) {
   for ant in colony {
-    if (ant.body.at - from).length() < reach { market.apply(:hear(ant.id, news)) }
+    if (ant.body.at - from).length() < reach { market.apply(news(ant.id)) }
   }
 }

@@ -2,7 +2,7 @@
 // can only change it by `apply`, so what promises.stet says of that holds whatever they do.
 import ./memory { Note }
 import ./promises
-import ./terms { AntId, LeafId, Rate, ant_count, leaf_count }
+import ./terms { AntId, LeafId, Rate, Stop, ant_count, leaf_count }
 import ./worker { Worker }
 
 pub const puddle_rate = 4
@@ -13,11 +13,15 @@ pub data Purse { reserve: Size = 0, rate: Rate = 0 } where rate <= reserve
 
 pub type Fate = opened | taken
 
+// No move carries a note, so a caller can't make one up. An ant hears the rate that a stop really
+// offers, writes a stop off as having no place for her, or is given another ant's note on it.
 pub type Move =
   | graze(LeafId)
   | offer(LeafId, Rate)
   | end(LeafId, Fate)
-  | hear(AntId, Note)
+  | hear(AntId, Stop)
+  | write_off(AntId, Stop)
+  | tip(teller: AntId, listener: AntId, about: Stop)
   | approach(AntId, LeafId)
   | pay(AntId)
   | reflect(AntId)
@@ -69,13 +73,19 @@ pub fn Market.apply(edit self, move: Move) {
   claim if move is :pay(ant) { promises.is_paid_in_full(old self, self, ant) }
   claim every ant: AntId { promises.gains_only_her_due(old self, self, ant, move) }
   claim every ant: AntId { promises.keeps_her_pay(old self, self, ant, move) }
+  claim if move is :sip(ant, joint) { promises.sips_what_she_smelled(old self, self, ant, joint) }
   claim promises.keeps_true_totals(old self, self, move)
+
+  // Notes.
+  claim every ant: AntId { promises.notes_only_real_offers(old self, self, ant, move) }
 
   match move {
     :graze(leaf) => @graze(leaf)
     :offer(leaf, rate) => @purses[leaf] = purse_of(@purses[leaf].reserve, rate)
     :end(leaf, fate) => @end(leaf, fate)
-    :hear(ant, note) => @workers[ant].memory.learn(note)
+    :hear(ant, stop) => @workers[ant].memory.learn(Note { stop, rate: @rate_at(stop) })
+    :write_off(ant, stop) => @workers[ant].memory.learn(Note { stop, rate: 0 })
+    :tip(teller, listener, stop) => @tip(teller, listener, stop)
     :approach(ant, leaf) => @workers[ant].consider_offer(leaf, @purses[leaf].rate)
     :pay(ant) => @pay(ant)
     :reflect(ant) => @reflect(ant)
@@ -90,6 +100,14 @@ pub fn Market.guards(self, leaf: LeafId) -> Int { @workers.count(ant => ant.post
 
 pub fn Market.steady_guards(self, leaf: LeafId) -> Int {
   @workers.count(ant => ant.post == leaf and not ant.is_wavering())
+}
+
+// A puddle that's nearly dry only offers what's left.
+fn Market.rate_at(self, stop: Stop) -> Rate {
+  match stop {
+    :leaf(leaf) => @purses[leaf].rate
+    :puddle(joint) => min(@puddles.get(joint) else 0, puddle_rate)
+  }
 }
 
 fn purse_of(reserve: Size, rate: Rate) -> Purse { Purse { reserve, rate: min(rate, reserve) } }
@@ -108,6 +126,11 @@ fn Market.end(edit self, leaf: LeafId, fate: Fate) {
   @purses[leaf] = Purse {}
 }
 
+fn Market.tip(edit self, teller: AntId, listener: AntId, stop: Stop) {
+  note = @workers[teller].memory.note_on(stop) else return
+  @workers[listener].memory.learn(note)
+}
+
 fn Market.pay(edit self, ant: AntId) {
   leaf = @workers[ant].post else return
   purse = @purses[leaf]
@@ -124,7 +147,7 @@ fn Market.reflect(edit self, ant: AntId) {
 fn Market.sip(edit self, ant: AntId, joint: Int) {
   if @workers[ant].post is not none { return }
   drops = @puddles.get(joint) else return
-  left = drops - @workers[ant].swallow(min(drops, puddle_rate))
+  left = drops - @workers[ant].swallow(@rate_at(:puddle(joint)))
   if left == 0 { _ = @puddles.swap_remove(joint) } else { @puddles[joint] = left }
 }
 

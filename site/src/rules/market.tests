@@ -9,6 +9,12 @@ fn guarded(reserve: Size, rate: Rate) -> Market {
   market
 }
 
+// She smells a puddle that offers three drops.
+fn Market.tempt(edit self, ant: AntId) {
+  @apply(:spill(9, 3))
+  @apply(:hear(ant, :puddle(9)))
+}
+
 fn Market.wait(edit self, beats: Size) {
   for _ in 0..beats { @apply(:reflect(0)) }
 }
@@ -37,7 +43,7 @@ test "a guard turns down a second caterpillar, however well it pays" {
 
 test "a passing ant turns down less than she remembers, and nothing at all" {
   var market = guarded(10, 2)
-  market.apply(:hear(1, Note { stop: :puddle(9), rate: 3 }))
+  market.tempt(1)
   market.apply(:approach(1, 2))
   market.apply(:approach(2, 5))
   expect market.workers[1].post is none and market.workers[2].post is none
@@ -45,7 +51,7 @@ test "a passing ant turns down less than she remembers, and nothing at all" {
 
 test "a tempted guard takes five beats to walk away" {
   var market = guarded(10, 2)
-  market.apply(:hear(0, Note { stop: :puddle(9), rate: 3 }))
+  market.tempt(0)
   market.wait(5)
   expect market.guards(2) == 1 and market.steady_guards(2) == 0
   market.wait(1)
@@ -54,7 +60,7 @@ test "a tempted guard takes five beats to walk away" {
 
 test "a matching offer at the last moment brings her back" {
   var market = guarded(10, 2)
-  market.apply(:hear(0, Note { stop: :puddle(9), rate: 3 }))
+  market.tempt(0)
   market.wait(5)
   market.apply(:offer(2, 3))
   market.wait(1)
@@ -85,4 +91,26 @@ test "a puddle is sipped until it's gone" {
   expect market.puddles.get(9) == 3
   market.apply(:sip(1, 9))
   expect market.puddles.size == 0 and market.workers[0].crop == 4 and market.workers[1].crop == 3
+}
+
+test "a puddle smells of just what it pays, down to its last drops" {
+  var market = Market(), smelled = List<Int>()
+  market.apply(:spill(9, 10))
+  for ant in 0..4 {
+    market.apply(:hear(ant, :puddle(9)))
+    smelled.push(market.workers[ant].memory.rate_at(:puddle(9)))
+    market.apply(:sip(ant, 9))
+  }
+
+  expect smelled == [4, 4, 2, 0] and market.workers[..4].map(ant => Int(ant.crop)) == smelled
+}
+
+test "a tip is the teller's note, with its old rate and its age" {
+  var market = guarded(10, 3)
+  market.apply(:hear(0, :leaf(2)))
+  market.wait(2)
+  market.apply(:offer(2, 1))
+  market.apply(:tip(0, 1, :leaf(2)))
+  market.apply(:tip(0, 1, :leaf(5)))
+  expect market.workers[1].memory.notes == [Note { stop: :leaf(2), rate: 3, age: 2 }]
 }

@@ -30,9 +30,9 @@ pub fn Memory.fade(edit self) {
 // The stop that pays best, unless she knows of none that pays at all.
 pub fn Memory.favorite(self) -> Note? { @notes.first_where(note => note.rate > 0) }
 
-pub fn Memory.rate_at(self, stop: Stop) -> Rate {
-  @notes.first_where(note => note.stop == stop)?.rate else 0
-}
+pub fn Memory.note_on(self, stop: Stop) -> Note? { @notes.first_where(note => note.stop == stop) }
+
+pub fn Memory.rate_at(self, stop: Stop) -> Rate { @note_on(stop)?.rate else 0 }
 
 pub fn Memory.knows_better(self, here: Stop, rate: Rate) -> Bool {
   @notes.any(note => note.stop != here and note.rate > rate)

@@ -1,6 +1,7 @@
 // What is proved of every move in the market. Each promise compares the market before a move with
 // the market after it. They read plain fields, and share no helpers with the code that they judge.
 import ./market { Market, Move }
+import ./memory { Note }
 import ./terms { AntId, LeafId, Stop, crop_size }
 
 // An ant never leaves a rate that beats every alternative she remembers, unless she's full. Going
@@ -124,4 +125,49 @@ pub spec fn answers_to_the_pay(before: Market, after: Market, ant: AntId) -> Boo
   is_outbid = was.memory.notes.any(note => note.stop != Stop.leaf(leaf) and note.rate > rate)
   if rate > 0 and not is_outbid { return now.post == leaf and now.doubt == 0 }
   if was.doubt >= 5 { now.post is none } else { now.doubt == was.doubt + 1 }
+}
+
+// What an ant with room for it would be paid here. A puddle pays four drops, while it lasts.
+spec fn offer_at(market: Market, stop: Stop) -> Int {
+  match stop {
+    :leaf(leaf) => market.purses[leaf].rate
+    :puddle(joint) => min(market.puddles.get(joint) else 0, 4)
+  }
+}
+
+// A puddle pays a free ant the rate that it smells of, or as much of it as she has room for.
+pub spec fn sips_what_she_smelled(before: Market, after: Market, ant: AntId, joint: Int) -> Bool {
+  (was, now) = (before.workers[ant], after.workers[ant])
+  sip = if was.post is none {
+    min(offer_at(before, :puddle(joint)), crop_size - was.crop)
+  } else {
+    0
+  }
+
+  now.crop == was.crop + sip
+    and (after.puddles.get(joint) else 0) == (before.puddles.get(joint) else 0) - sip
+}
+
+// Nothing in an ant's memory is made up. A new note has the rate that its stop offers at that
+// moment, or writes the stop off, or is an exact copy of the teller's, age and all.
+pub spec fn notes_only_real_offers(before: Market, after: Market, ant: AntId, move: Move) -> Bool {
+  had = before.workers[ant].memory.notes
+  every note in after.workers[ant].memory.notes {
+    had.has(note) or match move {
+      :hear(listener, stop) => listener == ant
+        and note.stop == stop
+        and note.rate == offer_at(before, stop)
+        and note.age == 0
+      :write_off(listener, stop) => listener == ant and note == Note { stop, rate: 0, age: 0 }
+      :tip(teller, listener, stop) =>
+        listener == ant and note.stop == stop and before.workers[teller].memory.notes.has(note)
+      :reflect(thinker) => thinker == ant
+        and had.any(
+          earlier => earlier.stop == note.stop
+            and earlier.rate == note.rate
+            and earlier.age + 1 == note.age
+        )
+      else => false
+    }
+  }
 }
