@@ -11,6 +11,7 @@ import ./paint/syrup { Bead }
 import ./paint/tags
 import ./paint/wasps
 import ./paint/wings { Wings }
+import ./rules/haggling { Temper }
 import ./tabs { Visit, is_blue, is_gold, is_green, is_russet }
 
 with test_tabs
@@ -18,6 +19,15 @@ with test_tabs
 fn flank(visit: Visit, leaf: Int) -> TestColor {
   it = visit.twin.caterpillars[leaf]
   visit.color_on_vine(it.at() + vec2(0.03, -0.06).rotate(it.facing()) * it.length)
+}
+
+// Thrifty caterpillars are lime, steady ones cream, and wary ones lilac.
+fn is_color_of(temper: Temper, seen: TestColor) -> Bool {
+  match temper {
+    :thrifty => seen.g > seen.r > 170 and seen.b < 150
+    :steady => seen.r > seen.g > seen.b > 150
+    :wary => seen.b > seen.r > seen.g
+  }
 }
 
 fn on_forewing(wings: Wings) -> Vec2 {
@@ -200,14 +210,14 @@ test "a wasp is seen to carry off the caterpillar that she catches" {
 
   visit.pass_until(world => world.wasps.any(wasp => wasp.prize is not none and wasp.timer > 0.5))
   prize = visit.twin.wasps.filter_map(wasps.prize_of)[0]
+  temper = visit.twin.wasps.filter_map(wasp => wasp.prize)[0].temper
 
-  // This one is thrifty, and so lime. Its body wriggles, and has spots and highlights, so the test
-  // looks all along it.
+  // Its body wriggles, and has spots and highlights, so the test looks all along it.
   along = List.filled_by(12, k => {
     visit.color_on_vine(prize.at + prize.facing * (prize.scale * (F32(k) / 8 - 0.7)))
   })
 
-  expect along.count(seen => seen.g > seen.r > 170 and seen.b < 150) >= 6
+  expect along.count(seen => is_color_of(temper, seen)) >= 6
 }
 
 test "a raise shows as an orange arrow, a cut as a green one, and a full ant is golden" {

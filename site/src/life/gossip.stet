@@ -15,7 +15,7 @@ const feeler_reach: F32 = 4
 const ticks_between_touches = 20
 
 // Older news than this isn't worth passing on.
-const fresh_beats = 3
+const fresh_ticks = 3 * tick.per_second
 
 pub fn spread(edit market: Market, colony: [Ant], brood: [Caterpillar], now: Tick) {
   for caterpillar in brood {
@@ -50,7 +50,7 @@ fn call(edit market: Market, colony: [Ant], caller: Caterpillar) {
 
 fn pass_on_tip(edit market: Market, colony: [Ant], teller: Ant) {
   tip = market.workers[teller.id].memory.favorite() else return
-  if tip.age < fresh_beats {
+  if tip.age < fresh_ticks {
     announce(
       edit market,
       colony,

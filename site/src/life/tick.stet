@@ -1,7 +1,8 @@
 // The world moves in equal steps, called ticks. Bargaining goes by beats, which are a second long.
+import ../rules/terms
 
-pub const per_second = 60
-pub const seconds: F32 = 1.0 / 60.0
+pub const per_second = terms.ticks_per_beat
+pub const seconds: F32 = 1.0 / F32(per_second)
 
 pub data Tick { count: Int = 0 }
 

@@ -76,6 +76,7 @@ pub fn World.spill_sugar(edit self, at: Vec2) -> ignorable Bool {
 
 pub fn World.step(edit self) {
   @now.count += 1
+  @market.apply(:tick)
   @step_caterpillars()
   @step_ants()
   @step_wasps()

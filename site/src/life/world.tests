@@ -103,15 +103,50 @@ test "the vine recovers from whatever the viewer does" (taps: List<Tap>) {
   expect world.ants.all(ant => (ant.body.at - vec2(80, 50)).length() < 80)
 }
 
+// One seed's luck can move the ratio from 1.2 to 1.8, so it's taken over several.
 test "caterpillars that are left in peace open into more wings than those beset by wasps and sugar" {
-  var calm = World(), beset = World()
-  for round in 0..30 {
-    beset.spill_sugar(vine.leaves[round * 5 % leaf_count].center)
-    beset.release_wasp(vine.leaves[round * 3 % leaf_count].center)
-    calm.run(10)
-    beset.run(10)
+  set_time_limit(3m)
+  var calm_wings = 0, beset_wings = 0
+  for seed in 1..=4 {
+    var calm = World(seed: seed), beset = World(seed: seed)
+    for round in 0..30 {
+      beset.spill_sugar(vine.leaves[round * 5 % leaf_count].center)
+      beset.release_wasp(vine.leaves[round * 3 % leaf_count].center)
+      calm.run(10)
+      beset.run(10)
+    }
+
+    expect calm.chronicle.wings > beset.chronicle.wings > 0
+    expect beset.chronicle.taken > calm.chronicle.taken + 10
+    calm_wings += calm.chronicle.wings
+    beset_wings += beset.chronicle.wings
   }
 
-  expect calm.chronicle.wings > beset.chronicle.wings * 3 / 2 > 0
-  expect beset.chronicle.taken > calm.chronicle.taken + 10
+  expect calm_wings > beset_wings * 5 / 4
+}
+
+// This keeps its own record of the rates that each leaf offered during each tick.
+test "every rate that an ant remembers was on offer just as long ago as she thinks" {
+  var world = World(), offers = Set<(Int, LeafId, Int)>(), checked = 0
+  start = world.now.count
+  for _ in 0..60 * tick.per_second {
+    before = world.market.purses.map(purse => Int(purse.rate))
+    world.step()
+    for leaf, purse in world.market.purses {
+      offers.add((world.now.count, leaf, before[leaf]))
+      offers.add((world.now.count, leaf, purse.rate))
+    }
+
+    for worker in world.market.workers {
+      for note in worker.memory.notes {
+        :leaf(leaf) = note.stop else continue
+        learned = world.now.count - note.age
+        if note.rate == 0 or learned <= start { continue }
+        expect offers.has((learned, leaf, note.rate))
+        checked += 1
+      }
+    }
+  }
+
+  expect checked > 10_000
 }

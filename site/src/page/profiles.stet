@@ -6,6 +6,7 @@ import ../life/world { World }
 import ../rules/haggling
 import ../rules/market { Market }
 import ../rules/terms { Stop, crop_size }
+import ../rules/worker { Worker }
 import ./words { name_of }
 
 pub data Fact { key label: Text, value: Text }
@@ -58,12 +59,15 @@ fn of_ant(ant: Ant, world: World) -> Profile {
     facts.push(Fact { label: "Her pay", value: drops(world.market.purses[leaf].rate) })
   }
 
+  facts.push(Fact { label: "Remembers", value: other_offers(worker, world) })
+  Profile { name: "Ant {ant.id + 1}", doing: errand_of(ant, world), facts }
+}
+
+fn other_offers(worker: Worker, world: World) -> Text {
   elsewhere = worker.memory.notes
     .filter(note => note.rate > 0 and not (note.stop is :leaf(leaf) and worker.post == leaf))
     .map(note => "{note.rate} from {name_of_stop(note.stop, world)}")
-  remembered = if elsewhere.is_empty() { "no other offer" } else { elsewhere.join(", ") }
-  facts.push(Fact { label: "Remembers", value: remembered })
-  Profile { name: "Ant {ant.id + 1}", doing: errand_of(ant, world), facts }
+  if elsewhere.is_empty() { "no other offer" } else { elsewhere.join(", ") }
 }
 
 fn errand_of(ant: Ant, world: World) -> Text {

@@ -1,4 +1,5 @@
 import shading
+import ../rules/memory { Note }
 
 test "a caterpillar's profile has its reserve, its rate and its guards" {
   var market = Market()
@@ -22,5 +23,16 @@ test "a guard who has smelled sugar is said to be leaving, and why" {
   profile = of_ant(leaving else panic("leaf 6 has no guard"), world)
   expect profile.doing == "Slowly walking away from Burnet."
   expect profile.facts.map(fact => fact.label) == ["Carrying", "Her pay", "Remembers"]
-  expect profile.facts[2].value == "4 from Vetch, 4 from a puddle"
+  expect profile.facts[2].value == "4 from a puddle"
+}
+
+test "an ant's profile lists the offers that she remembers, but not her own post's" {
+  world = World()
+  var worker = Worker { post: 6 }
+  worker.memory.learn(Note { stop: :leaf(6), rate: 5 })
+  worker.memory.learn(Note { stop: :leaf(2), rate: 0 })
+  expect other_offers(worker, world) == "no other offer"
+  worker.memory.learn(Note { stop: :leaf(1), rate: 4 })
+  worker.memory.learn(Note { stop: :puddle(9), rate: 4 })
+  expect other_offers(worker, world) == "4 from Vetch, 4 from a puddle"
 }

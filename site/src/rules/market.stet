@@ -16,6 +16,7 @@ pub type Fate = opened | taken
 // No move carries a note, so a caller can't make one up. An ant hears the rate that a stop really
 // offers, writes a stop off as having no place for her, or is given another ant's note on it.
 pub type Move =
+  | tick
   | graze(LeafId)
   | offer(LeafId, Rate)
   | end(LeafId, Fate)
@@ -77,9 +78,12 @@ pub fn Market.apply(edit self, move: Move) {
   claim promises.keeps_true_totals(old self, self, move)
 
   // Notes.
-  claim every ant: AntId { promises.notes_only_real_offers(old self, self, ant, move) }
+  claim every ant: AntId { promises.keeps_true_notes(old self, self, ant, move) }
+  claim every ant: AntId { promises.forgets_only_for_cause(old self, self, ant, move) }
+  claim every ant: AntId { promises.takes_note(old self, self, ant, move) }
 
   match move {
+    :tick => @tick()
     :graze(leaf) => @graze(leaf)
     :offer(leaf, rate) => @purses[leaf] = purse_of(@purses[leaf].reserve, rate)
     :end(leaf, fate) => @end(leaf, fate)
@@ -112,6 +116,10 @@ fn Market.rate_at(self, stop: Stop) -> Rate {
 
 fn purse_of(reserve: Size, rate: Rate) -> Purse { Purse { reserve, rate: min(rate, reserve) } }
 
+fn Market.tick(edit self) {
+  for edit ant in @workers { ant.memory.fade() }
+}
+
 fn Market.graze(edit self, leaf: LeafId) {
   @purses[leaf].reserve += 1
   @grazed += 1
@@ -141,7 +149,6 @@ fn Market.pay(edit self, ant: AntId) {
 // One beat passes in an ant's mind.
 fn Market.reflect(edit self, ant: AntId) {
   if @workers[ant].post is some(leaf) { @workers[ant].consider_leaving(@purses[leaf].rate) }
-  @workers[ant].memory.fade()
 }
 
 fn Market.sip(edit self, ant: AntId, joint: Int) {

@@ -108,7 +108,7 @@ test "a puddle smells of just what it pays, down to its last drops" {
 test "a tip is the teller's note, with its old rate and its age" {
   var market = guarded(10, 3)
   market.apply(:hear(0, :leaf(2)))
-  market.wait(2)
+  for _ in 0..2 { market.apply(:tick) }
   market.apply(:offer(2, 1))
   market.apply(:tip(0, 1, :leaf(2)))
   market.apply(:tip(0, 1, :leaf(5)))

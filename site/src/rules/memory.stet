@@ -1,14 +1,21 @@
 // What an ant remembers of the pay at other stops. It may be out of date, or only hearsay.
-import ./terms { Rate, Stop }
+import ./terms { Rate, Stop, ticks_per_beat }
 
 const most_notes = 3
-pub const beats_remembered = 8
+const ticks_remembered = 8 * ticks_per_beat
 
-// `age` counts the beats since some ant learned this at first hand. It's passed on with the rest,
-// so that a rumor can't go round for ever.
-pub data Note { stop: Stop, rate: Rate, age: Size = 0 }
+// The ticks since some ant learned a thing at first hand. It's passed on with the rest of a note,
+// so that a rumor can't go round for ever. If each ant counted her own beats instead, two could
+// keep a rumor young by handing it over just before each one's beat.
+pub type Age = Int where 0 <= it < ticks_remembered
+
+pub data Note { stop: Stop, rate: Rate, age: Age = 0 }
 
 pub type Memory { pub readonly notes: List<Note> }
+  // She has one note on a stop at most.
+  claim every later in 0..@notes.size {
+    every earlier in 0..later { @notes[earlier].stop != @notes[later].stop }
+  }
 
 pub fn Memory.new() -> Memory { Memory { notes: [] } }
 
@@ -21,10 +28,10 @@ pub fn Memory.learn(edit self, news: Note) {
   @notes.truncate(most_notes)
 }
 
+// One tick passes.
 pub fn Memory.fade(edit self) {
+  @notes.retain(note => note.age + 1 < ticks_remembered)
   for edit note in @notes { note.age += 1 }
-
-  @notes.retain(note => note.age < beats_remembered)
 }
 
 // The stop that pays best, unless she knows of none that pays at all.

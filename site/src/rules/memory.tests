@@ -28,7 +28,7 @@ test "a stop that pays nothing is no favorite" {
 
 test "a note lasts eight beats" {
   var memory = memory_of([Note { stop: :leaf(0), rate: 2 }])
-  for _ in 0..7 { memory.fade() }
+  for _ in 0..8 * 60 - 1 { memory.fade() }
   expect memory.notes.size == 1
   memory.fade()
   expect memory.notes.is_empty()

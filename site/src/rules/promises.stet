@@ -148,26 +148,67 @@ pub spec fn sips_what_she_smelled(before: Market, after: Market, ant: AntId, joi
     and (after.puddles.get(joint) else 0) == (before.puddles.get(joint) else 0) - sip
 }
 
-// Nothing in an ant's memory is made up. A new note has the rate that its stop offers at that
-// moment, or writes the stop off, or is an exact copy of the teller's, age and all.
-pub spec fn notes_only_real_offers(before: Market, after: Market, ant: AntId, move: Move) -> Bool {
+// The note that a move puts to an ant. It has the rate that its stop offers at that moment, or
+// writes the stop off, or is an exact copy of the teller's, age and all.
+spec fn is_news(market: Market, ant: AntId, move: Move, note: Note) -> Bool {
+  match move {
+    :hear(listener, stop) => {
+      listener == ant
+        and note.stop == stop
+        and note.rate == offer_at(market, stop)
+        and note.age == 0
+    }
+    :write_off(listener, stop) => listener == ant and note == Note { stop, rate: 0, age: 0 }
+    :tip(teller, listener, stop) =>
+      listener == ant and note.stop == stop and market.workers[teller].memory.notes.has(note)
+    else => false
+  }
+}
+
+spec fn is_a_tick_older(note: Note, earlier: Note) -> Bool {
+  note.stop == earlier.stop and note.rate == earlier.rate and note.age == earlier.age + 1
+}
+
+// Nothing in an ant's memory is made up, and every note grows older with each tick, whoever has it.
+pub spec fn keeps_true_notes(before: Market, after: Market, ant: AntId, move: Move) -> Bool {
   had = before.workers[ant].memory.notes
   every note in after.workers[ant].memory.notes {
-    had.has(note) or match move {
-      :hear(listener, stop) => listener == ant
-        and note.stop == stop
-        and note.rate == offer_at(before, stop)
-        and note.age == 0
-      :write_off(listener, stop) => listener == ant and note == Note { stop, rate: 0, age: 0 }
-      :tip(teller, listener, stop) =>
-        listener == ant and note.stop == stop and before.workers[teller].memory.notes.has(note)
-      :reflect(thinker) => thinker == ant
-        and had.any(
-          earlier => earlier.stop == note.stop
-            and earlier.rate == note.rate
-            and earlier.age + 1 == note.age
+    if move is :tick {
+      had.any(earlier => is_a_tick_older(note, earlier))
+    } else {
+      had.has(note) or is_news(before, ant, move, note)
+    }
+  }
+}
+
+// An ant who forgot her alternatives would be loyal to anyone. She only drops a note when it's
+// eight seconds old, for news of the same stop that's as fresh, or for three that pay as well.
+pub spec fn forgets_only_for_cause(before: Market, after: Market, ant: AntId, move: Move) -> Bool {
+  has = after.workers[ant].memory.notes
+  every note in before.workers[ant].memory.notes {
+    if move is :tick {
+      note.age + 1 == 8 * 60 or has.any(later => is_a_tick_older(later, note))
+    } else {
+      is_kept_or_bettered(has, note) or any news: Note {
+        is_news(before, ant, move, news) and news.stop == note.stop and news.age <= note.age
+      }
+    }
+  }
+}
+
+spec fn is_kept_or_bettered(notes: [Note], note: Note) -> Bool {
+  notes.has(note) or (notes.size == 3 and notes.all(other => other.rate >= note.rate))
+}
+
+// So would one who never listened. She keeps what she's told, unless she has fresher news of that
+// stop, or three notes that pay as well.
+pub spec fn takes_note(before: Market, after: Market, ant: AntId, move: Move) -> Bool {
+  every news: Note {
+    if is_news(before, ant, move, news) {
+      is_kept_or_bettered(after.workers[ant].memory.notes, news)
+        or before.workers[ant].memory.notes.any(
+          note => note.stop == news.stop and note.age < news.age
         )
-      else => false
     }
   }
 }

@@ -4,6 +4,7 @@ pub const leaf_count = 13
 pub const ant_count = 44
 pub const top_rate = 6
 pub const crop_size = 18
+pub const ticks_per_beat = 60
 
 // A leaf feeds one caterpillar at a time, so a leaf's number also stands for its caterpillar.
 pub type LeafId = Int where 0 <= it < leaf_count
