@@ -6,6 +6,7 @@ import ../rules/terms { AntId, Stop }
 import ./ants { Ant }
 import ./caterpillars { Caterpillar }
 import ./tick { Tick }
+import ./timetable
 import ./vine
 
 const earshot: F32 = 20
@@ -18,6 +19,8 @@ const ticks_between_touches = 20
 const fresh_ticks = 3 * tick.per_second
 
 pub fn spread(edit market: Market, colony: [Ant], brood: [Caterpillar], now: Tick) {
+  claim timetable.passes_no_time()
+
   for caterpillar in brood {
     if now.is_turn(caterpillar.leaf) { call(edit market, colony, caterpillar) }
   }

@@ -15,6 +15,7 @@ import ./gossip
 import ./ripples { Cause, Ripple }
 import ./spills { Puddle }
 import ./tick { Tick }
+import ./timetable
 import ./vine
 import ./wages { Droplet }
 import ./wasps { Wasp }
@@ -37,6 +38,7 @@ pub type World {
   pub readonly chronicle: Chronicle = Chronicle(),
   dice: Rng,
 }
+  claim @ants.size == ant_count and every id, ant in @ants { ant.id == id }
 
 pub fn World.new(seed: Int = 1) -> World {
   var market = Market(), dice = random.new(seed)
@@ -75,6 +77,17 @@ pub fn World.spill_sugar(edit self, at: Vec2) -> ignorable Bool {
 }
 
 pub fn World.step(edit self) {
+  spec count = old @now.count + 1
+  claim @now.count == count
+  claim never uses Market.new
+
+  // The market's time is the world's. No move comes early, and none is missed or doubled.
+  claim before Market.apply(_, move) { timetable.is_due(count, move) }
+  claim if succeeds { Market.apply(move: :tick).calls.size == 1 }
+  claim if succeeds {
+    timetable.has_each_beat(count, ant_count) and timetable.has_each_payday(count, ant_count)
+  }
+
   @now.count += 1
   @market.apply(:tick)
   @step_caterpillars()
@@ -87,6 +100,8 @@ pub fn World.step(edit self) {
 }
 
 fn World.step_caterpillars(edit self) {
+  claim timetable.passes_no_time()
+
   for leaf in 0..leaf_count {
     @caterpillars[leaf].step(edit @market, @now)
     if generations.is_ready_to_open(@caterpillars[leaf], @now) {
@@ -98,9 +113,19 @@ fn World.step_caterpillars(edit self) {
 }
 
 fn World.step_ants(edit self) {
+  spec count = old @now.count
+  claim Market.apply(move: :tick).calls.size == 0
+  claim if succeeds {
+    timetable.has_each_beat(count, ant_count) and timetable.has_each_payday(count, ant_count)
+  }
+
   queues = ants.queues(@ants)
   around = Surroundings { now: @now, brood: @caterpillars, queues }
-  for edit ant in @ants { ant.step(edit @market, around, edit @dice) }
+  for id, edit ant in @ants {
+    invariant timetable.has_each_beat(@now.count, id) and timetable.has_each_payday(@now.count, 0)
+
+    ant.step(edit @market, around, edit @dice)
+  }
 
   gossip.spread(edit @market, @ants, @caterpillars, @now)
   wages.pay(edit @market, edit @droplets, @now)
@@ -108,6 +133,8 @@ fn World.step_ants(edit self) {
 
 // A few wasps come by themselves, by day, so that guards are always worth something.
 fn World.step_wasps(edit self) {
+  claim timetable.passes_no_time()
+
   if @now.is_turn(0, ticks_between_wild_wasps) and not day.is_night(@now.time()) {
     side = F32(@dice.below(2))
     @release_wasp(vec2(side * vine.garden_size.x, F32(@dice.below(70))))
