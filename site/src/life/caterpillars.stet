@@ -4,6 +4,7 @@ import ../rules/haggling { Outlook, Temper }
 import ../rules/market { Market }
 import ../rules/terms { LeafId, Rate }
 import ./tick { Tick }
+import ./timetable
 import ./vine
 
 const ticks_per_mouthful = 20
@@ -36,6 +37,11 @@ pub data Caterpillar {
 }
 
 pub fn Caterpillar.step(edit self, edit market: Market, now: Tick) {
+  spec is_time = old @stage == :feeding and timetable.is_beat(now.count, old @leaf)
+  claim if succeeds {
+    Caterpillar.haggle.calls.size == if is_time { 1 } else { 0 }
+  }
+
   @age += tick.seconds
   @fright = max(@fright - tick.seconds, 0)
   match @stage {
@@ -72,6 +78,11 @@ fn Caterpillar.feed(edit self, edit market: Market, now: Tick) {
 fn length_for(reserve: Size) -> F32 { 4 + (F32(min(reserve, 225)) / 225).sqrt() * 7.5 }
 
 pub fn Caterpillar.outlook(self, market: Market) -> Outlook {
+  claim result.steady == market.workers.count(ant => ant.post == @leaf and ant.doubt == 0)
+  claim result.wavering == market.workers.count(ant => ant.post == @leaf and ant.doubt > 0)
+  claim result.is_hunted == (@stage == :feeding and @fright > 0)
+  claim result.temper == @temper and result.beats_held == @beats_held
+
   steady = market.steady_guards(@leaf)
   Outlook {
     temper: @temper,
@@ -88,6 +99,11 @@ pub fn Caterpillar.asking_rate(self, market: Market) -> Rate {
 }
 
 fn Caterpillar.haggle(edit self, edit market: Market) {
+  spec was = (old market).purses[old @leaf]
+  spec asked = haggling.next_rate(was.rate, (old self).outlook(old market))
+  claim market.purses[@leaf].rate == min(asked, was.reserve)
+  claim @beats_held == if market.purses[@leaf].rate == was.rate { old @beats_held + 1 } else { 0 }
+
   before = market.purses[@leaf].rate
   market.apply(:offer(@leaf, haggling.next_rate(before, @outlook(market))))
   change = market.purses[@leaf].rate - before

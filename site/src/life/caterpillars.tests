@@ -1,3 +1,5 @@
+import ./fixtures { bid, feeding_brood }
+
 fn live_for(edit caterpillar: Caterpillar, edit market: Market, seconds: Size) {
   for count in 0..seconds * tick.per_second { caterpillar.step(edit market, Tick { count }) }
 }
@@ -26,4 +28,39 @@ test "with no ants about, it advertises three drops and no more" (temper: Temper
   var caterpillar = Caterpillar { leaf: 0, number: 0, temper, stage: :feeding }, market = Market()
   live_for(edit caterpillar, edit market, 60)
   expect market.purses[0].rate == 3
+}
+
+// The rate on leaf 2 at the end of each second.
+fn rates_over(seconds: Size, take caterpillar: Caterpillar, take market: Market) -> List<Int> {
+  List.filled_by(seconds, _ => {
+    live_for(edit caterpillar, edit market, 1)
+    Int(market.purses[2].rate)
+  })
+}
+
+// The caterpillar on leaf 2 has the two guards that it wants, at this rate.
+fn well_guarded(rate: Rate) -> Market {
+  var market = Market()
+  bid(edit market, 2, rate)
+  for ant in 0..2 { market.apply(:approach(ant, 2)) }
+  market
+}
+
+test "with enough guards, it cuts each rate that has stood for five beats" {
+  expect rates_over(13, feeding_brood()[2], well_guarded(3))
+    == [3, 3, 3, 3, 3, 2, 2, 2, 2, 2, 2, 1, 1]
+}
+
+test "it bids a drop more each second while a guard is leaving, up to its ceiling" {
+  var market = well_guarded(1)
+  bid(edit market, 7, 6)
+  market.apply(:hear(0, :leaf(7)))
+  market.apply(:reflect(0))
+  expect rates_over(4, feeding_brood()[2], market) == [2, 3, 4, 4]
+}
+
+test "it bids a drop more each second for a wasp, and calms down two seconds after she's gone" {
+  var caterpillar = feeding_brood()[2]
+  caterpillar.frighten(Vec2.zero())
+  expect rates_over(4, caterpillar, well_guarded(1)) == [2, 3, 3, 3]
 }

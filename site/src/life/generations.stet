@@ -19,6 +19,12 @@ pub fn is_ready_to_open(caterpillar: Caterpillar, now: Tick) -> Bool {
 }
 
 pub fn open(edit chrysalis: Caterpillar, edit market: Market, edit dice: Rng) -> List<Butterfly> {
+  spec kept = old market.purses[chrysalis.leaf].reserve
+
+  // All that it kept goes into wings, at two drops to a butterfly.
+  claim market.in_wings == old market.in_wings + kept and result.size == kept / 2
+  claim chrysalis.stage == :gone and market.purses[chrysalis.leaf].reserve == 0
+
   reserve = market.purses[chrysalis.leaf].reserve
   market.apply(:end(chrysalis.leaf, :opened))
   chrysalis.become(:gone)

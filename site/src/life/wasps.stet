@@ -21,6 +21,14 @@ pub table chance_of_catch(steady_guards: Size) -> F64 {
   else => 0.0
 }
 
+// An unguarded caterpillar is always caught, and each guard makes it safer, until four make it
+// safe.
+pub proof fn every_guard_helps(guards: Size, more: Size) {
+  claim chance_of_catch(0) == 1.0
+  claim (chance_of_catch(guards) == 0.0) == (guards >= 4)
+  claim if guards < more and guards < 4 { chance_of_catch(more) < chance_of_catch(guards) }
+}
+
 pub type Intent = stalk(LeafId) | dive(LeafId) | reel(LeafId) | leave
 
 // `timer` counts the seconds spent on her intent, and `prize` is what she's carrying off.
@@ -49,6 +57,10 @@ pub fn Wasp.step(
   edit market: Market,
   edit dice: Rng,
 ) -> Event? {
+  // She only strikes at a caterpillar that's feeding, and has no other way to touch the market.
+  claim before Wasp.strike(_, prey, _, _) { prey.stage == :feeding }
+  claim never uses Market.apply except [Wasp.strike]
+
   (@timer, @age) = (@timer + tick.seconds, @age + tick.seconds)
   if @intent != :leave { @frighten(edit brood) }
 
@@ -92,6 +104,23 @@ fn Wasp.stalk(edit self, prey: Caterpillar) {
 }
 
 fn Wasp.strike(edit self, edit prey: Caterpillar, edit market: Market, edit dice: Rng) -> Event {
+  spec leaf = old prey.leaf
+  spec steady = old market.workers.count(ant => ant.post == leaf and ant.doubt == 0)
+
+  // The dice are thrown once, against the steady guards, and decide it.
+  claim before Rng.chance(_, odds) { odds == chance_of_catch(steady) }
+  claim if succeeds { Rng.chance.calls.size == 1 }
+  claim every Rng.chance(_, _) returned is_caught { is_caught == (result.outcome is :taken(_)) }
+
+  // She takes the caterpillar and its whole reserve, or leaves everything as it was.
+  claim if result.outcome is :taken(_) {
+    prey.stage == :gone
+      and market.purses[leaf].reserve == 0
+      and market.in_wasps == old market.in_wasps + old market.purses[leaf].reserve
+  } else {
+    identical(prey, old prey) and identical(market, old market)
+  }
+
   guards = market.steady_guards(prey.leaf)
   @dives_left -= 1
   if not dice.chance(chance_of_catch(guards)) {

@@ -57,3 +57,38 @@ test "a chrysalis is safe, even one that was sealed while she circled" {
   sealing.run(20)
   expect sealed.events.is_empty() and sealing.events.is_empty() and sealing.wasp.is_gone()
 }
+
+// Each count is within three standard deviations of what its odds give.
+test "of a thousand strikes, one guard lets about 600 through, two 250 and three 80" {
+  var dice = random.new(1)
+  for (guards, least, most) in [
+    (0, 1000, 1000), (1, 554, 646), (2, 209, 291), (3, 55, 105), (4, 0, 0),
+  ] {
+    start = Hunt(guards)
+    var caught = 0
+    for _ in 0..1000 {
+      var hunt = copy start
+      event = hunt.wasp.strike(edit hunt.brood[3], edit hunt.market, edit dice)
+      if event.outcome == :taken(guards) {
+        caught += 1
+      } else {
+        expect event.outcome == :defended(guards)
+      }
+    }
+
+    expect least <= caught <= most
+  }
+}
+
+test "a wasp alarms a caterpillar within 16 units, unless she's leaving" {
+  for (distance, intent, is_alarmed) in [
+    (15, Intent.stalk(3), true),
+    (17, Intent.stalk(3), false),
+    (1, Intent.leave, false),
+  ] {
+    var hunt = Hunt(0), dice = random.new(1)
+    hunt.wasp = Wasp { at: hunt.brood[3].at() + vec2(F32(distance), 0), intent }
+    _ = hunt.wasp.step(edit hunt.brood, edit hunt.market, edit dice)
+    expect hunt.brood[3].is_hunted() == is_alarmed
+  }
+}

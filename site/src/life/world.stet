@@ -80,6 +80,7 @@ pub fn World.step(edit self) {
   spec count = old @now.count + 1
   claim @now.count == count
   claim never uses Market.new
+  claim before generations.open(tenant, _, _) { tenant.stage == :chrysalis }
 
   // The market's time is the world's. No move comes early, and none is missed or doubled.
   claim before Market.apply(_, move) { timetable.is_due(count, move) }

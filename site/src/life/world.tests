@@ -88,12 +88,16 @@ test "spilled sugar tempts guards, drives up the pay nearby, and is carried home
 // A tap may be well outside the garden, since a window of another shape shows more than that.
 data Tap { is_wasp: Bool, x: i8, y: i8, ticks_after: u8 }
 
+fn World.take_tap(edit self, tap: Tap) {
+  at = vec2(80 + F32(tap.x) * 1.5, 50 + F32(tap.y))
+  if tap.is_wasp { @release_wasp(at) } else { @spill_sugar(at) }
+}
+
 test "the vine recovers from whatever the viewer does" (taps: List<Tap>) {
   set_time_limit(3m)
   var world = World()
   for tap in taps {
-    at = vec2(80 + F32(tap.x) * 1.5, 50 + F32(tap.y))
-    if tap.is_wasp { world.release_wasp(at) } else { world.spill_sugar(at) }
+    world.take_tap(tap)
     for _ in 0..tap.ticks_after / 4 { world.step() }
   }
 
@@ -149,4 +153,59 @@ test "every rate that an ant remembers was on offer just as long ago as she thin
   }
 
   expect checked > 10_000
+}
+
+// Takes some ticks, and checks from outside that the creatures and the market tell the same story.
+fn World.audit(edit self, ticks: Size) {
+  for _ in 0..ticks {
+    (was, stages) = (copy @market, @caterpillars.map(it => it.stage))
+    @step()
+    var (opened, taken) = (0, 0)
+    for leaf, purse in @market.purses {
+      stage = @caterpillars[leaf].stage
+      var kept = was.purses[leaf].reserve
+      if stages[leaf] == :feeding and (@now.count + leaf * 37) % 20 == 0 { kept += 1 }
+      for ant, worker in @market.workers {
+        if worker.post == leaf { kept -= worker.crop - was.workers[ant].crop }
+      }
+
+      if stage == :gone and stages[leaf] == :chrysalis {
+        opened += kept
+      } else if stage == :gone and stages[leaf] == :feeding {
+        taken += kept
+      } else {
+        expect purse.reserve == kept
+      }
+
+      if stage != :feeding { expect purse.rate == 0 }
+      if stage is :egg | :gone { expect purse.reserve == 0 }
+
+      // No guard is left over from the leaf's last tenant.
+      if stage == :feeding and stages[leaf] == :egg { expect @market.guards(leaf) == 0 }
+    }
+
+    expect @market.in_wings == was.in_wings + opened and @market.in_wasps == was.in_wasps + taken
+  }
+}
+
+test "a reserve only goes to its guards, to its wings, or to the wasp that takes it" {
+  var world = World()
+  for leaf in 0..leaf_count {
+    world.release_wasp(vine.leaves[leaf].center)
+    world.spill_sugar(vine.leaves[leaf].center)
+    world.audit(5 * tick.per_second)
+  }
+
+  expect world.market.in_wings > 0 and world.market.in_wasps > 0
+}
+
+test "the creatures and the market agree, whatever the viewer does" (taps: List<Tap>) {
+  set_time_limit(3m)
+  var world = World()
+  for tap in taps {
+    world.take_tap(tap)
+    world.audit(tap.ticks_after / 4)
+  }
+
+  world.audit(15 * tick.per_second)
 }
