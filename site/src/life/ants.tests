@@ -59,3 +59,72 @@ test "a puddle pays four drops every three seconds, until she's full" (id: AntId
 
   expect lone.ant.errand == :go_home
 }
+
+// She walks up to the caterpillar on leaf 2, and has its answer.
+fn Lone.ask(edit self) {
+  @run_until(it => it.ant.errand is :inquire(2, _))
+  @run_until(it => it.ant.errand is not :inquire(_, _))
+}
+
+test "a passing ant is hired until the caterpillar has the guards that it wants" {
+  for guards in 0..=2 {
+    var lone = Lone(0, :travel(:leaf(2)))
+    bid(edit lone.market, 2, 2)
+    for other in 1..=guards { lone.market.apply(:approach(other, 2)) }
+    lone.ask()
+    is_hired = guards < 2
+    expect (lone.worker().post == 2) == is_hired and (lone.ant.errand == :guard) == is_hired
+    expect lone.worker().memory.rate_at(:leaf(2)) == if is_hired { 2 } else { 0 }
+  }
+}
+
+test "she turns down less than she remembers, and sets out for the better offer" {
+  var lone = Lone(0, :inquire(2, 0.6))
+  bid(edit lone.market, 2, 2)
+  bid(edit lone.market, 7, 3)
+  lone.market.apply(:hear(0, :leaf(7)))
+  lone.ask()
+  expect lone.worker().post is none and lone.ant.errand == :travel(:leaf(7))
+}
+
+test "on her way, she changes course for better pay, but not for the same" {
+  for (rate, goal) in [(2, 0), (3, 7)] {
+    var lone = Lone(0, :travel(:leaf(0)))
+    bid(edit lone.market, 7, rate)
+    bid(edit lone.market, 0, 2)
+    lone.market.apply(:hear(0, :leaf(7)))
+    lone.market.apply(:hear(0, :leaf(0)))
+    lone.run_until(it => it.count == 60)
+    expect lone.ant.errand == :travel(:leaf(goal))
+  }
+}
+
+test "a guard isn't tempted by a leaf that three others are on their way to" {
+  for queue in [2, 3] {
+    var lone = Lone.on_guard(0)
+    bid(edit lone.market, 7, 3)
+    lone.market.apply(:hear(0, :leaf(7)))
+    lone.queues[7] = queue
+    lone.run_until(it => it.count == 60)
+    expect lone.worker().is_wavering() == (queue == 2)
+  }
+}
+
+test "a full guard leaves within a second, and unloads at the nest" (id: AntId) {
+  var lone = Lone.on_guard(id)
+  for _ in 0..9 { lone.market.apply(:pay(id)) }
+  expect lone.run_until(it => it.worker().post is none) <= 60
+  lone.run_until(it => it.market.in_nest > 0)
+  expect lone.market.in_nest == 18 and (lone.ant.body.at - vine.nest).length() < 2
+}
+
+test "an ant leaves a puddle for a caterpillar that outbids it, but not for one that matches it" {
+  for rate in [4, 5] {
+    var lone = Lone(0, :drink(vine.leaves[2].joint))
+    lone.market.apply(:spill(vine.leaves[2].joint, 100))
+    bid(edit lone.market, 7, rate)
+    lone.market.apply(:hear(0, :leaf(7)))
+    lone.step()
+    expect (lone.ant.errand == :travel(:leaf(7))) == (rate == 5)
+  }
+}
