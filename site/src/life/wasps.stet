@@ -39,7 +39,7 @@ pub data Wasp {
   intent: Intent = :leave,
   timer: F32 = 0,
   age: F32 = 0,
-  dives_left: Int = 3,
+  tries_left: Int = 3,
   prize: Caterpillar? = none,
 }
 
@@ -122,7 +122,6 @@ fn Wasp.strike(edit self, edit prey: Caterpillar, edit market: Market, edit dice
   }
 
   guards = market.steady_guards(prey.leaf)
-  @dives_left -= 1
   if not dice.chance(chance_of_catch(guards)) {
     @velocity = @velocity.normalize_or_zero() * -42
     @decide(:reel(prey.leaf))
@@ -136,12 +135,14 @@ fn Wasp.strike(edit self, edit prey: Caterpillar, edit market: Market, edit dice
   Event { who: prey, outcome: :taken(guards) }
 }
 
-// She has learned something, so now she'll fly farther for a caterpillar with fewer guards.
+// She has learned something, so now she'll fly farther for a caterpillar with fewer guards. Losing
+// her prey to a chrysalis or another wasp uses up a try too, or a pack could stay for minutes.
 fn Wasp.move_on(edit self, tried: LeafId, brood: [Caterpillar], market: Market) {
+  @tries_left -= 1
   easiest = brood
     .filter(it => it.stage == :feeding and it.leaf != tried)
     .min_by(it => (it.at() - @at).length() + F32(market.steady_guards(it.leaf)) * 25)
-  @decide(if easiest is some(prey) and @dives_left > 0 { :stalk(prey.leaf) } else { :leave })
+  @decide(if easiest is some(prey) and @tries_left > 0 { :stalk(prey.leaf) } else { :leave })
 }
 
 fn Wasp.fly_to(edit self, goal: Vec2, top_speed: F32) {

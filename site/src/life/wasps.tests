@@ -92,3 +92,15 @@ test "a wasp alarms a caterpillar within 16 units, unless she's leaving" {
     expect hunt.brood[3].is_hunted() == is_alarmed
   }
 }
+
+test "a wasp leaves after three tries, even if each caterpillar is gone before she can dive" {
+  var hunt = Hunt(0), tries = 0
+  for edit caterpillar in hunt.brood { caterpillar.become(:feeding) }
+  while hunt.wasp.intent is :stalk(leaf) {
+    hunt.brood[leaf].become(:gone)
+    hunt.run(1)
+    tries += 1
+  }
+
+  expect tries == 3 and hunt.wasp.intent == :leave
+}

@@ -93,8 +93,7 @@ fn World.take_tap(edit self, tap: Tap) {
   if tap.is_wasp { @release_wasp(at) } else { @spill_sugar(at) }
 }
 
-test "the vine recovers from whatever the viewer does" (taps: List<Tap>) {
-  set_time_limit(3m)
+fn expect_recovery(taps: [Tap]) {
   var world = World()
   for tap in taps {
     world.take_tap(tap)
@@ -105,6 +104,18 @@ test "the vine recovers from whatever the viewer does" (taps: List<Tap>) {
   expect world.wasps.all(wasp => wasp.age < 60)
   expect world.caterpillars.count(it => it.stage != :gone) >= 4
   expect world.ants.all(ant => (ant.body.at - vec2(80, 50)).length() < 80)
+}
+
+test "the vine recovers from whatever the viewer does" (taps: List<Tap>) {
+  set_time_limit(3m)
+  expect_recovery(taps)
+}
+
+// A generated input found this. The pack lost prey after prey to its own members, and stayed.
+test "the vine recovers from a pack of wasps that all go for the same caterpillar" {
+  wasps = [2, 2, 2, 4, 0, 0, 0, 0].map(x => Tap { is_wasp: true, x: i8(x), y: 0, ticks_after: 0 })
+  sugar = [35, 0, 0, 0].map(x => Tap { is_wasp: false, x: i8(x), y: 0, ticks_after: 0 })
+  expect_recovery(wasps + sugar)
 }
 
 // One seed's luck can move the ratio from 1.2 to 1.8, so it's taken over several.
