@@ -200,8 +200,8 @@ spec fn is_kept_or_bettered(notes: [Note], note: Note) -> Bool {
   notes.has(note) or (notes.size == 3 and notes.all(other => other.rate >= note.rate))
 }
 
-// So would one who never listened. She keeps what she's told, unless she has fresher news of that
-// stop, or three notes that pay as well.
+// An ant keeps what she's told, unless she has fresher news of that stop, or three notes that pay
+// as well.
 pub spec fn takes_note(before: Market, after: Market, ant: AntId, move: Move) -> Bool {
   every news: Note {
     if is_news(before, ant, move, news) {
