@@ -19,3 +19,18 @@ test "a well guarded caterpillar waits five beats between cuts, and stops at one
   expect next_rate(3, Outlook { temper: :wary, steady: 3, beats_held: 5 }) == 2
   expect next_rate(1, Outlook { temper: :wary, steady: 3, beats_held: 50 }) == 1
 }
+
+// The claims take these numbers from the code, so only a test can hold them.
+test "each temper wants its own number of guards, and has its own limit" {
+  expect Temper.all.map(temper => Int(guards_wanted(temper, false))) == [1, 2, 3]
+  expect Temper.all.map(temper => Int(guards_wanted(temper, true))) == [3, 4, 5]
+  for (temper, limit) in [(Temper.thrifty, 3), (Temper.steady, 4), (Temper.wary, 5)] {
+    var calm: Rate = 1, hunted: Rate = 1
+    for _ in 0..10 {
+      calm = next_rate(calm, Outlook { temper, steady: 0, wavering: 1 })
+      hunted = next_rate(hunted, Outlook { temper, steady: 0, is_hunted: true })
+    }
+
+    expect calm == limit and hunted == 6
+  }
+}
