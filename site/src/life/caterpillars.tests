@@ -51,12 +51,12 @@ test "with enough guards, it cuts each rate that has stood for five beats" {
     == [3, 3, 3, 3, 3, 2, 2, 2, 2, 2, 2, 1, 1]
 }
 
-test "it bids a drop more each second while a guard is leaving, up to its ceiling" {
+test "it bids a drop more each second while a guard is leaving, up to its ceiling, and holds that" {
   var market = well_guarded(1)
   bid(edit market, 7, 6)
   market.apply(:hear(0, :leaf(7)))
   market.apply(:reflect(0))
-  expect rates_over(4, feeding_brood()[2], market) == [2, 3, 4, 4]
+  expect rates_over(7, feeding_brood()[2], market) == [2, 3, 4, 4, 4, 4, 4]
 }
 
 test "it bids a drop more each second for a wasp, and calms down two seconds after she's gone" {
