@@ -52,10 +52,15 @@ pub fn next_rate(rate: Rate, outlook: Outlook) -> Rate {
     result == max(rate - 1, 1)
   }
 
-  // It never cuts the pay under a wasp, bids for guards that it doesn't need, or offers nothing.
-  claim if outlook.is_hunted { result >= rate }
+  // It never cuts the pay under a wasp, or while a guard that it needs is walking away.
+  claim if outlook.is_hunted or (is_short and outlook.wavering > 0) { result >= rate }
+
+  // It never bids for guards that it doesn't need, or past its ceiling unless there's a wasp.
   claim if not is_short { result <= max(rate, 1) }
-  claim result >= 1
+  claim if not outlook.is_hunted { result <= max(rate, outlook.temper.ceiling) }
+
+  // It moves by a drop at a time, and always offers something.
+  claim max(rate - 1, 1) <= result <= rate + 1
 
   if rate == 0 { return 1 }
   if outlook.is_hunted {
