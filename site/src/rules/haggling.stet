@@ -68,7 +68,10 @@ pub fn next_rate(rate: Rate, outlook: Outlook) -> Rate {
   }
 
   needs_guards = outlook.is_short()
-  if needs_guards and outlook.wavering > 0 and rate < outlook.temper.ceiling { return rate + 1 }
+  if needs_guards and outlook.wavering > 0 {
+    return if rate < outlook.temper.ceiling { rate + 1 } else { rate }
+  }
+
   if needs_guards and rate <= top_advertised_rate {
     is_due = outlook.beats_held >= beats_before_advertising
     return if is_due { min(rate + 1, top_advertised_rate) } else { rate }
