@@ -1,3 +1,4 @@
+import ../rules/terms { Rate }
 import ./fixtures { bid, feeding_brood }
 
 // One ant, alone on a vine whose caterpillars never change their offers.
@@ -21,6 +22,20 @@ fn Lone.on_guard(id: AntId) -> Lone {
   bid(edit lone.market, 2, 2)
   lone.market.apply(:approach(id, 2))
   lone
+}
+
+// She drinks from a puddle that has this many drops, and has smelled it.
+fn Lone.at_puddle(id: AntId, drops: Size) -> Lone {
+  var lone = Lone(id, :drink(vine.leaves[2].joint))
+  lone.market.apply(:spill(vine.leaves[2].joint, drops))
+  lone.market.apply(:hear(id, :puddle(vine.leaves[2].joint)))
+  lone
+}
+
+// She hears that the caterpillar on leaf 7 offers this rate.
+fn Lone.tempt(edit self, rate: Rate) {
+  bid(edit @market, 7, rate)
+  @market.apply(:hear(@ant.id, :leaf(7)))
 }
 
 fn Lone.worker(self) -> Worker { @market.workers[@ant.id] }
@@ -127,4 +142,20 @@ test "an ant leaves a puddle for a caterpillar that outbids it, but not for one 
     lone.step()
     expect (lone.ant.errand == :travel(:leaf(7))) == (rate == 5)
   }
+}
+
+test "an ant leaves a puddle's last drop for a caterpillar that pays three" {
+  var lone = Lone.at_puddle(0, 1)
+  lone.tempt(3)
+  lone.step()
+  expect lone.ant.errand == :travel(:leaf(7))
+}
+
+test "an ant at a puddle misses no sip for a leaf that three others are on their way to" {
+  var lone = Lone.at_puddle(0, 100)
+  lone.queues[7] = 3
+  lone.count = 178
+  lone.tempt(5)
+  lone.run_until(it => it.count == 180)
+  expect lone.worker().crop == 4
 }
