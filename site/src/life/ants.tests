@@ -159,3 +159,17 @@ test "an ant at a puddle misses no sip for a leaf that three others are on their
   lone.run_until(it => it.count == 180)
   expect lone.worker().crop == 4
 }
+
+// Another ant may have had a sip since she last smelled it.
+test "an ant leaves a puddle just when she knows of an open place that pays more than it does" {
+  joint = vine.leaves[2].joint
+  (drops, rate, queue) = (each(1..=5), each(0..=6), each(2, 3))
+  is_shared = each(false, true)
+  var lone = Lone.at_puddle(0, if is_shared { drops + 4 } else { drops })
+  if is_shared { lone.market.apply(:sip(1, joint)) }
+  lone.tempt(rate)
+  lone.queues[7] = queue
+  lone.step()
+  is_outbid = rate > min(drops, 4) and queue < 3
+  expect lone.ant.errand == if is_outbid { :travel(:leaf(7)) } else { :drink(joint) }
+}
