@@ -3,7 +3,7 @@
 import math { tau }
 import random { Rng }
 import shading { Vec2, direction, mix, sin, smoothstep, vec2 }
-import ../rules/market { Market, puddle_rate }
+import ../rules/market { Market }
 import ../rules/memory { Note }
 import ../rules/terms { AntId, LeafId, Stop, leaf_count }
 import ../rules/worker { Worker }
@@ -53,6 +53,10 @@ fn Surroundings.prospect(self, worker: Worker) -> Note? {
   worker.memory.notes.first_where(note => note.rate > 0 and not @is_crowded(note.stop))
 }
 
+fn Surroundings.is_outbid(self, stop: Stop, worker: Worker) -> Bool {
+  @prospect(worker) is some(note) and note.rate > worker.memory.rate_at(stop)
+}
+
 fn Surroundings.is_crowded(self, stop: Stop) -> Bool {
   stop is :leaf(leaf) and @queues[leaf] >= long_queue
 }
@@ -73,7 +77,7 @@ pub fn Ant.step(edit self, edit market: Market, around: Surroundings, edit dice:
     :travel(stop) => @travel(stop, market.workers[@id], around)
     :inquire(leaf, wait) => @inquire(around.brood[leaf], wait, edit market, around)
     :guard => @guard(around.brood, market, around.now)
-    :drink(joint) => @drink(joint, edit market, around.now)
+    :drink(joint) => @drink(joint, edit market, around)
     :go_home => @go_home(edit market, edit dice)
     :rest(wait) => {
       @errand = :rest(wait - tick.seconds)
@@ -111,9 +115,7 @@ fn Ant.distance_to(self, leaf: LeafId) -> F32 { (vine.leaves[leaf].center - @bod
 // Each errand's function takes one step of it, and returns true when it's time to choose another.
 
 fn Ant.travel(edit self, stop: Stop, worker: Worker, around: Surroundings) -> Bool {
-  if around.now.is_turn(@id) and around.prospect(worker) is some(note) {
-    if note.rate > worker.memory.rate_at(stop) { return true }
-  }
+  if around.now.is_turn(@id) and around.is_outbid(stop, worker) { return true }
 
   // Some ants are quicker than others, which keeps them from marching in step.
   if not @body.follow_vine(vine.joint_of(stop), running_speed + F32(@id % 5) * 0.6) { return false }
@@ -180,19 +182,18 @@ fn Ant.station(self, host: Caterpillar, market: Market, now: Tick) -> Vec2 {
 }
 
 // A puddle pays on the same days that a caterpillar would, so their rates can be compared.
-fn Ant.drink(edit self, joint: Int, edit market: Market, now: Tick) -> Bool {
-  drops = market.puddles.get(joint) else {
-    market.apply(:hear(@id, :puddle(joint)))
-    return true
-  }
+fn Ant.drink(edit self, joint: Int, edit market: Market, around: Surroundings) -> Bool {
+  if wages.is_payday(@id, around.now) { market.apply(:sip(@id, joint)) }
 
+  // She can see what's left, so her note on it is never out of date.
+  market.apply(:hear(@id, :puddle(joint)))
+  drops = market.puddles.get(joint) else return true
   middle = vine.joints[joint].at
   rim = middle + direction(F32(@id) * 2.4) * (spills.radius_for(drops) + 0.7)
   if @body.walk_to(rim, leaf_speed) { @body.turn_to(middle - @body.at) }
-  if wages.is_payday(@id, now) { market.apply(:sip(@id, joint)) }
 
   worker = market.workers[@id]
-  worker.is_full() or worker.memory.knows_better(:puddle(joint), puddle_rate)
+  worker.is_full() or around.is_outbid(:puddle(joint), worker)
 }
 
 fn Ant.go_home(edit self, edit market: Market, edit dice: Rng) -> Bool {

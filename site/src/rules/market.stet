@@ -5,7 +5,7 @@ import ./promises
 import ./terms { AntId, LeafId, Rate, Stop, ant_count, leaf_count }
 import ./worker { Worker }
 
-pub const puddle_rate = 4
+const puddle_rate = 4
 
 // A caterpillar's side of the bargain. It never offers more than it has, so an empty leaf offers
 // nothing.
