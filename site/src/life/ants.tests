@@ -173,3 +173,11 @@ test "an ant leaves a puddle just when she knows of an open place that pays more
   is_outbid = rate > min(drops, 4) and queue < 3
   expect lone.ant.errand == if is_outbid { :travel(:leaf(7)) } else { :drink(joint) }
 }
+
+test "a guard with room to spare who leaves for better pay goes to get it" {
+  var lone = Lone.on_guard(0)
+  for _ in 0..6 { lone.market.apply(:pay(0)) }
+  lone.tempt(3)
+  lone.run_until(it => it.worker().post is none)
+  expect lone.worker().crop == 12 and lone.ant.errand == :travel(:leaf(7))
+}
