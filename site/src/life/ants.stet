@@ -38,6 +38,7 @@ pub data Ant { id: AntId, body: Walker, errand: Errand, belly: F32 = 0 }
 
 // What an ant can sense. `queues` has the number of ants on their way to each leaf.
 pub data Surroundings { now: Tick, brood: [Caterpillar], queues: [Int] }
+  where queues.size == leaf_count
 
 pub fn queues(colony: [Ant]) -> List<Int> {
   var counts = List.filled(leaf_count, 0)
@@ -100,6 +101,20 @@ fn Ant.write_off_crowded_stops(self, edit market: Market, around: Surroundings) 
 }
 
 fn Ant.next_errand(self, worker: Worker, around: Surroundings, edit dice: Rng) -> Errand {
+  spec open = worker.memory.notes.filter(note => {
+    note.rate > 0 and not (note.stop is :leaf(leaf) and around.queues[leaf] >= 3)
+  })
+
+  // Whatever tempted her away, she goes to get it: with room for more, she makes for the best pay
+  // that she remembers, of the stops that have no queue. A full ant goes home.
+  claim if worker.post is none and worker.crop < 18 and not open.is_empty() {
+    any best in open {
+      result == :travel(best.stop) and open.all(note => note.rate <= best.rate)
+    }
+  }
+
+  claim if worker.post is none and worker.crop == 18 { result == :go_home }
+
   if worker.post is not none { return :guard }
   if worker.crop >= heavy_load { return :go_home }
   if around.prospect(worker) is some(note) { return :travel(note.stop) }

@@ -16,6 +16,10 @@ pub type Memory { pub readonly notes: List<Note> }
   claim every later in 0..@notes.size {
     every earlier in 0..later { @notes[earlier].stop != @notes[later].stop }
   }
+  // The best pay comes first.
+  claim every later in 0..@notes.size {
+    every earlier in 0..later { @notes[earlier].rate >= @notes[later].rate }
+  }
 
 pub fn Memory.new() -> Memory { Memory { notes: [] } }
 
