@@ -18,7 +18,7 @@ const running_speed: F32 = 13
 const leaf_speed: F32 = 8
 const wavering_speed: F32 = 2
 
-// An ant with this many drops goes home rather than look for another post.
+// An ant with this many drops goes home rather than search, if she knows of no pay.
 const heavy_load = 12
 
 // She can smell how many have gone ahead to a leaf, and won't follow this many.
@@ -116,9 +116,9 @@ fn Ant.next_errand(self, worker: Worker, around: Surroundings, edit dice: Rng) -
   claim if worker.post is none and worker.crop == 18 { result == :go_home }
 
   if worker.post is not none { return :guard }
-  if worker.crop >= heavy_load { return :go_home }
+  if worker.is_full() { return :go_home }
   if around.prospect(worker) is some(note) { return :travel(note.stop) }
-  if dice.chance(0.15) { return :go_home }
+  if worker.crop >= heavy_load or dice.chance(0.15) { return :go_home }
 
   // With nothing to go on, she tries the nearer of two leaves.
   (one, other) = (dice.below(leaf_count), dice.below(leaf_count))

@@ -181,3 +181,13 @@ test "a guard with room to spare who leaves for better pay goes to get it" {
   lone.run_until(it => it.worker().post is none)
   expect lone.worker().crop == 12 and lone.ant.errand == :travel(:leaf(7))
 }
+
+test "an ant who knows of no pay goes home with twelve drops, and mostly searches with fewer" {
+  for (crop, least, most) in [(11, 5, 25), (12, 100, 100)] {
+    var lone = Lone(0, :guard)
+    around = Surroundings { now: Tick {}, brood: lone.brood, queues: lone.queues }
+    errands =
+      List.filled_by(100, _ => lone.ant.next_errand(Worker { crop }, around, edit lone.dice))
+    expect least <= errands.count(errand => errand == :go_home) <= most
+  }
+}
