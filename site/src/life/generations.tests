@@ -19,6 +19,14 @@ test "a chrysalis opens by day, once it's ripe" {
   expect not is_ready_to_open(Caterpillar { ..ripe(0), age: 13 }, noon)
 }
 
+// Night falls at 115.8 seconds, and ends at 161.9.
+test "a chrysalis that ripens just after dusk waits for dawn, and opens within five seconds of it" {
+  for leaf in 0..leaf_count {
+    expect not is_ready_to_open(ripe(leaf), Tick { count: 116 * 60 })
+    expect is_ready_to_open(ripe(leaf), Tick { count: 167 * 60 })
+  }
+}
+
 // Every leaf is empty at first. This returns what's on them half a minute later.
 fn resettle(take flock: List<Butterfly>, edit dice: Rng) -> List<Caterpillar> {
   var brood = List.filled_by(leaf_count, leaf => Caterpillar { ..ripe(leaf), stage: :gone })
