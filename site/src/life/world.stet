@@ -80,7 +80,11 @@ pub fn World.step(edit self) {
   spec count = old @now.count + 1
   claim @now.count == count
   claim never uses Market.new
-  claim before generations.open(tenant, _, _) { tenant.stage == :chrysalis }
+
+  // Only a ripe chrysalis opens, and only by day.
+  claim before generations.open(tenant, _, _) {
+    tenant.stage == :chrysalis and tenant.age > 14 and not day.is_night(F64(count) / 60.0)
+  }
 
   // The market's time is the world's. No move comes early, and none is missed or doubled.
   claim before Market.apply(_, move) { timetable.is_due(count, move) }
