@@ -11,10 +11,12 @@ import ./tick { Tick }
 
 const mutation_chance = 0.2
 
-// A ripe chrysalis waits for daylight, so a night's worth of them open together at dawn.
+// A ripe chrysalis waits for daylight, so a night's worth of them open together at dawn. Each
+// leaf's dawn comes a moment after the last one's.
 pub fn is_ready_to_open(caterpillar: Caterpillar, now: Tick) -> Bool {
   caterpillar.stage == :chrysalis
     and caterpillar.age > caterpillars.ripening_seconds
+    and not day.is_night(now.time())
     and not day.is_night(now.time() - F64(caterpillar.leaf) * 0.4)
 }
 
