@@ -23,7 +23,7 @@ pub type Stage = egg | feeding | chrysalis | gone
 // tells it from the others that have lived there, and `age` is the seconds spent in this stage.
 pub data Caterpillar {
   leaf: LeafId,
-  number: Int,
+  number: Size,
   temper: Temper,
   stage: Stage = :egg,
   age: F32 = 0,

@@ -12,6 +12,11 @@ const names: List<Text> = [
 
 pub fn name_of(caterpillar: Caterpillar) -> Text { names[caterpillar.number % names.size] }
 
+// No two caterpillars on the vine have the same name.
+pub proof fn names_tell_them_apart(one: Caterpillar, other: Caterpillar) {
+  claim if one.leaf != other.leaf { name_of(one) != name_of(other) }
+}
+
 pub fn headline(event: Event) -> Text {
   name = name_of(event.who)
   match event.outcome {
