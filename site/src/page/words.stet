@@ -1,16 +1,20 @@
 // The sentences that the page says about the world.
 import ../life/caterpillars { Caterpillar }
 import ../life/events { Event }
+import ../rules/terms { leaf_count }
 
-// There are more names than leaves, and the two counts have no common factor, so each leaf gets
-// through all of them.
+// Each leaf has three names of its own, which its tenants take in turn.
 const names: List<Text> = [
   "Clover", "Vetch", "Sorrel", "Thyme", "Tansy", "Yarrow", "Burnet", "Lupin", "Medick", "Teasel",
   "Campion", "Mallow", "Betony", "Fennel", "Borage", "Dock", "Madder", "Comfrey", "Bryony", "Sedge",
-  "Chervil", "Lovage", "Rue", "Woad", "Orris", "Privet", "Sloe", "Basil", "Cress",
+  "Chervil", "Lovage", "Rue", "Woad", "Orris", "Privet", "Sloe", "Basil", "Cress", "Aster",
+  "Bramble", "Caraway", "Dill", "Hazel", "Juniper", "Myrtle", "Nettle", "Poppy", "Saffron",
 ]
 
-pub fn name_of(caterpillar: Caterpillar) -> Text { names[caterpillar.number % names.size] }
+pub fn name_of(caterpillar: Caterpillar) -> Text {
+  generation = caterpillar.number / leaf_count
+  names[generation % 3 * leaf_count + caterpillar.leaf]
+}
 
 // No two caterpillars on the vine have the same name.
 pub proof fn names_tell_them_apart(one: Caterpillar, other: Caterpillar) {
