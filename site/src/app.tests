@@ -161,3 +161,12 @@ test "the panels fit a phone, and don't cover each other" {
   expect boxes[0].y + boxes[0].height < boxes[1].y and boxes[1].y + boxes[1].height < boxes[2].y
   expect not tab.overflows_horizontally(css(".controls"))
 }
+
+test "the last button can be reached on a narrow phone, and on one that's on its side" {
+  set_time_limit(3m)
+  tab = open_tab("/")
+  tab.resize(each(320, 620), 400)
+  (button, ledger) = (tab.bounding_box("Go faster"), tab.bounding_box(css(".ledger")))
+  expect not tab.overflows_horizontally(css(".controls"))
+  expect button.x + button.width <= ledger.x or button.y >= ledger.y + ledger.height
+}
