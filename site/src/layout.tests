@@ -1,0 +1,66 @@
+// These look at where the panels are, in windows of every size.
+import test_tabs { BoundingBox, BrowserTab, css }
+import ./life/vine
+import ./tabs { Visit }
+
+with test_tabs
+
+// Each layout is at its tightest just above the width where the style sheet changes to the next.
+const widths: List<Int> = [
+  320, 340, 360, 381, 414, 500, 600, 601, 620, 640, 667, 701, 768, 900, 1020, 1021, 1100, 1920,
+]
+
+fn do_overlap(a: BoundingBox, b: BoundingBox) -> Bool {
+  a.x < b.x + b.width and b.x < a.x + a.width and a.y < b.y + b.height and b.y < a.y + a.height
+}
+
+fn is_inside(box: BoundingBox, width: F64, height: F64) -> Bool {
+  box.x >= 0.0 and box.y >= 0.0 and box.x + box.width <= width and box.y + box.height <= height
+}
+
+fn faults_at(tab: BrowserTab, width: Int, height: Int) -> List<Text> {
+  tab.resize(width, height)
+  names = [".title", ".controls", ".news", ".ledger", ".inspector"]
+  boxes = names.map(name => tab.bounding_box(css(name)))
+  var faults = List<Text>()
+  if tab.overflows_horizontally(css(".controls")) { faults.push("the buttons overflow") }
+  for k, name in names {
+    if not is_inside(boxes[k], F64(width), F64(height)) { faults.push("{name} is cut off") }
+    for j, under in names[..k] {
+      // A phone has no room for both, so the card takes the ledger's place until it's closed.
+      is_meant = name == ".inspector" and under == ".ledger" and boxes[k].width == boxes[j].width
+      if do_overlap(boxes[k], boxes[j]) and not is_meant { faults.push("{name} meets {under}") }
+    }
+  }
+
+  faults.map(fault => "{width}x{height}: {fault}")
+}
+
+test "every panel is in the window and clear of the others, whatever its size" {
+  set_time_limit(12m)
+  var visit = Visit()
+  for leaf in [0, 1, 2, 3, 4, 5, 7, 9, 10, 12] {
+    visit.tap(vine.leaves[leaf].center)
+    visit.twin.release_wasp(vine.leaves[leaf].center)
+  }
+
+  // An unguarded catch makes the longest news, a feeding caterpillar has the tallest card, and the
+  // wasp tool has the longest hint.
+  visit.pass_until(world => world.chronicle.news?.outcome is some(:taken(0)))
+  visit.tab.click("Pause")
+  visit.tab.set_gpu_drawing(false)
+  feeding = visit.twin.caterpillars.filter(it => it.stage == :feeding and it.at().y < 70)
+  var faults = List<Text>()
+  for followed in [feeding.min_by(it => it.at().x), feeding.max_by(it => it.at().x)] {
+    visit.tab.resize(960, 600)
+    visit.tab.click("Look")
+    visit.tap((followed else panic("none is feeding")).at())
+    visit.tab.click("Wasp")
+    expect visit.tab.count(css(".inspector dd")) == 3
+    for width in widths {
+      for height in [360, 568] { faults.append(faults_at(visit.tab, width, height)) }
+    }
+  }
+
+  expect faults.join("\n") == ""
+}
