@@ -107,6 +107,13 @@ canvas {
   .news { inset: var(--inset) var(--inset) auto auto; translate: none; }
 }
 
+/* The toolbar and the news are tightened where they'd meet their neighbors or the window's edge. */
+@media (max-width: 380px), (min-width: 601px) and (max-width: 700px) {
+  .segmented svg { display: none; }
+  .hint { max-width: 250px; font-size: 11px; }
+  .panel.news { font-size: 12px; }
+}
+
 /* On a phone the panels are stacked above and below the vine. */
 @media (max-width: 600px) {
   .controls, .title { right: var(--inset); }
