@@ -152,6 +152,15 @@ test "the guide opens and closes" {
   expect not tab.is_visible("What's going on")
 }
 
+test "the guide opens at its beginning, in a window that's too short for it" {
+  set_time_limit(3m)
+  tab = open_tab("/")
+  tab.resize(360, 500)
+  tab.click("Guide")
+  wait(500ms)
+  expect tab.bounding_box(css(".guide h2")).y > tab.bounding_box(css(".guide")).y
+}
+
 test "the panels fit a phone, and don't cover each other" {
   set_time_limit(3m)
   tab = open_tab("/")
