@@ -90,6 +90,7 @@ canvas {
 .temper-wary { --skin: #e4b3f5; }
 
 .guide { color: #f4f1e4; background: #0e2020; }
+.guide h2 { outline: none; }
 .guide ul { padding-left: 1.2em; }
 .guards { color: #ff8a50; }
 

@@ -19,7 +19,8 @@ pub view Title() {
 
 view Guide(on.close) {
   <dialog.Dialog class="guide" aria-label="Guide" on.close={on.close()}>
-    <h2>"What's going on"</h2>
+    // Otherwise the focus would go to the button at the end, and scroll the guide there.
+    <h2 tabindex="-1" autofocus>"What's going on"</h2>
     <p>
       "These caterpillars pay ants in syrup to keep the wasps off. Every drop comes out of their own "
       "growth, so each tries to keep just enough guards at the lowest rate. Every two drops that it "
