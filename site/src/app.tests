@@ -1,5 +1,5 @@
 import shading { vec2 }
-import test_tabs { css, open_tab, wait }
+import test_tabs { css, open_blank_tab, open_tab, wait }
 import ./life/vine
 import ./page/words
 import ./tabs { Visit, is_gold, is_green, is_soil }
@@ -69,6 +69,21 @@ test "the keys choose tools, and an eleventh wasp is refused" {
   expect not tab.is_visible("That's enough wasps for now.")
   tab.press_in(css("canvas"), "enter")
   expect tab.is_visible("That's enough wasps for now.")
+}
+
+test "a caterpillar can be picked out with the keys alone, as the guide says" {
+  tab = open_blank_tab()
+  tab.resize(960, 600)
+  tab.visit("/")
+  tab.press("l")
+  tab.press_in(css("canvas"), "enter")
+  expect tab.count(css(".inspector")) == 0
+  for _ in 0..9 { tab.press_in(css("canvas"), "+") }
+  for _ in 0..6 { tab.press_in(css("canvas"), "up") }
+  tab.press_in(css("canvas"), "enter")
+  expect tab.texts(css(".inspector h2")) == ["Thyme the Thrifty"]
+  tab.click("Guide")
+  expect tab.has_text(css(".guide"), "Enter uses your tool in the middle of the window.")
 }
 
 test "the world stops while it's paused, and runs three times as fast on request" {

@@ -51,6 +51,10 @@ view Guide(on.close) {
       "Try spilling sugar to lure the guards away, and then bringing a wasp. Or wait for dawn, when "
       "a whole night's chrysalises open together. Drag to pan, and scroll or pinch to zoom."
     </p>
+    <p class="wide-only">
+      "Without a mouse, tab to the vine. The arrows pan, + and - zoom, and Enter uses your tool in "
+      "the middle of the window."
+    </p>
     <shortcuts.Sheet class="wide-only" commands={toolbar.commands}/>
     <footer><button class="primary" on.click={on.close()}>"Back to the vine"</button></footer>
   </dialog.Dialog>
