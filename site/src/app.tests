@@ -100,6 +100,20 @@ test "the world stops while it's paused, and runs three times as fast on request
   expect visit.shows_wasp(visit.twin.wasps[0])
 }
 
+test "a wasp or sugar that's brought while the world is paused shows at once" {
+  set_time_limit(6m)
+  var visit = Visit()
+  visit.tab.click("Pause")
+  visit.tap(vec2(110, 30))
+  visit.twin.release_wasp(vec2(110, 30))
+  visit.tab.click("Sugar")
+  visit.tap(vec2(100, 44))
+  visit.twin.spill_sugar(vec2(100, 44))
+  wait(250ms)
+  expect visit.shows_wasp(visit.twin.wasps[0])
+  expect is_gold(visit.color_on_vine(visit.twin.puddles[0].at() + vec2(0.8, 0.3)))
+}
+
 test "the ledger and the news follow the world" {
   set_time_limit(3m)
   var visit = Visit()
