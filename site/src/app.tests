@@ -35,10 +35,10 @@ test "with the sugar tool, a tap leaves a puddle on the stem" {
   var visit = Visit()
   visit.tab.click("Sugar")
   expect visit.tab.is_visible("Tap a stem to tempt the guards away.")
-  visit.tap(vec2(100, 44))
   visit.twin.spill_sugar(vec2(100, 44))
   beside_stem = visit.twin.puddles[0].at() + vec2(1.5, 0.5)
   expect not is_gold(visit.color_on_vine(beside_stem))
+  visit.tap(vec2(100, 44))
   visit.pass(1s)
   expect is_gold(visit.color_on_vine(beside_stem))
 }

@@ -12,9 +12,9 @@ const merging_distance: F32 = 7
 // Nothing lands this many joints from the nest, where it would block the door.
 const doorstep = 5
 
-// The market counts a puddle's drops, and `radius` follows them smoothly. `age` is the seconds
-// since some were last poured in, from `source`.
-pub data Puddle { joint: Int, source: Vec2, age: F32 = 0, radius: F32 = 0 }
+// The market counts a puddle's drops, and `radius` follows them smoothly, from a size that shows
+// even if the world is paused. `age` is the seconds since some were last poured in, from `source`.
+pub data Puddle { joint: Int, source: Vec2, age: F32 = 0, radius: F32 = 1.5 }
 
 pub fn Puddle.at(self) -> Vec2 { vine.joints[@joint].at }
 

@@ -1,6 +1,6 @@
 // Wasps, seen from above.
 import graphics { Fragment }
-import shading { Quad, Rgba, Vec2, direction, rgb, sin, smoothstep, transparent, vec2 }
+import shading { Quad, Rgba, Vec2, direction, mix, rgb, sin, smoothstep, transparent, vec2 }
 import ../life/wasps { Wasp }
 import ./air { Air }
 import ./figure { Figure }
@@ -13,9 +13,10 @@ const reach = vec2(5.4, 5)
 const yellow = rgb(1, 0.72, 0.02)
 const jet = rgb(0.012, 0.01, 0.012)
 
-// She grows as she arrives, and dwindles as she leaves.
+// She grows as she arrives, and dwindles as she leaves. She starts large enough to be seen, since
+// the world may be paused.
 fn presence(wasp: Wasp) -> F32 {
-  smoothstep(0, 0.35, wasp.age)
+  mix(0.6, 1, smoothstep(0, 0.35, wasp.age))
     * (if wasp.intent == :leave { smoothstep(6, 3, wasp.timer) } else { 1 })
 }
 
