@@ -51,6 +51,17 @@ test "left to themselves, caterpillars are seldom unguarded, and the pay stays l
   expect unguarded < seen / 10 and seen * 11 / 10 < offered < seen * 5 / 2
 }
 
+// A count that only grew would in time get too coarse to change.
+test "no creature has a count in an F32 that grows with the world's age" {
+  var world = World()
+  world.run(20 * 60)
+  counts = world.ants.map(ant => ant.body.stride)
+    + world.caterpillars.flat_map(it => [it.age, it.roamed])
+    + world.wasps.flat_map(wasp => [wasp.age, wasp.timer])
+    + world.butterflies.flat_map(it => [it.age, it.lifetime, it.perched])
+  expect counts.all(count => count < 600)
+}
+
 test "a caterpillar bids up and gains guards while a wasp circles it, and bids down afterward" {
   var world = World()
   (rate, guards) = (world.market.purses[4].rate, world.market.guards(4))
