@@ -1,7 +1,12 @@
 // How an ant gets about, along the stems and over the leaves.
+import math { pi }
 import shading { Vec2, direction, vec2 }
 import ./tick
 import ./vine
+
+// A stride starts over here, or it would get too coarse for an F32. Her legs and feelers have both
+// made a whole number of swings by then.
+const stride_cycle: F32 = 10 * pi
 
 // `joint` is the one that she's making for, or that she left the stem at. `stride` grows with the
 // distance that she has covered, and swings her legs.
@@ -14,7 +19,7 @@ pub fn Walker.walk_to(edit self, goal: Vec2, speed: F32) -> Bool {
   gap = goal - @at
   if gap.length() < 0.4 { return true }
   @at += gap.normalize_or_zero() * (speed * tick.seconds)
-  @stride += speed * tick.seconds
+  @stride = (@stride + speed * tick.seconds) % stride_cycle
   @turn_to(gap)
   false
 }
