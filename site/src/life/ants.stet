@@ -10,6 +10,7 @@ import ../rules/worker { Worker }
 import ./caterpillars { Caterpillar }
 import ./spills
 import ./tick { Tick }
+import ./timetable
 import ./vine
 import ./wages
 import ./walking { Walker }
@@ -93,6 +94,8 @@ pub fn Ant.step(edit self, edit market: Market, around: Surroundings, edit dice:
 
 // A place that others will reach first is no reason to leave a post, or to turn one down.
 fn Ant.write_off_crowded_stops(self, edit market: Market, around: Surroundings) {
+  claim timetable.passes_no_time()
+
   for note in copy market.workers[@id].memory.notes {
     if around.is_crowded(note.stop) and @errand != :travel(note.stop) {
       market.apply(:write_off(@id, note.stop))

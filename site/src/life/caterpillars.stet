@@ -37,9 +37,27 @@ pub data Caterpillar {
 }
 
 pub fn Caterpillar.step(edit self, edit market: Market, now: Tick) {
-  spec is_time = old @stage == :feeding and timetable.is_beat(now.count, old @leaf)
+  spec home = old @leaf
+  spec was = (old market).purses[home]
+  spec is_time = old @stage == :feeding and timetable.is_beat(now.count, home)
+  spec is_grazing = old @stage == :feeding and timetable.is_mouthful(now.count, home)
   claim if succeeds {
     Caterpillar.haggle.calls.size == if is_time { 1 } else { 0 }
+  }
+
+  // It touches no purse but its own, which gains a drop at each mouthful and loses nothing.
+  claim before Market.apply(_, move) { move is :graze(leaf) | :offer(leaf, _) and leaf == home }
+  claim market.purses[home].reserve == was.reserve + if is_grazing { 1 } else { 0 }
+
+  // What it asks on its beat stands until the next, or until it seals itself in.
+  claim if old @stage == :feeding and @stage == :chrysalis {
+    market.purses[home].rate == 0
+  } else if is_time {
+    outlook = Outlook { ..(old self).outlook(old market), is_hunted: @fright > 0 }
+    asked = haggling.next_rate(was.rate, outlook)
+    market.purses[home].rate == min(asked, market.purses[home].reserve)
+  } else {
+    market.purses[home].rate == was.rate
   }
 
   @age += tick.seconds

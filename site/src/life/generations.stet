@@ -26,6 +26,7 @@ pub fn open(edit chrysalis: Caterpillar, edit market: Market, edit dice: Rng) ->
   // All that it kept goes into wings, at two drops to a butterfly.
   claim market.in_wings == old market.in_wings + kept and result.size == kept / 2
   claim chrysalis.stage == :gone and market.purses[chrysalis.leaf].reserve == 0
+  claim before Market.apply(_, move) { move == :end(old chrysalis.leaf, :opened) }
 
   reserve = market.purses[chrysalis.leaf].reserve
   market.apply(:end(chrysalis.leaf, :opened))

@@ -8,6 +8,8 @@ pub spec fn is_beat(count: Int, creature: Int) -> Bool { (count + creature * 37)
 
 pub spec fn is_payday(count: Int, ant: AntId) -> Bool { (count + ant * 37) % 180 == 0 }
 
+pub spec fn is_mouthful(count: Int, leaf: Int) -> Bool { (count + leaf * 37) % 20 == 0 }
+
 // A caterpillar may withdraw its offer at any time, but only haggles on its beat. Sugar is only
 // spilled by the viewer, between ticks.
 pub spec fn is_due(count: Int, move: Move) -> Bool {

@@ -113,6 +113,7 @@ fn Wasp.strike(edit self, edit prey: Caterpillar, edit market: Market, edit dice
   claim every Rng.chance(_, _) returned is_caught { is_caught == (result.outcome is :taken(_)) }
 
   // She takes the caterpillar and its whole reserve, or leaves everything as it was.
+  claim before Market.apply(_, move) { move == :end(leaf, :taken) }
   claim if result.outcome is :taken(_) {
     prey.stage == :gone
       and market.purses[leaf].reserve == 0

@@ -81,6 +81,15 @@ pub fn World.step(edit self) {
   claim @now.count == count
   claim never uses Market.new
 
+  // Each of these says what it may do to the market, and nothing else touches it.
+  claim never uses Market.apply except [
+    World.pass_time,
+    Caterpillar.step,
+    generations.open,
+    World.step_ants,
+    Wasp.step,
+  ]
+
   // Only a ripe chrysalis opens, and only by day.
   claim before generations.open(tenant, _, _) {
     tenant.stage == :chrysalis and tenant.age > 14 and not day.is_night(F64(count) / 60.0)
@@ -93,8 +102,7 @@ pub fn World.step(edit self) {
     timetable.has_each_beat(count, ant_count) and timetable.has_each_payday(count, ant_count)
   }
 
-  @now.count += 1
-  @market.apply(:tick)
+  @pass_time()
   @step_caterpillars()
   @step_ants()
   @step_wasps()
@@ -102,6 +110,13 @@ pub fn World.step(edit self) {
   generations.step(edit @butterflies, edit @caterpillars, edit @dice)
   @step_ripples()
   @chronicle.step(@caterpillars, @market, @now)
+}
+
+fn World.pass_time(edit self) {
+  claim before Market.apply(_, move) { move == :tick }
+
+  @now.count += 1
+  @market.apply(:tick)
 }
 
 fn World.step_caterpillars(edit self) {
@@ -119,6 +134,9 @@ fn World.step_caterpillars(edit self) {
 
 fn World.step_ants(edit self) {
   spec count = old @now.count
+
+  // No ant can graze for a caterpillar, set its rate or end it.
+  claim before Market.apply(_, move) { move is not :graze(_) | :offer(_, _) | :end(_, _) }
   claim Market.apply(move: :tick).calls.size == 0
   claim if succeeds {
     timetable.has_each_beat(count, ant_count) and timetable.has_each_payday(count, ant_count)
