@@ -1,3 +1,5 @@
+import ../rules/memory { Note }
+import ../rules/terms { Stop }
 import ../rules/worker { Worker }
 
 fn World.run(edit self, seconds: Size) {
@@ -177,11 +179,73 @@ test "every rate that an ant remembers was on offer just as long ago as she thin
   expect checked > 10_000
 }
 
+fn distance_to_stop(ant: Ant, stop: Stop) -> F32 {
+  (ant.body.at - vine.joints[vine.joint_of(stop)].at).length()
+}
+
+// The market takes an ant's word for where she is, so this looks at where she stood.
+fn World.audit_places(self, was: Market) {
+  for ant in @ants {
+    (before, after) = (was.workers[ant.id], @market.workers[ant.id])
+    if before.post is none and after.post is some(leaf) {
+      expect (ant.body.at - vine.leaves[leaf].center).length() < 8
+    }
+
+    if after.post is none and after.crop > before.crop {
+      expect was.puddles.any((joint, _) => distance_to_stop(ant, :puddle(joint)) < 6)
+    }
+
+    if after.crop < before.crop { expect (ant.body.at - vine.nest).length() < 2 }
+  }
+}
+
+// It also takes her word for what she has just heard or written off. `colony` is the ants as they
+// were before this tick.
+fn World.audit_news(self, was: Market, colony: [Ant]) {
+  for ant in @ants {
+    for note in @market.workers[ant.id].memory.notes {
+      if note.age > 0 { continue }
+      is_heard = distance_to_stop(ant, note.stop) < if note.stop is :leaf(_) { 32 } else { 34 }
+      if note.rate > 0 {
+        expect is_heard or @is_touching_one_who_knows(ant, note)
+      } else {
+        queue = colony.count(other => other.id != ant.id and other.errand == :travel(note.stop))
+        is_crowded = note.stop is :leaf(_) and queue >= 3
+        expect is_crowded or (is_heard and @has_no_place_at(note.stop, was))
+      }
+    }
+  }
+}
+
+fn World.is_touching_one_who_knows(self, ant: Ant, note: Note) -> Bool {
+  @ants.any(other => {
+    other.id != ant.id
+      and (other.body.at - ant.body.at).length() < 4
+      and @market.workers[other.id].memory.notes.has(note)
+  })
+}
+
+// Guards come and go within a tick, so this counts all who were there for any of it.
+fn World.has_no_place_at(self, stop: Stop, was: Market) -> Bool {
+  match stop {
+    :puddle(joint) => not @market.puddles.has(joint)
+    :leaf(leaf) => {
+      guards = @ants.count(ant => {
+        was.workers[ant.id].post == leaf or @market.workers[ant.id].post == leaf
+      })
+
+      @market.purses[leaf].rate == 0 or guards >= @caterpillars[leaf].temper.usual_guards
+    }
+  }
+}
+
 // Takes some ticks, and checks from outside that the creatures and the market tell the same story.
 fn World.audit(edit self, ticks: Size) {
   for _ in 0..ticks {
-    (was, stages) = (copy @market, @caterpillars.map(it => it.stage))
+    (was, colony, stages) = (copy @market, copy @ants, @caterpillars.map(it => it.stage))
     @step()
+    @audit_places(was)
+    @audit_news(was, colony)
     var (opened, taken) = (0, 0)
     for leaf, purse in @market.purses {
       stage = @caterpillars[leaf].stage
@@ -193,6 +257,7 @@ fn World.audit(edit self, ticks: Size) {
 
       if stage == :gone and stages[leaf] == :chrysalis {
         opened += kept
+        expect @butterflies.count(it => it.birthplace == @caterpillars[leaf].at()) == kept / 2
       } else if stage == :gone and stages[leaf] == :feeding {
         taken += kept
       } else {
