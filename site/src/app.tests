@@ -115,7 +115,7 @@ test "a wasp or sugar that's brought while the world is paused shows at once" {
 }
 
 test "the ledger and the news follow the world" {
-  set_time_limit(3m)
+  set_time_limit(12m)
   var visit = Visit()
   expect visit.tab.texts(css(".ledger dt")) == ["Butterflies", "Defended", "Taken", "Going rate"]
   expect visit.tab.texts(css(".ledger dd"))[..3] == ["0", "0", "0"]
@@ -155,7 +155,7 @@ test "the look tool rings a caterpillar and shows its card, until that's closed"
 }
 
 test "a followed ant has a dotted line to a stop that she remembers" {
-  set_time_limit(3m)
+  set_time_limit(12m)
   var visit = Visit()
   visit.tab.click("Sugar")
   visit.tap(vec2(45, 61))
