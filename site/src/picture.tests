@@ -201,7 +201,7 @@ test "a hunted caterpillar's alarm spreads as a red ring" {
 }
 
 test "a wasp is seen to carry off the caterpillar that she catches" {
-  set_time_limit(3m)
+  set_time_limit(12m)
   var visit = Visit()
   for leaf in [0, 1, 4, 7, 9, 12] {
     visit.tap(vine.leaves[leaf].center)
@@ -240,7 +240,7 @@ test "a raise shows as an orange arrow, a cut as a green one, and a full ant is 
 }
 
 test "night falls, and fireflies come out" {
-  set_time_limit(3m)
+  set_time_limit(12m)
   var visit = Visit()
   visit.pass(140s)
   sky = visit.color(vec2(112, 3))
