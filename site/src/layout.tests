@@ -1,6 +1,9 @@
 // These look at where the panels are, in windows of every size.
-import test_tabs { BoundingBox, BrowserTab, css }
+import test_tabs { BoundingBox, BrowserTab, css, open_blank_tab }
 import ./life/vine
+import ./page/camera { Camera }
+import ./paint/air { Air }
+import ./paint/tags { PriceTag }
 import ./tabs { Visit }
 
 with test_tabs
@@ -60,6 +63,49 @@ test "every panel is in the window and clear of the others, whatever its size" {
     for width in widths {
       for height in [360, 568] { faults.append(faults_at(visit.tab, width, height)) }
     }
+  }
+
+  expect faults.join("\n") == ""
+}
+
+// All of the window that a leaf's tag can draw on, in the opening view, however the breeze blows.
+fn room_for_tag(leaf: vine.Leaf, width: Int, height: Int) -> BoundingBox {
+  view = Camera(F64(width), F64(height)).view()
+  tag = PriceTag { at: tags.place_on(leaf), rate: 6, steady: 5, wavering: 0, places: 5, trend: 1 }
+  var first = tag.at, last = tag.at
+  for tenths in 0..100 {
+    quad = tag.quad(Air.new(F64(tenths) / 10.0, view, height))
+    reach = quad.across.abs() + quad.down.abs()
+    (first, last) = (first.min(quad.center - reach), last.max(quad.center + reach))
+  }
+
+  scale = F32(width) / view.size.x
+  (corner, size) = (((first - view.top_left) * scale).to_f64(), ((last - first) * scale).to_f64())
+  BoundingBox { x: corner.x, y: corner.y, width: size.x, height: size.y }
+}
+
+fn hidden_tags(tab: BrowserTab, width: Int, height: Int) -> List<Text> {
+  panels = [".title", ".controls", ".ledger"].map(name => (name, tab.bounding_box(css(name))))
+  var faults = List<Text>()
+  for k, leaf in vine.leaves {
+    room = room_for_tag(leaf, width, height)
+    if not is_inside(room, F64(width), F64(height)) { faults.push("tag {k} is cut off") }
+    for (name, box) in panels {
+      if do_overlap(room, box) { faults.push("{name} meets tag {k}") }
+    }
+  }
+
+  faults.map(fault => "{width}x{height}: {fault}")
+}
+
+test "the page opens with all thirteen tags in view, in some common windows" {
+  set_time_limit(6m)
+  tab = open_blank_tab()
+  var faults = List<Text>()
+  for (width, height) in [(960, 600), (1024, 768), (1280, 720), (1366, 650), (1920, 1080)] {
+    tab.resize(width, height)
+    tab.visit("/")
+    faults.append(hidden_tags(tab, width, height))
   }
 
   expect faults.join("\n") == ""
