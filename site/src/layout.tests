@@ -110,3 +110,21 @@ test "the page opens with all thirteen tags in view, in some common windows" {
 
   expect faults.join("\n") == ""
 }
+
+// A tag draws nothing outside its room, so this holds at any rate and number of guards. The heights
+// are just above round numbers, where the style sheet would change to a roomier layout.
+test "no panel covers a tag in any window from 960x600 up, and from 4:3 to 21:9" {
+  set_time_limit(12m)
+  tab = open_blank_tab()
+  tab.visit("/")
+  var faults = List<Text>()
+  for height in [600] + List.filled_by(20, k => 601 + k * 20) + [1200, 1440, 2160] {
+    for (across, down) in [(4, 3), (3, 2), (16, 10), (16, 9), (21, 9)] {
+      width = max(height * across / down, 960)
+      tab.resize(width, height)
+      faults.append(hidden_tags(tab, width, height))
+    }
+  }
+
+  expect faults.join("\n") == ""
+}
