@@ -108,6 +108,15 @@ canvas {
   .news { inset: var(--inset) var(--inset) auto auto; translate: none; }
 }
 
+/* In a low window, the toolbar and the ledger have to fit under the tags of the lowest leaves. */
+@media (min-width: 960px) and (max-height: 840px) {
+  .controls, .ledger { bottom: 8px; padding-block: 5px; line-height: 1.2; }
+  .hint { margin-bottom: 3px; }
+  .ledger { width: 260px; }
+  .figures dd { font-size: 16px; }
+  .chart { height: 18px; margin: 1px 0 3px; }
+}
+
 /* The toolbar and the news are tightened where they'd meet their neighbors or the window's edge. */
 @media (max-width: 380px), (min-width: 601px) and (max-width: 700px) {
   .segmented svg { display: none; }
