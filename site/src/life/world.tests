@@ -1,6 +1,9 @@
+import shading { direction }
 import ../rules/memory { Note }
 import ../rules/terms { Stop }
 import ../rules/worker { Worker }
+import ./fixtures { bid }
+import ./walking { Walker }
 
 fn World.run(edit self, seconds: Size) {
   for _ in 0..seconds * tick.per_second { @step() }
@@ -74,6 +77,30 @@ test "a caterpillar bids up and gains guards while a wasp circles it, and bids d
   world.run(10)
   expect not world.caterpillars[4].is_hunted() and world.caterpillars[4].stage == :feeding
   expect world.market.purses[4].rate < bid
+}
+
+// Whether an ant who stands here, and knows nothing, learns of a caterpillar that has no guards.
+fn does_hear(at: Vec2, caller: Caterpillar) -> Bool {
+  var market = Market()
+  bid(edit market, caller.leaf, 3)
+  listener = Ant { id: 0, body: Walker { at, joint: 0 }, errand: :guard }
+  for count in 0..60 {
+    gossip.spread(edit market, [listener], [caller], Tick { count })
+  }
+
+  market.workers[0].memory.rate_at(:leaf(caller.leaf)) == 3
+}
+
+test "an ant 31 units from the middle of an alarm's ring hears it, and one 33 away doesn't" {
+  var world = World()
+  world.release_wasp(vine.leaves[3].center)
+  world.run(1)
+  ring = world.ripples.first_where(it => it.cause == :alarm) else panic("no alarm")
+  for turn in 0..16 {
+    outward = direction(F32(turn) * 0.39)
+    expect does_hear(ring.at + outward * 31, world.caterpillars[3])
+    expect not does_hear(ring.at + outward * 33, world.caterpillars[3])
+  }
 }
 
 test "no more than ten wasps come at once" {
