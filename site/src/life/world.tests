@@ -244,6 +244,36 @@ fn World.audit_news(self, was: Market, colony: [Ant]) {
   }
 }
 
+// A ring that has just begun takes in the ants who got its news, and no others but by a tip. An ant
+// with three notes on other stops may have had no room for it.
+fn World.audit_rings(self) {
+  for ring in @ripples {
+    if ring.progress > 0 { continue }
+    stop = @subject_of(ring) else continue
+    for ant in @ants {
+      memory = @market.workers[ant.id].memory
+      news = memory.notes.first_where(note => note.stop == stop and note.age == 0 and note.rate > 0)
+      if (ant.body.at - ring.at).length() < ring.cause.reach {
+        expect news is not none or (memory.notes.size == 3 and memory.note_on(stop) is none)
+      } else if news is some(note) {
+        expect @is_touching_one_who_knows(ant, note)
+      }
+    }
+  }
+}
+
+// No two leaves have the same beat. A puddle that has just been drained has no news.
+fn World.subject_of(self, ring: Ripple) -> Stop? {
+  match ring.cause {
+    :alarm => :leaf(@caterpillars.filter(it => @now.is_turn(it.leaf))[0].leaf)
+    :scent => {
+      puddle = @puddles.min_by(it => (it.at() - ring.at).length()) else panic("no puddle")
+      if @market.puddles.has(puddle.joint) { :puddle(puddle.joint) } else { none }
+    }
+    :clash | :snatch | :opening => none
+  }
+}
+
 fn World.is_touching_one_who_knows(self, ant: Ant, note: Note) -> Bool {
   @ants.any(other => {
     other.id != ant.id
@@ -273,6 +303,7 @@ fn World.audit(edit self, ticks: Size) {
     @step()
     @audit_places(was)
     @audit_news(was, colony)
+    @audit_rings()
     var (opened, taken) = (0, 0)
     for leaf, purse in @market.purses {
       stage = @caterpillars[leaf].stage
@@ -311,6 +342,17 @@ test "a reserve only goes to its guards, to its wings, or to the wasp that takes
   }
 
   expect world.market.in_wings > 0 and world.market.in_wasps > 0
+}
+
+test "the rings show who hears, on whichever tick a wasp comes" {
+  start = World()
+  for ticks in 0..60 {
+    var world = copy start
+    for _ in 0..ticks { world.step() }
+    world.release_wasp(vine.leaves[3].center)
+    world.audit(60)
+    expect world.ripples.any(it => it.cause == :alarm)
+  }
 }
 
 test "the creatures and the market agree, whatever the viewer does" (taps: List<Tap>) {
