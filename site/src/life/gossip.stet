@@ -18,11 +18,14 @@ const ticks_between_touches = 20
 // Older news than this isn't worth passing on.
 const fresh_ticks = 3 * tick.per_second
 
-pub fn spread(edit market: Market, colony: [Ant], brood: [Caterpillar], now: Tick) {
+// Returns the places that alarms went out from.
+pub fn spread(edit market: Market, colony: [Ant], brood: [Caterpillar], now: Tick) -> ignorable List<Vec2> {
   claim timetable.passes_no_time()
 
+  var alarms = List<Vec2>()
   for caterpillar in brood {
-    if now.is_turn(caterpillar.leaf) { call(edit market, colony, caterpillar) }
+    if not now.is_turn(caterpillar.leaf) { continue }
+    if call(edit market, colony, caterpillar) is some(start) { alarms.push(start) }
   }
 
   for joint in market.puddles.keys() {
@@ -40,15 +43,21 @@ pub fn spread(edit market: Market, colony: [Ant], brood: [Caterpillar], now: Tic
   for ant in colony {
     if now.is_turn(ant.id, ticks_between_touches) { pass_on_tip(edit market, colony, ant) }
   }
+
+  alarms
 }
 
-// One that has all the guards it wants says so, and the ants who hear it write it off.
-fn call(edit market: Market, colony: [Ant], caller: Caterpillar) {
+// One that has all the guards it wants says so, and the ants who hear it write it off. A call
+// starts at the leaf's stalk, which is returned if it was an alarm for more guards.
+fn call(edit market: Market, colony: [Ant], caller: Caterpillar) -> Vec2? {
   (stop, is_hiring) = (Stop.leaf(caller.leaf), caller.asking_rate(market) > 0)
   reach = if caller.is_hunted() { alarm_earshot } else { earshot }
-  announce(edit market, colony, vine.joints[vine.joint_of(stop)].at, reach, ant => {
+  stalk = vine.joints[vine.joint_of(stop)].at
+  announce(edit market, colony, stalk, reach, ant => {
     if is_hiring { :hear(ant, stop) } else { :write_off(ant, stop) }
   })
+
+  if is_hiring and caller.is_hunted() { stalk } else { none }
 }
 
 fn pass_on_tip(edit market: Market, colony: [Ant], teller: Ant) {

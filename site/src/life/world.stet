@@ -104,11 +104,11 @@ pub fn World.step(edit self) {
 
   @pass_time()
   @step_caterpillars()
-  @step_ants()
+  alarms = @step_ants()
   @step_wasps()
   spills.step(edit @puddles, @market)
   generations.step(edit @butterflies, edit @caterpillars, edit @dice)
-  @step_ripples()
+  @step_ripples(alarms)
   @chronicle.step(@caterpillars, @market, @now)
 }
 
@@ -132,7 +132,8 @@ fn World.step_caterpillars(edit self) {
   }
 }
 
-fn World.step_ants(edit self) {
+// Returns the places that alarms went out from.
+fn World.step_ants(edit self) -> List<Vec2> {
   spec count = old @now.count
 
   // No ant can graze for a caterpillar, set its rate or end it.
@@ -150,8 +151,9 @@ fn World.step_ants(edit self) {
     ant.step(edit @market, around, edit @dice)
   }
 
-  gossip.spread(edit @market, @ants, @caterpillars, @now)
+  alarms = gossip.spread(edit @market, @ants, @caterpillars, @now)
   wages.pay(edit @market, edit @droplets, @now)
+  alarms
 }
 
 // A few wasps come by themselves, by day, so that guards are always worth something.
@@ -172,13 +174,9 @@ fn World.step_wasps(edit self) {
   @wasps.retain(wasp => not wasp.is_gone())
 }
 
-fn World.step_ripples(edit self) {
+fn World.step_ripples(edit self, alarms: [Vec2]) {
   ripples.step(edit @ripples)
-  for caller in @caterpillars {
-    if caller.is_hunted() and caller.asking_rate(@market) > 0 and @now.is_turn(caller.leaf) {
-      @ripples.push(Ripple { at: caller.at(), cause: :alarm })
-    }
-  }
+  for at in alarms { @ripples.push(Ripple { at, cause: :alarm }) }
 
   for puddle in @puddles {
     if @now.is_turn(puddle.joint, 2 * tick.per_second) {

@@ -350,7 +350,7 @@ test "the rings show who hears, on whichever tick a wasp comes" {
     var world = copy start
     for _ in 0..ticks { world.step() }
     world.release_wasp(vine.leaves[3].center)
-    world.audit(60)
+    world.audit(61)
     expect world.ripples.any(it => it.cause == :alarm)
   }
 }
