@@ -1,5 +1,5 @@
 import ../rules/terms { Rate }
-import ./fixtures { bid, feeding_brood }
+import ./fixtures { bid, feeding_brood, fill }
 
 // One ant, alone on a vine whose caterpillars never change their offers.
 data Lone {
@@ -93,6 +93,17 @@ test "a passing ant is hired until the caterpillar has the guards that it wants"
   }
 }
 
+test "a passing ant is hired in the place of a guard who is on notice" {
+  var lone = Lone(0, :travel(:leaf(2)))
+  lone.brood[2].temper = :thrifty
+  bid(edit lone.market, 2, 2)
+  lone.market.apply(:approach(1, 2))
+  fill(edit lone.market, 1)
+  lone.ask()
+  expect lone.ant.errand == :guard and lone.market.defenders(2) == 2
+  expect lone.brood[2].asking_rate(lone.market) == 0
+}
+
 test "she turns down less than she remembers, and sets out for the better offer" {
   var lone = Lone(0, :inquire(2, 0.6))
   bid(edit lone.market, 2, 2)
@@ -125,10 +136,12 @@ test "a guard isn't tempted by a leaf that three others are on their way to" {
   }
 }
 
-test "a full guard leaves within a second, and unloads at the nest" (id: AntId) {
+test "a full guard keeps her station until her sixth beat, and unloads at the nest" (id: AntId) {
   var lone = Lone.on_guard(id)
   for _ in 0..9 { lone.market.apply(:pay(id)) }
-  expect lone.run_until(it => it.worker().post is none) <= 60
+  expect lone.run_until(it => it.worker().notice == 1) <= 60
+  expect lone.run_until(it => it.worker().post is none) == 5 * 60
+  expect (lone.ant.body.at - lone.brood[2].at()).length() < 5
   lone.run_until(it => it.market.in_nest > 0)
   expect lone.market.in_nest == 18 and (lone.ant.body.at - vine.nest).length() < 2
 }

@@ -96,16 +96,17 @@ fn Caterpillar.feed(edit self, edit market: Market, now: Tick) {
 fn length_for(reserve: Size) -> F32 { 4 + (F32(min(reserve, 225)) / 225).sqrt() * 7.5 }
 
 pub fn Caterpillar.outlook(self, market: Market) -> Outlook {
-  claim result.steady == market.workers.count(ant => ant.post == @leaf and ant.doubt == 0)
-  claim result.wavering == market.workers.count(ant => ant.post == @leaf and ant.doubt > 0)
+  claim result.steady
+    == market.workers.count(ant => ant.post == @leaf and ant.doubt == 0 and ant.crop < 18)
+  claim result.wavering
+    == market.workers.count(ant => ant.post == @leaf and ant.doubt > 0 and ant.crop < 18)
   claim result.is_hunted == (@stage == :feeding and @fright > 0)
   claim result.temper == @temper and result.beats_held == @beats_held
 
-  steady = market.steady_guards(@leaf)
   Outlook {
     temper: @temper,
-    steady,
-    wavering: market.guards(@leaf) - steady,
+    steady: market.steady_guards(@leaf),
+    wavering: market.tempted_guards(@leaf),
     is_hunted: @is_hunted(),
     beats_held: @beats_held,
   }

@@ -1,4 +1,4 @@
-import ./fixtures { bid, feeding_brood }
+import ./fixtures { bid, feeding_brood, fill }
 
 fn live_for(edit caterpillar: Caterpillar, edit market: Market, seconds: Size) {
   for count in 0..seconds * tick.per_second { caterpillar.step(edit market, Tick { count }) }
@@ -63,4 +63,22 @@ test "it bids a drop more each second for a wasp, and calms down two seconds aft
   var caterpillar = feeding_brood()[2]
   caterpillar.frighten(Vec2.zero())
   expect rates_over(4, caterpillar, well_guarded(1)) == [2, 3, 3, 3]
+}
+
+test "it advertises a full guard's place, but doesn't bid for her, even if she's walking away" {
+  caterpillar = Caterpillar { ..feeding_brood()[2], temper: :thrifty }
+  var market = Market()
+  bid(edit market, 2, 2)
+  market.apply(:approach(0, 2))
+  expect caterpillar.asking_rate(market) == 0
+  if each(false, true) {
+    bid(edit market, 7, 6)
+    market.apply(:hear(0, :leaf(7)))
+    market.apply(:reflect(0))
+    expect rates_over(1, caterpillar, market) == [3]
+  }
+
+  fill(edit market, 0)
+  expect caterpillar.asking_rate(market) == 2
+  expect rates_over(5, caterpillar, market) == [2, 2, 2, 2, 3]
 }

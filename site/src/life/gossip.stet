@@ -19,7 +19,12 @@ const ticks_between_touches = 20
 const fresh_ticks = 3 * tick.per_second
 
 // Returns the places that alarms went out from.
-pub fn spread(edit market: Market, colony: [Ant], brood: [Caterpillar], now: Tick) -> ignorable List<Vec2> {
+pub fn spread(
+  edit market: Market,
+  colony: [Ant],
+  brood: [Caterpillar],
+  now: Tick,
+) -> ignorable List<Vec2> {
   claim timetable.passes_no_time()
 
   var alarms = List<Vec2>()

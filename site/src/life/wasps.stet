@@ -12,8 +12,8 @@ const circle_radius: F32 = 9.5
 const circling_seconds: F32 = 7
 const reeling_seconds: F32 = 1.4
 
-// Guards who have begun to walk away don't count.
-pub table chance_of_catch(steady_guards: Size) -> F64 {
+// Guards who have begun to walk away don't count, but those on notice do.
+pub table chance_of_catch(defenders: Size) -> F64 {
   0    => 1.0
   1    => 0.6
   2    => 0.25
@@ -105,10 +105,10 @@ fn Wasp.stalk(edit self, prey: Caterpillar) {
 
 fn Wasp.strike(edit self, edit prey: Caterpillar, edit market: Market, edit dice: Rng) -> Event {
   spec leaf = old prey.leaf
-  spec steady = old market.workers.count(ant => ant.post == leaf and ant.doubt == 0)
+  spec standing = old market.workers.count(ant => ant.post == leaf and ant.doubt == 0)
 
-  // The dice are thrown once, against the steady guards, and decide it.
-  claim before Rng.chance(_, odds) { odds == chance_of_catch(steady) }
+  // The dice are thrown once, against the guards who stand their ground, and decide it.
+  claim before Rng.chance(_, odds) { odds == chance_of_catch(standing) }
   claim if succeeds { Rng.chance.calls.size == 1 }
   claim every Rng.chance(_, _) returned is_caught { is_caught == (result.outcome is :taken(_)) }
 
@@ -122,7 +122,7 @@ fn Wasp.strike(edit self, edit prey: Caterpillar, edit market: Market, edit dice
     identical(prey, old prey) and identical(market, old market)
   }
 
-  guards = market.steady_guards(prey.leaf)
+  guards = market.defenders(prey.leaf)
   if not dice.chance(chance_of_catch(guards)) {
     @velocity = @velocity.normalize_or_zero() * -42
     @decide(:reel(prey.leaf))
@@ -142,7 +142,7 @@ fn Wasp.move_on(edit self, tried: LeafId, brood: [Caterpillar], market: Market) 
   @tries_left -= 1
   easiest = brood
     .filter(it => it.stage == :feeding and it.leaf != tried)
-    .min_by(it => (it.at() - @at).length() + F32(market.steady_guards(it.leaf)) * 25)
+    .min_by(it => (it.at() - @at).length() + F32(market.defenders(it.leaf)) * 25)
   @decide(if easiest is some(prey) and @tries_left > 0 { :stalk(prey.leaf) } else { :leave })
 }
 

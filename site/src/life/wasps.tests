@@ -1,4 +1,5 @@
 import ../rules/terms { leaf_count }
+import ./fixtures { fill }
 
 // Only leaf 3 has a caterpillar, with a reserve of 50 and this many guards.
 data Hunt { wasp: Wasp, brood: List<Caterpillar>, market: Market, events: List<Event> = [] }
@@ -58,25 +59,50 @@ test "a chrysalis is safe, even one that was sealed while she circled" {
   expect sealed.events.is_empty() and sealing.events.is_empty() and sealing.wasp.is_gone()
 }
 
+// Of a thousand strikes, how many catch it. Each has to be against this many guards.
+fn Hunt.catches(self, guards: Size, edit dice: Rng) -> Int {
+  var caught = 0
+  for _ in 0..1000 {
+    var hunt = copy self
+    event = hunt.wasp.strike(edit hunt.brood[3], edit hunt.market, edit dice)
+    if event.outcome == :taken(guards) {
+      caught += 1
+    } else {
+      expect event.outcome == :defended(guards)
+    }
+  }
+
+  caught
+}
+
 // Each count is within three standard deviations of what its odds give.
 test "of a thousand strikes, one guard lets about 600 through, two 250 and three 80" {
   var dice = random.new(1)
   for (guards, least, most) in [
     (0, 1000, 1000), (1, 554, 646), (2, 209, 291), (3, 55, 105), (4, 0, 0),
   ] {
-    start = Hunt(guards)
-    var caught = 0
-    for _ in 0..1000 {
-      var hunt = copy start
-      event = hunt.wasp.strike(edit hunt.brood[3], edit hunt.market, edit dice)
-      if event.outcome == :taken(guards) {
-        caught += 1
-      } else {
-        expect event.outcome == :defended(guards)
-      }
-    }
+    expect least <= Hunt(guards).catches(guards, edit dice) <= most
+  }
+}
 
-    expect least <= caught <= most
+test "a guard on notice counts against a strike, and so does her replacement" {
+  var hunt = Hunt(1), dice = random.new(1)
+  fill(edit hunt.market, 0)
+  hunt.market.apply(:reflect(0))
+  expect hunt.market.workers[0].is_on_notice() and 554 <= hunt.catches(1, edit dice) <= 646
+  hunt.market.apply(:approach(1, 3))
+  expect 209 <= hunt.catches(2, edit dice) <= 291
+}
+
+test "a guard who fills while she's walking away is still no defense" {
+  var hunt = Hunt(1), dice = random.new(1)
+  hunt.market.apply(:offer(3, 0))
+  for _ in 0..2 { hunt.market.apply(:reflect(0)) }
+  hunt.market.apply(:offer(3, 6))
+  fill(edit hunt.market, 0)
+  for _ in 0..3 {
+    hunt.market.apply(:reflect(0))
+    expect hunt.market.guards(3) == 1 and hunt.catches(0, edit dice) == 1000
   }
 }
 

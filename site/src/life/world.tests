@@ -180,6 +180,33 @@ test "caterpillars that are left in peace open into more wings than those beset 
   expect calm_wings > beset_wings * 5 / 4
 }
 
+// This keeps its own count of the ticks for which each guard has been full or walking away.
+test "no guard leaves without five seconds of warning, under wasps and sugar" {
+  var world = World(), warned = List.filled(ant_count, 0), left_full = 0, left_with_room = 0
+  for round in 0..12 {
+    world.spill_sugar(vine.leaves[round * 5 % leaf_count].center)
+    world.release_wasp(vine.leaves[round * 3 % leaf_count].center)
+    for _ in 0..10 * tick.per_second {
+      was = copy world.market.workers
+      world.step()
+      for ant, now in world.market.workers {
+        // The first round's guards may have begun their warnings before the count did.
+        if round > 0 and was[ant].post is not none and now.post != was[ant].post {
+          expect 5 * 60 <= warned[ant] <= 6 * 60
+          if now.crop == 18 { left_full += 1 } else { left_with_room += 1 }
+        }
+
+        // One who is talked round may be filled on the same tick, and her warning starts over.
+        if was[ant].doubt > 0 and now.doubt == 0 { warned[ant] = 0 }
+        is_going = now.post is not none and (now.crop == 18 or now.doubt > 0)
+        warned[ant] = if is_going { warned[ant] + 1 } else { 0 }
+      }
+    }
+  }
+
+  expect left_full > 20 and left_with_room > 20
+}
+
 // This keeps its own record of the rates that each leaf offered during each tick.
 test "every rate that an ant remembers was on offer just as long ago as she thinks" {
   var world = World(), offers = Set<(Int, LeafId, Int)>(), checked = 0
@@ -282,13 +309,14 @@ fn World.is_touching_one_who_knows(self, ant: Ant, note: Note) -> Bool {
   })
 }
 
-// Guards come and go within a tick, so this counts all who were there for any of it.
+// Guards come and go within a tick, so this counts all who were there with room for any of it.
 fn World.has_no_place_at(self, stop: Stop, was: Market) -> Bool {
   match stop {
     :puddle(joint) => not @market.puddles.has(joint)
     :leaf(leaf) => {
       guards = @ants.count(ant => {
-        was.workers[ant.id].post == leaf or @market.workers[ant.id].post == leaf
+        (before, after) = (was.workers[ant.id], @market.workers[ant.id])
+        (before.post == leaf or after.post == leaf) and before.crop < 18
       })
 
       @market.purses[leaf].rate == 0 or guards >= @caterpillars[leaf].temper.usual_guards

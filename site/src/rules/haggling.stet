@@ -18,8 +18,8 @@ const beats_before_calming = 2
 // hold out for its few places.
 const top_advertised_rate = 3
 
-// `steady` guards are staying, and `wavering` ones have begun to walk away. `beats_held` is how
-// long the rate has stood.
+// `steady` guards are staying, and `wavering` ones have begun to walk away. A full guard is
+// neither, since no offer would keep her. `beats_held` is how long the rate has stood.
 pub data Outlook {
   temper: Temper,
   steady: Size,

@@ -49,7 +49,10 @@ pub type Market {
       + @in_nest
       + @in_wings
       + @in_wasps
-  // The brief's rules about posts also bind any method that's added later.
+  // These rules about posts also bind any method that's added later.
+  claim every pub method {
+    every ant: AntId { promises.gives_warning(old self, self, ant) }
+  }
   claim every pub method {
     every ant: AntId { promises.is_loyal(old self, self, ant) }
   }
@@ -99,11 +102,21 @@ pub fn Market.apply(edit self, move: Move) {
   }
 }
 
-// All who guard this caterpillar, including those who have begun to walk away.
+// All who guard this caterpillar, including those who are on notice or have begun to walk away.
 pub fn Market.guards(self, leaf: LeafId) -> Int { @workers.count(ant => ant.post == leaf) }
 
-pub fn Market.steady_guards(self, leaf: LeafId) -> Int {
+// Those who stand their ground against a wasp, whether they're steady or on notice.
+pub fn Market.defenders(self, leaf: LeafId) -> Int {
   @workers.count(ant => ant.post == leaf and not ant.is_wavering())
+}
+
+pub fn Market.steady_guards(self, leaf: LeafId) -> Int {
+  @workers.count(ant => ant.post == leaf and not ant.is_wavering() and not ant.is_full())
+}
+
+// Those who are walking away, and whom an offer could still bring back.
+pub fn Market.tempted_guards(self, leaf: LeafId) -> Int {
+  @workers.count(ant => ant.post == leaf and ant.is_wavering() and not ant.is_full())
 }
 
 // A puddle that's nearly dry only offers what's left.

@@ -72,9 +72,50 @@ test "a full guard leaves the best rate, and takes her pay to the nest" {
   for _ in 0..4 { market.apply(:pay(0)) }
   market.apply(:unload(0))
   expect market.workers[0].crop == crop_size and market.purses[2].reserve == 82
-  market.wait(1)
+  market.wait(6)
   market.apply(:unload(0))
   expect market.guards(2) == 0 and market.in_nest == 18 and market.workers[0].crop == 0
+}
+
+// Her next payday will fill her. She has 16 drops, and the caterpillar has 84 and pays three.
+fn nearly_full() -> Market {
+  var market = guarded(100, 4)
+  for _ in 0..4 { market.apply(:pay(0)) }
+  market.apply(:offer(2, 3))
+  market
+}
+
+test "a guard who fills stays five beats without pay, whoever offers what, and goes at the sixth" {
+  var market = nearly_full()
+  market.apply(:pay(0))
+  expect market.workers[0].crop == 18 and market.purses[2].reserve == 82
+  market.apply(:offer(2, each(0, 3, 6)))
+  if each(false, true) { market.tempt(0) }
+  for _ in 0..5 {
+    market.wait(1)
+    market.apply(:pay(0))
+    expect market.workers[0].is_on_notice() and market.defenders(2) == 1
+    expect market.steady_guards(2) == 0 and market.tempted_guards(2) == 0
+  }
+
+  market.wait(1)
+  expect market.guards(2) == 0 and market.workers[0].crop == 18 and market.purses[2].reserve == 82
+}
+
+test "a guard who fills after two beats of doubt leaves at her fourth from then, despite a match" {
+  var market = nearly_full()
+  market.apply(:offer(2, 2))
+  market.tempt(0)
+  market.wait(2)
+  expect market.tempted_guards(2) == 1
+  market.apply(:pay(0))
+  market.apply(:offer(2, 3))
+  for _ in 0..4 {
+    expect market.guards(2) == 1 and market.defenders(2) == 0 and market.tempted_guards(2) == 0
+    market.wait(1)
+  }
+
+  expect market.guards(2) == 0
 }
 
 test "the guards of a caterpillar that's gone drift away" {

@@ -15,14 +15,30 @@ pub spec fn is_loyal(before: Market, after: Market, ant: AntId) -> Bool {
   now.post == leaf or not is_best or was.crop == crop_size
 }
 
-// No caterpillar is deserted without warning. Unless a guard is full, she only leaves after five
-// beats of doubt. Nothing but a beat of her own adds to her doubt or takes her from her post.
+// No caterpillar is deserted without warning. A guard only leaves after five beats of doubt, or
+// five of notice once she's full.
+pub spec fn gives_warning(before: Market, after: Market, ant: AntId) -> Bool {
+  (was, now) = (before.workers[ant], after.workers[ant])
+  was.post is none
+    or now.post == was.post
+    or was.doubt >= 5
+    or (was.crop == crop_size and was.notice >= 5)
+}
+
+// The warning is as long as it seems. Both counts start from nothing at each post, and notice only
+// runs while she's full. Nothing but a beat of her own adds to them or takes her from her post.
 pub spec fn leaves_slowly(before: Market, after: Market, ant: AntId, move: Move) -> Bool {
   (was, now) = (before.workers[ant], after.workers[ant])
-  if was.post is none { return now.post is none or now.doubt == 0 }
-  if move != Move.reflect(ant) { return now.post == was.post and now.doubt == was.doubt }
-  if now.post == was.post { return now.doubt <= was.doubt + 1 }
-  was.crop == crop_size or was.doubt >= 5
+  if was.post is none {
+    return now.post is none or (now.doubt == 0 and now.notice == 0)
+  }
+
+  if move != Move.reflect(ant) {
+    return now.post == was.post and now.doubt == was.doubt and now.notice == was.notice
+  }
+
+  now.doubt <= was.doubt + 1
+    and now.notice <= was.notice + if was.crop == crop_size { 1 } else { 0 }
 }
 
 // She has to give up one caterpillar before she takes another.
@@ -115,15 +131,21 @@ pub spec fn keeps_true_totals(before: Market, after: Market, move: Move) -> Bool
     and if move is :end(leaf, _) { after.purses[leaf].reserve == 0 }
 }
 
-// Loyalty isn't a trap. At each beat a full guard leaves, and one who knows of better pay comes
-// closer to leaving. One whose pay has been matched forgets her doubts.
+// Loyalty isn't a trap. At each beat a guard who is full or knows of better pay comes closer to
+// leaving. One who filled at her station stands there until she goes, whatever she's offered. One
+// whose pay has been matched forgets her doubts, unless she has filled.
 pub spec fn answers_to_the_pay(before: Market, after: Market, ant: AntId) -> Bool {
   (was, now) = (before.workers[ant], after.workers[ant])
   leaf = was.post else return true
-  if was.crop == crop_size { return now.post is none }
+  is_full = was.crop == crop_size
+  if is_full and was.doubt == 0 {
+    if was.notice >= 5 { return now.post is none }
+    return now.post == leaf and now.doubt == 0 and now.notice == was.notice + 1
+  }
+
   rate = before.purses[leaf].rate
   is_outbid = was.memory.notes.any(note => note.stop != Stop.leaf(leaf) and note.rate > rate)
-  if rate > 0 and not is_outbid { return now.post == leaf and now.doubt == 0 }
+  if rate > 0 and not is_outbid and not is_full { return now.post == leaf and now.doubt == 0 }
   if was.doubt >= 5 { now.post is none } else { now.doubt == was.doubt + 1 }
 }
 

@@ -2,16 +2,25 @@
 import ./memory { Memory }
 import ./terms { Crop, LeafId, Rate, crop_size }
 
-// A guard who is tempted away takes this many beats to go, which is time for a better offer.
+// A guard takes this many beats to go, which is time for a better offer, or to replace her.
 pub const patience = 5
 
 // `post` has room for one caterpillar, so she can't guard two. `doubt` counts the beats for which
-// she has been walking away from it.
-pub data Worker { crop: Crop = 0, post: LeafId? = none, doubt: Size = 0, memory: Memory = Memory() }
+// she has been walking away from it, and `notice` those for which she has stood there full.
+pub data Worker {
+  crop: Crop = 0,
+  post: LeafId? = none,
+  doubt: Size = 0,
+  notice: Size = 0,
+  memory: Memory = Memory(),
+}
 
 pub fn Worker.is_full(self) -> Bool { @crop == crop_size }
 
 pub fn Worker.is_wavering(self) -> Bool { @doubt > 0 }
+
+// One who fills while she's walking away just keeps walking.
+pub fn Worker.is_on_notice(self) -> Bool { @post is not none and @is_full() and not @is_wavering() }
 
 // She won't work for nothing, but a tie isn't worth the walk.
 fn Worker.is_content_with(self, leaf: LeafId, rate: Rate) -> Bool {
@@ -20,15 +29,21 @@ fn Worker.is_content_with(self, leaf: LeafId, rate: Rate) -> Bool {
 
 pub fn Worker.consider_offer(edit self, leaf: LeafId, rate: Rate) {
   if @post is none and not @is_full() and @is_content_with(leaf, rate) {
-    (@post, @doubt) = (leaf, 0)
+    (@post, @doubt, @notice) = (leaf, 0, 0)
   }
 }
 
 // `rate` is what her caterpillar pays now.
 pub fn Worker.consider_leaving(edit self, rate: Rate) {
   leaf = @post else return
-  @doubt = if @is_content_with(leaf, rate) { 0 } else { @doubt + 1 }
-  if @is_full() or @doubt > patience { (@post, @doubt) = (none, 0) }
+  if @is_on_notice() {
+    @notice += 1
+  } else {
+    @doubt = if not @is_full() and @is_content_with(leaf, rate) { 0 } else { @doubt + 1 }
+  }
+
+  warning = if @is_on_notice() { @notice } else { @doubt }
+  if warning > patience { (@post, @doubt, @notice) = (none, 0, 0) }
 }
 
 // Returns how many of the drops she had room for.
