@@ -71,7 +71,7 @@ test "every panel is in the window and clear of the others, whatever its size" {
 // All of the window that a leaf's tag can draw on, in the opening view, however the breeze blows.
 fn room_for_tag(leaf: vine.Leaf, width: Int, height: Int) -> BoundingBox {
   view = Camera(F64(width), F64(height)).view()
-  tag = PriceTag { at: tags.place_on(leaf), rate: 6, steady: 5, wavering: 0, places: 5, trend: 1 }
+  tag = PriceTag { at: tags.place_on(leaf), rate: 6, steady: 5, on_notice: 0, wavering: 0, places: 5, trend: 1 }
   var first = tag.at, last = tag.at
   for tenths in 0..100 {
     quad = tag.quad(Air.new(F64(tenths) / 10.0, view, height))

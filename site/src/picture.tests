@@ -47,9 +47,21 @@ fn is_in_full_view(ant: Ant, twin: World) -> Bool {
     and not vine.leaves.any(leaf => is_near(tags.place_on(leaf), head, 3.5))
 }
 
+fn shown_tags(twin: World) -> List<tags.PriceTag> {
+  twin.caterpillars.filter(it => it.stage == :feeding).map(it => tags.PriceTag.of(it, twin.market))
+}
+
+// Bubbles and wasps are drawn over the tags.
+fn tags_in_full_view(twin: World) -> List<tags.PriceTag> {
+  wavering = twin.ants.filter(ant => twin.market.workers[ant.id].is_wavering())
+  shown_tags(twin).filter(tag => {
+    not wavering.any(ant => is_near(tags.Query.over(ant).at, tag.at, 5))
+      and not twin.wasps.any(wasp => is_near(wasp.at, tag.at, 9))
+  })
+}
+
 fn changed_tags(twin: World) -> List<tags.PriceTag> {
-  feeding = twin.caterpillars.filter(it => it.stage == :feeding)
-  feeding.map(it => tags.PriceTag.of(it, twin.market)).filter(tag => tag.trend != 0)
+  shown_tags(twin).filter(tag => tag.trend != 0)
 }
 
 fn laden_ants(twin: World) -> List<Ant> {
@@ -159,6 +171,24 @@ test "each price tag has a drop for each that's paid, and a dot for each guard" 
     drops = runs_along(visit, tag - vec2(0, 0.45), is_gold)
     dots = runs_along(visit, tag + vec2(0, 0.95), seen => seen.r > 235 and 110 < seen.g < 145)
     expect drops == market.purses[it.leaf].rate and dots == market.steady_guards(it.leaf)
+  }
+}
+
+test "a guard on notice has a blue dot, and one who's walking away a white one" {
+  set_time_limit(6m)
+  var visit = Visit()
+  visit.pass_until(world => {
+    clear = tags_in_full_view(world)
+    clear.any(tag => tag.on_notice > 0) and clear.any(tag => tag.wavering > 0)
+  })
+
+  for tag in tags_in_full_view(visit.twin) {
+    dots = List.filled_by(tag.places.to_int_clamped(0, 9), k => {
+      visit.color_on_vine(tag.at + vec2((F32(k) - (tag.places - 1) / 2) * 1.05, 0.95))
+    })
+
+    expect F32(dots.count(is_blue)) == tag.on_notice
+    expect F32(dots.count(seen => seen.r > 235 and seen.b > 235)) == tag.wavering
   }
 }
 

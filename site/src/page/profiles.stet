@@ -56,7 +56,8 @@ fn of_ant(ant: Ant, world: World) -> Profile {
   worker = world.market.workers[ant.id]
   var facts: List<Fact> = [Fact { label: "Carrying", value: "{worker.crop} of {crop_size} drops" }]
   if worker.post is some(leaf) {
-    facts.push(Fact { label: "Her pay", value: drops(world.market.purses[leaf].rate) })
+    pay = if worker.is_full() { "no more" } else { drops(world.market.purses[leaf].rate) }
+    facts.push(Fact { label: "Her pay", value: pay })
   }
 
   facts.push(Fact { label: "Remembers", value: other_offers(worker, world) })
@@ -74,10 +75,11 @@ fn errand_of(ant: Ant, world: World) -> Text {
   worker = world.market.workers[ant.id]
   if worker.post is some(leaf) {
     host = name_of_stop(:leaf(leaf), world)
-    return if worker.is_wavering() {
-      "Slowly walking away from {host}."
-    } else {
-      "Guarding {host}."
+    return match (worker.is_wavering(), worker.is_full()) {
+      (false, false) => "Guarding {host}."
+      (false, true) => "Guarding {host}, but full and about to go."
+      (true, false) => "Slowly walking away from {host}."
+      (true, true) => "Full, and slowly walking away from {host}."
     }
   }
 

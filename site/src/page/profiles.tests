@@ -36,3 +36,27 @@ test "an ant's profile lists the offers that she remembers, but not her own post
   worker.memory.learn(Note { stop: :puddle(9), rate: 4 })
   expect other_offers(worker, world) == "4 from Vetch, 4 from a puddle"
 }
+
+test "a full guard's profile says that she's going, and takes no more pay" {
+  var world = World()
+  is_walking = each(false, true)
+  for _ in 0..120 * 60 {
+    world.step()
+    for ant, worker in world.market.workers {
+      if worker.crop < 18 or worker.is_wavering() != is_walking { continue }
+      host = name_of_stop(:leaf(worker.post else continue), world)
+      profile = of_ant(world.ants[ant], world)
+      expect profile.facts[..2].map(fact => fact.value) == ["18 of 18 drops", "no more"]
+      expect profile.doing
+        == if is_walking {
+          "Full, and slowly walking away from {host}."
+        } else {
+          "Guarding {host}, but full and about to go."
+        }
+
+      return
+    }
+  }
+
+  panic("no such guard came within two minutes")
+}

@@ -13,13 +13,23 @@ import ./shapes { coat, limb, local }
 import ./syrup
 
 // The top row has a drop for each that a guard is paid. The bottom row has a dot for each guard,
-// and a ring for each that's still wanted. `trend` is positive just after a raise, and negative
+// and a ring for each that's still wanted. A dot is orange if she's steady, blue if she's on
+// notice, and white if she's walking away. `trend` is positive just after a raise, and negative
 // just after a cut.
-pub data PriceTag { at: Vec2, rate: F32, steady: F32, wavering: F32, places: F32, trend: F32 }
+pub data PriceTag {
+  at: Vec2,
+  rate: F32,
+  steady: F32,
+  on_notice: F32,
+  wavering: F32,
+  places: F32,
+  trend: F32,
+}
 
 const reach = vec2(8, 2.4)
 const drop_spacing: F32 = 1.35
 const dot_spacing: F32 = 1.05
+const most_full_size_dots: F32 = 9
 const slate = rgb(0.008, 0.022, 0.026)
 
 // A tag goes below a leaf that hangs down, or it would hide the ants that come by the stalk.
@@ -30,14 +40,24 @@ pub fn place_on(leaf: vine.Leaf) -> Vec2 {
 pub fn PriceTag.of(caterpillar: Caterpillar, market: Market) -> PriceTag {
   outlook = caterpillar.outlook(market)
   wanted = haggling.guards_wanted(outlook.temper, outlook.is_hunted)
+  defenders = market.defenders(caterpillar.leaf)
+  (on_notice, wavering) = (defenders - outlook.steady, market.guards(caterpillar.leaf) - defenders)
   PriceTag {
     at: place_on(vine.leaves[caterpillar.leaf]),
     rate: F32(market.purses[caterpillar.leaf].rate),
     steady: F32(outlook.steady),
-    wavering: F32(outlook.wavering),
-    places: F32(max(wanted, outlook.steady + outlook.wavering)),
+    on_notice: F32(on_notice),
+    wavering: F32(wavering),
+    places: F32(max(wanted, outlook.steady + wavering) + on_notice),
     trend: if caterpillar.beats_held < 2 { F32(caterpillar.last_change) } else { 0 },
   }
+}
+
+// A crowd of dots is drawn smaller, so that the tag stays within its reach.
+fn PriceTag.dot_scale(self) -> F32 { min(most_full_size_dots / @places, 1) }
+
+fn PriceTag.half_width(self) -> F32 {
+  max(@rate * drop_spacing, @places * dot_spacing * @dot_scale()) / 2 + 0.6
 }
 
 pub PriceTag is Figure {
@@ -45,7 +65,7 @@ pub PriceTag is Figure {
 
   fn color_at(self, pixel: Fragment, air: Air) -> Rgba? {
     at = local(pixel, reach)
-    half_width = max(@rate * drop_spacing, @places * dot_spacing) / 2 + 0.6
+    half_width = @half_width()
     plate = (at.abs() - vec2(half_width - 1, 0.85)).max(Vec2.zero()).length() - 1
     var paint = coat(transparent, slate, air.cover(plate) * 0.95)
 
@@ -53,11 +73,13 @@ pub PriceTag is Figure {
     drop = limb(on_drop, vec2(0, -0.85), Vec2.zero(), 0, 0.52)
     if @rate > 0 { paint = coat(paint, syrup.gold, air.cover(drop)) }
 
-    (place, on_dot) = in_row(at - vec2(0, 0.95), @places, dot_spacing)
-    dot = on_dot.length() - 0.38
+    (place, on_dot) = in_row(at - vec2(0, 0.95), @places, dot_spacing * @dot_scale())
+    dot = on_dot.length() - 0.38 * @dot_scale()
     paint = if place < @steady {
       coat(paint, rgb(1, 0.24, 0.08), air.cover(dot))
-    } else if place < @steady + @wavering {
+    } else if place < @steady + @on_notice {
+      coat(paint, rgb(0.06, 0.45, 1), air.cover(dot))
+    } else if place < @steady + @on_notice + @wavering {
       coat(paint, white, air.cover(dot))
     } else {
       coat(paint, rgb(0.5, 0.55, 0.55), air.cover((dot + 0.07).abs() - 0.07))

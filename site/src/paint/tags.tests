@@ -1,0 +1,37 @@
+import ../life/fixtures { bid, feeding_brood, fill }
+import ../rules/terms { ant_count }
+
+// Its orange, blue and white dots, and its rings.
+fn dots_of(caterpillar: Caterpillar, market: Market) -> List<F32> {
+  tag = PriceTag.of(caterpillar, market)
+  [tag.steady, tag.on_notice, tag.wavering, tag.places - tag.steady - tag.on_notice - tag.wavering]
+}
+
+test "a guard on notice has a dot of her own, and her place has a ring until it's taken" {
+  caterpillar = feeding_brood()[2]
+  var market = Market()
+  bid(edit market, 2, 2)
+  for ant in 0..2 { market.apply(:approach(ant, 2)) }
+  expect dots_of(caterpillar, market) == [2, 0, 0, 0]
+  fill(edit market, 0)
+  expect dots_of(caterpillar, market) == [1, 1, 0, 1]
+  market.apply(:approach(2, 2))
+  expect dots_of(caterpillar, market) == [2, 1, 0, 0]
+
+  // One who fills while she's walking away keeps her white dot.
+  bid(edit market, 7, 6)
+  market.apply(:hear(1, :leaf(7)))
+  market.apply(:reflect(1))
+  fill(edit market, 1)
+  expect dots_of(caterpillar, market) == [1, 1, 1, 0]
+}
+
+// The arrow and its outline end 2.2 units beyond the plate.
+test "a tag and its arrow fit their quad, at any rate and number of guards" {
+  var market = Market()
+  bid(edit market, 2, each(1..=6))
+  for ant in 0..ant_count {
+    market.apply(:approach(ant, 2))
+    expect PriceTag.of(feeding_brood()[2], market).half_width() + 2.2 <= reach.x
+  }
+}
