@@ -49,11 +49,20 @@ pub fn Caterpillar.step(edit self, edit market: Market, now: Tick) {
   claim before Market.apply(_, move) { move is :graze(leaf) | :offer(leaf, _) and leaf == home }
   claim market.purses[home].reserve == was.reserve + if is_grazing { 1 } else { 0 }
 
+  // Its temper stays its own, however it haggles.
+  claim @temper == old @temper
+
   // What it asks on its beat stands until the next, or until it seals itself in.
   claim if old @stage == :feeding and @stage == :chrysalis {
     market.purses[home].rate == 0
   } else if is_time {
-    outlook = Outlook { ..(old self).outlook(old market), is_hunted: @fright > 0 }
+    temper = if @age > 75 and market.purses[home].reserve < 90 {
+      Temper.thrifty
+    } else {
+      old @temper
+    }
+
+    outlook = Outlook { ..(old self).outlook(old market), temper, is_hunted: @fright > 0 }
     asked = haggling.next_rate(was.rate, outlook)
     market.purses[home].rate == min(asked, market.purses[home].reserve)
   } else {
@@ -75,6 +84,10 @@ pub fn Caterpillar.become(edit self, stage: Stage) { (@stage, @age) = (stage, 0)
 pub fn Caterpillar.frighten(edit self, wasp: Vec2) { (@fright, @threat) = (calming_seconds, wasp) }
 
 pub fn Caterpillar.is_hunted(self) -> Bool { @stage == :feeding and @fright > 0 }
+
+pub fn Caterpillar.is_overdue(self, market: Market) -> Bool {
+  @stage == :feeding and @age > feeding_seconds and market.purses[@leaf].reserve < least_reserve
+}
 
 fn Caterpillar.feed(edit self, edit market: Market, now: Tick) {
   if now.is_turn(@leaf, ticks_per_mouthful) { market.apply(:graze(@leaf)) }
@@ -101,10 +114,14 @@ pub fn Caterpillar.outlook(self, market: Market) -> Outlook {
   claim result.wavering
     == market.workers.count(ant => ant.post == @leaf and ant.doubt > 0 and ant.crop < 18)
   claim result.is_hunted == (@stage == :feeding and @fright > 0)
-  claim result.temper == @temper and result.beats_held == @beats_held
+  claim result.beats_held == @beats_held
+
+  // One that's overdue haggles as a thrifty one does.
+  spec is_overdue = @stage == :feeding and @age > 75 and market.purses[@leaf].reserve < 90
+  claim result.temper == if is_overdue { Temper.thrifty } else { @temper }
 
   Outlook {
-    temper: @temper,
+    temper: if @is_overdue(market) { :thrifty } else { @temper },
     steady: market.steady_guards(@leaf),
     wavering: market.tempted_guards(@leaf),
     is_hunted: @is_hunted(),

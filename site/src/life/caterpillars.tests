@@ -82,3 +82,47 @@ test "it advertises a full guard's place, but doesn't bid for her, even if she's
   expect caterpillar.asking_rate(market) == 2
   expect rates_over(5, caterpillar, market) == [2, 2, 2, 2, 3]
 }
+
+// The caterpillar on leaf 2 has this reserve and two steady guards, and pays three drops.
+fn with_reserve(reserve: Size) -> Market {
+  var market = Market()
+  for _ in 0..reserve { market.apply(:graze(2)) }
+  market.apply(:offer(2, 3))
+  for ant in 0..2 { market.apply(:approach(ant, 2)) }
+  market
+}
+
+fn wary_at(age: F32) -> Caterpillar {
+  Caterpillar { ..feeding_brood()[2], temper: :wary, age, beats_held: 5 }
+}
+
+test "a wary caterpillar with 60 drops haggles as a thrifty one once it has fed for 75 seconds" {
+  for (age, fright, wanted, rate) in [(70, 0, 3, 3), (80, 0, 1, 2), (80, 2, 3, 4)] {
+    var caterpillar = Caterpillar { ..wary_at(F32(age)), fright: F32(fright) }
+    var market = with_reserve(60)
+    outlook = caterpillar.outlook(market)
+    expect haggling.guards_wanted(outlook.temper, outlook.is_hunted) == wanted
+    live_for(edit caterpillar, edit market, 1)
+    expect market.purses[2].rate == rate and market.guards(2) == 2 and caterpillar.temper == :wary
+  }
+}
+
+test "it's only overdue past 75 seconds, with fewer than 90 drops, and while it's feeding" {
+  expect wary_at(75.01).is_overdue(with_reserve(89))
+  expect not wary_at(75).is_overdue(with_reserve(89))
+  expect not wary_at(80).is_overdue(with_reserve(90))
+  expect not Caterpillar { ..wary_at(80), stage: :gone }.is_overdue(Market())
+}
+
+test "an overdue caterpillar bids no more than three to call its guards back" {
+  var market = with_reserve(20)
+  market.apply(:offer(2, 1))
+  bid(edit market, 7, 6)
+  for ant in 0..2 {
+    market.apply(:hear(ant, :leaf(7)))
+    market.apply(:reflect(ant))
+  }
+
+  expect rates_over(5, wary_at(70), market) == [2, 3, 4, 5, 5]
+  expect rates_over(5, wary_at(80), market) == [2, 3, 3, 3, 3]
+}

@@ -12,6 +12,16 @@ test "a chrysalis opens into a butterfly for every two drops that it kept" {
   expect market.in_wings == 101 and market.purses[4].reserve == 0 and chrysalis.stage == :gone
 }
 
+test "a wary caterpillar that was overdue opens into wary butterflies" {
+  var market = Market(), dice = random.new(1)
+  var caterpillar = Caterpillar { ..ripe(4), stage: :feeding, age: 80 }
+  expect caterpillar.is_overdue(market)
+  for count in 0..60 * tick.per_second { caterpillar.step(edit market, Tick { count }) }
+  expect caterpillar.stage == :chrysalis
+  cloud = open(edit caterpillar, edit market, edit dice)
+  expect cloud.size == 45 and cloud.all(butterfly => butterfly.temper == :wary)
+}
+
 test "a chrysalis opens by day, once it's ripe" {
   (noon, midnight) = (Tick { count: 40 * 60 }, Tick { count: 140 * 60 })
   expect is_ready_to_open(ripe(0), noon)

@@ -319,7 +319,9 @@ fn World.has_no_place_at(self, stop: Stop, was: Market) -> Bool {
         (before.post == leaf or after.post == leaf) and before.crop < 18
       })
 
-      @market.purses[leaf].rate == 0 or guards >= @caterpillars[leaf].temper.usual_guards
+      (tenant, purse) = (@caterpillars[leaf], @market.purses[leaf])
+      is_overdue = tenant.age > 75 and purse.reserve < 90
+      purse.rate == 0 or guards >= if is_overdue { 1 } else { tenant.temper.usual_guards }
     }
   }
 }

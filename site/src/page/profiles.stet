@@ -34,10 +34,11 @@ fn of_caterpillar(it: Caterpillar, market: Market) -> Profile {
     }
     :feeding => {
       outlook = it.outlook(market)
-      wanted = haggling.guards_wanted(it.temper, outlook.is_hunted)
+      wanted = haggling.guards_wanted(outlook.temper, outlook.is_hunted)
       pay = Fact { label: "Pays each guard", value: drops(purse.rate) }
       guards = Fact { label: "Steady guards", value: "{outlook.steady}, and wants {wanted}" }
-      doing = mood(outlook.is_hunted, outlook.is_short(), outlook.wavering > 0)
+      var doing: Text = mood(outlook.is_hunted, outlook.is_short(), outlook.wavering > 0)
+      if it.is_overdue(market) { doing += " Overdue, so economizing." }
       Profile { name, doing, facts: [reserve, pay, guards] }
     }
   }

@@ -13,6 +13,9 @@ test "a caterpillar's profile has its reserve, its rate and its guards" {
   hunted = of_caterpillar(Caterpillar { ..vetch, fright: 1 }, market)
   expect hunted.doing == "A wasp! Bidding for more guards."
   expect hunted.facts[2].value == "1, and wants 4"
+  overdue = of_caterpillar(Caterpillar { ..vetch, age: 80 }, market)
+  expect overdue.name == "Vetch the Steady" and overdue.facts[2].value == "1, and wants 1"
+  expect overdue.doing == "Well guarded, and paying as little as it dares. Overdue, so economizing."
 }
 
 test "a guard who has smelled sugar is said to be leaving, and why" {

@@ -26,6 +26,13 @@ test "a guard on notice has a dot of her own, and her place has a ring until it'
   expect dots_of(caterpillar, market) == [1, 1, 1, 0]
 }
 
+test "an overdue caterpillar's tag has a ring for each guard that it now wants" {
+  overdue = Caterpillar { ..feeding_brood()[2], temper: :wary, age: 80 }
+  expect dots_of(Caterpillar { ..overdue, age: 70 }, Market()) == [0, 0, 0, 3]
+  expect dots_of(overdue, Market()) == [0, 0, 0, 1]
+  expect dots_of(Caterpillar { ..overdue, fright: 1 }, Market()) == [0, 0, 0, 3]
+}
+
 // The arrow and its outline end 2.2 units beyond the plate.
 test "a tag and its arrow fit their quad, at any rate and number of guards" {
   var market = Market()
