@@ -40,7 +40,8 @@ pub fn Caterpillar.step(edit self, edit market: Market, now: Tick) {
   spec home = old @leaf
   spec was = (old market).purses[home]
   spec is_time = old @stage == :feeding and timetable.is_beat(now.count, home)
-  spec is_grazing = old @stage == :feeding and timetable.is_mouthful(now.count, home)
+  spec is_guarded = (old market).workers.any(ant => ant.post == home)
+  spec is_grazing = old @stage == :feeding and timetable.is_mouthful(now.count, home, is_guarded)
   claim if succeeds {
     Caterpillar.haggle.calls.size == if is_time { 1 } else { 0 }
   }
@@ -89,8 +90,15 @@ pub fn Caterpillar.is_overdue(self, market: Market) -> Bool {
   @stage == :feeding and @age > feeding_seconds and market.purses[@leaf].reserve < least_reserve
 }
 
+pub fn Caterpillar.is_nervous(self, market: Market) -> Bool {
+  @stage == :feeding and market.guards(@leaf) == 0
+}
+
 fn Caterpillar.feed(edit self, edit market: Market, now: Tick) {
-  if now.is_turn(@leaf, ticks_per_mouthful) { market.apply(:graze(@leaf)) }
+  // A nervous one misses a mouthful in each beat. With a slower pace of its own, it could gain or
+  // lose an extra drop whenever a guard came or went.
+  is_missed = now.is_turn(@leaf) and @is_nervous(market)
+  if now.is_turn(@leaf, ticks_per_mouthful) and not is_missed { market.apply(:graze(@leaf)) }
   if now.is_turn(@leaf) { @haggle(edit market) }
 
   reserve = market.purses[@leaf].reserve

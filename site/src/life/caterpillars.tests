@@ -4,8 +4,17 @@ fn live_for(edit caterpillar: Caterpillar, edit market: Market, seconds: Size) {
   for count in 0..seconds * tick.per_second { caterpillar.step(edit market, Tick { count }) }
 }
 
-test "an egg hatches, grazes three drops a second for 75 seconds, and pupates" {
-  var caterpillar = Caterpillar { leaf: 0, number: 0, temper: :steady }, market = Market()
+// Leaf 0 has an empty purse, and a guard who never takes her pay or thinks of leaving.
+fn with_idle_guard() -> Market {
+  var market = Market()
+  bid(edit market, 0, 1)
+  market.apply(:approach(0, 0))
+  market.apply(:end(0, :opened))
+  market
+}
+
+test "an egg hatches, grazes three drops a second for 75 seconds with a guard, and pupates" {
+  var caterpillar = Caterpillar { leaf: 0, number: 0, temper: :steady }, market = with_idle_guard()
   live_for(edit caterpillar, edit market, 4)
   expect caterpillar.stage == :egg and market.purses[0].reserve == 0
   live_for(edit caterpillar, edit market, 75)
@@ -16,12 +25,27 @@ test "an egg hatches, grazes three drops a second for 75 seconds, and pupates" {
 }
 
 test "one that has kept too little goes on feeding" {
-  var market = Market()
+  var market = with_idle_guard()
   var caterpillar = Caterpillar { leaf: 0, number: 0, temper: :wary, stage: :feeding, age: 80 }
   live_for(edit caterpillar, edit market, 29)
   expect caterpillar.stage == :feeding
   live_for(edit caterpillar, edit market, 1)
   expect caterpillar.stage == :chrysalis
+}
+
+type Company = nobody | steady | walking_away | on_notice
+
+test "in three seconds it grazes 6 drops with no guard, and 9 with one of any kind" (leaf: LeafId) {
+  company = each(Company.nobody, :steady, :walking_away, :on_notice)
+  var caterpillar = feeding_brood()[leaf], market = Market()
+  bid(edit market, leaf, 2)
+  if company != :nobody { market.apply(:approach(0, leaf)) }
+  if company == :on_notice { fill(edit market, 0) }
+  if company == :walking_away { market.apply(:offer(leaf, 0)) }
+  market.apply(:reflect(0))
+  before = market.purses[leaf].reserve
+  live_for(edit caterpillar, edit market, 3)
+  expect market.purses[leaf].reserve - before == if company == :nobody { 6 } else { 9 }
 }
 
 test "with no ants about, it advertises three drops and no more" (temper: Temper) {

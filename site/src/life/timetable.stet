@@ -8,7 +8,11 @@ pub spec fn is_beat(count: Int, creature: Int) -> Bool { (count + creature * 37)
 
 pub spec fn is_payday(count: Int, ant: AntId) -> Bool { (count + ant * 37) % 180 == 0 }
 
-pub spec fn is_mouthful(count: Int, leaf: Int) -> Bool { (count + leaf * 37) % 20 == 0 }
+// There are three in each second with a guard, and two without.
+pub spec fn is_mouthful(count: Int, leaf: Int, is_guarded: Bool) -> Bool {
+  since_beat = (count + leaf * 37) % 60
+  since_beat == 20 or since_beat == 40 or (is_guarded and since_beat == 0)
+}
 
 // A caterpillar may withdraw its offer at any time, but only haggles on its beat. Sugar is only
 // spilled by the viewer, between ticks.

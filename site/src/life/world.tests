@@ -338,7 +338,8 @@ fn World.audit(edit self, ticks: Size) {
     for leaf, purse in @market.purses {
       stage = @caterpillars[leaf].stage
       var kept = was.purses[leaf].reserve
-      if stages[leaf] == :feeding and (@now.count + leaf * 37) % 20 == 0 { kept += 1 }
+      mouthfuls: List<Int> = if was.guards(leaf) > 0 { [0, 20, 40] } else { [20, 40] }
+      if stages[leaf] == :feeding and mouthfuls.has((@now.count + leaf * 37) % 60) { kept += 1 }
       for ant, worker in @market.workers {
         if worker.post == leaf { kept -= worker.crop - was.workers[ant].crop }
       }

@@ -39,6 +39,7 @@ fn of_caterpillar(it: Caterpillar, market: Market) -> Profile {
       guards = Fact { label: "Steady guards", value: "{outlook.steady}, and wants {wanted}" }
       var doing: Text = mood(outlook.is_hunted, outlook.is_short(), outlook.wavering > 0)
       if it.is_overdue(market) { doing += " Overdue, so economizing." }
+      if it.is_nervous(market) { doing += " Too nervous to eat well." }
       Profile { name, doing, facts: [reserve, pay, guards] }
     }
   }

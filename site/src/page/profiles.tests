@@ -18,6 +18,18 @@ test "a caterpillar's profile has its reserve, its rate and its guards" {
   expect overdue.doing == "Well guarded, and paying as little as it dares. Overdue, so economizing."
 }
 
+test "a caterpillar's profile says that it's nervous just when it has no guard at all" {
+  var market = Market()
+  for _ in 0..20 { market.apply(:graze(1)) }
+  market.apply(:offer(1, 3))
+  vetch = Caterpillar { leaf: 1, number: 1, temper: :steady, stage: :feeding }
+  expect of_caterpillar(vetch, market).doing == "Calling to passing ants. Too nervous to eat well."
+  market.apply(:approach(7, 1))
+  market.apply(:offer(1, 0))
+  market.apply(:reflect(7))
+  expect of_caterpillar(vetch, market).doing == "Trying to talk a guard into staying."
+}
+
 test "a guard who has smelled sugar is said to be leaving, and why" {
   var world = World()
   world.spill_sugar(shading.vec2(45, 61))
