@@ -158,11 +158,12 @@ test "the vine recovers from a pack of wasps that all go for the same caterpilla
   expect_recovery(wasps + sugar)
 }
 
-// One seed's luck can move the ratio from 1.2 to 1.8, so it's taken over several.
+// One seed's luck moves the ratio a good deal, so it's taken over several. It comes to about 1.6,
+// and would be about 1.3 if a deserted caterpillar grazed as well as a guarded one.
 test "caterpillars that are left in peace open into more wings than those beset by wasps and sugar" {
-  set_time_limit(3m)
+  set_time_limit(6m)
   var calm_wings = 0, beset_wings = 0
-  for seed in 1..=4 {
+  for seed in 1..=8 {
     var calm = World(seed: seed), beset = World(seed: seed)
     for round in 0..30 {
       beset.spill_sugar(vine.leaves[round * 5 % leaf_count].center)
@@ -177,7 +178,7 @@ test "caterpillars that are left in peace open into more wings than those beset 
     beset_wings += beset.chronicle.wings
   }
 
-  expect calm_wings > beset_wings * 5 / 4
+  expect calm_wings * 2 > beset_wings * 3
 }
 
 // This keeps its own count of the ticks for which each guard has been full or walking away.
