@@ -181,6 +181,21 @@ test "the guide opens and closes" {
   expect not tab.is_visible("What's going on")
 }
 
+test "the guide explains the tag's marks, notice, being overdue and nervous grazing" {
+  tab = open_tab("/")
+  tab.click("Guide")
+  expect tab.has_text(
+    css(".guide"),
+    each(
+      "An orange arrow marks a raise in the last two seconds, and a green one a cut.",
+      "A white one is walking away",
+      "A blue dot is a full guard who has given notice.",
+      "after 75 seconds is overdue, and haggles as a thrifty one does.",
+      "too nervous to eat well, and grazes two drops a second instead of three.",
+    ),
+  )
+}
+
 test "the guide opens at its beginning, in a window that's too short for it" {
   set_time_limit(3m)
   tab = open_tab("/")

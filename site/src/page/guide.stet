@@ -28,24 +28,36 @@ view Guide(on.close) {
     </p>
     <ul>
       <li>
-        <b class="syrup">"Drops"</b>" on a tag are what each guard gets, every three seconds."
+        <b class="syrup">"Drops"</b>" on a tag are what each guard gets, every three seconds. An "
+        "orange arrow marks a raise in the last two seconds, and a green one a cut."
       </li>
       <li>
-        <b class="guards">"Dots"</b>" are its guards, and empty rings are the ones it still wants."
+        <b class="guards">"Dots"</b>" are its guards, and empty rings are the ones it still wants. "
+        "An orange dot is a steady guard. A white one is walking away, and won't fight a wasp."
       </li>
       <li>
         <b>"A question mark"</b>
         " is a guard who knows of better pay, or is getting none. She takes five seconds to walk "
-        "off, and a matching offer brings her back."
+        "off, and a matching offer brings her back, unless she has filled up."
       </li>
       <li>
         <b class="syrup">"A golden belly"</b>" is filling up. A full ant goes home at any price."
+      </li>
+      <li>
+        <b class="wings">"A blue dot"</b>
+        " is a full guard who has given notice. She takes no more pay, but stands her ground for "
+        "five seconds more, while her caterpillar calls for another."
       </li>
     </ul>
     <p>
       <span class="temper-thrifty">"Thrifty"</span>" caterpillars want one guard, "
       <span class="temper-steady">"steady"</span>" ones two and "
       <span class="temper-wary">"wary"</span>" ones three. Most eggs take after their mothers."
+    </p>
+    <p>
+      "One that still has too little for a chrysalis after 75 seconds is overdue, and haggles as a "
+      "thrifty one does. One with no guard at all is too nervous to eat well, and grazes two drops a "
+      "second instead of three."
     </p>
     <p>
       "Try spilling sugar to lure the guards away, and then bringing a wasp. Or wait for dawn, when "
