@@ -10,8 +10,7 @@ pub spec fn is_payday(count: Int, ant: AntId) -> Bool { (count + ant * 37) % 180
 
 // There are three in each second with a guard, and two without.
 pub spec fn is_mouthful(count: Int, leaf: Int, is_guarded: Bool) -> Bool {
-  since_beat = (count + leaf * 37) % 60
-  since_beat == 20 or since_beat == 40 or (is_guarded and since_beat == 0)
+  (count + leaf * 37) % 20 == 0 and (is_guarded or not is_beat(count, leaf))
 }
 
 // A caterpillar may withdraw its offer at any time, but only haggles on its beat. Sugar is only
