@@ -36,15 +36,18 @@ fn on_forewing(wings: Wings) -> Vec2 {
 
 fn is_near(a: Vec2, b: Vec2, distance: F32) -> Bool { (a - b).length() < distance }
 
-// She's out of the nest, and her head isn't under another ant, a bubble, a drop or a price tag.
-fn is_in_full_view(ant: Ant, twin: World) -> Bool {
-  head = ant.body.at + ant.body.facing
+fn head_of(ant: Ant) -> Vec2 { ant.body.at + ant.body.facing }
+
+fn belly_of(ant: Ant) -> Vec2 { ant.body.at - ant.body.facing * 1.65 }
+
+// This part of her is out of the nest, and isn't under another ant, a bubble, a drop or a tag.
+fn is_in_full_view(ant: Ant, part: Vec2, twin: World) -> Bool {
   beads = twin.droplets.filter_map(droplet => Bead.in_flight(droplet, twin))
-  not is_near(head, vine.nest, 5)
+  not is_near(part, vine.nest, 5)
     and not twin.market.workers[ant.id].is_wavering()
-    and not twin.ants.any(other => other.id != ant.id and is_near(other.body.at, head, 4))
-    and not beads.any(bead => is_near(bead.at, head, 2))
-    and not vine.leaves.any(leaf => is_near(tags.place_on(leaf), head, 3.5))
+    and not twin.ants.any(other => other.id != ant.id and is_near(other.body.at, part, 4))
+    and not beads.any(bead => is_near(bead.at, part, 2))
+    and not vine.leaves.any(leaf => is_near(tags.place_on(leaf), part, 3.5))
 }
 
 fn shown_tags(twin: World) -> List<tags.PriceTag> {
@@ -65,7 +68,7 @@ fn changed_tags(twin: World) -> List<tags.PriceTag> {
 }
 
 fn laden_ants(twin: World) -> List<Ant> {
-  twin.ants.filter(ant => ant.belly > 11 and is_in_full_view(ant, twin))
+  twin.ants.filter(ant => ant.belly > 11 and is_in_full_view(ant, belly_of(ant), twin))
 }
 
 // Counts the leaf green at twenty places just inside the widest part of a leaf's edges.
@@ -147,11 +150,9 @@ test "each ant is drawn where she stands" {
   set_time_limit(3m)
   var visit = Visit()
   visit.pass(2s)
-  in_view = visit.twin.ants.filter(ant => is_in_full_view(ant, visit.twin))
+  in_view = visit.twin.ants.filter(ant => is_in_full_view(ant, head_of(ant), visit.twin))
   expect in_view.size > 10
-  for ant in in_view {
-    expect is_russet(visit.color_on_vine(ant.body.at + ant.body.facing))
-  }
+  for ant in in_view { expect is_russet(visit.color_on_vine(head_of(ant))) }
 }
 
 test "drops of syrup fly to the guards" {
@@ -264,9 +265,7 @@ test "a raise shows as an orange arrow, a cut as a green one, and a full ant is 
     expect if tag.trend > 0 { point.r > point.g } else { point.g > 220 and point.g > point.r }
   }
 
-  for ant in laden_ants(visit.twin) {
-    expect visit.color_on_vine(ant.body.at - ant.body.facing * 1.65).g > 160
-  }
+  for ant in laden_ants(visit.twin) { expect visit.color_on_vine(belly_of(ant)).g > 160 }
 }
 
 test "night falls, and fireflies come out" {
