@@ -39,13 +39,19 @@ fn faults_at(tab: BrowserTab, width: Int, height: Int) -> List<Text> {
   faults.map(fault => "{width}x{height}: {fault}")
 }
 
-test "every panel is in the window and clear of the others, whatever its size" {
-  set_time_limit(12m)
+fn under_attack() -> Visit {
   var visit = Visit()
   for leaf in [0, 1, 2, 3, 4, 5, 7, 9, 10, 12] {
     visit.tap(vine.leaves[leaf].center)
     visit.twin.release_wasp(vine.leaves[leaf].center)
   }
+
+  visit
+}
+
+test "every panel is in the window and clear of the others, whatever its size" {
+  set_time_limit(12m)
+  var visit = under_attack()
 
   // An unguarded catch makes the longest news, a feeding caterpillar has the tallest card, and the
   // wasp tool has the longest hint.
@@ -68,10 +74,41 @@ test "every panel is in the window and clear of the others, whatever its size" {
   expect faults.join("\n") == ""
 }
 
+test "the card of a caterpillar that's hunted, overdue and nervous says so, and still fits" {
+  set_time_limit(12m)
+  var visit = under_attack()
+  visit.pass_until(world => world.caterpillars.any(it => it.is_overdue(world.market)))
+  leaf = visit.twin.caterpillars.filter(it => it.is_overdue(visit.twin.market))[0].leaf
+  place = vine.leaves[leaf].center
+  visit.tab.click("Sugar")
+  visit.tap(place)
+  visit.twin.spill_sugar(place)
+  visit.pass_until(world => world.market.guards(leaf) == 0)
+  visit.tab.click("Look")
+  visit.tap(visit.twin.caterpillars[leaf].at())
+  visit.tab.click("Wasp")
+  visit.tap(place)
+  visit.pass(250ms)
+  visit.tab.click("Pause")
+  visit.tab.set_gpu_drawing(false)
+  expect visit.tab.texts(css(".inspector p"))
+    == ["A wasp! Bidding for more guards. Overdue, so economizing. Too nervous to eat well."]
+  expect widths.flat_map(width => faults_at(visit.tab, width, 360)).join("\n") == ""
+}
+
 // All of the window that a leaf's tag can draw on, in the opening view, however the breeze blows.
 fn room_for_tag(leaf: vine.Leaf, width: Int, height: Int) -> BoundingBox {
   view = Camera(F64(width), F64(height)).view()
-  tag = PriceTag { at: tags.place_on(leaf), rate: 6, steady: 5, on_notice: 0, wavering: 0, places: 5, trend: 1 }
+  tag = PriceTag {
+    at: tags.place_on(leaf),
+    rate: 6,
+    steady: 5,
+    on_notice: 0,
+    wavering: 0,
+    places: 5,
+    trend: 1,
+  }
+
   var first = tag.at, last = tag.at
   for tenths in 0..100 {
     quad = tag.quad(Air.new(F64(tenths) / 10.0, view, height))
