@@ -55,9 +55,9 @@ view Guide(on.close) {
       <span class="temper-wary">"wary"</span>" ones three. Most eggs take after their mothers."
     </p>
     <p>
-      "One that still has too little for a chrysalis after 75 seconds is overdue, and haggles as a "
-      "thrifty one does. One with no guard at all is too nervous to eat well, and grazes two drops a "
-      "second instead of three."
+      "A caterpillar that still has too little for a chrysalis after 75 seconds is overdue, and "
+      "haggles as a thrifty one does. One with no guard at all is too nervous to eat well, and "
+      "grazes two drops a second instead of three."
     </p>
     <p>
       "Try spilling sugar to lure the guards away, and then bringing a wasp. Or wait for dawn, when "
