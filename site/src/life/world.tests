@@ -397,3 +397,33 @@ test "the creatures and the market agree, whatever the viewer does" (taps: List<
 
   world.audit(15 * tick.per_second)
 }
+
+// Sums up the dice's work, the market, and where every creature is.
+fn World.fingerprint(self) -> List<Int> {
+  places =
+    @ants.map(ant => ant.body.at) + @wasps.map(wasp => wasp.at) + @butterflies.map(it => it.at)
+  [
+    @chronicle.wings,
+    @chronicle.defended,
+    @chronicle.taken,
+    @market.grazed,
+    @market.in_nest,
+    @market.in_wasps,
+    places.sum(at => ((at.x + at.y * 3) * 100).to_int() else panic("a creature is nowhere")),
+  ]
+}
+
+// The figures are from the program as it was before anything could be adopted. A change that's
+// meant to alter how the vine plays has to take them afresh.
+test "until something is adopted, the vine plays exactly as it did" {
+  var calm = World(), beset = World(seed: 2)
+  for round in 0..30 {
+    beset.spill_sugar(vine.leaves[round * 5 % leaf_count].center)
+    beset.release_wasp(vine.leaves[round * 3 % leaf_count].center)
+    calm.run(10)
+    beset.run(10)
+  }
+
+  expect calm.fingerprint() == [2242, 9, 3, 8981, 3351, 99, 1107472]
+  expect beset.fingerprint() == [1675, 47, 19, 7878, 5441, 662, 1786464]
+}
