@@ -103,6 +103,22 @@ canvas {
 .inspector dl div { display: flex; justify-content: space-between; gap: 12px; }
 .inspector dt { color: #b4c4bc; white-space: nowrap; }
 
+.account {
+  display: flex;
+  flex-wrap: wrap;
+  justify-content: space-between;
+  gap: 0 6px;
+  margin: 3px 0 0;
+  padding: 3px 0 0;
+  border-top: 1px solid #ffffff30;
+  list-style: none;
+  font-size: 12px;
+  color: #b4c4bc;
+}
+
+.account li { margin: 0; }
+.account b { color: #f4f1e4; }
+
 @media (max-width: 1020px) {
   .inspector { top: 64px; }
   .news { inset: var(--inset) var(--inset) auto auto; translate: none; }
@@ -136,4 +152,9 @@ canvas {
 
 @media (max-height: 500px) {
   .chart, .tempers, .hint { display: none; }
+}
+
+/* Without its hint, a phone's toolbar is lower, and the news follows it down. */
+@media (max-width: 600px) and (max-height: 500px) {
+  .news { bottom: 72px; }
 }

@@ -149,6 +149,8 @@ test "the look tool rings a caterpillar and shows its card, until that's closed"
   (it, purse) = (visit.twin.caterpillars[9], visit.twin.market.purses[9])
   expect visit.tab.texts(css(".inspector h2")) == ["Teasel the Thrifty"]
   expect visit.tab.texts(css(".inspector dd"))[0] == "{purse.reserve} drops"
+  expect visit.tab.texts(css(".account li"))
+    == ["Grazed {purse.grazed}", "Paid {purse.paid}", "Strikes survived 0"]
   expect visit.color_on_vine(it.at() + vec2(0, it.length / 2 + 1.2)).b > 220
   visit.tab.click("Stop following")
   expect visit.tab.count(css(".inspector")) == 0

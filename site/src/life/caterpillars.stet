@@ -34,6 +34,25 @@ pub data Caterpillar {
   length: F32 = 3,
   roamed: F32 = 0,
   eaten: F32 = 0,  // The share of its leaf's edge that has been bitten away.
+  strikes_survived: Size = 0,
+}
+
+// The story of one life so far. When that ends, `reserve` is what goes into wings or to the wasp.
+pub data Account { grazed: Size = 0, paid: Size = 0, reserve: Size = 0, strikes_survived: Size = 0 }
+  where grazed == paid + reserve
+
+pub fn Caterpillar.account(self, market: Market) -> Account {
+  claim result.grazed == market.purses[@leaf].grazed and result.paid == market.purses[@leaf].paid
+  claim result.reserve == market.purses[@leaf].reserve
+  claim result.strikes_survived == @strikes_survived
+
+  purse = market.purses[@leaf]
+  Account {
+    grazed: purse.grazed,
+    paid: purse.paid,
+    reserve: purse.reserve,
+    strikes_survived: @strikes_survived,
+  }
 }
 
 pub fn Caterpillar.step(edit self, edit market: Market, now: Tick) {

@@ -1,6 +1,7 @@
 // The turning points in a caterpillar's life.
-import ./caterpillars { Caterpillar }
+import ./caterpillars { Account, Caterpillar }
 
 pub type Outcome = opened(wings: Int) | defended(guards: Int) | taken(guards: Int)
 
-pub data Event { who: Caterpillar, outcome: Outcome }
+// If the event ends a life, `account` is as it stood just before the reserve was emptied.
+pub data Event { who: Caterpillar, outcome: Outcome, account: Account = Account {} }

@@ -112,28 +112,35 @@ fn Wasp.strike(edit self, edit prey: Caterpillar, edit market: Market, edit dice
   claim if succeeds { Rng.chance.calls.size == 1 }
   claim every Rng.chance(_, _) returned is_caught { is_caught == (result.outcome is :taken(_)) }
 
-  // She takes the caterpillar and its whole reserve, or leaves everything as it was.
+  // She takes the caterpillar and its whole reserve, or it has survived one more strike and
+  // nothing else changes.
   claim before Market.apply(_, move) { move == :end(leaf, :taken) }
   claim if result.outcome is :taken(_) {
     prey.stage == :gone
       and market.purses[leaf].reserve == 0
       and market.in_wasps == old market.in_wasps + old market.purses[leaf].reserve
+      and market.in_wasps == old market.in_wasps + result.account.reserve
+      and prey.strikes_survived == old prey.strikes_survived
   } else {
-    identical(prey, old prey) and identical(market, old market)
+    identical(prey, Caterpillar { ..old prey, strikes_survived: prey.strikes_survived })
+      and prey.strikes_survived == old prey.strikes_survived + 1
+      and identical(market, old market)
   }
 
   guards = market.defenders(prey.leaf)
   if not dice.chance(chance_of_catch(guards)) {
     @velocity = @velocity.normalize_or_zero() * -42
     @decide(:reel(prey.leaf))
-    return Event { who: prey, outcome: :defended(guards) }
+    prey.strikes_survived += 1
+    return Event { who: prey, outcome: :defended(guards), account: prey.account(market) }
   }
 
+  account = prey.account(market)
   @prize = prey
   @decide(:leave)
   market.apply(:end(prey.leaf, :taken))
   prey.become(:gone)
-  Event { who: prey, outcome: :taken(guards) }
+  Event { who: prey, outcome: :taken(guards), account }
 }
 
 // She has learned something, so now she'll fly farther for a caterpillar with fewer guards. Losing

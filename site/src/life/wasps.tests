@@ -33,6 +33,7 @@ test "a wasp gives seven seconds' warning, and then carries off an unguarded cat
   hunt.run(9)
   expect hunt.events.map(event => event.outcome) == [:taken(0)]
   expect hunt.brood[3].stage == :gone and hunt.market.in_wasps == 50 and hunt.wasp.is_gone()
+  expect hunt.events[0].account == caterpillars.Account { grazed: 50, reserve: 50 }
 }
 
 test "four guards always drive her off" (seed: u8) {
@@ -40,6 +41,7 @@ test "four guards always drive her off" (seed: u8) {
   hunt.run(20, seed: seed)
   expect hunt.events.map(event => event.outcome) == [:defended(4)]
   expect hunt.market.purses[3].reserve == 50 and hunt.wasp.is_gone()
+  expect hunt.brood[3].strikes_survived == 1
 }
 
 test "guards who are walking away are no defense" {

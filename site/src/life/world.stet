@@ -125,8 +125,9 @@ fn World.step_caterpillars(edit self) {
   for leaf in 0..leaf_count {
     @caterpillars[leaf].step(edit @market, @now)
     if generations.is_ready_to_open(@caterpillars[leaf], @now) {
+      account = @caterpillars[leaf].account(@market)
       cloud = generations.open(edit @caterpillars[leaf], edit @market, edit @dice)
-      @record(Event { who: @caterpillars[leaf], outcome: :opened(cloud.size) })
+      @record(Event { who: @caterpillars[leaf], outcome: :opened(cloud.size), account })
       @butterflies.append(cloud)
     }
   }

@@ -2,6 +2,7 @@ import shading { direction }
 import ../rules/memory { Note }
 import ../rules/terms { Stop }
 import ../rules/worker { Worker }
+import ./caterpillars { Account }
 import ./fixtures { bid }
 import ./walking { Walker }
 
@@ -12,6 +13,11 @@ fn World.run(edit self, seconds: Size) {
 test "most caterpillars have guards from the start" {
   world = World()
   expect world.caterpillars.count(it => world.market.guards(it.leaf) > 0) >= 10
+}
+
+test "the first caterpillars' starting reserves count as grazed" {
+  var market = Market()
+  expect founder(0, edit market).account(market) == Account { grazed: 120, reserve: 120 }
 }
 
 test "a guard stands on her caterpillar's leaf, and every other ant keeps to the vine" {
@@ -331,18 +337,25 @@ fn World.has_no_place_at(self, stop: Stop, was: Market) -> Bool {
 fn World.audit(edit self, ticks: Size) {
   for _ in 0..ticks {
     (was, colony, stages) = (copy @market, copy @ants, @caterpillars.map(it => it.stage))
+    (accounts, defended) = (@caterpillars.map(it => it.account(was)), @chronicle.defended)
     @step()
     @audit_places(was)
     @audit_news(was, colony)
     @audit_rings()
-    var (opened, taken) = (0, 0)
+    var (opened, taken, survived) = (0, 0, 0)
     for leaf, purse in @market.purses {
       stage = @caterpillars[leaf].stage
-      var kept = was.purses[leaf].reserve
+      var (grazed, paid) = (accounts[leaf].grazed, accounts[leaf].paid)
       mouthfuls: List<Int> = if was.guards(leaf) > 0 { [0, 20, 40] } else { [20, 40] }
-      if stages[leaf] == :feeding and mouthfuls.has((@now.count + leaf * 37) % 60) { kept += 1 }
+      if stages[leaf] == :feeding and mouthfuls.has((@now.count + leaf * 37) % 60) { grazed += 1 }
       for ant, worker in @market.workers {
-        if worker.post == leaf { kept -= worker.crop - was.workers[ant].crop }
+        if worker.post == leaf { paid += worker.crop - was.workers[ant].crop }
+      }
+
+      kept = grazed - paid
+      account = @caterpillars[leaf].account(@market)
+      if stages[leaf] == :feeding {
+        survived += account.strikes_survived - accounts[leaf].strikes_survived
       }
 
       if stage == :gone and stages[leaf] == :chrysalis {
@@ -351,9 +364,10 @@ fn World.audit(edit self, ticks: Size) {
       } else if stage == :gone and stages[leaf] == :feeding {
         taken += kept
       } else {
-        expect purse.reserve == kept
+        expect (account.grazed, account.paid, purse.reserve) == (grazed, paid, kept)
       }
 
+      if stage == :egg { expect account == Account {} }
       if stage != :feeding { expect purse.rate == 0 }
       if stage is :egg | :gone { expect purse.reserve == 0 }
 
@@ -362,6 +376,7 @@ fn World.audit(edit self, ticks: Size) {
     }
 
     expect @market.in_wings == was.in_wings + opened and @market.in_wasps == was.in_wasps + taken
+    expect survived == @chronicle.defended - defended
   }
 }
 

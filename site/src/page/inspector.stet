@@ -1,5 +1,6 @@
 // The card for the creature that the viewer is following.
 import icons { Icon }
+import ../life/caterpillars { Account }
 import ../life/subjects { Subject }
 import ./profiles
 import ./session
@@ -24,5 +25,14 @@ pub view Inspector(subject: Subject) {
         <div><dt>{fact.label}</dt><dd>{fact.value}</dd></div>
       }
     </dl>
+    if @profile.account is some(account) { <AccountLine account={account}/> }
   </aside>
+}
+
+pub view AccountLine(account: Account) {
+  <ul class="account" aria-label="Its account">
+    <li>"Grazed " <b>{account.grazed}</b></li>
+    <li>"Paid " <b>{account.paid}</b></li>
+    <li>"Strikes survived " <b>{account.strikes_survived}</b></li>
+  </ul>
 }

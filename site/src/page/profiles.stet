@@ -1,6 +1,6 @@
 // What the page says of the creature that the viewer is following.
 import ../life/ants { Ant }
-import ../life/caterpillars { Caterpillar }
+import ../life/caterpillars { Account, Caterpillar }
 import ../life/subjects { Subject }
 import ../life/world { World }
 import ../rules/haggling
@@ -10,7 +10,7 @@ import ../rules/worker { Worker }
 import ./words { name_of }
 
 pub data Fact { key label: Text, value: Text }
-pub data Profile { name: Text, doing: Text, facts: List<Fact> = [] }
+pub data Profile { name: Text, doing: Text, facts: List<Fact> = [], account: Account? = none }
 
 pub fn of(subject: Subject, world: World) -> Profile {
   match subject {
@@ -24,13 +24,15 @@ fn drops(count: Int) -> Text { count.with_noun("drop", "drops") }
 fn of_caterpillar(it: Caterpillar, market: Market) -> Profile {
   (name, purse) = ("{name_of(it)} the {it.temper.label}", market.purses[it.leaf])
   reserve = Fact { label: "Reserve", value: drops(purse.reserve) }
+  account = it.account(market)
   match it.stage {
     :gone => Profile { name: "An empty leaf", doing: "Waiting for a butterfly to lay on it." }
-    :egg => Profile { name, doing: "About to hatch." }
+    :egg => Profile { name, doing: "About to hatch.", account }
     :chrysalis => Profile {
       name,
       doing: "Safe in a chrysalis, which opens by day.",
       facts: [reserve],
+      account,
     }
     :feeding => {
       outlook = it.outlook(market)
@@ -40,7 +42,7 @@ fn of_caterpillar(it: Caterpillar, market: Market) -> Profile {
       var doing: Text = mood(outlook.is_hunted, outlook.is_short(), outlook.wavering > 0)
       if it.is_overdue(market) { doing += " Overdue, so economizing." }
       if it.is_nervous(market) { doing += " Too nervous to eat well." }
-      Profile { name, doing, facts: [reserve, pay, guards] }
+      Profile { name, doing, facts: [reserve, pay, guards], account }
     }
   }
 }

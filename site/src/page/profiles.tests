@@ -18,6 +18,21 @@ test "a caterpillar's profile has its reserve, its rate and its guards" {
   expect overdue.doing == "Well guarded, and paying as little as it dares. Overdue, so economizing."
 }
 
+test "a caterpillar's profile has its account at every stage, and an empty leaf's has none" {
+  var market = Market()
+  for _ in 0..20 { market.apply(:graze(1)) }
+  market.apply(:offer(1, 3))
+  market.apply(:approach(7, 1))
+  market.apply(:pay(7))
+  stage = each(caterpillars.Stage.feeding, :chrysalis)
+  vetch = Caterpillar { leaf: 1, number: 1, temper: :steady, stage, strikes_survived: 2 }
+  expect of_caterpillar(vetch, market).account
+    == Account { grazed: 20, paid: 3, reserve: 17, strikes_survived: 2 }
+  egg = Caterpillar { leaf: 2, number: 2, temper: :steady }
+  expect of_caterpillar(egg, market).account == Account {}
+  expect of_caterpillar(Caterpillar { ..egg, stage: :gone }, market).account is none
+}
+
 test "a caterpillar's profile says that it's nervous just when it has no guard at all" {
   var market = Market()
   for _ in 0..20 { market.apply(:graze(1)) }

@@ -8,8 +8,9 @@ import ./worker { Worker }
 const puddle_rate = 4
 
 // A caterpillar's side of the bargain. It never offers more than it has, so an empty leaf offers
-// nothing.
-pub data Purse { reserve: Size = 0, rate: Rate = 0 } where rate <= reserve
+// nothing. `grazed` and `paid` count the drops that have come and gone in this caterpillar's life.
+pub data Purse { reserve: Size = 0, rate: Rate = 0, grazed: Size = 0, paid: Size = 0 }
+  where rate <= reserve
 
 pub type Fate = opened | taken
 
@@ -49,6 +50,8 @@ pub type Market {
       + @in_nest
       + @in_wings
       + @in_wasps
+  // Every caterpillar's own account balances too.
+  claim every purse in @purses { purse.grazed == purse.paid + purse.reserve }
   // These rules about posts also bind any method that's added later.
   claim every pub method {
     every ant: AntId { promises.gives_warning(old self, self, ant) }
@@ -79,6 +82,7 @@ pub fn Market.apply(edit self, move: Move) {
   claim every ant: AntId { promises.keeps_her_pay(old self, self, ant, move) }
   claim if move is :sip(ant, joint) { promises.sips_what_she_smelled(old self, self, ant, joint) }
   claim promises.keeps_true_totals(old self, self, move)
+  claim every leaf: LeafId { promises.keeps_a_true_account(old self, self, leaf, move) }
 
   // Notes.
   claim every ant: AntId { promises.keeps_true_notes(old self, self, ant, move) }
@@ -88,7 +92,7 @@ pub fn Market.apply(edit self, move: Move) {
   match move {
     :tick => @tick()
     :graze(leaf) => @graze(leaf)
-    :offer(leaf, rate) => @purses[leaf] = purse_of(@purses[leaf].reserve, rate)
+    :offer(leaf, rate) => @purses[leaf].rate = min(rate, @purses[leaf].reserve)
     :end(leaf, fate) => @end(leaf, fate)
     :hear(ant, stop) => @workers[ant].memory.learn(Note { stop, rate: @rate_at(stop) })
     :write_off(ant, stop) => @workers[ant].memory.learn(Note { stop, rate: 0 })
@@ -127,14 +131,13 @@ fn Market.rate_at(self, stop: Stop) -> Rate {
   }
 }
 
-fn purse_of(reserve: Size, rate: Rate) -> Purse { Purse { reserve, rate: min(rate, reserve) } }
-
 fn Market.tick(edit self) {
   for edit ant in @workers { ant.memory.fade() }
 }
 
 fn Market.graze(edit self, leaf: LeafId) {
   @purses[leaf].reserve += 1
+  @purses[leaf].grazed += 1
   @grazed += 1
 }
 
@@ -156,7 +159,13 @@ fn Market.pay(edit self, ant: AntId) {
   leaf = @workers[ant].post else return
   purse = @purses[leaf]
   wage = @workers[ant].swallow(purse.rate)
-  @purses[leaf] = purse_of(purse.reserve - wage, purse.rate)
+  reserve = purse.reserve - wage
+  @purses[leaf] = Purse {
+    ..purse,
+    reserve,
+    rate: min(purse.rate, reserve),
+    paid: purse.paid + wage,
+  }
 }
 
 // One beat passes in an ant's mind.

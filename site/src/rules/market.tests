@@ -30,7 +30,7 @@ test "a payday moves the rate from the reserve to one guard" {
 test "a caterpillar can't offer what it doesn't have" {
   var market = guarded(4, 3)
   market.apply(:pay(0))
-  expect market.purses[2] == Purse { reserve: 1, rate: 1 }
+  expect market.purses[2] == Purse { reserve: 1, rate: 1, grazed: 4, paid: 3 }
 }
 
 test "a guard turns down a second caterpillar, however well it pays" {
@@ -123,6 +123,15 @@ test "the guards of a caterpillar that's gone drift away" {
   market.apply(:end(2, :taken))
   market.wait(6)
   expect market.guards(2) == 0 and market.in_wasps == 10 and market.in_wings == 0
+}
+
+test "an account has just the drops that a guard had room for, and ends with its caterpillar" {
+  var market = nearly_full()
+  market.apply(:pay(0))
+  expect market.purses[2] == Purse { reserve: 82, rate: 3, grazed: 100, paid: 18 }
+  market.apply(:end(2, each(Fate.opened, :taken)))
+  market.apply(:pay(0))
+  expect market.purses[2] == Purse { reserve: 0, rate: 0, grazed: 0, paid: 0 }
 }
 
 test "a puddle is sipped until it's gone" {

@@ -131,6 +131,21 @@ pub spec fn keeps_true_totals(before: Market, after: Market, move: Move) -> Bool
     and if move is :end(leaf, _) { after.purses[leaf].reserve == 0 }
 }
 
+// An account has each drop that its caterpillar grazes, each that its own guards receive, and
+// nothing else. The leaf's next tenant starts from nothing.
+pub spec fn keeps_a_true_account(before: Market, after: Market, leaf: LeafId, move: Move) -> Bool {
+  (was, now) = (before.purses[leaf], after.purses[leaf])
+  if move is :end(ended, _) and ended == leaf { return now.grazed == 0 and now.paid == 0 }
+  grazed = if move == Move.graze(leaf) { 1 } else { 0 }
+  received = if move is :pay(ant) and before.workers[ant].post == leaf {
+    after.workers[ant].crop - before.workers[ant].crop
+  } else {
+    0
+  }
+
+  now.grazed == was.grazed + grazed and now.paid == was.paid + received
+}
+
 // Loyalty isn't a trap. At each beat a guard who is full or knows of better pay comes closer to
 // leaving. One who filled at her station stands there until she goes, whatever she's offered. One
 // whose pay has been matched forgets her doubts, unless she has filled.
