@@ -1,6 +1,6 @@
 // A caterpillar's life: it hatches, grazes, haggles, and seals itself into a chrysalis.
 import shading { Vec2, direction, mix, sin, vec2 }
-import ../rules/haggling { Outlook, Temper }
+import ../rules/haggling { GuardsWanted, Orders, Outlook, Temper }
 import ../rules/market { Market }
 import ../rules/terms { LeafId, Rate }
 import ./tick { Tick }
@@ -35,6 +35,7 @@ pub data Caterpillar {
   roamed: F32 = 0,
   eaten: F32 = 0,  // The share of its leaf's edge that has been bitten away.
   strikes_survived: Size = 0,
+  heeded: Orders? = none,  // The orders that it goes by until its next beat.
 }
 
 // The story of one life so far. When that ends, `reserve` is what goes into wings or to the wasp.
@@ -55,7 +56,8 @@ pub fn Caterpillar.account(self, market: Market) -> Account {
   }
 }
 
-pub fn Caterpillar.step(edit self, edit market: Market, now: Tick) {
+// `orders` are the viewer's latest, if it's their ward.
+pub fn Caterpillar.step(edit self, edit market: Market, now: Tick, orders: Orders? = none) {
   spec home = old @leaf
   spec was = (old market).purses[home]
   spec is_time = old @stage == :feeding and timetable.is_beat(now.count, home)
@@ -72,9 +74,14 @@ pub fn Caterpillar.step(edit self, edit market: Market, now: Tick) {
   // Its temper stays its own, however it haggles.
   claim @temper == old @temper
 
+  // New orders, or the end of them, take effect on its beat and at no other time.
+  claim @heeded == if is_time { orders } else { old @heeded }
+
   // What it asks on its beat stands until the next, or until it seals itself in.
   claim if old @stage == :feeding and @stage == :chrysalis {
     market.purses[home].rate == 0
+  } else if is_time and orders is some(given) {
+    market.purses[home].rate == min(given.rate, market.purses[home].reserve)
   } else if is_time {
     temper = if @age > 75 and market.purses[home].reserve < 90 {
       Temper.thrifty
@@ -93,7 +100,7 @@ pub fn Caterpillar.step(edit self, edit market: Market, now: Tick) {
   @fright = max(@fright - tick.seconds, 0)
   match @stage {
     :egg => if @age > egg_seconds { @become(:feeding) }
-    :feeding => @feed(edit market, now)
+    :feeding => @feed(edit market, now, orders)
     :chrysalis => {}
     :gone => @eaten = max(@eaten - tick.seconds / regrowing_seconds, 0)
   }
@@ -113,12 +120,12 @@ pub fn Caterpillar.is_nervous(self, market: Market) -> Bool {
   @stage == :feeding and market.guards(@leaf) == 0
 }
 
-fn Caterpillar.feed(edit self, edit market: Market, now: Tick) {
+fn Caterpillar.feed(edit self, edit market: Market, now: Tick, orders: Orders?) {
   // A nervous one misses a mouthful in each beat. With a slower pace of its own, it could gain or
   // lose an extra drop whenever a guard came or went.
   is_missed = now.is_turn(@leaf) and @is_nervous(market)
   if now.is_turn(@leaf, ticks_per_mouthful) and not is_missed { market.apply(:graze(@leaf)) }
-  if now.is_turn(@leaf) { @haggle(edit market) }
+  if now.is_turn(@leaf) { @haggle(edit market, orders) }
 
   reserve = market.purses[@leaf].reserve
   @length = mix(@length, length_for(reserve), tick.seconds * 3)
@@ -156,20 +163,37 @@ pub fn Caterpillar.outlook(self, market: Market) -> Outlook {
   }
 }
 
-// What a newcomer is offered, which is nothing unless it's short of guards.
-pub fn Caterpillar.asking_rate(self, market: Market) -> Rate {
-  if @outlook(market).is_short() { market.purses[@leaf].rate } else { 0 }
+pub fn Caterpillar.guards_wanted(self, market: Market) -> GuardsWanted {
+  // Neither an alarm nor being overdue changes what a ward wants.
+  claim if @heeded is some(orders) {
+    result == orders.guards
+  } else {
+    result == haggling.guards_wanted(@outlook(market).temper, @is_hunted())
+  }
+
+  if @heeded is some(orders) { return orders.guards }
+  outlook = @outlook(market)
+  haggling.guards_wanted(outlook.temper, outlook.is_hunted)
 }
 
-fn Caterpillar.haggle(edit self, edit market: Market) {
+// What a newcomer is offered, which is nothing unless it's short of guards.
+pub fn Caterpillar.asking_rate(self, market: Market) -> Rate {
+  spec steady = market.workers.count(ant => ant.post == @leaf and ant.doubt == 0 and ant.crop < 18)
+  claim result == if steady < @guards_wanted(market) { market.purses[@leaf].rate } else { 0 }
+
+  if market.steady_guards(@leaf) < @guards_wanted(market) { market.purses[@leaf].rate } else { 0 }
+}
+
+fn Caterpillar.haggle(edit self, edit market: Market, orders: Orders?) {
   spec was = (old market).purses[old @leaf]
-  spec asked = haggling.next_rate(was.rate, (old self).outlook(old market))
+  spec asked = orders?.rate else haggling.next_rate(was.rate, (old self).outlook(old market))
   claim market.purses[@leaf].rate == min(asked, was.reserve)
   claim @beats_held == if market.purses[@leaf].rate == was.rate { old @beats_held + 1 } else { 0 }
 
+  @heeded = orders
   before = market.purses[@leaf].rate
-  market.apply(:offer(@leaf, haggling.next_rate(before, @outlook(market))))
-  change = market.purses[@leaf].rate - before
+  market.apply(:offer(@leaf, orders?.rate else haggling.next_rate(before, @outlook(market))))
+  change = (market.purses[@leaf].rate - before).clamp(-1, 1)
   if change == 0 { @beats_held += 1 } else { (@beats_held, @last_change) = (0, change) }
 }
 

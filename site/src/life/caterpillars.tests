@@ -150,3 +150,36 @@ test "an overdue caterpillar bids no more than three to call its guards back" {
   expect rates_over(5, wary_at(70), market) == [2, 3, 4, 5, 5]
   expect rates_over(5, wary_at(80), market) == [2, 3, 3, 3, 3]
 }
+
+// Lets one second pass, which has one of its beats.
+fn obey(edit ward: Caterpillar, edit market: Market, orders: Orders?) {
+  for count in 0..tick.per_second { ward.step(edit market, Tick { count }, orders: orders) }
+}
+
+test "a ward offers the ordered rate in one jump and holds it, even if it's alarmed or overdue" {
+  orders = Orders { rate: each(0..=6), guards: each(0, 1, 5) }
+  var ward = wary_at(F32(each(10, 80))), market = with_reserve(40)
+  for _ in 0..8 {
+    if ward.beats_held % 2 == 0 { ward.frighten(Vec2.zero()) }
+    obey(edit ward, edit market, orders)
+    expect market.purses[2].rate == orders.rate and ward.guards_wanted(market) == orders.guards
+    expect ward.asking_rate(market) == if orders.guards > 2 { orders.rate } else { 0 }
+  }
+}
+
+// Leaf 2 has its beat at tick 46, just after a mouthful.
+test "a ward that has 3 drops when it haggles offers 3, and more once it can" {
+  var ward = feeding_brood()[2], market = with_reserve(2)
+  orders = Orders { rate: 5, guards: 1 }
+  ward.step(edit market, Tick { count: 46 }, orders: orders)
+  expect market.purses[2].reserve == 3 and market.purses[2].rate == 3
+  obey(edit ward, edit market, orders)
+  expect market.purses[2].rate == 5
+}
+
+test "a ward becomes a chrysalis as usual, and then offers nothing" {
+  var ward = wary_at(74.5), market = with_reserve(90)
+  for _ in 0..2 { obey(edit ward, edit market, Orders { rate: 6, guards: 5 }) }
+  expect ward.stage == :chrysalis and ward.temper == :wary
+  expect market.purses[2].rate == 0 and ward.asking_rate(market) == 0
+}

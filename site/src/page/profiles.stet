@@ -3,7 +3,6 @@ import ../life/ants { Ant }
 import ../life/caterpillars { Account, Caterpillar }
 import ../life/subjects { Subject }
 import ../life/world { World }
-import ../rules/haggling
 import ../rules/market { Market }
 import ../rules/terms { Stop, crop_size }
 import ../rules/worker { Worker }
@@ -36,11 +35,15 @@ fn of_caterpillar(it: Caterpillar, market: Market) -> Profile {
     }
     :feeding => {
       outlook = it.outlook(market)
-      wanted = haggling.guards_wanted(outlook.temper, outlook.is_hunted)
+      wanted = it.guards_wanted(market)
       pay = Fact { label: "Pays each guard", value: drops(purse.rate) }
       guards = Fact { label: "Steady guards", value: "{outlook.steady}, and wants {wanted}" }
-      var doing: Text = mood(outlook.is_hunted, outlook.is_short(), outlook.wavering > 0)
-      if it.is_overdue(market) { doing += " Overdue, so economizing." }
+      var doing: Text = "Going by your orders."
+      if it.heeded is none {
+        doing = mood(outlook.is_hunted, outlook.is_short(), outlook.wavering > 0)
+        if it.is_overdue(market) { doing += " Overdue, so economizing." }
+      }
+
       if it.is_nervous(market) { doing += " Too nervous to eat well." }
       Profile { name, doing, facts: [reserve, pay, guards], account }
     }

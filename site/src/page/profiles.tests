@@ -1,4 +1,5 @@
 import shading
+import ../rules/haggling { Orders }
 import ../rules/memory { Note }
 
 test "a caterpillar's profile has its reserve, its rate and its guards" {
@@ -16,6 +17,9 @@ test "a caterpillar's profile has its reserve, its rate and its guards" {
   overdue = of_caterpillar(Caterpillar { ..vetch, age: 80 }, market)
   expect overdue.name == "Vetch the Steady" and overdue.facts[2].value == "1, and wants 1"
   expect overdue.doing == "Well guarded, and paying as little as it dares. Overdue, so economizing."
+  ward = Caterpillar { ..vetch, age: 80, fright: 1, heeded: Orders { rate: 3, guards: 5 } }
+  expect of_caterpillar(ward, market).doing == "Going by your orders."
+  expect of_caterpillar(ward, market).facts[2].value == "1, and wants 5"
 }
 
 test "a caterpillar's profile has its account at every stage, and an empty leaf's has none" {

@@ -5,7 +5,6 @@ import shading { Quad, Rgba, Vec2, clamp, rgb, round, transparent, vec2, white }
 import ../life/ants { Ant }
 import ../life/caterpillars { Caterpillar }
 import ../life/vine
-import ../rules/haggling
 import ../rules/market { Market }
 import ./air { Air }
 import ./figure { Figure }
@@ -39,7 +38,7 @@ pub fn place_on(leaf: vine.Leaf) -> Vec2 {
 
 pub fn PriceTag.of(caterpillar: Caterpillar, market: Market) -> PriceTag {
   outlook = caterpillar.outlook(market)
-  wanted = haggling.guards_wanted(outlook.temper, outlook.is_hunted)
+  wanted = caterpillar.guards_wanted(market)
   defenders = market.defenders(caterpillar.leaf)
   (on_notice, wavering) = (defenders - outlook.steady, market.guards(caterpillar.leaf) - defenders)
   PriceTag {
@@ -54,10 +53,10 @@ pub fn PriceTag.of(caterpillar: Caterpillar, market: Market) -> PriceTag {
 }
 
 // A crowd of dots is drawn smaller, so that the tag stays within its reach.
-fn PriceTag.dot_scale(self) -> F32 { min(most_full_size_dots / @places, 1) }
+fn PriceTag.dot_scale(self) -> F32 { most_full_size_dots / max(@places, most_full_size_dots) }
 
 fn PriceTag.half_width(self) -> F32 {
-  max(@rate * drop_spacing, @places * dot_spacing * @dot_scale()) / 2 + 0.6
+  max(@rate * drop_spacing, max(@places, 1) * dot_spacing * @dot_scale()) / 2 + 0.6
 }
 
 pub PriceTag is Figure {
@@ -81,8 +80,10 @@ pub PriceTag is Figure {
       coat(paint, rgb(0.06, 0.45, 1), air.cover(dot))
     } else if place < @steady + @on_notice + @wavering {
       coat(paint, white, air.cover(dot))
-    } else {
+    } else if place < @places {
       coat(paint, rgb(0.5, 0.55, 0.55), air.cover((dot + 0.07).abs() - 0.07))
+    } else {
+      paint
     }
 
     if @trend == 0 { paint } else { @coat_arrow(paint, at - vec2(half_width + 1.2, 0), air) }

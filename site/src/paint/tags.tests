@@ -1,4 +1,6 @@
 import ../life/fixtures { bid, feeding_brood, fill }
+import ../life/tick { Tick }
+import ../rules/haggling { Orders }
 import ../rules/terms { ant_count }
 
 // Its orange, blue and white dots, and its rings.
@@ -31,6 +33,19 @@ test "an overdue caterpillar's tag has a ring for each guard that it now wants" 
   expect dots_of(Caterpillar { ..overdue, age: 70 }, Market()) == [0, 0, 0, 3]
   expect dots_of(overdue, Market()) == [0, 0, 0, 1]
   expect dots_of(Caterpillar { ..overdue, fright: 1 }, Market()) == [0, 0, 0, 3]
+}
+
+test "a ward's tag has a ring for each guard that's ordered, and a plain arrow for any jump" {
+  (rate, trend) = each((0, -1), (6, 1))
+  guards = each(0, 5)
+  var ward = feeding_brood()[2], market = Market()
+  bid(edit market, 2, 3)
+  for count in 0..60 {
+    ward.step(edit market, Tick { count }, orders: Orders { rate, guards })
+  }
+
+  expect dots_of(ward, market) == [0, 0, 0, F32(guards)]
+  expect PriceTag.of(ward, market).trend == F32(trend)
 }
 
 // The arrow and its outline end 2.2 units beyond the plate.

@@ -28,7 +28,14 @@ pub data Outlook {
   beats_held: Size = 0,
 }
 
-pub fn guards_wanted(temper: Temper, is_hunted: Bool) -> Size {
+pub const most_guards_wanted = 5
+
+pub type GuardsWanted = Int where 0 <= it <= most_guards_wanted
+
+// What the viewer tells a ward to offer and to want, in place of its own haggling.
+pub data Orders { rate: Rate, guards: GuardsWanted }
+
+pub fn guards_wanted(temper: Temper, is_hunted: Bool) -> GuardsWanted {
   claim result >= 1
   claim if is_hunted { result > temper.usual_guards } else { result == temper.usual_guards }
 
