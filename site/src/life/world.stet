@@ -1,9 +1,10 @@
 // Everything that lives on the vine. It has nothing on the GPU, so it outlasts the loss of one.
 import random { Rng }
 import shading { Vec2, vec2 }
-import ../rules/haggling { Temper }
+import ../rules/haggling { Orders, Temper }
 import ../rules/market { Market }
 import ../rules/terms { LeafId, ant_count, leaf_count }
+import ./adoption { Adoption }
 import ./ants { Ant, Surroundings }
 import ./butterflies { Butterfly }
 import ./caterpillars { Caterpillar }
@@ -36,6 +37,7 @@ pub type World {
   pub readonly puddles: List<Puddle> = [],
   pub readonly ripples: List<Ripple> = [],
   pub readonly chronicle: Chronicle = Chronicle(),
+  pub readonly adoption: Adoption = Adoption(),
   dice: Rng,
 }
   claim @ants.size == ant_count and every id, ant in @ants { ant.id == id }
@@ -76,6 +78,15 @@ pub fn World.spill_sugar(edit self, at: Vec2) -> ignorable Bool {
   spills.pour(edit @puddles, edit @market, at)
 }
 
+// Returns false if there's a ward already, or one is awaited.
+pub fn World.adopt(edit self, leaf: LeafId) -> ignorable Bool {
+  @adoption.adopt(edit @caterpillars[leaf], @market)
+}
+
+pub fn World.order(edit self, orders: Orders) { @adoption.order(orders, @caterpillars) }
+
+pub fn World.let_go(edit self) { @adoption.let_go() }
+
 pub fn World.step(edit self) {
   spec count = old @now.count + 1
   claim @now.count == count
@@ -108,6 +119,7 @@ pub fn World.step(edit self) {
   @step_wasps()
   spills.step(edit @puddles, @market)
   generations.step(edit @butterflies, edit @caterpillars, edit @dice)
+  @adoption.step(edit @caterpillars, @market)
   @step_ripples(alarms)
   @chronicle.step(@caterpillars, @market, @now)
 }
@@ -123,7 +135,7 @@ fn World.step_caterpillars(edit self) {
   claim timetable.passes_no_time()
 
   for leaf in 0..leaf_count {
-    @caterpillars[leaf].step(edit @market, @now)
+    @caterpillars[leaf].step(edit @market, @now, orders: @adoption.orders_for(leaf))
     if generations.is_ready_to_open(@caterpillars[leaf], @now) {
       account = @caterpillars[leaf].account(@market)
       cloud = generations.open(edit @caterpillars[leaf], edit @market, edit @dice)
@@ -195,4 +207,5 @@ fn World.record(edit self, event: Event) {
 
   @ripples.push(Ripple { at: event.who.at(), cause })
   @chronicle.record(event, @now)
+  @adoption.record(event)
 }

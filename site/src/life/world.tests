@@ -1,6 +1,6 @@
 import shading { direction }
 import ../rules/memory { Note }
-import ../rules/terms { Stop }
+import ../rules/terms { Rate, Stop }
 import ../rules/worker { Worker }
 import ./caterpillars { Account }
 import ./fixtures { bid }
@@ -328,7 +328,8 @@ fn World.has_no_place_at(self, stop: Stop, was: Market) -> Bool {
 
       (tenant, purse) = (@caterpillars[leaf], @market.purses[leaf])
       is_overdue = tenant.age > 75 and purse.reserve < 90
-      purse.rate == 0 or guards >= if is_overdue { 1 } else { tenant.temper.usual_guards }
+      usual = if is_overdue { 1 } else { tenant.temper.usual_guards }
+      purse.rate == 0 or guards >= (tenant.heeded?.guards else usual)
     }
   }
 }
@@ -441,4 +442,170 @@ test "until something is adopted, the vine plays exactly as it did" {
 
   expect calm.fingerprint() == [2242, 9, 3, 8981, 3351, 99, 1107472]
   expect beset.fingerprint() == [1675, 47, 19, 7878, 5441, 662, 1786464]
+}
+
+// A vine with one caterpillar, on leaf 2, whose guards are the first ants. Every ant waits in the
+// nest until a test sends for her, and the other leaves stay bare for minutes.
+fn World.with_lone(
+  take tenant: Caterpillar,
+  reserve: Size = 0,
+  rate: Rate = 0,
+  guards: Size = 0,
+) -> World {
+  var market = Market(), dice = random.new(1)
+  for _ in 0..reserve { market.apply(:graze(2)) }
+  market.apply(:offer(2, rate))
+  for ant in 0..guards { market.apply(:approach(ant, 2)) }
+  var brood = fixtures.feeding_brood().map(it => Caterpillar { ..it, stage: :gone, eaten: 99 })
+  brood[2] = tenant
+  colony = List.filled_by(ant_count, id => Ant { id, body: Walker(0), errand: :rest(9999) })
+  World { market, caterpillars: brood, ants: colony, dice }
+}
+
+fn fed_for(seconds: Size, temper: Temper) -> Caterpillar {
+  Caterpillar { leaf: 2, number: 2, temper, stage: :feeding, age: F32(seconds) }
+}
+
+// Returns the ticks that it took.
+fn World.run_until(edit self, is_done: fn(World) -> Bool) -> ignorable Int {
+  for ticks in 1..=200 * tick.per_second {
+    @step()
+    if is_done(self) { return ticks }
+  }
+
+  panic("it didn't happen within a day")
+}
+
+fn World.run_to_beat_of(edit self, creature: Int) { @run_until(it => it.now.is_turn(creature)) }
+
+// Has a free ant ask the caterpillar on leaf 2 for a post, and returns whether she got one.
+fn World.does_hire(edit self, ant: Int) -> Bool {
+  @ants[ant].body.at = vine.leaves[2].place(vec2(-7, F32(ant % 5) - 2))
+  @ants[ant].errand = :inquire(2, 0)
+  @step()
+  @market.workers[ant].post == 2
+}
+
+test "a ward's new rate waits for its beat, and is paid and accounted for from then" {
+  var world = World.with_lone(fed_for(20, :thrifty), reserve: 54, rate: 4, guards: 1)
+  world.market.apply(:pay(0))
+  world.market.apply(:offer(2, 1))
+  expect world.market.purses[2].reserve == 50 and world.market.workers[0].crop == 4
+  expect world.adopt(2) and world.adoption.orders_for(2) == Orders { rate: 1, guards: 1 }
+  world.order(Orders { rate: 5, guards: 1 })
+  expect world.run_until(it => it.market.purses[2].rate != 1) == 46 and world.now.is_turn(2)
+  expect world.market.purses[2].rate == 5
+  world.run_until(it => it.market.workers[0].crop > 4)
+  expect world.market.workers[0].crop == 9 and world.market.purses[2].paid == 4 + 5
+}
+
+test "an alarmed ward keeps to its orders, and only hires once it has heeded one for more" {
+  var world = World.with_lone(fed_for(20, :wary), reserve: 60, rate: 2, guards: 1)
+  world.adopt(2)
+  world.order(Orders { rate: 2, guards: 1 })
+  world.release_wasp(vine.leaves[2].center)
+  world.step()
+  expect world.caterpillars[2].is_hunted()
+    and world.caterpillars[2].guards_wanted(world.market) == 3
+  world.run_to_beat_of(2)
+  expect world.market.purses[2].rate == 2 and not world.does_hire(1)
+  world.order(Orders { rate: 2, guards: 3 })
+  expect not world.does_hire(2)
+  world.run_to_beat_of(2)
+  expect world.caterpillars[2].is_hunted() and world.does_hire(3)
+}
+
+test "an overdue ward offers the five that it's ordered to" {
+  var world = World.with_lone(fed_for(80, :wary), reserve: 60, rate: 2, guards: 1)
+  world.adopt(2)
+  world.order(Orders { rate: 5, guards: 3 })
+  world.run_to_beat_of(2)
+  expect world.caterpillars[2].is_overdue(world.market) and world.market.purses[2].rate == 5
+}
+
+// It has three guards, and has been ordered to want none and pay two.
+fn with_spare_guards() -> World {
+  var world = World.with_lone(fed_for(10, :wary), reserve: 60, rate: 2, guards: 3)
+  world.adopt(2)
+  world.order(Orders { rate: 2, guards: 0 })
+  world.run(6)
+  expect world.market.steady_guards(2) == 3 and world.market.workers[..3].all(ant => ant.crop == 4)
+  world
+}
+
+test "wanting no guards dismisses none, but paying nothing loses each at her sixth beat" {
+  ant = each(0..3)
+  var world = with_spare_guards()
+  world.order(Orders { rate: 0, guards: 0 })
+  world.run_to_beat_of(2)
+  expect world.market.purses[2].rate == 0
+
+  // Ant 2 has her beat on the ward's own tick, just after it.
+  if ant != 2 { world.run_to_beat_of(ant) }
+  for beat in 1..=5 {
+    expect world.market.workers[ant].post == 2 and world.market.workers[ant].doubt == beat
+    world.run_to_beat_of(ant)
+  }
+
+  expect world.market.workers[ant].post is none
+}
+
+test "a ward's guards stay if its pay is on offer again before their sixth beats" {
+  var world = with_spare_guards()
+  world.order(Orders { rate: 0, guards: 0 })
+  world.run_until(it => it.market.workers[2].doubt == 5)
+  world.order(Orders { rate: 2, guards: 0 })
+  world.run(3)
+  expect world.market.steady_guards(2) == 3
+}
+
+test "a ward that's let go haggles for itself from its next beat" {
+  var world = World.with_lone(fed_for(59, :steady), reserve: 100, rate: 1, guards: 2)
+  world.adopt(2)
+  world.order(Orders { rate: 6, guards: 4 })
+  world.run(6)
+  expect world.caterpillars[2].beats_held == 5 and world.market.steady_guards(2) == 2
+  world.let_go()
+  expect world.market.purses[2].rate == 6 and world.caterpillars[2].guards_wanted(world.market) == 4
+  world.run_to_beat_of(2)
+  expect world.market.purses[2].rate == 5 and world.caterpillars[2].guards_wanted(world.market) == 2
+}
+
+test "orders start at what it pays and wants, alarmed or not, and at a rate of 1 for an egg" {
+  (tenant, rate, guards) = each(
+    (fed_for(20, :wary), 3, 3),
+    (Caterpillar { ..fed_for(20, :wary), fright: 1 }, 3, 5),
+    (fed_for(80, :wary), 3, 1),
+    (Caterpillar { ..fed_for(0, :steady), stage: :egg }, 1, 2),
+  )
+  var world = World.with_lone(tenant, reserve: if tenant.stage == :egg { 0 } else { 9 }, rate: 3)
+  world.adopt(2)
+  expect world.adoption.orders_for(2) == Orders { rate, guards }
+}
+
+test "a leaf that's empty or has a chrysalis gives its next egg, and no other is adopted meanwhile" {
+  var world = World.with_lone(Caterpillar { ..fed_for(0, :wary), stage: each(:gone, :chrysalis) })
+  expect world.adopt(2) and not world.adopt(3) and not world.adopt(2)
+  world.run_until(it => it.adoption.charge != :awaiting(2) or it.caterpillars[2].stage == :egg)
+  egg = world.caterpillars[2]
+  expect egg.stage == :egg and egg.age == 0 and not world.adopt(3)
+  expect world.adoption.orders_for(2) == Orders { rate: 1, guards: egg.temper.usual_guards }
+}
+
+test "an awaited ward can be let go, and its egg is then no ward" {
+  var world = World.with_lone(Caterpillar { ..fed_for(0, :wary), stage: :gone })
+  world.adopt(2)
+  world.let_go()
+  world.run_until(it => it.caterpillars[2].stage == :feeding)
+  expect world.adoption.leaf() is none and world.caterpillars[2].heeded is none and world.adopt(3)
+}
+
+test "a ward's chrysalis takes no orders, and passes on its temper" {
+  var world = World.with_lone(fed_for(74, :wary), reserve: 100, rate: 2)
+  world.adopt(2)
+  world.run_until(it => it.caterpillars[2].stage == :chrysalis)
+  world.order(Orders { rate: 6, guards: 5 })
+  expect world.adoption.orders_for(2) == Orders { rate: 2, guards: 3 } and not world.adopt(3)
+  world.run_until(it => it.caterpillars[2].stage == :gone)
+  expect world.butterflies.count(it => it.temper == :wary) >= 50 and world.adopt(3)
 }
