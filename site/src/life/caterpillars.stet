@@ -17,6 +17,12 @@ const regrowing_seconds: F32 = 8
 // One that has kept less than this has to go on feeding.
 pub const least_reserve = 90
 
+// A wasp sets out for a ward when it has fed for this long.
+pub const ticks_until_its_wasp = 40 * tick.per_second
+
+// The wasp that each ward gets is `waiting` from when she's due until there's room for her.
+pub type OwnWasp = unsent | waiting | sent
+
 pub type Stage = egg | feeding | chrysalis | gone
 
 // There's always one of these for each leaf, and it's `gone` while the leaf is empty. `number`
@@ -34,7 +40,9 @@ pub data Caterpillar {
   length: F32 = 3,
   roamed: F32 = 0,
   eaten: F32 = 0,  // The share of its leaf's edge that has been bitten away.
+  ticks_fed: Size = 0,
   strikes_survived: Size = 0,
+  own_wasp: OwnWasp = :unsent,
   heeded: Orders? = none,  // The orders that it goes by until its next beat.
 }
 
@@ -76,6 +84,16 @@ pub fn Caterpillar.step(edit self, edit market: Market, now: Tick, orders: Order
 
   // New orders, or the end of them, take effect on its beat and at no other time.
   claim @heeded == if is_time { orders } else { old @heeded }
+
+  // Its wasp falls due if it's a ward on the tick that ends its fortieth second of feeding, and at
+  // no other time.
+  claim @ticks_fed == old @ticks_fed + if old @stage == :feeding { 1 } else { 0 }
+  claim @own_wasp
+    == if old @stage == :feeding and @ticks_fed == 40 * 60 and orders is not none {
+      OwnWasp.waiting
+    } else {
+      old @own_wasp
+    }
 
   // What it asks on its beat stands until the next, or until it seals itself in.
   claim if old @stage == :feeding and @stage == :chrysalis {
@@ -126,6 +144,9 @@ fn Caterpillar.feed(edit self, edit market: Market, now: Tick, orders: Orders?) 
   is_missed = now.is_turn(@leaf) and @is_nervous(market)
   if now.is_turn(@leaf, ticks_per_mouthful) and not is_missed { market.apply(:graze(@leaf)) }
   if now.is_turn(@leaf) { @haggle(edit market, orders) }
+
+  @ticks_fed += 1
+  if @ticks_fed == ticks_until_its_wasp and orders is not none { @own_wasp = :waiting }
 
   reserve = market.purses[@leaf].reserve
   @length = mix(@length, length_for(reserve), tick.seconds * 3)

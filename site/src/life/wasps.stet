@@ -6,6 +6,7 @@ import ../rules/terms { LeafId }
 import ./caterpillars { Caterpillar }
 import ./events { Event }
 import ./tick
+import ./vine
 
 const alarming_distance: F32 = 16
 const circle_radius: F32 = 9.5
@@ -47,6 +48,12 @@ pub data Wasp {
 pub fn Wasp.new(at: Vec2, brood: [Caterpillar]) -> Wasp {
   nearest = brood.filter(it => it.stage == :feeding).min_by(it => (it.at() - at).length())
   Wasp { at, intent: if nearest is some(prey) { :stalk(prey.leaf) } else { :leave } }
+}
+
+// A ward's own wasp comes from the farther side of the garden, and passes the others by.
+pub fn Wasp.sent_for(ward: Caterpillar) -> Wasp {
+  (place, width) = (ward.at(), vine.garden_size.x)
+  Wasp { at: vec2(if place.x < width / 2 { width } else { 0 }, place.y), intent: :stalk(ward.leaf) }
 }
 
 pub fn Wasp.is_gone(self) -> Bool { @intent == :leave and @timer > 6 }

@@ -62,6 +62,7 @@ fn founder(leaf: LeafId, edit market: Market) -> Caterpillar {
     temper: Temper.all[leaf % 3],
     stage: if age == 0 { :gone } else { :feeding },
     age: F32(age),
+    ticks_fed: age * tick.per_second,
     eaten: 0.5,
   }
 }
@@ -185,6 +186,25 @@ fn World.step_wasps(edit self) {
   }
 
   @wasps.retain(wasp => not wasp.is_gone())
+
+  // This comes last, so that one who's waiting gets a place before the viewer can fill it.
+  for edit prey in @caterpillars { send_own_wasp(edit prey, edit @wasps) }
+}
+
+fn send_own_wasp(edit prey: Caterpillar, edit about: List<Wasp>) {
+  spec was = old prey
+  claim if was.own_wasp == :waiting and was.stage == :feeding and old about.size < 10 {
+    prey.own_wasp == :sent
+      and about.size == old about.size + 1
+      and about[about.size - 1].intent == :stalk(was.leaf)
+  } else {
+    identical(prey, was) and identical(about, old about)
+  }
+
+  if prey.own_wasp == :waiting and prey.stage == :feeding and about.size < most_wasps {
+    about.push(Wasp.sent_for(prey))
+    prey.own_wasp = :sent
+  }
 }
 
 fn World.step_ripples(edit self, alarms: [Vec2]) {

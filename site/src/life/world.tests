@@ -463,7 +463,14 @@ fn World.with_lone(
 }
 
 fn fed_for(seconds: Size, temper: Temper) -> Caterpillar {
-  Caterpillar { leaf: 2, number: 2, temper, stage: :feeding, age: F32(seconds) }
+  Caterpillar {
+    leaf: 2,
+    number: 2,
+    temper,
+    stage: :feeding,
+    age: F32(seconds),
+    ticks_fed: seconds * 60,
+  }
 }
 
 // Returns the ticks that it took.
@@ -608,4 +615,105 @@ test "a ward's chrysalis takes no orders, and passes on its temper" {
   expect world.adoption.orders_for(2) == Orders { rate: 2, guards: 3 } and not world.adopt(3)
   world.run_until(it => it.caterpillars[2].stage == :gone)
   expect world.butterflies.count(it => it.temper == :wary) >= 50 and world.adopt(3)
+}
+
+// It hatches at 96 seconds, so it feeds on into the night, when no wild wasp comes.
+fn with_unpaying_egg() -> World {
+  var world = World.with_lone(Caterpillar { ..fed_for(0, :steady), stage: :egg })
+  world.now.count = 91 * tick.per_second
+  world.adopt(2)
+  world.order(Orders { rate: 0, guards: 2 })
+  world
+}
+
+test "a ward's wasp sets out when it has fed for 40 seconds, even at night, and takes it unguarded" {
+  var world = with_unpaying_egg()
+  world.run_until(it => it.caterpillars[2].stage == :feeding)
+  world.run(30)
+  expect world.caterpillars[2].account(world.market) == Account { grazed: 60, reserve: 60 }
+  expect world.run_until(it => not it.wasps.is_empty()) == 10 * 60
+  expect day.is_night(world.now.time()) and world.wasps.size == 1
+  world.run_until(it => it.caterpillars[2].stage == :gone)
+  expect world.chronicle.taken == 1 and world.wasps.size == 1
+  world.run_until(it => it.caterpillars[2].stage == :egg)
+  expect world.adoption.leaf() is none and world.caterpillars[2].heeded is none
+  expect world.caterpillars[2].account(world.market) == Account {}
+}
+
+test "each leaf's wasp comes from the farther side, and goes for the ward first" {
+  leaf = each(0..leaf_count)
+  var world = World()
+  world.caterpillars[leaf] = Caterpillar { ..fed_for(39, :wary), leaf }
+  world.adopt(leaf)
+  world.run(1)
+  expect world.wasps.size == 1 and world.caterpillars[leaf].own_wasp == :sent
+  expect world.wasps[0].at.x == if [0, 1, 4, 5, 6, 7].has(leaf) { 160 } else { 0 }
+  expect world.run_until(it => it.wasps[0].intent != :stalk(leaf)) < 15 * 60
+  expect world.wasps[0].intent == :dive(leaf)
+}
+
+test "one that isn't a ward as its fortieth second ends never gets a wasp" {
+  var world = World.with_lone(fed_for(39, :steady))
+  if each(false, true) { world.adopt(2) }
+  for _ in 0..59 { world.step() }
+  world.let_go()
+  world.step()
+  world.adopt(2)
+  world.run(40)
+  expect world.wasps.is_empty() and world.caterpillars[2].own_wasp == :unsent
+}
+
+test "a ward that has outlasted its wasp gets no second one when it's adopted again" {
+  var world = World.with_lone(fed_for(39, :steady), reserve: 150, rate: 1, guards: 4)
+  world.adopt(2)
+  world.run(26)
+  expect world.caterpillars[2].strikes_survived == 1 and world.wasps.is_empty()
+  world.let_go()
+  world.run(1)
+  expect world.adopt(2)
+  world.run(15)
+  expect world.wasps.is_empty() and world.caterpillars[2].stage == :chrysalis
+}
+
+// Ten wasps are about as the ward's own falls due, and one of them is gone two seconds later.
+fn with_waiting_wasp() -> World {
+  var world = World.with_lone(fed_for(39, :steady))
+  world.wasps = List.filled_by(10, k => Wasp { at: Vec2.zero(), timer: if k == 0 { 3 } else { 0 } })
+  world.adopt(2)
+  world.run(2)
+  expect world.wasps.size == 10 and world.caterpillars[2].own_wasp == :waiting
+  world
+}
+
+test "a ward's wasp waits for one of ten to go, and takes that place even if it's been let go" {
+  var world = with_waiting_wasp()
+  if each(false, true) { world.let_go() }
+  world.run_until(it => it.wasps.all(wasp => wasp.timer < 4))
+  expect world.wasps.size == 10 and world.wasps[9].intent == :stalk(2)
+  world.run(4)
+  expect world.wasps.size == 1
+}
+
+test "a waiting wasp doesn't come for a chrysalis, or for the leaf's next tenant" {
+  var world = with_waiting_wasp()
+  world.caterpillars[2].become(each(:chrysalis, :gone))
+  world.run(5)
+  expect world.wasps.is_empty()
+  world.run_until(it => it.caterpillars[2].stage == :egg)
+  expect world.caterpillars[2].own_wasp == :unsent
+}
+
+// Leaf 5 has the only egg as the page opens.
+test "paying one guard one drop loses the ward more often than not" {
+  var taken = 0
+  for seed in 1..=20 {
+    var world = World(seed: seed)
+    world.adopt(5)
+    world.order(Orders { rate: 1, guards: 1 })
+    world.run_until(it => it.caterpillars[5].stage == :feeding)
+    world.run_until(it => it.caterpillars[5].stage != :feeding)
+    if world.caterpillars[5].stage == :gone { taken += 1 }
+  }
+
+  expect taken > 10
 }
