@@ -6,20 +6,39 @@ import ../rules/terms { LeafId }
 import ./caterpillars { Caterpillar }
 import ./events { Event }
 
+const lives_compared = 10
+
 // `orders` are the latest that were given, which it may not have heeded yet.
-pub data Ward { leaf: LeafId, orders: Orders }
+pub data Ward { leaf: LeafId, orders: Orders, is_from_egg: Bool }
+
+// `wild_mean` is none if no life that was never a ward had finished by then.
+pub data Report { ending: Event, wild_mean: Int? }
+
+pub data Best { who: Caterpillar, wings: Int }
 
 // This has room for one leaf, so there can't be two wards.
-pub type Charge = nobody | awaiting(LeafId) | raising(Ward)
+pub type Charge = nobody | awaiting(LeafId) | raising(Ward) | reporting(Report)
 
-pub type Adoption { pub readonly charge: Charge = :nobody }
+// `wild_wings` has the butterflies of each of the last lives that were never wards.
+pub type Adoption {
+  pub readonly charge: Charge = :nobody,
+  pub readonly best: Best? = none,
+  wild_wings: List<Int> = [],
+}
+  claim @wild_wings.size <= 10
+  // The viewer never loses a best, except to a better one.
+  claim every pub method {
+    if old @best is some(was) {
+      @best is some(now) and (now.wings > was.wings or identical(now, was))
+    }
+  }
 
 pub fn Adoption.new() -> Adoption { Adoption {} }
 
 // The leaf that has the ward, or will have.
 pub fn Adoption.leaf(self) -> LeafId? {
   match @charge {
-    :nobody => none
+    :nobody | :reporting(_) => none
     :awaiting(leaf) => leaf
     :raising(ward) => ward.leaf
   }
@@ -41,6 +60,8 @@ pub fn Adoption.adopt(edit self, edit tenant: Caterpillar, market: Market) -> Bo
   } else if was.stage is :egg | :feeding {
     @charge is :raising(ward)
       and ward.leaf == was.leaf
+      and ward.is_from_egg == (was.stage == :egg)
+      and tenant.was_ward
       and ward.orders.rate == (if was.stage == :egg { 1 } else { market.purses[was.leaf].rate })
       and ward.orders.guards == was.guards_wanted(market)
   } else {
@@ -61,8 +82,8 @@ pub fn Adoption.adopt(edit self, edit tenant: Caterpillar, market: Market) -> Bo
 fn Adoption.take_in(edit self, edit tenant: Caterpillar, market: Market) {
   rate = if tenant.stage == :egg { 1 } else { market.purses[tenant.leaf].rate }
   orders = Orders { rate, guards: tenant.guards_wanted(market) }
-  tenant.heeded = orders
-  @charge = :raising(Ward { leaf: tenant.leaf, orders })
+  (tenant.heeded, tenant.was_ward) = (orders, true)
+  @charge = :raising(Ward { leaf: tenant.leaf, orders, is_from_egg: tenant.stage == :egg })
 }
 
 // Takes in the awaited egg, once it's laid.
@@ -82,9 +103,62 @@ pub fn Adoption.order(edit self, orders: Orders, brood: [Caterpillar]) {
   }
 }
 
+// Gives up the ward or the wait for one, or dismisses the report.
 pub fn Adoption.let_go(edit self) { @charge = :nobody }
 
 pub fn Adoption.record(edit self, event: Event) {
+  spec was = old self
+  spec is_end = event.outcome is not :defended(_)
+  spec wings = if event.outcome is :opened(count) { count } else { 0 }
+  spec is_ward = was.charge is :raising(ward) and ward.leaf == event.who.leaf
+  spec is_from_egg = was.charge is :raising(ward) and ward.is_from_egg
+
+  // Only a ward that was raised from the egg and opened can set the best, and a tie isn't enough.
+  spec is_better = was.best is not some(earlier) or wings > earlier.wings
+  claim if is_ward and is_from_egg and event.outcome is :opened(_) and is_better {
+    @best is some(best) and best.wings == wings and identical(best.who, event.who)
+  } else {
+    identical(@best, was.best)
+  }
+
+  // The end of the ward's life brings its report, and nothing else disturbs a ward or a report.
+  claim if is_ward and is_end {
+    @charge is :reporting(report)
+      and identical(report.ending, event)
+      and report.wild_mean == rounded_mean(was.wild_wings)
+  } else {
+    identical(@charge, was.charge)
+  }
+
+  // The mean is of the last ten finished lives that were never wards.
+  claim if is_end and not event.who.was_ward {
+    @wild_wings == was.wild_wings[max(was.wild_wings.size - 9, 0)..] + [wings]
+  } else {
+    @wild_wings == was.wild_wings
+  }
+
   if event.outcome is :defended(_) { return }
-  if @charge is :raising(ward) and ward.leaf == event.who.leaf { @charge = :nobody }
+  if @charge is :raising(ward) and ward.leaf == event.who.leaf {
+    is_best = @best is not some(best) or event.wings() > best.wings
+    if ward.is_from_egg and event.outcome is :opened(_) and is_best {
+      @best = Best { who: event.who, wings: event.wings() }
+    }
+
+    @charge = :reporting(Report { ending: event, wild_mean: rounded_mean(@wild_wings) })
+  }
+
+  if not event.who.was_ward {
+    @wild_wings.push(event.wings())
+    if @wild_wings.size > lives_compared { _ = @wild_wings.remove(0) }
+  }
+}
+
+fn rounded_mean(counts: [Int]) -> Int? {
+  claim (result is none) == counts.is_empty()
+  claim if result is some(mean) {
+    -counts.size <= 2 * (counts.sum() - mean * counts.size) < counts.size
+  }
+
+  if counts.is_empty() { return none }
+  (2 * counts.sum() + counts.size).floor_div(2 * counts.size)
 }

@@ -42,6 +42,7 @@ pub data Caterpillar {
   eaten: F32 = 0,  // The share of its leaf's edge that has been bitten away.
   ticks_fed: Size = 0,
   strikes_survived: Size = 0,
+  was_ward: Bool = false,
   own_wasp: OwnWasp = :unsent,
   heeded: Orders? = none,  // The orders that it goes by until its next beat.
 }

@@ -5,3 +5,7 @@ pub type Outcome = opened(wings: Int) | defended(guards: Int) | taken(guards: In
 
 // If the event ends a life, `account` is as it stood just before the reserve was emptied.
 pub data Event { who: Caterpillar, outcome: Outcome, account: Account = Account {} }
+
+pub fn Event.wings(self) -> Int {
+  if @outcome is :opened(count) { count } else { 0 }
+}

@@ -190,7 +190,13 @@ test "caterpillars that are left in peace open into more wings than those beset 
 // This keeps its own count of the ticks for which each guard has been full or walking away.
 test "no guard leaves without five seconds of warning, under wasps and sugar" {
   var world = World(), warned = List.filled(ant_count, 0), left_full = 0, left_with_room = 0
+  has_wards = each(false, true)
   for round in 0..12 {
+    if has_wards {
+      world.adopt(round)
+      world.order(Orders { rate: round * 6 % 7, guards: 5 - round % 6 })
+    }
+
     world.spill_sugar(vine.leaves[round * 5 % leaf_count].center)
     world.release_wasp(vine.leaves[round * 3 % leaf_count].center)
     for _ in 0..10 * tick.per_second {
@@ -634,7 +640,10 @@ test "a ward's wasp sets out when it has fed for 40 seconds, even at night, and 
   expect world.run_until(it => not it.wasps.is_empty()) == 10 * 60
   expect day.is_night(world.now.time()) and world.wasps.size == 1
   world.run_until(it => it.caterpillars[2].stage == :gone)
-  expect world.chronicle.taken == 1 and world.wasps.size == 1
+  :reporting(report) = copy world.adoption.charge else panic("no report")
+  (account, lost) = (report.ending.account, world.market.in_wasps)
+  expect account == Account { grazed: lost, reserve: lost } and lost == world.market.grazed
+  expect report.ending.outcome == :taken(0) and report.ending.wings() == 0 and world.wasps.size == 1
   world.run_until(it => it.caterpillars[2].stage == :egg)
   expect world.adoption.leaf() is none and world.caterpillars[2].heeded is none
   expect world.caterpillars[2].account(world.market) == Account {}
@@ -664,8 +673,13 @@ test "one that isn't a ward as its fortieth second ends never gets a wasp" {
 }
 
 test "a ward that has outlasted its wasp gets no second one when it's adopted again" {
-  var world = World.with_lone(fed_for(39, :steady), reserve: 150, rate: 1, guards: 4)
+  var world = World.with_lone(Caterpillar { ..fed_for(0, :steady), stage: :egg })
   world.adopt(2)
+
+  // This skips to its last second before the wasp, with guards enough to be sure of beating her.
+  world.caterpillars[2] = Caterpillar { ..fed_for(39, :steady), was_ward: true }
+  bid(edit world.market, 2, 1)
+  for ant in 0..4 { world.market.apply(:approach(ant, 2)) }
   world.run(26)
   expect world.caterpillars[2].strikes_survived == 1 and world.wasps.is_empty()
   world.let_go()
@@ -673,6 +687,8 @@ test "a ward that has outlasted its wasp gets no second one when it's adopted ag
   expect world.adopt(2)
   world.run(15)
   expect world.wasps.is_empty() and world.caterpillars[2].stage == :chrysalis
+  world.run_until(it => it.caterpillars[2].stage == :gone)
+  expect world.adoption.charge is :reporting(_) and world.adoption.best is none
 }
 
 // Ten wasps are about as the ward's own falls due, and one of them is gone two seconds later.
@@ -716,4 +732,61 @@ test "paying one guard one drop loses the ward more often than not" {
   }
 
   expect taken > 10
+}
+
+type Deed = tap(Tap) | adopt(LeafId) | order(Orders) | let_go | wait(seconds: Rate)
+
+// Audits some ticks. A ward has to heed the latest orders at each beat, and a report has to agree
+// with the account and with where the reserve went.
+fn World.audit_ward(edit self, ticks: Size) {
+  for _ in 0..ticks {
+    (charge, was) = (copy @adoption.charge, copy @market)
+    @audit(1)
+    expect @wasps.size <= 10
+    :raising(ward) = charge else continue
+    (tenant, before) = (@caterpillars[ward.leaf], was.purses[ward.leaf])
+    expect tenant.was_ward and (tenant.stage == :gone) == (@adoption.charge is :reporting(_))
+    if @adoption.charge is :reporting(report) {
+      account = report.ending.account
+      expect 0 <= account.grazed - before.grazed <= 1 and 0 <= account.paid - before.paid <= 6
+      expect account.reserve <= @market.in_wings + @market.in_wasps - was.in_wings - was.in_wasps
+      if report.ending.outcome is :opened(wings) { expect wings == before.reserve / 2 }
+    } else if tenant.stage == :feeding and tenant.ticks_fed > 0 and @now.is_turn(ward.leaf) {
+      purse = @market.purses[ward.leaf]
+      expect purse.rate == min(ward.orders.rate, purse.reserve)
+      expect tenant.guards_wanted(@market) == ward.orders.guards
+    }
+  }
+}
+
+test "the ants and the accounts treat a ward as any other, whatever the viewer does" (
+  deeds: List<Deed>,
+) {
+  set_time_limit(6m)
+  var world = World()
+  world.adopt(2)
+  for deed in deeds {
+    match deed {
+      :tap(tap) => world.take_tap(tap)
+      :adopt(leaf) => _ = world.adopt(leaf)
+      :order(orders) => world.order(orders)
+      :let_go => world.let_go()
+      :wait(seconds) => world.audit_ward(seconds * 25)
+    }
+  }
+
+  world.audit_ward(5 * tick.per_second)
+}
+
+test "ward after ward is audited from egg to report, under orders that keep changing" {
+  set_time_limit(3m)
+  var world = World(), dice = random.new(7), fates = Set<Bool>()
+  for round in 0..120 {
+    if world.adoption.charge is :reporting(report) { fates.add(report.ending.wings() > 0) }
+    world.adopt(round % leaf_count)
+    world.order(Orders { rate: dice.below(7), guards: dice.below(6) })
+    world.audit_ward(3 * tick.per_second)
+  }
+
+  expect fates.size == 2
 }
