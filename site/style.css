@@ -119,7 +119,7 @@ canvas {
 .account li { margin: 0; }
 .account b { color: #f4f1e4; }
 
-@media (max-width: 1020px) {
+@media (max-width: 1240px) {
   .inspector { top: 64px; }
   .news { inset: var(--inset) var(--inset) auto auto; translate: none; }
 }
@@ -134,8 +134,16 @@ canvas {
 }
 
 /* The toolbar and the news are tightened where they'd meet their neighbors or the window's edge. */
-@media (max-width: 380px), (min-width: 601px) and (max-width: 700px) {
+@media (max-width: 460px), (min-width: 601px) and (max-width: 780px) {
   .segmented svg { display: none; }
+}
+
+@media (min-width: 601px) and (max-width: 700px) {
+  .ledger { width: 260px; }
+}
+
+@media (max-width: 380px), (min-width: 601px) and (max-width: 700px) {
+  .segmented button { padding-inline: 5px; font-size: 13px; }
   .hint { max-width: 250px; font-size: 11px; }
   .panel.news { font-size: 12px; }
 }

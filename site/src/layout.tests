@@ -10,7 +10,8 @@ with test_tabs
 
 // Each layout is at its tightest just above the width where the style sheet changes to the next.
 const widths: List<Int> = [
-  320, 340, 360, 381, 414, 500, 600, 601, 620, 640, 667, 701, 768, 900, 1020, 1021, 1100, 1920,
+  320, 340, 360, 381, 414, 461, 500, 600, 601, 620, 640, 667, 701, 768, 781, 900, 1020, 1021, 1100,
+  1240, 1241, 1920,
 ]
 
 fn do_overlap(a: BoundingBox, b: BoundingBox) -> Bool {

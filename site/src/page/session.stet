@@ -5,9 +5,10 @@ import widgets/toasts
 import ../life/subjects { Subject }
 import ../life/tick
 import ../life/world { World }
+import ../paint/foliage
 import ./camera { Camera }
 
-pub type Tool = wasp | sugar | look
+pub type Tool = wasp | sugar | look | adopt
 
 const tick_seconds = 1.0 / F64(tick.per_second)
 const fast_speed = 3.0
@@ -65,5 +66,20 @@ pub fn use_tool(at: Vec2) {
     :sugar => if not @world.spill_sugar(at) {
       toasts.show("Let the ants drink some of that first.")
     }
+    :adopt => adopt(at)
   }
+}
+
+fn adopt(at: Vec2) {
+  leaf = foliage.leaf_at(at)
+    else return toasts.show("There's nothing to adopt there. Tap one of the big, dark leaves.")
+
+  if @world.adopt(leaf) { return }
+  toasts.show(
+    if @world.adoption.charge is :awaiting(_) {
+      "You're already waiting for an egg. Let go to adopt another."
+    } else {
+      "You already have a ward. Let it go to adopt another."
+    }
+  )
 }

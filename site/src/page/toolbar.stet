@@ -9,6 +9,7 @@ pub const commands: List<Command<Action>> = [
   Command { id: :choose(:wasp), label: "Bring wasps", keys: "w" },
   Command { id: :choose(:sugar), label: "Spill sugar", keys: "s" },
   Command { id: :choose(:look), label: "Look at a creature", keys: "l" },
+  Command { id: :choose(:adopt), label: "Adopt a leaf", keys: "a" },
   Command { id: :pause, label: "Pause", keys: "p" },
   Command { id: :hurry, label: "Go faster", keys: "f" },
 ]
@@ -17,6 +18,7 @@ table hint_for(tool: Tool) -> Str {
   :wasp  => "Tap near a caterpillar, and watch its price climb."
   :sugar => "Tap a stem to tempt the guards away."
   :look  => "Tap a caterpillar or an ant to read its mind."
+  :adopt => "Tap a leaf to raise its caterpillar yourself."
 }
 
 pub fn perform(action: Action) {
@@ -35,6 +37,7 @@ pub view Toolbar() {
         <ToolButton tool={:wasp}><Icon name={icons.bug}/>"Wasp"</ToolButton>
         <ToolButton tool={:sugar}><Icon name={icons.droplets}/>"Sugar"</ToolButton>
         <ToolButton tool={:look}><Icon name={icons.search}/>"Look"</ToolButton>
+        <ToolButton tool={:adopt}><Icon name={icons.heart}/>"Adopt"</ToolButton>
       </div>
       <button
         class="ghost icon"

@@ -1,12 +1,13 @@
 // The vine's leaves.
 import graphics { Fragment }
 import math { pi }
-import shading { Quad, Rgb, Rgba, Vec2, fract, noise, rgb, saturate, sin, smoothstep, vec2 }
+import shading { Quad, Rgb, Rgba, Vec2, fract, noise, rgb, saturate, sin, smoothstep, vec2, white }
 import ../life/caterpillars { Caterpillar }
 import ../life/vine
+import ../rules/terms { LeafId, leaf_count }
 import ./air { Air, haze_color }
 import ./figure { Figure }
-import ./shapes { coat, local, shadow }
+import ./shapes { coat, local, shadow, unturn }
 
 // `scale` is 1 for a leaf that a caterpillar can live on. `eaten` runs from 0 to 1.
 pub data Blade { center: Vec2, facing: Vec2, scale: F32 = 1, eaten: F32 = 0, haze: F32 = 0 }
@@ -66,6 +67,32 @@ fn Blade.distance_to_bites(self, at: Vec2) -> F32 {
   }
 
   nearest + sin(at.x * 5) * sin(at.y * 5) * 0.09
+}
+
+// The leaf that this place is deepest in, allowing for the breeze and a finger's width.
+pub fn leaf_at(place: Vec2) -> LeafId? {
+  distances = vine.leaves.map(leaf => outline(unturn(place - leaf.center, leaf.facing)))
+  List
+    .filled_by(leaf_count, leaf => LeafId(leaf))
+    .filter(leaf => distances[leaf] < 1.5)
+    .min_by(leaf => distances[leaf])
+}
+
+// A bright line round the adopted leaf, which night doesn't dim.
+pub data LeafMark { center: Vec2, facing: Vec2 }
+
+pub fn LeafMark.round(leaf: vine.Leaf) -> LeafMark {
+  LeafMark { center: leaf.center, facing: leaf.facing }
+}
+
+pub LeafMark is Figure {
+  fn quad(self, air: Air) -> Quad { air.quad(@center, @facing, reach) }
+
+  fn color_at(self, pixel: Fragment, air: Air) -> Rgba? {
+    band = outline(local(pixel, reach)).abs()
+    edged = coat(shadow(band - 0.7, 0.5, 0.5), white, air.cover(band - 0.6))
+    coat(edged, rgb(1, 0.04, 0.36), air.cover(band - 0.36))
+  }
 }
 
 // The distance from the edge of a whole leaf. Shearing it backward makes the lobes at its base.

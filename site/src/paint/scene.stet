@@ -12,7 +12,7 @@ import ./ants { AntFigure }
 import ./blossoms { Blossom }
 import ./creepers
 import ./figure { draw, draw_buffer }
-import ./foliage { Blade }
+import ./foliage { Blade, LeafMark }
 import ./ground { Ground }
 import ./larvae { Chrysalis, Egg, Larva }
 import ./meadow
@@ -93,6 +93,9 @@ fn Scenery.draw_vine(self, edit pass: RenderPass, world: World, air: Air) {
   draw(edit pass, [Ground { nest: vine.nest }], air)
   draw_buffer(edit pass, @stems, air)
   draw(edit pass, world.caterpillars.map(Blade.under), air)
+  if world.adoption.leaf() is some(leaf) {
+    draw(edit pass, [LeafMark.round(vine.leaves[leaf])], air)
+  }
 }
 
 fn draw_brood(edit pass: RenderPass, brood: [Caterpillar], air: Air) {
