@@ -96,9 +96,9 @@ canvas {
 
 .inspector { top: var(--inset); right: var(--inset); width: 270px; font-size: 13px; }
 .inspector.on-left { top: 64px; right: auto; left: var(--inset); }
-.inspector header { display: flex; justify-content: space-between; align-items: center; }
-.inspector h2 { margin: 0; font-size: 17px; }
-.inspector p { margin: 0 0 6px; color: #ffc94a; }
+.inspector header, .ward header { display: flex; justify-content: space-between; align-items: center; }
+.inspector h2, .ward h2 { margin: 0; font-size: 17px; }
+.inspector p, .ward p { margin: 0 0 6px; color: #ffc94a; }
 .inspector dl, .inspector dd { margin: 0; text-align: right; }
 .inspector dl div { display: flex; justify-content: space-between; gap: 12px; }
 .inspector dt { color: #b4c4bc; white-space: nowrap; }
@@ -118,6 +118,32 @@ canvas {
 
 .account li { margin: 0; }
 .account b { color: #f4f1e4; }
+
+/* The ward's panel stands on the ledger or the toolbar, and stops short of the middle leaf's tag. */
+.ward {
+  --floor: 148px;
+  right: var(--inset);
+  bottom: var(--floor);
+  width: min(290px, 50vw - 5.5vh - var(--inset));
+  max-height: calc(100dvh - 64px - var(--floor));
+  overflow-y: auto;
+  padding-block: 7px;
+  font-size: 13px;
+  line-height: 1.3;
+  box-shadow: 0 0 0 2px #ff38a2, 0 2px 12px rgb(0 0 0 / 0.25);
+}
+
+.ward.on-left { --floor: 104px; right: auto; left: var(--inset); }
+.ward header { gap: 6px; }
+.ward header button { flex: none; }
+.ward p { margin-block: 2px 4px; }
+.ward .best { margin-bottom: 0; color: #6fbcff; }
+.ward .figures { flex-wrap: wrap; gap: 0 8px; }
+.ward .figures dd { font-size: 15px; white-space: nowrap; }
+.orders { display: grid; grid-template-columns: 1fr 1fr; gap: 16px; margin-top: 5px; }
+.orders label { gap: 0; font-size: 13px; font-weight: normal; }
+.orders b { color: #ffc94a; font-size: 15px; }
+.orders input { width: 100%; min-width: 0; height: 24px; margin: 0; }
 
 @media (max-width: 1240px) {
   .inspector { top: 64px; }
@@ -165,4 +191,22 @@ canvas {
 /* Without its hint, a phone's toolbar is lower, and the news follows it down. */
 @media (max-width: 600px) and (max-height: 500px) {
   .news { bottom: 72px; }
+}
+
+/* A window this low can't stack the card over the ward's panel, so they take a side each. */
+@media (max-height: 599px) and (orientation: landscape) {
+  main:has(.ward) .inspector { inset: 64px auto auto var(--inset); width: min(270px, 50vw - 16px); }
+  main:has(.ward.on-left) .inspector { inset: 64px var(--inset) auto auto; }
+}
+
+@media (max-height: 500px) and (min-width: 601px) {
+  .ward, .ward.on-left { --floor: 76px; }
+}
+
+/* On a phone that's upright, the ward's panel goes above or below its leaf. */
+@media (max-width: 600px) and (orientation: portrait) {
+  .ward, .ward.on-left { inset: auto var(--inset) 136px; width: auto; max-height: calc(43dvh - 136px); }
+  .ward.at-top { top: 152px; bottom: auto; max-height: calc(60dvh - 152px); }
+  main:has(.inspector) .ward.at-top { top: 64px; max-height: 160px; background: #0e2020; z-index: 1; }
+  main:has(.ward.at-top) .inspector { top: 230px; }
 }

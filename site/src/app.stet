@@ -9,6 +9,7 @@ import ./page/ledger { Ledger, News }
 import ./page/session
 import ./page/stage { Stage }
 import ./page/toolbar { Toolbar }
+import ./page/ward { WardPanel }
 
 view Page() {
   var listener = shortcuts.Listener()
@@ -20,6 +21,7 @@ view Page() {
     }
   >
     <Stage/>
+    <WardPanel/>
     <Title/>
     <Toolbar/>
     <Ledger/>

@@ -1,5 +1,8 @@
 // These look at where the panels are, in windows of every size.
+import shading { Camera2d, Vec2, vec2 }
 import test_tabs { BoundingBox, BrowserTab, css, open_blank_tab }
+import extra/gestures { Motion }
+import ./life/caterpillars { Caterpillar }
 import ./life/vine
 import ./page/camera { Camera }
 import ./paint/air { Air }
@@ -97,9 +100,8 @@ test "the card of a caterpillar that's hunted, overdue and nervous says so, and 
   expect widths.flat_map(width => faults_at(visit.tab, width, 360)).join("\n") == ""
 }
 
-// All of the window that a leaf's tag can draw on, in the opening view, however the breeze blows.
-fn room_for_tag(leaf: vine.Leaf, width: Int, height: Int) -> BoundingBox {
-  view = Camera(F64(width), F64(height)).view()
+// All of the window that a leaf's tag can draw on, however the breeze blows.
+fn room_for_tag(leaf: vine.Leaf, view: Camera2d, width: Int, height: Int) -> BoundingBox {
   tag = PriceTag {
     at: tags.place_on(leaf),
     rate: 6,
@@ -117,6 +119,10 @@ fn room_for_tag(leaf: vine.Leaf, width: Int, height: Int) -> BoundingBox {
     (first, last) = (first.min(quad.center - reach), last.max(quad.center + reach))
   }
 
+  box_between(first, last, view, width)
+}
+
+fn box_between(first: Vec2, last: Vec2, view: Camera2d, width: Int) -> BoundingBox {
   scale = F32(width) / view.size.x
   (corner, size) = (((first - view.top_left) * scale).to_f64(), ((last - first) * scale).to_f64())
   BoundingBox { x: corner.x, y: corner.y, width: size.x, height: size.y }
@@ -126,7 +132,7 @@ fn hidden_tags(tab: BrowserTab, width: Int, height: Int) -> List<Text> {
   panels = [".title", ".controls", ".ledger"].map(name => (name, tab.bounding_box(css(name))))
   var faults = List<Text>()
   for k, leaf in vine.leaves {
-    room = room_for_tag(leaf, width, height)
+    room = room_for_tag(leaf, Camera(F64(width), F64(height)).view(), width, height)
     if not is_inside(room, F64(width), F64(height)) { faults.push("tag {k} is cut off") }
     for (name, box) in panels {
       if do_overlap(room, box) { faults.push("{name} meets tag {k}") }
@@ -165,4 +171,83 @@ test "no panel covers a tag in any window from 960x600 up, and from 4:3 to 21:9"
   }
 
   expect faults.join("\n") == ""
+}
+
+// All of the window that the longest caterpillar can roam over, with its girth and the breeze.
+fn room_for_ward(leaf: Int, view: Camera2d, width: Int) -> BoundingBox {
+  var first = vine.leaves[leaf].center, last = vine.leaves[leaf].center
+  for seconds in 0..400 {
+    ward = Caterpillar { leaf, number: leaf, temper: :wary, roamed: F32(seconds) }
+    half = (ward.facing() * 5.75).abs() + vec2(2, 2)
+    (first, last) = (first.min(ward.at() - half), last.max(ward.at() + half))
+  }
+
+  box_between(first, last, view, width)
+}
+
+// Taps a leaf. A phone's opening view leaves out the garden's sides, so this pans there if it must.
+fn tap_leaf(tab: BrowserTab, edit camera: Camera, leaf: Int, width: Int, height: Int) {
+  center = vine.leaves[leaf].center
+  while (camera.share_at(center).x - 0.5).abs() > 0.45 {
+    is_left = camera.share_at(center).x < 0.5
+    tab.press_in(css("canvas"), if is_left { "left" } else { "right" })
+    camera.follow(Motion { x: 0.0, y: 0.0, dx: F64(width) * if is_left { 0.1 } else { -0.1 } })
+  }
+
+  share = camera.share_at(center).to_f64()
+  tab.point_at(css("canvas"), share.x * F64(width), share.y * F64(height))
+  tab.pointer_down()
+  tab.pointer_up()
+}
+
+// Adopts each leaf in turn, and then looks at its ward too.
+fn faults_of_wards(
+  tab: BrowserTab,
+  width: Int,
+  height: Int,
+  may_scroll: Bool = false,
+) -> List<Text> {
+  tabs.open_paused(tab, width, height)
+  var camera = Camera(F64(width), F64(height)), faults = List<Text>()
+  for leaf, blade in vine.leaves {
+    for tool in ["a", "l"] {
+      tab.press(tool)
+      tap_leaf(tab, edit camera, leaf, width, height)
+      (panel, last) = (tab.bounding_box(css(".ward")), tab.bounding_box("Guards wanted"))
+      names = [".title", ".controls", if tool == "a" { ".ledger" } else { ".inspector" }]
+      others = names.map(name => (name, tab.bounding_box(css(name)))) + [
+        ("its ward", room_for_ward(leaf, camera.view(), width)),
+        ("its tag", room_for_tag(blade, camera.view(), width, height)),
+      ]
+      is_whole = may_scroll or last.y + last.height <= panel.y + panel.height
+      if not is_inside(panel, F64(width), F64(height))
+          or not is_whole
+          or tab.overflows_horizontally(css(".ward")) {
+        faults.push("panel {leaf} is cut off")
+      }
+
+      for (name, box) in others {
+        if do_overlap(panel, box) { faults.push("panel {leaf} meets {name}") }
+      }
+    }
+
+    tab.click("Stop following")
+    tab.click("Let go")
+  }
+
+  faults.map(fault => "{width}x{height}: {fault}")
+}
+
+test "each leaf's panel is whole, and clear of its ward, its tag and the other panels" {
+  set_time_limit(12m)
+  (width, height) = each((390, 800), (960, 600), (1920, 1080), (667, 375), (601, 1200))
+  expect faults_of_wards(open_blank_tab(), width, height).join("\n") == ""
+}
+
+test "the same holds on a touch screen, and a small phone scrolls the panel to keep it so" {
+  set_time_limit(12m)
+  (width, height) = each((390, 800), (960, 600), (320, 568))
+  tab = open_blank_tab()
+  tab.add_touch_screen()
+  expect faults_of_wards(tab, width, height, may_scroll: height < 600).join("\n") == ""
 }

@@ -29,6 +29,16 @@ pub fn Visit.new() -> Visit {
   visit
 }
 
+// Opens the page on a world that stands as it began, and draws nothing.
+pub fn open_paused(tab: BrowserTab, width: Int, height: Int) {
+  tab.add_gpu()
+  tab.resize(width, height)
+  tab.set_frame_rate(frames_per_second)
+  tab.visit("/")
+  tab.set_gpu_drawing(false)
+  tab.click("Pause")
+}
+
 // Lets some whole frames pass, and only draws the last.
 pub fn Visit.pass(edit self, time: Duration) {
   @tab.set_gpu_drawing(false)

@@ -1,7 +1,11 @@
 // These adopt a caterpillar on the page.
 import shading { vec2 }
 import test_tabs
+import test_tabs { BrowserTab, css, open_blank_tab }
+import ./life/adoption { Report }
 import ./life/vine
+import ./page/words
+import ./rules/haggling { Orders }
 import ./tabs { Visit }
 
 with test_tabs
@@ -21,4 +25,178 @@ test "the adopted leaf is marked, and a message explains each tap that adopts no
   expect visit.tab.is_visible("You already have a ward. Let it go to adopt another.")
   visit.pass(250ms)
   expect visit.shows_mark(7) and not visit.shows_mark(8)
+}
+
+fn orders_on(tab: BrowserTab) -> List<Text> { tab.texts(css(".orders span")) }
+
+test "the panel follows the ward with any tool, and its orders reach it until it's let go" {
+  set_time_limit(6m)
+  var visit = Visit()
+  visit.tab.click("Adopt")
+  visit.tap(vine.leaves[5].center)
+  visit.twin.adopt(5)
+  expect visit.tab.texts(css(".ward p")) == ["An egg. Its wasp sets out 40 s after it hatches."]
+  expect visit.tab.texts(css(".ward h2")) == [words.full_name_of(visit.twin.caterpillars[5])]
+  visit.tab.type("Rate", "5")
+  visit.tab.type("Guards wanted", "4")
+  visit.twin.order(Orders { rate: 5, guards: 4 })
+  visit.tab.click("Look")
+  visit.pass_until(world => world.caterpillars[5].ticks_fed >= 8 * 60)
+  (it, market) = (visit.twin.caterpillars[5], copy visit.twin.market)
+  (reserve, steady) = (market.purses[5].reserve, market.steady_guards(5))
+  going = market.guards(5) - steady
+  expect market.purses[5].paid > 0 and going > 0
+  expect visit.tab.texts(css(".ward dt")) == ["Reserve", "Guards", "Fed", "Butterflies"]
+  expect visit.tab.texts(css(".ward dd"))
+    == ["{reserve}", "{steady} + {going} going", "8 s", "{reserve / 2}"]
+  expect visit.tab.texts(css(".ward p")) == ["Its wasp sets out in 32 seconds."]
+  expect orders_on(visit.tab) == ["Rate 5", "Guards wanted 4"]
+
+  visit.tap(it.at())
+  expect visit.tab.has_text(css(".inspector p"), "Going by your orders.")
+  visit.tab.click("Let go")
+  visit.twin.let_go()
+  visit.pass(1s)
+  expect visit.tab.count(css(".ward")) == 0 and not visit.shows_mark(5)
+  expect not visit.tab.has_text(css(".inspector p"), "Going by your orders.")
+}
+
+test "both orders can be set with a mouse or a finger, while the world is paused" {
+  set_time_limit(3m)
+  is_touch = each(false, true)
+  tab = open_blank_tab()
+  if is_touch { tab.add_touch_screen() }
+  tabs.open_paused(tab, 390, 800)
+  tab.click("Adopt")
+  for (target, x, y) in [
+    (css("canvas"), 215.0, 350.0), ("Rate", 158.0, 12.0), ("Guards wanted", 4.0, 12.0),
+  ] {
+    if is_touch {
+      tab.finger_down(target, x, y)
+      tab.finger_up()
+    } else {
+      tab.point_at(target, x, y)
+      tab.pointer_down()
+      tab.pointer_up()
+    }
+  }
+
+  expect orders_on(tab) == ["Rate 6", "Guards wanted 0"]
+}
+
+fn press_often(tab: BrowserTab, key: Str, times: Size) {
+  for _ in 0..times { tab.press(key) }
+}
+
+test "with the keys alone, a chrysalis's leaf is adopted, and its next egg is given orders" {
+  set_time_limit(12m)
+  var visit = Visit()
+  visit.pass_until(world => world.caterpillars[0].stage == :chrysalis)
+  visit.tab.set_gpu_drawing(false)
+  visit.tab.press("a")
+  visit.tab.press("tab")
+  press_often(visit.tab, "+", 9)
+  press_often(visit.tab, "up", 18)
+  press_often(visit.tab, "left", 9)
+  visit.tab.press("enter")
+  visit.twin.adopt(0)
+  expect visit.tab.texts(css(".ward p")) == ["Waiting for an egg."]
+  press_often(visit.tab, "right", 18)
+  visit.tab.press("enter")
+  expect visit.tab.is_visible("You're already waiting for an egg. Let go to adopt another.")
+  press_often(visit.tab, "-", 9)
+  visit.pass(250ms)
+  expect visit.shows_mark(0) and not visit.shows_mark(9)
+
+  visit.pass_until(world => world.caterpillars[0].stage == :gone)
+  expect visit.tab.texts(css(".ward p")) == ["Waiting for an egg."]
+  visit.pass_until(world => world.caterpillars[0].stage == :egg)
+  visit.tab.set_gpu_drawing(false)
+  egg = visit.twin.caterpillars[0]
+  expect visit.tab.texts(css(".ward h2")) == [words.full_name_of(egg)]
+  expect orders_on(visit.tab) == ["Rate 1", "Guards wanted {egg.temper.usual_guards}"]
+  press_often(visit.tab, "tab", 2)
+  visit.tab.press("p")
+  expect visit.tab.attribute("Pause", "aria-pressed") == "true"
+  press_often(visit.tab, "right", 3)
+  visit.tab.press("tab")
+  visit.tab.press("left")
+  expect orders_on(visit.tab) == ["Rate 4", "Guards wanted {egg.temper.usual_guards - 1}"]
+}
+
+test "a ward's chrysalis has no orders to give" {
+  set_time_limit(3m)
+  var visit = Visit()
+  visit.tab.click("Adopt")
+  visit.tap(vine.leaves[0].center)
+  visit.twin.adopt(0)
+  expect orders_on(visit.tab).size == 2
+  visit.pass(4s)
+  expect visit.tab.texts(css(".ward p")) == ["Safe in a chrysalis, which takes no orders."]
+  expect orders_on(visit.tab).is_empty() and visit.tab.texts(css(".ward dd"))[2] == "75 s"
+}
+
+// Adopts the one egg that's there as the page opens, and follows it until its life ends.
+fn raise_the_egg(edit visit: Visit, orders: Orders) -> Report {
+  visit.tab.click("Adopt")
+  visit.tap(vine.leaves[5].center)
+  visit.twin.adopt(5)
+  visit.tab.type("Rate", "{orders.rate}")
+  visit.tab.type("Guards wanted", "{orders.guards}")
+  visit.twin.order(orders)
+  visit.pass_until(world => world.caterpillars[5].ticks_fed >= 30 * 60)
+  expect visit.tab.texts(css(".ward p")) == ["Its wasp sets out in 10 seconds."]
+  if orders.rate == 0 {
+    expect visit.tab.texts(css(".ward dd")) == ["60", "0", "30 s", "30"]
+  }
+
+  visit.pass_until(world => world.caterpillars[5].stage != :feeding)
+  if visit.twin.caterpillars[5].stage == :chrysalis {
+    visit.pass_until(world => world.caterpillars[5].stage == :gone)
+  }
+
+  :reporting(report) = visit.twin.adoption.charge else panic("no report")
+  report
+}
+
+test "a ward that pays nothing is taken, and its report stays until it's dismissed" {
+  set_time_limit(12m)
+  var visit = Visit()
+  report = raise_the_egg(edit visit, Orders { rate: 0, guards: 1 })
+  (grazed, mean) = (report.ending.account.grazed, report.wild_mean else panic("no wild life"))
+  visit.pass(7s)
+  expect visit.tab.texts(css(".ward p")) == ["A wasp took Bryony, who had no steady guard."]
+  expect visit.tab.texts(css(".ward dt")) == ["Drops lost", "Butterflies", "Mean of wild lives"]
+  expect visit.tab.texts(css(".ward dd")) == ["{grazed}", "0", "{mean}"]
+  expect visit.tab.texts(css(".ward li")) == ["Grazed {grazed}", "Paid 0", "Strikes survived 0"]
+  expect not visit.shows_mark(5)
+
+  visit.tab.set_gpu_drawing(false)
+  visit.tap(vec2(80, 80))
+  visit.tab.click(css(".ward button", text: "Dismiss"))
+  expect visit.tab.count(css(".ward")) == 0
+}
+
+test "a well guarded ward opens and sets the best, and adopting again replaces its report" {
+  set_time_limit(12m)
+  var visit = Visit()
+  report = raise_the_egg(edit visit, Orders { rate: 1, guards: 2 })
+  (account, wings) = (report.ending.account, report.ending.account.reserve / 2)
+  expect visit.tab.texts(css(".ward p"))
+    == ["Bryony opened into {wings} butterflies.", "Your best is Bryony, with {wings} butterflies."]
+  expect visit.tab.texts(css(".ward dd"))[..2] == ["{account.reserve}", "{wings}"]
+  expect visit.tab.texts(css(".ward li b"))
+    == ["{account.grazed}", "{account.paid}", "{account.strikes_survived}"]
+
+  visit.tab.click("Pause")
+  visit.tab.set_gpu_drawing(false)
+  for (width, height) in [(390, 800), (1920, 1080), (960, 600)] {
+    visit.tab.resize(width, height)
+    (panel, last) = (visit.tab.bounding_box(css(".ward")), visit.tab.bounding_box(css(".best")))
+    expect last.y + last.height <= panel.y + panel.height
+    expect not panel.overlaps(visit.tab.bounding_box(css(".controls")))
+  }
+
+  visit.tap(vine.leaves[5].center)
+  expect visit.tab.texts(css(".ward p")) == ["Waiting for an egg."]
 }

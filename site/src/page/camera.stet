@@ -46,3 +46,9 @@ pub fn Camera.view(self) -> Camera2d {
   top_left = @place_at(0.0, 0.0)
   Camera2d { top_left, size: @place_at(max(@width, 1.0), max(@height, 1.0)) - top_left }
 }
+
+// How far across and down the window a place is, from 0 to 1 if it's in view.
+pub fn Camera.share_at(self, place: Vec2) -> Vec2 {
+  view = @view()
+  (place - view.top_left) / view.size
+}

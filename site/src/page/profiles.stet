@@ -21,7 +21,7 @@ pub fn of(subject: Subject, world: World) -> Profile {
 fn drops(count: Int) -> Text { count.with_noun("drop", "drops") }
 
 fn of_caterpillar(it: Caterpillar, market: Market) -> Profile {
-  (name, purse) = ("{name_of(it)} the {it.temper.label}", market.purses[it.leaf])
+  (name, purse) = (words.full_name_of(it), market.purses[it.leaf])
   reserve = Fact { label: "Reserve", value: drops(purse.reserve) }
   account = it.account(market)
   match it.stage {

@@ -6,6 +6,7 @@ import ../life/subjects { Subject }
 import ../life/tick
 import ../life/world { World }
 import ../paint/foliage
+import ../rules/haggling { Orders }
 import ./camera { Camera }
 
 pub type Tool = wasp | sugar | look | adopt
@@ -54,6 +55,10 @@ pub fn toggle_pause() { @is_paused = not @is_paused }
 pub fn toggle_speed() { @is_fast = not @is_fast }
 
 pub fn move_camera(motion: Motion) { @camera.follow(motion) }
+
+pub fn order(orders: Orders) { @world.order(orders) }
+
+pub fn let_go() { @world.let_go() }
 
 pub fn use_tool(at: Vec2) {
   match @tool {

@@ -16,6 +16,10 @@ pub fn name_of(caterpillar: Caterpillar) -> Text {
   names[generation % 3 * leaf_count + caterpillar.leaf]
 }
 
+pub fn full_name_of(caterpillar: Caterpillar) -> Text {
+  "{name_of(caterpillar)} the {caterpillar.temper.label}"
+}
+
 // No two caterpillars on the vine have the same name.
 pub proof fn names_tell_them_apart(one: Caterpillar, other: Caterpillar) {
   claim if one.leaf != other.leaf { name_of(one) != name_of(other) }
