@@ -166,10 +166,10 @@ test "a followed ant has a dotted line to a stop that she remembers" {
   ant = visit.twin.ants.find_where(it => visit.twin.market.workers[it.id].post == 6)
     else panic("none")
   visit.tab.click("Look")
-  visit.tap(visit.twin.ants[ant].body.at)
+  visit.tap(visit.twin.ants[ant].seen_at())
   visit.pass(250ms)
   expect visit.tab.texts(css(".inspector h2")) == ["Ant {ant + 1}"]
-  (from, to) = (visit.twin.ants[ant].body.at, visit.twin.puddles[0].at())
+  (from, to) = (visit.twin.ants[ant].seen_at(), visit.twin.puddles[0].at())
   along = List.filled_by(20, k => visit.color_on_vine(from.mix(to, 0.3 + F32(k) * 0.02)))
   expect 3 < along.count(seen => seen.b > 235) < 17
 }

@@ -36,18 +36,28 @@ fn on_forewing(wings: Wings) -> Vec2 {
 
 fn is_near(a: Vec2, b: Vec2, distance: F32) -> Bool { (a - b).length() < distance }
 
-fn head_of(ant: Ant) -> Vec2 { ant.body.at + ant.body.facing }
+fn head_of(ant: Ant) -> Vec2 { ant.seen_at() + ant.body.facing }
 
-fn belly_of(ant: Ant) -> Vec2 { ant.body.at - ant.body.facing * 1.65 }
+fn belly_of(ant: Ant) -> Vec2 { ant.seen_at() - ant.body.facing * 1.65 }
 
 // This part of her is out of the nest, and isn't under another ant, a bubble, a drop or a tag.
 fn is_in_full_view(ant: Ant, part: Vec2, twin: World) -> Bool {
   beads = twin.droplets.filter_map(droplet => Bead.in_flight(droplet, twin))
   not is_near(part, vine.nest, 5)
     and not twin.market.workers[ant.id].is_wavering()
-    and not twin.ants.any(other => other.id != ant.id and is_near(other.body.at, part, 4))
+    and not twin.ants.any(other => other.id != ant.id and is_near(other.seen_at(), part, 4))
     and not beads.any(bead => is_near(bead.at, part, 2))
     and not vine.leaves.any(leaf => is_near(tags.place_on(leaf), part, 3.5))
+}
+
+// Those who are out on the stems, right on top of another, and are drawn well away from there.
+fn heaped_ants(twin: World) -> List<Ant> {
+  twin.ants.filter(ant => {
+    twin.ants.any(other => other.id != ant.id and is_near(other.body.at, ant.body.at, 1.5))
+      and ant.errand is :travel(_) | :go_home
+      and ant.aside.length() > 1.5
+      and not is_near(ant.body.at, vine.nest, 5)
+  })
 }
 
 fn shown_tags(twin: World) -> List<tags.PriceTag> {
@@ -102,7 +112,7 @@ test "the vine's leaves and stems stand against the sky" {
   }
 
   clear = vine.joints[8..].filter(
-    joint => visit.twin.ants.all(ant => not is_near(ant.body.at, joint.at, 4))
+    joint => visit.twin.ants.all(ant => not is_near(ant.seen_at(), joint.at, 4))
   )
   expect clear.size > 20 and clear[..20].all(joint => is_green(visit.color_on_vine(joint.at)))
   expect visit.color(vec2(112, 3)).b > 180
@@ -155,6 +165,13 @@ test "each ant is drawn where she stands" {
   for ant in in_view { expect is_russet(visit.color_on_vine(head_of(ant))) }
 }
 
+test "ants who stand in a heap are each seen apart" {
+  set_time_limit(6m)
+  var visit = Visit()
+  visit.pass_until(world => heaped_ants(world).size >= 5)
+  for ant in heaped_ants(visit.twin) { expect is_russet(visit.color_on_vine(head_of(ant))) }
+}
+
 test "drops of syrup fly to the guards" {
   set_time_limit(3m)
   visit = Visit()
@@ -200,7 +217,7 @@ test "a wavering guard has a bubble over her" {
   wavering = visit.twin.ants.filter(ant => visit.twin.market.workers[ant.id].is_wavering())
   expect not wavering.is_empty()
   for ant in wavering {
-    expect visit.color_on_vine(ant.body.at + vec2(1.9, -2.1)).b > 230
+    expect visit.color_on_vine(ant.seen_at() + vec2(1.9, -2.1)).b > 230
   }
 }
 

@@ -34,8 +34,11 @@ pub type Errand =
   | go_home
   | rest(wait: F32)
 
-// `belly` follows the drops in her crop, smoothly.
-pub data Ant { id: AntId, body: Walker, errand: Errand, belly: F32 = 0 }
+// `belly` follows the drops in her crop, smoothly, and `aside` is how far she's drawn from where
+// she is, to keep clear of the others. Both are only for show.
+pub data Ant { id: AntId, body: Walker, errand: Errand, belly: F32 = 0, aside: Vec2 = Vec2.zero() }
+
+pub fn Ant.seen_at(self) -> Vec2 { @body.at + @aside }
 
 // What an ant can sense. `queues` has the number of ants on their way to each leaf.
 pub data Surroundings { now: Tick, brood: [Caterpillar], queues: [Int] }

@@ -11,7 +11,7 @@ pub type Subject = caterpillar(LeafId) | ant(AntId)
 pub fn Subject.at(self, world: World) -> Vec2 {
   match self {
     :caterpillar(leaf) => world.caterpillars[leaf].at()
-    :ant(id) => world.ants[id].body.at
+    :ant(id) => world.ants[id].seen_at()
   }
 }
 

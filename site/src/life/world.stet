@@ -14,6 +14,7 @@ import ./events { Event }
 import ./generations
 import ./gossip
 import ./ripples { Cause, Ripple }
+import ./spacing
 import ./spills { Puddle }
 import ./tick { Tick }
 import ./timetable
@@ -117,6 +118,7 @@ pub fn World.step(edit self) {
   @pass_time()
   @step_caterpillars()
   alarms = @step_ants()
+  spacing.step(edit @ants)
   @step_wasps()
   spills.step(edit @puddles, @market)
   generations.step(edit @butterflies, edit @caterpillars, edit @dice)

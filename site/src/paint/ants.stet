@@ -18,7 +18,7 @@ const dark_shell = rgb(0.13, 0.02, 0.008)
 // She dwindles as she goes down into the nest.
 pub fn AntFigure.of(ant: Ant) -> AntFigure {
   AntFigure {
-    at: ant.body.at,
+    at: ant.seen_at(),
     facing: ant.body.facing,
     stride: ant.body.stride + F32(ant.id),
     fullness: ant.belly / F32(crop_size),

@@ -16,11 +16,12 @@ pub data Bead { at: Vec2, radius: F32 }
 // A drop wells up from the gland on a caterpillar's tail, and arcs over to the guard's jaws.
 pub fn Bead.in_flight(droplet: Droplet, world: World) -> Bead? {
   if droplet.progress < 0 { return none }
-  (payer, guard) = (world.caterpillars[droplet.from], world.ants[droplet.to].body)
+  (payer, guard) = (world.caterpillars[droplet.from], world.ants[droplet.to])
   gland = payer.at() - payer.facing() * (payer.length * 0.28)
   flown = smoothstep(0.2, 1, droplet.progress)
   Bead {
-    at: gland.mix(guard.at + guard.facing * 1.2, flown) - vec2(0, sin(flown * pi) * 2.2),
+    at: gland.mix(guard.seen_at() + guard.body.facing * 1.2, flown)
+      - vec2(0, sin(flown * pi) * 2.2),
     radius: 0.3 + smoothstep(0, 0.2, droplet.progress) * 0.4,
   }
 }

@@ -106,7 +106,7 @@ fn in_row(at: Vec2, count: F32, spacing: F32) -> (F32, Vec2) {
 
 pub data Query { at: Vec2 }
 
-pub fn Query.over(ant: Ant) -> Query { Query { at: ant.body.at + vec2(1.2, -2.4) } }
+pub fn Query.over(ant: Ant) -> Query { Query { at: ant.seen_at() + vec2(1.2, -2.4) } }
 
 pub Query is Figure {
   fn quad(self, air: Air) -> Quad { Quad.square(air.sway(@at), 1.7) }
