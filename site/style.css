@@ -160,8 +160,12 @@ canvas {
 }
 
 /* The toolbar and the news are tightened where they'd meet their neighbors or the window's edge. */
-@media (max-width: 460px), (min-width: 601px) and (max-width: 780px) {
+@media (max-width: 490px), (min-width: 601px) and (max-width: 810px) {
   .segmented svg { display: none; }
+}
+
+@media (max-width: 410px) {
+  .segmented button { padding-inline: 9px; }
 }
 
 @media (min-width: 601px) and (max-width: 700px) {

@@ -13,8 +13,8 @@ with test_tabs
 
 // Each layout is at its tightest just above the width where the style sheet changes to the next.
 const widths: List<Int> = [
-  320, 340, 360, 381, 414, 461, 500, 600, 601, 620, 640, 667, 701, 768, 781, 900, 1020, 1021, 1100,
-  1240, 1241, 1920,
+  320, 340, 360, 381, 411, 414, 491, 500, 600, 601, 620, 640, 667, 701, 768, 811, 900, 1020, 1021,
+  1100, 1240, 1241, 1920,
 ]
 
 fn do_overlap(a: BoundingBox, b: BoundingBox) -> Bool {
@@ -250,4 +250,21 @@ test "the same holds on a touch screen, and a small phone scrolls the panel to k
   tab = open_blank_tab()
   tab.add_touch_screen()
   expect faults_of_wards(tab, width, height, may_scroll: height < 600).join("\n") == ""
+}
+
+test "the four tools fit a touch screen's toolbar, and leave room for the ledger" {
+  set_time_limit(3m)
+  tab = open_blank_tab()
+  tab.add_touch_screen()
+  tab.visit("/")
+  var faults = List<Int>()
+  for width in widths {
+    tab.resize(width, 568)
+    if tab.overflows_horizontally(css(".controls"))
+        or do_overlap(tab.bounding_box(css(".controls")), tab.bounding_box(css(".ledger"))) {
+      faults.push(width)
+    }
+  }
+
+  expect faults == []
 }
