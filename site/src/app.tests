@@ -198,6 +198,21 @@ test "the guide explains the tag's marks, notice, being overdue and nervous graz
   )
 }
 
+test "the guide explains adopting" {
+  tab = open_tab("/")
+  tab.click("Guide")
+  expect tab.has_text(
+    css(".guide"),
+    each(
+      "Choose Adopt and tap a leaf.",
+      "Order the rate that it pays and the guards that it wants",
+      "When your ward has fed for 40 seconds, a wasp sets out for it",
+      "Only one that was yours from egg to opening can be your best.",
+      "Adopt a leaf",
+    ),
+  )
+}
+
 test "the guide opens at its beginning, in a window that's too short for it" {
   set_time_limit(3m)
   tab = open_tab("/")

@@ -63,9 +63,25 @@ view Guide(on.close) {
       "Try spilling sugar to lure the guards away, and then bringing a wasp. Or wait for dawn, when "
       "a whole night's chrysalises open together. Drag to pan, and scroll or pinch to zoom."
     </p>
+    <h3>"Raise one of your own"</h3>
+    <p>
+      "Choose Adopt and tap a leaf. Its egg or caterpillar becomes your ward, or else the next egg "
+      "there does. You can have one at a time, until you let it go. Order the rate that it pays and "
+      "the guards that it wants, and it obeys within a second, whatever happens. Wanting fewer "
+      "dismisses nobody, and the ants owe it no favors."
+    </p>
+    <p>
+      "When your ward has fed for 40 seconds, a wasp sets out for it, by day or night. One guard "
+      "will probably lose it, and four can't. It needs 75 seconds and 90 drops for a chrysalis."
+    </p>
+    <p>
+      "Look shows any caterpillar's account of what it has grazed, paid and survived. When your "
+      "ward opens or is taken, a report compares it with the last ten wild lives. Only one that was "
+      "yours from egg to opening can be your best."
+    </p>
     <p class="wide-only">
       "Without a mouse, tab to the vine. The arrows pan, + and - zoom, and Enter uses your tool in "
-      "the middle of the window."
+      "the middle of the window. Tab on to your ward's orders, and change them with the arrows."
     </p>
     <shortcuts.Sheet class="wide-only" commands={toolbar.commands}/>
     <footer><button class="primary" on.click={on.close()}>"Back to the vine"</button></footer>
