@@ -88,6 +88,15 @@ fn Adoption.take_in(edit self, edit tenant: Caterpillar, market: Market) {
 
 // Takes in the awaited egg, once it's laid.
 pub fn Adoption.step(edit self, edit brood: [Caterpillar], market: Market) {
+  claim if old @charge is :awaiting(leaf) and (old brood)[leaf].stage == :egg {
+    @charge is :raising(ward)
+      and ward.leaf == brood[leaf].leaf
+      and ward.is_from_egg
+      and ward.orders.rate == 1
+  } else {
+    identical(self, old self) and identical(brood, old brood)
+  }
+
   if @charge is :awaiting(leaf) and brood[leaf].stage == :egg { @take_in(edit brood[leaf], market) }
 }
 
@@ -125,7 +134,7 @@ pub fn Adoption.record(edit self, event: Event) {
   claim if is_ward and is_end {
     @charge is :reporting(report)
       and identical(report.ending, event)
-      and report.wild_mean == rounded_mean(was.wild_wings)
+      and is_nearest_mean(report.wild_mean, was.wild_wings)
   } else {
     identical(@charge, was.charge)
   }
@@ -153,11 +162,13 @@ pub fn Adoption.record(edit self, event: Event) {
   }
 }
 
+spec fn is_nearest_mean(mean: Int?, counts: [Int]) -> Bool {
+  whole = mean else return counts.is_empty()
+  -counts.size <= 2 * (counts.sum() - whole * counts.size) < counts.size
+}
+
 fn rounded_mean(counts: [Int]) -> Int? {
-  claim (result is none) == counts.is_empty()
-  claim if result is some(mean) {
-    -counts.size <= 2 * (counts.sum() - mean * counts.size) < counts.size
-  }
+  claim is_nearest_mean(result, counts)
 
   if counts.is_empty() { return none }
   (2 * counts.sum() + counts.size).floor_div(2 * counts.size)

@@ -21,6 +21,8 @@ const push: F32 = 0.35
 const longest_nudge: F32 = 0.4
 
 pub fn step(edit colony: [Ant]) {
+  claim every k, ant in colony { identical(ant, Ant { ..(old colony)[k], aside: ant.aside }) }
+
   nudges = nudges_for(colony)
   for k, edit ant in colony {
     lengthways = ant.body.facing * ant.aside.dot(ant.body.facing)

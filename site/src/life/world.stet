@@ -42,6 +42,7 @@ pub type World {
   dice: Rng,
 }
   claim @ants.size == ant_count and every id, ant in @ants { ant.id == id }
+  claim @wasps.size <= 10
 
 pub fn World.new(seed: Int = 1) -> World {
   var market = Market(), dice = random.new(seed)
@@ -82,12 +83,22 @@ pub fn World.spill_sugar(edit self, at: Vec2) -> ignorable Bool {
 
 // Returns false if there's a ward already, or one is awaited.
 pub fn World.adopt(edit self, leaf: LeafId) -> ignorable Bool {
+  claim identical(@market, old @market) and identical(@ants, old @ants)
+
   @adoption.adopt(edit @caterpillars[leaf], @market)
 }
 
-pub fn World.order(edit self, orders: Orders) { @adoption.order(orders, @caterpillars) }
+pub fn World.order(edit self, orders: Orders) {
+  claim identical(self, World { ..old self, adoption: @adoption })
 
-pub fn World.let_go(edit self) { @adoption.let_go() }
+  @adoption.order(orders, @caterpillars)
+}
+
+pub fn World.let_go(edit self) {
+  claim identical(self, World { ..old self, adoption: @adoption }) and @adoption.charge == :nobody
+
+  @adoption.let_go()
+}
 
 pub fn World.step(edit self) {
   spec count = old @now.count + 1
