@@ -207,6 +207,12 @@ canvas {
   .ward, .ward.on-left { --floor: 76px; }
 }
 
+/* A small phone on its side has no room for the ledger as well. */
+@media (max-width: 600px) and (orientation: landscape) {
+  .ward, .ward.on-left { --floor: 108px; background: #0e2020; z-index: 1; }
+  main:has(.ward) .ledger { display: none; }
+}
+
 /* On a phone that's upright, the ward's panel goes above or below its leaf. */
 @media (max-width: 600px) and (orientation: portrait) {
   .ward, .ward.on-left { inset: auto var(--inset) 136px; width: auto; max-height: calc(43dvh - 136px); }

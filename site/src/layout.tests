@@ -268,3 +268,21 @@ test "the four tools fit a touch screen's toolbar, and leave room for the ledger
 
   expect faults == []
 }
+
+test "on a small phone that's on its side, the ward's panel takes the ledger's place" {
+  set_time_limit(3m)
+  tab = open_blank_tab()
+  tab.add_touch_screen()
+  tabs.open_paused(tab, 568, 320)
+  tab.press("a")
+  var camera = Camera(568.0, 320.0)
+  for leaf in [3, 5] {
+    tap_leaf(tab, edit camera, leaf, 568, 320)
+    (panel, tag) =
+      (tab.bounding_box(css(".ward")), room_for_tag(vine.leaves[leaf], camera.view(), 568, 320))
+    expect not do_overlap(panel, tag) and not do_overlap(panel, tab.bounding_box(css(".controls")))
+    expect not tab.is_visible(css(".ledger"))
+    tab.click("Let go")
+    expect tab.is_visible(css(".ledger"))
+  }
+}
