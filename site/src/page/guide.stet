@@ -72,7 +72,7 @@ view Guide(on.close) {
     </p>
     <p>
       "When your ward has fed for 40 seconds, a wasp sets out for it, by day or night. One guard "
-      "will probably lose it, and four can't. It needs 75 seconds and 90 drops for a chrysalis."
+      "will probably fail to stop her, and four always do. A chrysalis takes 75 seconds and 90 drops."
     </p>
     <p>
       "Look shows any caterpillar's account of what it has grazed, paid and survived. When your "

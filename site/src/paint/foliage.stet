@@ -89,7 +89,8 @@ pub LeafMark is Figure {
   fn quad(self, air: Air) -> Quad { air.quad(@center, @facing, reach) }
 
   fn color_at(self, pixel: Fragment, air: Air) -> Rgba? {
-    band = outline(local(pixel, reach)).abs()
+    // It runs just inside the edge, since `outline` is rough outside the lobes.
+    band = (outline(local(pixel, reach)) + 0.5).abs()
     edged = coat(shadow(band - 0.7, 0.5, 0.5), white, air.cover(band - 0.6))
     coat(edged, rgb(1, 0.04, 0.36), air.cover(band - 0.36))
   }
