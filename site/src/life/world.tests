@@ -450,6 +450,22 @@ test "until something is adopted, the vine plays exactly as it did" {
   expect beset.fingerprint() == [1675, 47, 19, 7878, 5441, 662, 1786464]
 }
 
+// These figures are from the program as it was before an ant could be waved over.
+test "until an ant is waved over, a vine with wards plays exactly as it did" {
+  var world = World(seed: 3)
+  for round in 0..30 {
+    world.adopt(round % leaf_count)
+    world.order(Orders { rate: round * 3 % 7, guards: round % 6 })
+    if round % 3 == 0 {
+      world.spill_sugar(vine.leaves[round * 5 % leaf_count].center)
+    }
+
+    world.run(10)
+  }
+
+  expect world.fingerprint() == [2157, 11, 5, 8177, 5163, 277, 2206693]
+}
+
 // A vine with one caterpillar, on leaf 2, whose guards are the first ants. Every ant waits in the
 // nest until a test sends for her, and the other leaves stay bare for minutes.
 fn World.with_lone(
