@@ -3,7 +3,7 @@ import random { Rng }
 import shading { Vec2, vec2 }
 import ../rules/haggling { Orders, Temper }
 import ../rules/market { Market }
-import ../rules/terms { LeafId, ant_count, leaf_count }
+import ../rules/terms { AntId, LeafId, ant_count, leaf_count }
 import ./adoption { Adoption }
 import ./ants { Ant, Surroundings }
 import ./butterflies { Butterfly }
@@ -21,6 +21,7 @@ import ./timetable
 import ./vine
 import ./wages { Droplet }
 import ./wasps { Wasp }
+import ./waving { Answer }
 
 // The world runs for this long before it's shown, so that the first guards are at their posts.
 const settling_seconds = 12
@@ -98,6 +99,17 @@ pub fn World.let_go(edit self) {
   claim identical(self, World { ..old self, adoption: @adoption }) and @adoption.charge == :nobody
 
   @adoption.let_go()
+}
+
+pub fn World.feeding_ward(self) -> Caterpillar? {
+  :raising(ward) = @adoption.charge else return none
+  if @caterpillars[ward.leaf].stage == :feeding { @caterpillars[ward.leaf] } else { none }
+}
+
+// Returns none if there's no feeding ward to wave her over to.
+pub fn World.wave(edit self, ant: AntId) -> Answer? {
+  ward = try @feeding_ward()
+  waving.wave(edit @ants[ant], edit @market, ward)
 }
 
 pub fn World.step(edit self) {
