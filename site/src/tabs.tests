@@ -15,16 +15,17 @@ const frames_per_second = 4
 
 // The world is the same on every run. So `twin`, which takes the same steps as the page's own,
 // says where each thing should be in the picture.
-pub data Visit { tab: BrowserTab, twin: World }
+pub data Visit { tab: BrowserTab, twin: World, is_touch: Bool }
 
-pub fn Visit.new() -> Visit {
+pub fn Visit.new(is_touch: Bool = false) -> Visit {
   tab = open_blank_tab()
+  if is_touch { tab.add_touch_screen() }
   tab.add_gpu()
   tab.resize(960, 600)
   tab.set_frame_rate(frames_per_second)
   tab.visit("/")
 
-  var visit = Visit { tab, twin: World() }
+  var visit = Visit { tab, twin: World(), is_touch }
   visit.pass(250ms)
   visit
 }
@@ -60,9 +61,15 @@ pub fn Visit.pass_until(edit self, is_ready: fn(World) -> Bool) {
 }
 
 pub fn Visit.tap(self, at: Vec2) {
-  @tab.point_at(css("canvas"), F64(at.x) * scale, F64(at.y) * scale)
-  @tab.pointer_down()
-  @tab.pointer_up()
+  (x, y) = (F64(at.x) * scale, F64(at.y) * scale)
+  if @is_touch {
+    @tab.finger_down(css("canvas"), x, y)
+    @tab.finger_up()
+  } else {
+    @tab.point_at(css("canvas"), x, y)
+    @tab.pointer_down()
+    @tab.pointer_up()
+  }
 }
 
 // The color at a fixed place in the garden.

@@ -68,7 +68,7 @@ fn of_ant(ant: Ant, world: World) -> Profile {
   }
 
   facts.push(Fact { label: "Remembers", value: other_offers(worker, world) })
-  Profile { name: "Ant {ant.id + 1}", doing: errand_of(ant, world), facts }
+  Profile { name: words.name_of_ant(ant.id), doing: errand_of(ant, world), facts }
 }
 
 fn other_offers(worker: Worker, world: World) -> Text {

@@ -8,6 +8,7 @@ import ../life/world { World }
 import ../paint/foliage
 import ../rules/haggling { Orders }
 import ./camera { Camera }
+import ./wardship
 
 pub type Tool = wasp | sugar | look | adopt
 
@@ -71,8 +72,16 @@ pub fn use_tool(at: Vec2) {
     :sugar => if not @world.spill_sugar(at) {
       toasts.show("Let the ants drink some of that first.")
     }
-    :adopt => adopt(at)
+    :adopt => if not wave(at) { adopt(at) }
   }
+}
+
+// Returns false if there's no ant there, or no feeding ward to wave her over to.
+fn wave(at: Vec2) -> Bool {
+  some(:ant(ant)) = subjects.nearest(at, @world) else return false
+  answer = @world.wave(ant) else return false
+  if wardship.excuse(ant, answer) is some(excuse) { toasts.show(excuse) }
+  true
 }
 
 fn adopt(at: Vec2) {

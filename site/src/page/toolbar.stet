@@ -14,11 +14,12 @@ pub const commands: List<Command<Action>> = [
   Command { id: :hurry, label: "Go faster", keys: "f" },
 ]
 
-table hint_for(tool: Tool) -> Str {
-  :wasp  => "Tap near a caterpillar, and watch its price climb."
-  :sugar => "Tap a stem to tempt the guards away."
-  :look  => "Tap a caterpillar or an ant to read its mind."
-  :adopt => "Tap a leaf to raise its caterpillar yourself."
+table hint_for(tool: Tool, is_ward_feeding: Bool) -> Str {
+  :wasp  | _     => "Tap near a caterpillar, and watch its price climb."
+  :sugar | _     => "Tap a stem to tempt the guards away."
+  :look  | _     => "Tap a caterpillar or an ant to read its mind."
+  :adopt | false => "Tap a leaf to raise its caterpillar yourself."
+  :adopt | true  => "Tap an ant to wave her over to your ward."
 }
 
 pub fn perform(action: Action) {
@@ -31,7 +32,7 @@ pub fn perform(action: Action) {
 
 pub view Toolbar() {
   <div class="panel controls">
-    <p class="hint">{hint_for(session.tool)}</p>
+    <p class="hint">{hint_for(session.tool, session.world.feeding_ward() is not none)}</p>
     <div class="row">
       <div class="segmented" role="group" aria-label="Tool">
         <ToolButton tool={:wasp}><Icon name={icons.bug}/>"Wasp"</ToolButton>

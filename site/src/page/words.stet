@@ -1,7 +1,7 @@
 // The sentences that the page says about the world.
 import ../life/caterpillars { Caterpillar }
 import ../life/events { Event }
-import ../rules/terms { leaf_count }
+import ../rules/terms { AntId, leaf_count }
 
 // Each leaf has three names of its own, which its tenants take in turn.
 const names: List<Text> = [
@@ -24,6 +24,8 @@ pub fn full_name_of(caterpillar: Caterpillar) -> Text {
 pub proof fn names_tell_them_apart(one: Caterpillar, other: Caterpillar) {
   claim if one.leaf != other.leaf { name_of(one) != name_of(other) }
 }
+
+pub fn name_of_ant(ant: AntId) -> Text { "Ant {ant + 1}" }
 
 pub fn headline(event: Event) -> Text {
   name = name_of(event.who)

@@ -1,0 +1,155 @@
+// These wave ants over on the page.
+import shading { Vec2, vec2 }
+import test_tabs { css }
+import ./life/ants { Ant }
+import ./life/caterpillars { Stage }
+import ./life/subjects { Subject }
+import ./life/vine
+import ./life/waving { Answer }
+import ./life/world { World }
+import ./page/wardship
+import ./page/words
+import ./rules/haggling { Orders }
+import ./tabs { Visit }
+
+with test_tabs
+
+const leaf_hint = "Tap a leaf to raise its caterpillar yourself."
+const ant_hint = "Tap an ant to wave her over to your ward."
+const has_a_ward = "You already have a ward. Let it go to adopt another."
+
+fn adopt(edit visit: Visit, leaf: Int) {
+  visit.tab.click("Adopt")
+  visit.tap(vine.leaves[leaf].center)
+  visit.twin.adopt(leaf)
+}
+
+// Gives orders, and waits for the ward to heed them.
+fn order(edit visit: Visit, orders: Orders) {
+  visit.tab.type("Rate", "{orders.rate}")
+  visit.tab.type("Guards wanted", "{orders.guards}")
+  visit.twin.order(orders)
+  visit.pass(1s)
+}
+
+// The ward is on leaf 2, at the far right. It offers 3, and is short of guards.
+fn with_ward(take visit: Visit) -> Visit {
+  adopt(edit visit, 2)
+  order(edit visit, Orders { rate: 3, guards: 5 })
+  visit
+}
+
+fn answer_of(ant: Ant, twin: World) -> Answer? {
+  var trial = copy twin
+  trial.wave(ant.id)
+}
+
+// The ant farthest left who would give this answer, of those who can be tapped clear of the panels.
+fn find_ant(twin: World, answer: Answer) -> Ant? {
+  twin.ants
+    .filter(ant => {
+      at = ant.seen_at()
+      is_clear = at.y < 82 and (at.x > 53 or at.y < 56)
+      is_clear
+        and subjects.nearest(at, twin) == Subject.ant(ant.id)
+        and answer_of(ant, twin) == answer
+    })
+    .min_by(ant => ant.seen_at().x)
+}
+
+fn on_her_way(twin: World) -> Text { "On her way to {words.name_of(twin.caterpillars[2])}." }
+
+fn offer_of_three(twin: World) -> Text { "3 from {words.name_of(twin.caterpillars[2])}" }
+
+// The toasts that show, from the oldest, without their closing buttons.
+fn messages(visit: Visit) -> List<Text> {
+  visit.tab.texts(css(".toasts [data-kind]")).reversed().map(toast => toast.replace(" ×", ""))
+}
+
+test "a click or a touch waves a far ant over, with no message and at no cost to the ward" {
+  set_time_limit(6m)
+  var visit = with_ward(Visit(is_touch: each(false, true)))
+  visit.tab.set_gpu_drawing(false)
+  ant = find_ant(visit.twin, :coming) else panic("no free ant")
+  figures = visit.tab.texts(css(".ward dd"))
+  expect ant.seen_at().x < 70 and ant.errand != :travel(:leaf(2))
+  visit.tap(ant.seen_at())
+  expect messages(visit).is_empty() and visit.tab.texts(css(".ward dd")) == figures
+  visit.tab.click("Look")
+  visit.tap(ant.seen_at())
+  expect visit.tab.texts(css(".inspector p")) == [on_her_way(visit.twin)]
+  expect visit.tab.has_text(css(".inspector dl"), offer_of_three(visit.twin))
+}
+
+test "a message says why a wave didn't set an ant on her way" {
+  set_time_limit(12m)
+  var visit = with_ward(Visit())
+  for (answer, orders) in [
+    (Answer.on_guard, Orders { rate: 3, guards: 5 }),
+    (Answer.refused(:own_guard), Orders { rate: 3, guards: 5 }),
+    (Answer.refused(:no_place), Orders { rate: 3, guards: 1 }),
+    (Answer.refused(:no_offer), Orders { rate: 0, guards: 5 }),
+    (Answer.refused(:full), Orders { rate: 3, guards: 5 }),
+  ] {
+    order(edit visit, orders)
+    visit.pass_until(world => find_ant(world, answer) is not none)
+    ant = find_ant(visit.twin, answer) else panic("no such ant")
+    visit.tab.set_gpu_drawing(false)
+    visit.tap(ant.seen_at())
+    _ = visit.twin.wave(ant.id)
+    expect messages(visit) == [wardship.excuse(ant.id, answer) else panic("no excuse")]
+    visit.tab.click("Dismiss")
+  }
+}
+
+test "with a feeding ward, a tap that picks no ant has the message that it always had" {
+  set_time_limit(3m)
+  visit = with_ward(Visit())
+  visit.tab.set_gpu_drawing(false)
+  expect visit.twin.market.guards(3) > 0
+  visit.tap(visit.twin.caterpillars[3].at())
+  visit.tap(vec2(80, 10))
+  expect messages(visit)
+    == [has_a_ward, "There's nothing to adopt there. Tap one of the big, dark leaves."]
+}
+
+// As the page opens, leaf 5 has an egg, and leaf 0 is three seconds from a chrysalis.
+test "while the ward is an egg or a chrysalis, a tap on an ant is a tap on her leaf" {
+  set_time_limit(6m)
+  (leaf, stage) = each<(Int, Stage)>((5, :egg), (0, :chrysalis))
+  var visit = Visit()
+  adopt(edit visit, leaf)
+  visit.pass_until(world => world.caterpillars[leaf].stage == stage)
+  visit.tab.set_gpu_drawing(false)
+  id = visit.twin.market.workers.find_where(worker => worker.post == 3) else panic("no guard")
+  at = visit.twin.ants[id].seen_at()
+  visit.tab.click("Look")
+  visit.tap(at)
+  card = visit.tab.texts(css(".inspector"))
+  expect visit.tab.texts(css(".inspector h2")) == ["Ant {id + 1}"]
+  visit.tab.click("Adopt")
+  visit.tap(at)
+  expect messages(visit) == [has_a_ward] and visit.tab.texts(css(".inspector")) == card
+  visit.tab.click("Let go")
+  visit.tap(at)
+  expect visit.tab.texts(css(".ward h2")) == ["Thyme the Thrifty"]
+  expect visit.tab.texts(css(".inspector")) == card
+}
+
+test "the hint offers a wave just while the ward is feeding" {
+  set_time_limit(6m)
+  var visit = Visit()
+  adopt(edit visit, 5)
+  expect visit.tab.texts(css(".hint")) == [leaf_hint]
+  visit.pass_until(world => world.caterpillars[5].stage == :feeding)
+  expect visit.tab.texts(css(".hint")) == [ant_hint]
+  visit.tab.click("Let go")
+  expect visit.tab.texts(css(".hint")) == [leaf_hint]
+  adopt(edit visit, 8)
+  expect visit.tab.texts(css(".hint")) == [ant_hint]
+  visit.tab.click("Sugar")
+  expect visit.tab.texts(css(".hint")) == ["Tap a stem to tempt the guards away."]
+  visit.tab.click("Adopt")
+  visit.pass_until(world => world.caterpillars[8].stage == :chrysalis)
+  expect visit.tab.texts(css(".hint")) == [leaf_hint]
+}
