@@ -99,12 +99,12 @@ pub fn Visit.shows_wasp(self, wasp: Wasp) -> Bool {
 
 pub fn is_soil(seen: TestColor) -> Bool { 160 > seen.r > seen.g > seen.b }
 
+pub fn is_pink(seen: TestColor) -> Bool { seen.r > 240 and seen.g < 90 }
+
 // Whether both edges of a leaf have the pink line that marks it as adopted.
 pub fn Visit.shows_mark(self, leaf: Int) -> Bool {
   [-1, 1].all(side => {
     across = List.filled_by(8, k => vec2(-3, (7.9 + F32(k) * 0.2) * F32(side)))
-    across
-      .map(at => @color_on_vine(vine.leaves[leaf].place(at)))
-      .any(seen => seen.r > 240 and seen.g < 90)
+    across.map(at => @color_on_vine(vine.leaves[leaf].place(at))).any(is_pink)
   })
 }

@@ -1,6 +1,6 @@
 // These wave ants over on the page.
 import shading { Vec2, vec2 }
-import test_tabs { css }
+import test_tabs { css, wait }
 import ./life/ants { Ant }
 import ./life/caterpillars { Stage }
 import ./life/subjects { Subject }
@@ -10,7 +10,7 @@ import ./life/world { World }
 import ./page/wardship
 import ./page/words
 import ./rules/haggling { Orders }
-import ./tabs { Visit }
+import ./tabs { Visit, is_pink, is_russet }
 
 with test_tabs
 
@@ -66,6 +66,14 @@ fn messages(visit: Visit) -> List<Text> {
   visit.tab.texts(css(".toasts [data-kind]")).reversed().map(toast => toast.replace(" ×", ""))
 }
 
+// Whether the ward's pink is ahead of her, behind her and on both sides, as she's drawn now.
+fn is_marked(visit: Visit, id: Int) -> Bool {
+  ant = visit.twin.ants[id]
+  [vec2(3.4, 0), vec2(-3.4, 0), vec2(0, 2.3), vec2(0, -2.3)].all(offset => {
+    is_pink(visit.color_on_vine(ant.seen_at() + offset.rotate(ant.body.facing)))
+  })
+}
+
 test "a click or a touch waves a far ant over, with no message and at no cost to the ward" {
   set_time_limit(6m)
   var visit = with_ward(Visit(is_touch: each(false, true)))
@@ -81,7 +89,89 @@ test "a click or a touch waves a far ant over, with no message and at no cost to
   expect visit.tab.has_text(css(".inspector dl"), offer_of_three(visit.twin))
 }
 
-test "a message says why a wave didn't set an ant on her way" {
+test "the mark follows her for two seconds by the viewer's clock, though the world goes faster" {
+  set_time_limit(6m)
+  var visit = with_ward(Visit())
+  ant = find_ant(visit.twin, :coming) else panic("no free ant")
+  expect not is_marked(visit, ant.id)
+  visit.tab.set_gpu_drawing(false)
+  visit.tab.click("Go faster")
+  visit.tap(ant.seen_at())
+  _ = visit.twin.wave(ant.id)
+  for (frames, is_shown) in [(6, true), (3, false)] {
+    visit.pass(250ms * frames)
+    for _ in 0..frames * 30 { visit.twin.step() }
+    expect is_marked(visit, ant.id) == is_shown
+  }
+}
+
+// Zoomed right in, each arrow moves the middle of the window this far.
+const arrow_step = vine.garden_size / 70
+
+fn arrows_to(at: Vec2) -> Vec2 {
+  ((at - vine.garden_size / 2) / arrow_step).map(it => it.round())
+}
+
+// A free ant with an empty crop whom the keys can pick, though another ant is really nearer.
+fn find_displaced_ant(twin: World) -> Ant? {
+  twin.ants.first_where(ant => {
+    aim = vine.garden_size / 2 + arrows_to(ant.seen_at()) * arrow_step
+    ant.aside.length() > 2.5
+      and aim.y < 82
+      and ant.errand != :travel(:leaf(2))
+      and twin.market.workers[ant.id].crop == 0
+      and answer_of(ant, twin) == Answer.coming
+      and subjects.nearest(aim, twin) == Subject.ant(ant.id)
+      and twin.ants.min_by(other => (other.body.at - aim).length())?.id != ant.id
+  })
+}
+
+fn press_often(visit: Visit, key: Str, times: F32) {
+  for _ in 0..times.to_int_clamped(0, 99) { visit.tab.press(key) }
+}
+
+test "with the keys alone, an ant is waved from a paused crowd, and only moves when the world does" {
+  set_time_limit(12m)
+  var visit = with_ward(Visit())
+  visit.pass_until(world => find_displaced_ant(world) is not none)
+  ant = find_displaced_ant(visit.twin) else panic("no crowd")
+  visit.tab.set_gpu_drawing(false)
+  visit.tab.press("p")
+  for _ in 0..3 { visit.tab.press("shift+tab") }
+  expect visit.tab.is_focused(css("canvas"))
+  arrows = arrows_to(ant.seen_at())
+  press_often(visit, "+", 9)
+  press_often(visit, if arrows.x < 0 { "left" } else { "right" }, arrows.x.abs())
+  press_often(visit, if arrows.y < 0 { "up" } else { "down" }, arrows.y.abs())
+  for key in ["enter", "l", "enter", "0"] { visit.tab.press(key) }
+  _ = visit.twin.wave(ant.id)
+  expect visit.tab.texts(css(".inspector h2")) == ["Ant {ant.id + 1}"]
+  expect visit.tab.texts(css(".inspector p")) == [on_her_way(visit.twin)]
+  expect visit.tab.has_text(css(".inspector dl"), offer_of_three(visit.twin))
+  visit.tab.click("Stop following")
+
+  // The twin takes no steps here, so she's found where she stood.
+  for (time, is_shown) in [(1.5s, true), (750ms, false)] {
+    visit.tab.set_gpu_drawing(false)
+    wait(time - 250ms)
+    visit.tab.set_gpu_drawing(true)
+    wait(250ms)
+    for other in visit.twin.ants {
+      if (other.body.at - ant.body.at).length() > 10 { continue }
+      expect is_marked(visit, other.id) == (is_shown and other.id == ant.id)
+    }
+
+    expect is_russet(visit.color_on_vine(ant.seen_at() + ant.body.facing))
+  }
+
+  visit.tab.press("p")
+  visit.pass(1s)
+  moved = visit.twin.ants[ant.id]
+  expect (moved.body.at - ant.body.at).length() > 5
+  expect is_russet(visit.color_on_vine(moved.seen_at() + moved.body.facing))
+}
+
+test "a message says why a wave didn't set an ant on her way, and she's only marked if she heard" {
   set_time_limit(12m)
   var visit = with_ward(Visit())
   for (answer, orders) in [
@@ -99,6 +189,8 @@ test "a message says why a wave didn't set an ant on her way" {
     _ = visit.twin.wave(ant.id)
     expect messages(visit) == [wardship.excuse(ant.id, answer) else panic("no excuse")]
     visit.tab.click("Dismiss")
+    visit.pass(250ms)
+    expect is_marked(visit, ant.id) == (answer == :on_guard)
   }
 }
 

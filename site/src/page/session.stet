@@ -6,6 +6,7 @@ import ../life/subjects { Subject }
 import ../life/tick
 import ../life/world { World }
 import ../paint/foliage
+import ../paint/marks { Marks }
 import ../rules/haggling { Orders }
 import ./camera { Camera }
 import ./wardship
@@ -19,6 +20,7 @@ pub var world = World()
 pub var camera = fit_window()
 pub var tool = Tool.wasp
 pub var subject: Subject? = none
+pub var waved = Marks()
 
 // The card goes on the other side of the window from where the viewer tapped.
 pub var is_subject_on_right = false
@@ -37,10 +39,12 @@ fn fit_window() -> Camera {
 pub fn advance(seconds: F64) {
   (width, height) = Window.size()
   @camera.resize(F64(width), F64(height))
-  if @is_paused { return }
 
   // A hidden tab gets no frames, so the gap is limited.
-  @unspent_seconds += min(seconds, 0.25) * (if @is_fast { fast_speed } else { 1.0 })
+  gap = min(seconds, 0.25)
+  @waved.pass(F32(gap))
+  if @is_paused { return }
+  @unspent_seconds += gap * (if @is_fast { fast_speed } else { 1.0 })
   while @unspent_seconds >= tick_seconds {
     @world.step()
     @unspent_seconds -= tick_seconds
@@ -80,6 +84,7 @@ pub fn use_tool(at: Vec2) {
 fn wave(at: Vec2) -> Bool {
   some(:ant(ant)) = subjects.nearest(at, @world) else return false
   answer = @world.wave(ant) else return false
+  if answer is not :refused(_) { @waved.add(ant) }
   if wardship.excuse(ant, answer) is some(excuse) { toasts.show(excuse) }
   true
 }

@@ -33,7 +33,7 @@ task play {
     session.advance((now - last_frame) / 1000.0)
     last_frame = now
     graphics.resize_to_display(canvas)
-    scenery.draw(canvas, session.world, session.camera.view(), session.subject)
+    scenery.draw(canvas, session.world, session.camera.view(), session.subject, session.waved)
   }
 }
 

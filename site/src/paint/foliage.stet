@@ -90,10 +90,14 @@ pub LeafMark is Figure {
 
   fn color_at(self, pixel: Fragment, air: Air) -> Rgba? {
     // It runs just inside the edge, since `outline` is rough outside the lobes.
-    band = (outline(local(pixel, reach)) + 0.5).abs()
-    edged = coat(shadow(band - 0.7, 0.5, 0.5), white, air.cover(band - 0.6))
-    coat(edged, rgb(1, 0.04, 0.36), air.cover(band - 0.36))
+    ward_line((outline(local(pixel, reach)) + 0.5).abs(), air)
   }
+}
+
+// The line that marks what has to do with the ward, at this distance from its middle.
+pub fn ward_line(band: F32, air: Air) -> Rgba {
+  edged = coat(shadow(band - 0.7, 0.5, 0.5), white, air.cover(band - 0.6))
+  coat(edged, rgb(1, 0.04, 0.36), air.cover(band - 0.36))
 }
 
 // The distance from the edge of a whole leaf. Shearing it backward makes the lobes at its base.

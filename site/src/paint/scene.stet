@@ -15,6 +15,7 @@ import ./figure { draw, draw_buffer }
 import ./foliage { Blade, LeafMark }
 import ./ground { Ground }
 import ./larvae { Chrysalis, Egg, Larva }
+import ./marks { Marks }
 import ./meadow
 import ./motes
 import ./rings { Ring }
@@ -56,6 +57,7 @@ pub fn Scenery.draw(
   world: World,
   view: Camera2d,
   followed: Subject?,
+  waved: Marks,
 ) {
   var frame = Frame.new(canvas)
   air = Air.new(world.now.time(), view, frame.height)
@@ -81,6 +83,7 @@ pub fn Scenery.draw(
     }
 
     draw_labels(edit pass, world, air)
+    draw(edit pass, waved.figures(world.ants), air)
     draw(edit pass, world.wasps.filter_map(wasps.prize_of), air)
     draw(edit pass, world.wasps.map(WaspFigure.of), air)
   })
