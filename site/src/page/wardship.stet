@@ -54,7 +54,7 @@ pub fn excuse(ant: AntId, answer: Answer) -> Text? {
   match answer {
     :coming => none
     :on_guard =>
-      "{name} heard, but she's guarding another leaf. She'll only leave for better pay, and slowly."
+      "{name} heard, but guards another leaf. She leaves slowly, and only for better pay."
     :refused(:own_guard) => "{name} is your ward's guard already."
     :refused(:full) => "{name} is full, and can't take any more pay."
     :refused(:no_offer) => "{name} won't come, because your ward offers nothing."

@@ -82,8 +82,8 @@ pub fn Scenery.draw(
       draw(edit pass, [Halo.round(subject, world)], air)
     }
 
-    draw_labels(edit pass, world, air)
     draw(edit pass, waved.figures(world.ants), air)
+    draw_labels(edit pass, world, air)
     draw(edit pass, world.wasps.filter_map(wasps.prize_of), air)
     draw(edit pass, world.wasps.map(WaspFigure.of), air)
   })
