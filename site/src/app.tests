@@ -198,7 +198,7 @@ test "the guide explains the tag's marks, notice, being overdue and nervous graz
   )
 }
 
-test "the guide explains adopting" {
+test "the guide explains adopting and waving" {
   tab = open_tab("/")
   tab.click("Guide")
   expect tab.has_text(
@@ -207,6 +207,8 @@ test "the guide explains adopting" {
       "Choose Adopt and tap a leaf.",
       "Order the rate that it pays and the guards that it wants",
       "When your ward has fed for 40 seconds, a wasp sets out for it",
+      "While it's feeding, tap any ant with Adopt to wave her over",
+      "Another caterpillar's guard hears you, but only leaves for better pay",
       "Only one that was yours from egg to opening can be your best.",
       "Adopt a leaf",
     ),

@@ -75,6 +75,13 @@ view Guide(on.close) {
       "will probably fail to stop her, and four always do. A chrysalis takes 75 seconds and 90 drops."
     </p>
     <p>
+      "Your ward's call only reaches the ants close by. While it's feeding, tap any ant with Adopt to "
+      "wave her over, at no cost. She's marked in pink, hears its offer, and sets off to ask for a "
+      "post, though better pay can turn her aside. She won't come if she's full, or if your ward "
+      "offers nothing or has the guards that it wants. Another caterpillar's guard hears you, but "
+      "only leaves for better pay, and takes her usual five seconds."
+    </p>
+    <p>
       "Look shows any caterpillar's account of what it has grazed, paid and survived. When your "
       "ward opens or is taken, a report compares it with the last ten wild lives. Only one that was "
       "yours from egg to opening can be your best."
