@@ -26,3 +26,38 @@ These look deliberate, but a viewer could be caught out by them.
 - **Waving to another caterpillar's guard seldom brings her,** though the ticket says that any ant drops what she's doing. With the top offer of 6, and no other wave, 73 of those 483 guards reached the ward. Bug 1 accounts for most of the rest.
 - **Worse pay can turn a waved ant back,** though the ticket only names better pay. Adopt Sorrel as the page opens, order 4 and five guards, and wave Ant 41 a second later. She crosses most of the vine, forgets the offer after eight seconds, and walks back for a rate of 1, while the ward still has a place. No message says so. It's rare, at 10 or fewer of 1,401 waves to free ants.
 - **On a phone that's on its side, Look's card hides the ward.** At 844x390, adopt Sorrel and look at it. The card covers it and its guards, since the ward's panel has the other side. The toolbar's hint is hidden there too, so only the Guide says that an ant can be waved over.
+
+## 2027-01-09, at a08ef68
+I looked where the review above didn't, and tried these:
+- The messages, the tags' arrows, and which creature a tap picks.
+- What a wave does to the ants who weren't waved, and adopting just as a life starts or ends.
+- Losing the GPU four times, hiding the tab, turning a phone, shrinking the window to nothing, 2 to 144 frames a second, and the keys after a panel has gone. The world went on from where it was each time.
+- Fifteen minutes of the world on the page, at high speed under wasps and sugar. Its ledger matched a world that was run outside the browser, and its memory stayed level.
+- Two and a half simulated hours of peace, constant wasps, constant sugar and both. No wasp stayed over 37 seconds, no leaf was empty over 17, and no ant was stuck.
+
+I found no fault in the syrup or in the guards' loyalty. The bugs are small, and all in what the page shows or picks. It ran on the software GPU. Places are pixels in a 960x600 window unless another is given, and times are from the page's opening.
+
+### Bugs
+**1. On a phone, messages cover the ward's panel and block its orders.**
+- **Input.** On a touch screen at 390x800, pause at 0.25 s and adopt Medick (290, 530). Wave Ants 37, 43 and 1, at (105, 461), (197, 472) and (180, 613). Then touch the right end of "Guards wanted", at (360, 285).
+- **Right answer.** The order changes. The ticket on adopting says that the panel stays up with any tool, and that its orders work by touch. Each message here says that the ward has all the guards that it wants, so that slider is what the viewer needs next.
+- **What it did.** The three messages cover nearly all of the panel, and the touch lands on one of them. Each stays for five seconds unless it's dismissed. At 844x390 and 667x375, with Bryony as the ward, two messages cover "Let go" and three cover both sliders as well.
+
+**2. A tag shows the arrow for a raise just after its pay has fallen.**
+- **Input.** At 0.25 s adopt Sorrel (850, 300), and order a rate of 6 and five guards. Pause at 11 s.
+- **Right answer.** A green arrow, or at least no orange one. A payday has just emptied its reserve, and taken its rate from 2 to 0. The Guide says that an orange arrow marks a raise in the last two seconds, "and a green one a cut".
+- **What it did.** The tag has no drops, and still has the orange arrow of the raise before that.
+- **How often.** In 40 seconds under those orders, 22 of its rate's 23 falls were shown with the orange arrow. It needs no ward. In ten minutes with a wasp every ten seconds, so were 112 of the vine's 624 falls.
+
+**3. A tap on a guard can pick her caterpillar.**
+- **Input.** Pause at 0.25 s. With Look, tap the head of Ant 34, at (112, 325). She stands just below Vetch, and that pixel is hers. Then adopt Sorrel, and tap the same place with Adopt.
+- **Right answer.** Look shows Ant 34, as it does for a tap on her middle, and Adopt waves to her. The hints say to tap an ant for both.
+- **What it did.** Look shows Vetch. Adopt says "You already have a ward. Let it go to adopt another."
+- **How often.** In five minutes of a calm vine, 4 in 100 taps on the middle of a guard's head would pick the caterpillar. While she walks over it, even a tap on her own middle does, though she's drawn on top. Ant 14 at (175, 151), at 2 s, is one.
+
+### For the owner to decide
+These follow the rules as they're written, but a viewer could be caught out by them.
+- **Waving far ants over can leave the ward short for longer.** They count as its queue of three, so ants who are already close write it off. At 2.25 s adopt Lupin (177, 180), and order 3 and five guards. Left alone, it has four steady guards by 5.25 s. Pause at 3.25 s instead, and wave Ants 27, 5 and 26, at (778, 203), (592, 203) and (587, 300). Ant 41, who was about to take its 3, goes off for Bryony's 1, and the ward has only three at 12.25 s. In 200 such trials, waving the three farthest free ants brought the fourth guard over a second later in 36, and over a second sooner in 27. The Guide says only that a wave is "at no cost".
+- **A ward that's adopted just after it hatches pays nothing for good,** unless the viewer changes the order. It has no rate for about its first second, and its orders start at what it pays. Adopt Bryony (294, 281) at 2.25 s, and the rate reads 0. Left so, it's taken with no steady guard. A second earlier, as an egg, it gets a rate of 1.
+- **A late wave can throw away the report.** Once the ward is taken, a tap that was meant for an ant adopts the leaf that she's on, and the report can't be brought back.
+- **A tag has no empty ring for a guard who's walking away,** though the caterpillar is calling for one in her place. In bug 2, Sorrel has three steady guards and wants five, and shows one ring. The Guide says that the rings are the guards that it still wants.
