@@ -930,6 +930,61 @@ test "another's guard hears a wave but keeps her post, and only comes for better
   expect world.ants[9].errand == if does_come { to_ward } else { :guard }
 }
 
+// Runs on to this many seconds after the page opens.
+fn World.run_to(edit self, seconds: F64) {
+  while @now.time() < F64(settling_seconds) + seconds { @step() }
+}
+
+// Ant 34 guards Vetch, on leaf 1, for one drop. She's waved to Sorrel after three free ants.
+fn with_waved_guard(rate: Rate) -> World {
+  var world = World()
+  world.run_to(0.25)
+  world.adopt(2)
+  world.order(Orders { rate, guards: 5 })
+  world.run_to(1.25)
+  for ant in [42, 40, 25] { expect world.wave(ant) == Answer.coming }
+  expect world.market.workers[33].post == 1 and world.market.purses[1].rate == 1
+  expect world.wave(33) == Answer.on_guard
+  world
+}
+
+test "a waved guard walks away for better pay and sets off at her sixth beat, past a queue" {
+  var world = with_waved_guard(6), top_bid = 0
+  world.run_to(2.25)
+  expect world.market.workers[33].doubt == 1
+  expect world.market.workers[33].memory.rate_at(:leaf(2)) == 6
+  while world.market.workers[33].doubt > 0 {
+    top_bid = max(top_bid, world.market.purses[1].rate)
+    world.step()
+  }
+
+  expect top_bid == 4 and 6.0 < world.now.time() - F64(settling_seconds) < 7.0
+  expect world.market.workers[33].post is none and world.ants[33].errand == to_ward
+  expect world.ants.count(ant => ant.id != 33 and ant.errand == to_ward) > 3
+}
+
+test "a waved guard stays for a matching bid, and the queue then counts with her as with any ant" {
+  var world = with_waved_guard(3)
+  world.run_to(2.25)
+  expect world.market.workers[33].doubt == 1
+  world.run_to(4.0)
+  expect world.market.purses[1].rate == 3
+  expect world.market.workers[33].post == 1 and world.market.workers[33].doubt == 0
+  expect world.market.workers[33].memory.rate_at(:leaf(2)) == 3
+
+  for ant in 0..3 { world.send_out(ant, to_ward) }
+  world.run_to_beat_of(33)
+  expect world.market.workers[33].memory.note_on(:leaf(2)) == Note { stop: :leaf(2), rate: 0 }
+}
+
+test "a waved guard never starts to walk away for the pay that she has" {
+  var world = with_waved_guard(1)
+  for _ in 0..8 {
+    world.run_to_beat_of(33)
+    expect world.market.workers[33].post == 1 and world.market.workers[33].doubt == 0
+  }
+}
+
 test "there's no waving to a ward that's an egg, a chrysalis, awaited or let go" {
   stage = each<Stage>(:egg, :chrysalis, :gone, :feeding)
   var world = World.with_lone(Caterpillar { ..fed_for(0, :steady), stage }, reserve: 9, rate: 3)
