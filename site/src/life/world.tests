@@ -1070,3 +1070,99 @@ test "the audit holds while ant after ant is waved to ward after ward, and each 
 
   expect answers.size == 7
 }
+
+// A world, and a record of its own of the waves that aren't spent, with the leaf that each was to.
+// The counts say how much the audit has seen.
+data Watched {
+  world: World,
+  waves: Map<AntId, LeafId> = Map(),
+  walked_off: Int = 0,
+  set_off: Int = 0,
+}
+
+fn Watched.wave(edit self, ant: AntId) {
+  ward = @world.feeding_ward() else return
+  if @world.wave(ant) is some(:coming | :on_guard) { @waves[ant] = ward.leaf }
+}
+
+fn Watched.audit(edit self, ticks: Size) {
+  for _ in 0..ticks {
+    (was, colony) = (copy @world.market, copy @world.ants)
+    @world.step()
+    for ant, leaf in copy @waves {
+      @audit_wave(ant, leaf, was)
+      if @is_spent(colony[ant], leaf, was) { _ = @waves.swap_remove(ant) }
+    }
+  }
+}
+
+fn Watched.audit_wave(edit self, ant: AntId, leaf: LeafId, was: Market) {
+  (ward, before, after) = (Stop.leaf(leaf), was.workers[ant], @world.market.workers[ant])
+
+  // She only gives up if she hears that there's no place.
+  if after.memory.notes.has(Note { stop: ward, rate: 0 }) {
+    expect distance_to_stop(@world.ants[ant], ward) < 32 and @world.has_no_place_at(ward, was)
+  }
+
+  host = before.post else return
+  offer = before.memory.note_on(ward) else return
+  if not @world.now.is_turn(ant) or before.crop == 18 or offer.age + 1 == 8 * 60 { return }
+
+  // A caterpillar that shares her beat may have just bid to keep her.
+  if offer.rate > was.purses[host].rate and not @world.now.is_turn(host) {
+    expect if before.doubt < 5 { after.doubt == before.doubt + 1 } else { after.post is none }
+    if before.doubt == 0 { @walked_off += 1 }
+  }
+
+  is_best = offer.rate > 0 and before.memory.notes.all(note => note.rate <= offer.rate)
+  if after.post is none and is_best {
+    expect @world.ants[ant].errand == :travel(ward)
+    @set_off += 1
+  }
+}
+
+// `ant` is as she was before this tick.
+fn Watched.is_spent(self, ant: Ant, leaf: LeafId, was: Market) -> Bool {
+  (errand, worker) = (@world.ants[ant.id].errand, @world.market.workers[ant.id])
+  if ant.errand is :inquire(_, _) { return errand is not :inquire(_, _) }
+  if worker.post is none {
+    return errand != :travel(:leaf(leaf)) and errand is not :inquire(_, _)
+  }
+
+  @world.now.is_turn(ant.id) and worker.doubt == 0 and was.workers[ant.id].crop < 18
+}
+
+test "a wave holds until it's spent, whatever the viewer does" (deeds: List<Deed>) {
+  set_time_limit(3m)
+  var watched = Watched { world: World() }
+  watched.world.adopt(2)
+  watched.world.order(Orders { rate: 4, guards: 5 })
+  watched.audit(tick.per_second)
+  for deed in deeds {
+    match deed {
+      :wave(ant) => watched.wave(ant)
+      :tap(tap) => watched.world.take_tap(tap)
+      :adopt(leaf) => _ = watched.world.adopt(leaf)
+      :order(orders) => watched.world.order(orders)
+      :let_go => watched.world.let_go()
+      :wait(seconds) => watched.audit(seconds * 25)
+    }
+  }
+
+  watched.audit(7 * tick.per_second)
+}
+
+test "a wave holds until it's spent, for crowds that are waved to each leaf at each rate" {
+  set_time_limit(3m)
+  var watched = Watched { world: World() }, dice = random.new(7)
+  for round in 0..leaf_count * 6 {
+    watched.world.let_go()
+    watched.world.adopt(round % leaf_count)
+    watched.world.order(Orders { rate: round % 6 + 1, guards: 5 })
+    watched.audit(tick.per_second)
+    for _ in 0..12 { watched.wave(dice.below(ant_count)) }
+    watched.audit(6 * tick.per_second)
+  }
+
+  expect watched.walked_off > 100 and watched.set_off > 30
+}
