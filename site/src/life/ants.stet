@@ -34,11 +34,21 @@ pub type Errand =
   | go_home
   | rest(wait: F32)
 
-// `belly` follows the drops in her crop, smoothly, and `aside` is how far she's drawn from where
-// she is, to keep clear of the others. Both are only for show.
-pub data Ant { id: AntId, body: Walker, errand: Errand, belly: F32 = 0, aside: Vec2 = Vec2.zero() }
+// `waved_to` is the leaf that the viewer has waved her over to, until that wave is spent. `belly`
+// follows the drops in her crop, smoothly, and `aside` is how far she's drawn from where she is, to
+// keep clear of the others. Those two are only for show.
+pub data Ant {
+  id: AntId,
+  body: Walker,
+  errand: Errand,
+  waved_to: LeafId? = none,
+  belly: F32 = 0,
+  aside: Vec2 = Vec2.zero(),
+}
 
 pub fn Ant.seen_at(self) -> Vec2 { @body.at + @aside }
+
+fn Ant.is_waved_to(self, stop: Stop) -> Bool { stop is :leaf(leaf) and @waved_to == leaf }
 
 // What an ant can sense. `queues` has the number of ants on their way to each leaf.
 pub data Surroundings { now: Tick, brood: [Caterpillar], queues: [Int] }
@@ -74,6 +84,9 @@ pub fn Ant.step(edit self, edit market: Market, around: Surroundings, edit dice:
   if around.now.is_turn(@id) {
     @write_off_crowded_stops(edit market, around)
     market.apply(:reflect(@id))
+
+    // A wave is spent once she's content with her post, turns to another errand, or has asked.
+    if market.workers[@id].is_steady() { @waved_to = none }
   }
 
   @belly = mix(@belly, F32(market.workers[@id].crop), tick.seconds * 1.5)
@@ -92,15 +105,19 @@ pub fn Ant.step(edit self, edit market: Market, around: Surroundings, edit dice:
 
   if is_done {
     @errand = @next_errand(market.workers[@id], around, edit dice)
+    if not (@errand is :travel(stop) and @is_waved_to(stop)) { @waved_to = none }
   }
 }
 
-// A place that others will reach first is no reason to leave a post, or to turn one down.
+// A place that others will reach first is no reason to leave a post, or to turn one down, unless
+// she has been waved over to it.
 fn Ant.write_off_crowded_stops(self, edit market: Market, around: Surroundings) {
   claim timetable.passes_no_time()
 
   for note in copy market.workers[@id].memory.notes {
-    if around.is_crowded(note.stop) and @errand != :travel(note.stop) {
+    if around.is_crowded(note.stop)
+        and @errand != :travel(note.stop)
+        and not @is_waved_to(note.stop) {
       market.apply(:write_off(@id, note.stop))
     }
   }
@@ -108,11 +125,13 @@ fn Ant.write_off_crowded_stops(self, edit market: Market, around: Surroundings) 
 
 fn Ant.next_errand(self, worker: Worker, around: Surroundings, edit dice: Rng) -> Errand {
   spec open = worker.memory.notes.filter(note => {
-    note.rate > 0 and not (note.stop is :leaf(leaf) and around.queues[leaf] >= 3)
+    note.rate > 0
+      and not (note.stop is :leaf(leaf) and around.queues[leaf] >= 3 and @waved_to != leaf)
   })
 
   // Whatever tempted her away, she goes to get it: with room for more, she makes for the best pay
-  // that she remembers, of the stops that have no queue. A full ant goes home.
+  // that she remembers, of the stops that have no queue or that she's waved to. A full ant goes
+  // home.
   claim if worker.post is none and worker.crop < 18 and not open.is_empty() {
     any best in open {
       result == :travel(best.stop) and open.all(note => note.rate <= best.rate)
@@ -121,8 +140,23 @@ fn Ant.next_errand(self, worker: Worker, around: Surroundings, edit dice: Rng) -
 
   claim if worker.post is none and worker.crop == 18 { result == :go_home }
 
+  // A tie goes to the ward that she's waved to.
+  claim if worker.post is none and worker.crop < 18 and @waved_to is some(ward) {
+    every offer in open {
+      if offer.stop == :leaf(ward) and open.all(note => note.rate <= offer.rate) {
+        result == :travel(:leaf(ward))
+      }
+    }
+  }
+
   if worker.post is not none { return :guard }
   if worker.is_full() { return :go_home }
+  if @waved_to is some(ward)
+      and worker.memory.rate_at(:leaf(ward)) > 0
+      and not around.is_outbid(:leaf(ward), worker) {
+    return :travel(:leaf(ward))
+  }
+
   if around.prospect(worker) is some(note) { return :travel(note.stop) }
   if worker.crop >= heavy_load or dice.chance(0.15) { return :go_home }
 
@@ -170,6 +204,7 @@ fn Ant.inquire(
     market.apply(:write_off(@id, :leaf(host.leaf)))
   }
 
+  @waved_to = none
   true
 }
 

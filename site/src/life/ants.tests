@@ -136,6 +136,37 @@ test "a guard isn't tempted by a leaf that three others are on their way to" {
   }
 }
 
+test "a waved guard who gets free goes to a crowded ward, unless she knows of better pay" {
+  (rival, goal) = each((3, 7), (4, 7), (5, 0))
+  var lone = Lone.on_guard(0)
+  lone.tempt(4)
+  (lone.ant.waved_to, lone.queues[7]) = (7, 9)
+  lone.run_until(it => it.worker().doubt == 5)
+  bid(edit lone.market, 0, rival)
+  lone.market.apply(:hear(0, :leaf(0)))
+  lone.run_until(it => it.worker().post is none)
+  expect lone.ant.errand == :travel(:leaf(goal)) and (lone.ant.waved_to == 7) == (goal == 7)
+}
+
+test "a waved guard stays if she hears that there's no place, and goes home if she fills" {
+  is_full = each(false, true)
+  var lone = Lone.on_guard(0)
+  lone.tempt(4)
+  (lone.ant.waved_to, lone.queues[7]) = (7, 9)
+  lone.run_until(it => it.worker().is_wavering())
+  if is_full { fill(edit lone.market, 0) } else { lone.market.apply(:write_off(0, :leaf(7))) }
+  lone.run_until(it => not it.worker().is_wavering())
+  expect lone.ant.errand == (if is_full { :go_home } else { :guard }) and lone.ant.waved_to is none
+}
+
+test "a waved ant forgets the offer after eight seconds" {
+  var lone = Lone(0, :travel(:leaf(7)))
+  lone.tempt(4)
+  (lone.ant.waved_to, lone.queues[7]) = (7, 9)
+  expect lone.run_until(it => it.worker().memory.rate_at(:leaf(7)) == 0) == 8 * 60
+  expect lone.ant.waved_to == 7
+}
+
 test "a full guard keeps her station until her sixth beat, and unloads at the nest" (id: AntId) {
   var lone = Lone.on_guard(id)
   for _ in 0..9 { lone.market.apply(:pay(id)) }

@@ -41,12 +41,14 @@ pub fn wave(edit ant: Ant, edit market: Market, ward: Caterpillar) -> Answer {
       or (notes.size == 3 and notes.all(note => note.rate >= rate))
   }
 
-  // Only her errand changes, so she has to walk there.
+  // Only her errand and her wave change, so she has to walk there.
   spec is_asking = was.errand is :inquire(leaf, _) and leaf == ward.leaf
-  claim if result == :coming and not is_asking {
-    identical(ant, Ant { ..was, errand: :travel(:leaf(ward.leaf)) })
-  } else {
+  claim if result is :refused(_) {
     identical(ant, was)
+  } else if result == :coming and not is_asking {
+    identical(ant, Ant { ..was, errand: :travel(:leaf(ward.leaf)), waved_to: ward.leaf })
+  } else {
+    identical(ant, Ant { ..was, waved_to: ward.leaf })
   }
 
   worker = market.workers[ant.id]
@@ -56,6 +58,7 @@ pub fn wave(edit ant: Ant, edit market: Market, ward: Caterpillar) -> Answer {
   if ward.asking_rate(market) == 0 { return :refused(:no_place) }
 
   market.apply(:hear(ant.id, :leaf(ward.leaf)))
+  ant.waved_to = ward.leaf
 
   // No guard leaves without warning, even for the viewer.
   if worker.post is not none { return :on_guard }

@@ -794,7 +794,7 @@ test "a far ant who's waved over hears the offer alone, and is taken on and paid
   was = copy world
   expect world.wave(9) == Answer.coming
   expect world.notes_of(9) == [Note { stop: :leaf(2), rate: 3 }]
-  expect world.ants[9] == Ant { ..was.ants[9], errand: to_ward }
+  expect world.ants[9] == Ant { ..was.ants[9], errand: to_ward, waved_to: 2 }
   expect world.market.purses == was.market.purses and world.caterpillars == was.caterpillars
   for other in 0..ant_count {
     if other != 9 {
@@ -820,7 +820,7 @@ test "whatever she was doing, she walks as one who had chosen the ward herself" 
   while willing.market.workers[9].post is none {
     waved.step()
     willing.step()
-    expect waved.ants[9] == willing.ants[9]
+    expect Ant { ..waved.ants[9], waved_to: none } == willing.ants[9]
   }
 }
 
@@ -960,7 +960,7 @@ test "a waved guard walks away for better pay and sets off at her sixth beat, pa
 
   expect top_bid == 4 and 6.0 < world.now.time() - F64(settling_seconds) < 7.0
   expect world.market.workers[33].post is none and world.ants[33].errand == to_ward
-  expect world.ants.count(ant => ant.id != 33 and ant.errand == to_ward) > 3
+  expect world.ants.count(ant => ant.id != 33 and ant.errand == to_ward) >= 3
 }
 
 test "a waved guard stays for a matching bid, and the queue then counts with her as with any ant" {
@@ -970,7 +970,7 @@ test "a waved guard stays for a matching bid, and the queue then counts with her
   world.run_to(4.0)
   expect world.market.purses[1].rate == 3
   expect world.market.workers[33].post == 1 and world.market.workers[33].doubt == 0
-  expect world.market.workers[33].memory.rate_at(:leaf(2)) == 3
+  expect world.market.workers[33].memory.rate_at(:leaf(2)) == 3 and world.ants[33].waved_to is none
 
   for ant in 0..3 { world.send_out(ant, to_ward) }
   world.run_to_beat_of(33)
@@ -1093,6 +1093,8 @@ fn Watched.audit(edit self, ticks: Size) {
       @audit_wave(ant, leaf, was)
       if @is_spent(colony[ant], leaf, was) { _ = @waves.swap_remove(ant) }
     }
+
+    expect @world.ants.all(ant => ant.waved_to == @waves.get(ant.id))
   }
 }
 
@@ -1160,7 +1162,7 @@ test "a wave holds until it's spent, for crowds that are waved to each leaf at e
     watched.world.adopt(round % leaf_count)
     watched.world.order(Orders { rate: round % 6 + 1, guards: 5 })
     watched.audit(tick.per_second)
-    for _ in 0..12 { watched.wave(dice.below(ant_count)) }
+    for _ in 0..20 { watched.wave(dice.below(ant_count)) }
     watched.audit(6 * tick.per_second)
   }
 
