@@ -960,7 +960,7 @@ test "a waved guard walks away for better pay and sets off at her sixth beat, pa
 
   expect top_bid == 4 and 6.0 < world.now.time() - F64(settling_seconds) < 7.0
   expect world.market.workers[33].post is none and world.ants[33].errand == to_ward
-  expect world.ants.count(ant => ant.id != 33 and ant.errand == to_ward) >= 3
+  expect world.ants.count(ant => ant.id != 33 and ant.errand == to_ward) > 3
 }
 
 test "a waved guard stays for a matching bid, and the queue then counts with her as with any ant" {
@@ -983,6 +983,30 @@ test "a waved guard never starts to walk away for the pay that she has" {
     world.run_to_beat_of(33)
     expect world.market.workers[33].post == 1 and world.market.workers[33].doubt == 0
   }
+}
+
+test "waving three far ants doesn't keep the near ones from Lupin" {
+  var world = World()
+  world.run_to(2.25)
+  world.adopt(7)
+  world.order(Orders { rate: 3, guards: 5 })
+  world.run_to(3.25)
+  if each(false, true) {
+    for ant in [26, 4, 25] { expect world.wave(ant) == Answer.coming }
+  }
+
+  world.run_to(5.25)
+  expect world.market.steady_guards(7) >= 4
+}
+
+test "an ant writes off a ward that three are on their way to, unless one of them is waved" {
+  is_waved = each(false, true)
+  var world = with_ward(3, 5)
+  for ant in 0..3 { world.send_out(ant, to_ward) }
+  if is_waved { expect world.wave(1) == Answer.coming }
+  world.market.apply(:hear(9, :leaf(2)))
+  world.run_to_beat_of(9)
+  expect world.market.workers[9].memory.rate_at(:leaf(2)) == if is_waved { 3 } else { 0 }
 }
 
 test "there's no waving to a ward that's an egg, a chrysalis, awaited or let go" {
