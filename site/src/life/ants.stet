@@ -55,6 +55,11 @@ pub data Surroundings { now: Tick, brood: [Caterpillar], queues: [Int] }
   where queues.size == leaf_count
 
 pub fn queues(colony: [Ant]) -> List<Int> {
+  // No wave lengthens its ward's queue, so none puts off the ants who would have come by themselves.
+  claim result.size == leaf_count and every leaf: LeafId {
+    result[leaf] == colony.count(ant => ant.errand == :travel(:leaf(leaf)) and ant.waved_to != leaf)
+  }
+
   var counts = List.filled(leaf_count, 0)
   for ant in colony {
     if ant.errand is :travel(:leaf(leaf)) { counts[leaf] += 1 }

@@ -1113,12 +1113,32 @@ fn Watched.audit(edit self, ticks: Size) {
   for _ in 0..ticks {
     (was, colony) = (copy @world.market, copy @world.ants)
     @world.step()
+    @audit_queues(was, colony)
     for ant, leaf in copy @waves {
       @audit_wave(ant, leaf, was)
       if @is_spent(colony[ant], leaf, was) { _ = @waves.swap_remove(ant) }
     }
 
     expect @world.ants.all(ant => ant.waved_to == @waves.get(ant.id))
+  }
+}
+
+// Only ants who aren't waved to a leaf make its queue, and only they are put off by it.
+fn Watched.audit_queues(self, was: Market, colony: [Ant]) {
+  for ant in colony {
+    if not @world.now.is_turn(ant.id) { continue }
+    memory = @world.market.workers[ant.id].memory
+    for note in was.workers[ant.id].memory.notes {
+      :leaf(leaf) = note.stop else continue
+      queue = colony.filter(it => it.errand == :travel(note.stop) and @waves.get(it.id) != leaf)
+      if queue.size >= 3 and ant.errand != :travel(note.stop) and @waves.get(ant.id) != leaf {
+        // She may have heard of it again since, or made room for other news and then had a tip.
+        expect memory.note_on(note.stop)?.age is none | some(0) or memory.notes.size == 3
+      } else if memory.notes.has(Note { stop: note.stop, rate: 0 }) {
+        expect @world.has_no_place_at(note.stop, was)
+          and distance_to_stop(@world.ants[ant.id], note.stop) < 32
+      }
+    }
   }
 }
 
