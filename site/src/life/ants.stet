@@ -50,19 +50,21 @@ pub fn Ant.seen_at(self) -> Vec2 { @body.at + @aside }
 
 fn Ant.is_waved_to(self, stop: Stop) -> Bool { stop is :leaf(leaf) and @waved_to == leaf }
 
-// What an ant can sense. `queues` has the number of ants on their way to each leaf.
+// What an ant can sense. `queues` has the number of ants on their way to each leaf, apart from any
+// who are waved there.
 pub data Surroundings { now: Tick, brood: [Caterpillar], queues: [Int] }
   where queues.size == leaf_count
 
 pub fn queues(colony: [Ant]) -> List<Int> {
-  // No wave lengthens its ward's queue, so none puts off the ants who would have come by themselves.
+  // No wave lengthens its ward's queue, so none puts off the ants who would have come by
+  // themselves.
   claim result.size == leaf_count and every leaf: LeafId {
     result[leaf] == colony.count(ant => ant.errand == :travel(:leaf(leaf)) and ant.waved_to != leaf)
   }
 
   var counts = List.filled(leaf_count, 0)
   for ant in colony {
-    if ant.errand is :travel(:leaf(leaf)) { counts[leaf] += 1 }
+    if ant.errand is :travel(:leaf(leaf)) and ant.waved_to != leaf { counts[leaf] += 1 }
   }
 
   counts
