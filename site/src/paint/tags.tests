@@ -1,5 +1,6 @@
 import ../life/fixtures { bid, feeding_brood, fill }
 import ../life/tick { Tick }
+import ../life/world { World }
 import ../rules/haggling { Orders }
 import ../rules/terms { ant_count }
 
@@ -46,6 +47,20 @@ test "a ward's tag has a ring for each guard that's ordered, and a plain arrow f
 
   expect dots_of(ward, market) == [0, 0, 0, F32(guards)]
   expect PriceTag.of(ward, market).trend == F32(trend)
+}
+
+fn tag_on(leaf: Int, world: World) -> PriceTag {
+  PriceTag.of(world.caterpillars[leaf], world.market)
+}
+
+test "Sorrel's arrow turns green when a payday cuts its rate, and orange when it rises again" {
+  (ticks, rate, trend) = each((516, 3, -1), (540, 4, 1), (660, 0, -1), (720, 3, 1))
+  var world = World()
+  for _ in 0..15 { world.step() }
+  world.adopt(2)
+  world.order(Orders { rate: 6, guards: 5 })
+  for _ in 15..ticks { world.step() }
+  expect tag_on(2, world).rate == F32(rate) and tag_on(2, world).trend == F32(trend)
 }
 
 // The arrow and its outline end 2.2 units beyond the plate.
