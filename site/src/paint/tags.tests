@@ -2,7 +2,7 @@ import ../life/fixtures { bid, feeding_brood, fill }
 import ../life/tick { Tick }
 import ../life/world { World }
 import ../rules/haggling { Orders }
-import ../rules/terms { ant_count }
+import ../rules/terms { LeafId, ant_count, leaf_count }
 
 // Its orange, blue and white dots, and its rings.
 fn dots_of(caterpillar: Caterpillar, market: Market) -> List<F32> {
@@ -61,6 +61,58 @@ test "Sorrel's arrow turns green when a payday cuts its rate, and orange when it
   world.order(Orders { rate: 6, guards: 5 })
   for _ in 15..ticks { world.step() }
   expect tag_on(2, world).rate == F32(rate) and tag_on(2, world).trend == F32(trend)
+}
+
+// Takes some ticks, and checks each arrow against its own record of the drops that the tag has
+// shown. Returns the number of falls that came between a wild caterpillar's beats.
+fn audit_arrows(edit world: World, edit shown: [List<F32>], ticks: Size) -> ignorable Int {
+  var cuts = 0
+  for _ in 0..ticks {
+    world.step()
+    for leaf, edit rates in shown {
+      (tag, it) = (tag_on(leaf, world), world.caterpillars[leaf])
+      rates.push(tag.rate)
+
+      // This keeps two seconds of changes, and waits until it has that many.
+      if rates.size <= 120 { continue }
+      earlier = rates.last_where(rate => rate != tag.rate) else tag.rate
+      if it.stage == :feeding {
+        expect tag.trend == if tag.rate > earlier { 1 } else if tag.rate < earlier { -1 } else { 0 }
+        if tag.rate < rates[119] and it.heeded is none and not world.now.is_turn(leaf) { cuts += 1 }
+      }
+
+      _ = rates.remove(0)
+    }
+  }
+
+  cuts
+}
+
+data Spell { leaf: LeafId, orders: Orders?, has_wasp: Bool, has_sugar: Bool, ticks: u8 }
+
+test "each arrow shows its tag's latest change for two seconds, whatever the viewer does" (
+  spells: List<Spell>,
+) {
+  set_time_limit(3m)
+  var world = World(), shown = List.filled(leaf_count, List<F32>())
+  audit_arrows(edit world, edit shown, 120)
+  for spell in spells {
+    world.let_go()
+    if spell.orders is some(orders) and world.adopt(spell.leaf) { world.order(orders) }
+    if spell.has_wasp { world.release_wasp(vine.leaves[spell.leaf].center) }
+    if spell.has_sugar { world.spill_sugar(vine.leaves[spell.leaf].center) }
+    audit_arrows(edit world, edit shown, spell.ticks / 2)
+  }
+}
+
+test "the same holds on a vine with wasps and no ward, where paydays cut the wild rates" {
+  var world = World(), shown = List.filled(leaf_count, List<F32>()), cuts = 0
+  for round in 0..30 {
+    world.release_wasp(vine.leaves[round * 3 % leaf_count].center)
+    cuts += audit_arrows(edit world, edit shown, 600)
+  }
+
+  expect cuts > 20
 }
 
 // The arrow and its outline end 2.2 units beyond the plate.
