@@ -163,6 +163,19 @@ pub fn World.step(edit self) {
     timetable.has_each_beat(count, ant_count) and timetable.has_each_payday(count, ant_count)
   }
 
+  // Whatever moves a rate, its caterpillar has the way that it went by the end of the tick.
+  claim if succeeds {
+    every it in @caterpillars {
+      (was, now) = ((old @market).purses[it.leaf].rate, @market.purses[it.leaf].rate)
+      if now == was {
+        it.ticks_since_change > 0
+      } else {
+        it.ticks_since_change == 0 and it.last_change == if now > was { 1 } else { -1 }
+      }
+    }
+  }
+
+  rates = @market.purses.map(purse => purse.rate)
   @pass_time()
   @step_caterpillars()
   alarms = @step_ants()
@@ -173,6 +186,7 @@ pub fn World.step(edit self) {
   @adoption.step(edit @caterpillars, @market)
   @step_ripples(alarms)
   @chronicle.step(@caterpillars, @market, @now)
+  for edit it in @caterpillars { it.watch_rate(@market.purses[it.leaf].rate - rates[it.leaf]) }
 }
 
 fn World.pass_time(edit self) {

@@ -4,6 +4,7 @@ import graphics { Fragment }
 import shading { Quad, Rgba, Vec2, clamp, rgb, round, transparent, vec2, white }
 import ../life/ants { Ant }
 import ../life/caterpillars { Caterpillar }
+import ../life/tick
 import ../life/vine
 import ../rules/market { Market }
 import ./air { Air }
@@ -13,8 +14,8 @@ import ./syrup
 
 // The top row has a drop for each that a guard is paid. The bottom row has a dot for each guard,
 // and a ring for each that's still wanted. A dot is orange if she's steady, blue if she's on
-// notice, and white if she's walking away. `trend` is positive just after a raise, and negative
-// just after a cut.
+// notice, and white if she's walking away. `trend` is positive just after the rate has risen,
+// and negative just after it has fallen.
 pub data PriceTag {
   at: Vec2,
   rate: F32,
@@ -29,6 +30,7 @@ const reach = vec2(8, 2.4)
 const drop_spacing: F32 = 1.35
 const dot_spacing: F32 = 1.05
 const most_full_size_dots: F32 = 9
+const arrow_ticks = 2 * tick.per_second
 const slate = rgb(0.008, 0.022, 0.026)
 
 // A tag goes below a leaf that hangs down, or it would hide the ants that come by the stalk.
@@ -48,7 +50,11 @@ pub fn PriceTag.of(caterpillar: Caterpillar, market: Market) -> PriceTag {
     on_notice: F32(on_notice),
     wavering: F32(wavering),
     places: F32(max(wanted, outlook.steady + wavering) + on_notice),
-    trend: if caterpillar.beats_held < 2 { F32(caterpillar.last_change) } else { 0 },
+    trend: if caterpillar.ticks_since_change < arrow_ticks {
+      F32(caterpillar.last_change)
+    } else {
+      0
+    },
   }
 }
 

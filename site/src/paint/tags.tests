@@ -45,6 +45,7 @@ test "a ward's tag has a ring for each guard that's ordered, and a plain arrow f
     ward.step(edit market, Tick { count }, orders: Orders { rate, guards })
   }
 
+  ward.watch_rate(market.purses[2].rate - 3)
   expect dots_of(ward, market) == [0, 0, 0, F32(guards)]
   expect PriceTag.of(ward, market).trend == F32(trend)
 }
