@@ -1,7 +1,7 @@
 // These tap on creatures, to see which one is picked.
 import shading { vec2 }
-import test_tabs { css }
-import ./tabs { Visit }
+import test_tabs { TestColor, css, wait }
+import ./tabs { Visit, is_russet }
 
 with test_tabs
 
@@ -41,4 +41,42 @@ test "a guard who's walking over her caterpillar is picked there, and it's picke
   pause_and_look(visit)
   expect picked_at(visit, 175, 151) == "Ant 14"
   expect picked_at(visit, 182, 165) == "Lupin the Steady"
+}
+
+fn is_cream(seen: TestColor) -> Bool { seen.r > seen.g > seen.b > 150 }
+
+// Whether a patch that's wider than a leg is all of one color.
+fn is_patch(visit: Visit, x: Int, y: Int, is_match: fn(TestColor) -> Bool) -> Bool {
+  [(0, 0), (-5, 0), (5, 0), (0, -5), (0, 5)].all(((dx, dy)) => {
+    is_match(visit.tab.color_at(css("canvas"), F64(x + dx), F64(y + dy)))
+  })
+}
+
+// The picture is the judge here. At this zoom, the breeze has moved it by about an ant's width.
+test "zoomed right in, each patch that shows an ant picks one, and each of Lupin picks Lupin" {
+  set_time_limit(6m)
+  var visit = Visit()
+  visit.pass(1.75s)
+  pause_and_look(visit)
+  for (key, times) in [("+", 9), ("left", 22), ("up", 15)] {
+    for _ in 0..times { visit.tab.press_in(css("canvas"), key) }
+  }
+
+  visit.tab.set_gpu_drawing(true)
+  wait(250ms)
+  visit.tab.set_gpu_drawing(false)
+  var on_ants = 0, on_lupin = 0
+  for x in 320..600 by 24 {
+    for y in 100..460 by 24 {
+      if is_patch(visit, x, y, is_russet) {
+        expect picked_at(visit, x, y).starts_with("Ant ")
+        on_ants += 1
+      } else if is_patch(visit, x, y, is_cream) {
+        expect picked_at(visit, x, y) == "Lupin the Steady"
+        on_lupin += 1
+      }
+    }
+  }
+
+  expect on_ants > 5 and on_lupin > 5
 }
