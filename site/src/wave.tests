@@ -9,6 +9,7 @@ import ./life/waving { Answer }
 import ./life/world { World }
 import ./page/wardship
 import ./page/words
+import ./paint/scene
 import ./rules/haggling { Orders }
 import ./tabs { Visit, is_pink, is_russet }
 
@@ -51,7 +52,7 @@ fn find_ant(twin: World, answer: Answer) -> Ant? {
       at = ant.seen_at()
       is_clear = at.y < 82 and (at.x > 53 or at.y < 56)
       is_clear
-        and subjects.nearest(at, twin) == Subject.ant(ant.id)
+        and scene.subject_at(at, twin) == Subject.ant(ant.id)
         and answer_of(ant, twin) == answer
     })
     .min_by(ant => ant.seen_at().x)
@@ -121,7 +122,7 @@ fn find_displaced_ant(twin: World) -> Ant? {
       and ant.errand != :travel(:leaf(2))
       and twin.market.workers[ant.id].crop == 0
       and answer_of(ant, twin) == Answer.coming
-      and subjects.nearest(aim, twin) == Subject.ant(ant.id)
+      and scene.subject_at(aim, twin) == Subject.ant(ant.id)
       and twin.ants.min_by(other => (other.body.at - aim).length())?.id != ant.id
   })
 }

@@ -7,6 +7,7 @@ import ../life/tick
 import ../life/world { World }
 import ../paint/foliage
 import ../paint/marks { Marks }
+import ../paint/scene
 import ../rules/haggling { Orders }
 import ./camera { Camera }
 import ./wardship
@@ -69,7 +70,7 @@ pub fn use_tool(at: Vec2) {
   match @tool {
     :look => {
       view = @camera.view()
-      @subject = subjects.nearest(at, @world)
+      @subject = scene.subject_at(at, @world)
       @is_subject_on_right = at.x > view.top_left.x + view.size.x / 2
     }
     :wasp => if not @world.release_wasp(at) { toasts.show("That's enough wasps for now.") }
@@ -82,7 +83,7 @@ pub fn use_tool(at: Vec2) {
 
 // Returns false if there's no ant there, or no feeding ward to wave her over to.
 fn wave(at: Vec2) -> Bool {
-  some(:ant(ant)) = subjects.nearest(at, @world) else return false
+  some(:ant(ant)) = scene.subject_at(at, @world) else return false
   answer = @world.wave(ant) else return false
   if answer is not :refused(_) { @waved.add(ant) }
   if wardship.excuse(ant, answer) is some(excuse) { toasts.show(excuse) }

@@ -5,7 +5,7 @@ import ../life/ants { Ant }
 import ../life/vine
 import ../rules/terms { crop_size }
 import ./air { Air, shadow_offset }
-import ./figure { Figure }
+import ./figure { Body, Figure }
 import ./shapes { coat, limb, local, mirrored, oval, rounded, shadow, unturn }
 import ./syrup
 
@@ -31,17 +31,15 @@ pub AntFigure is Figure {
 
   fn color_at(self, pixel: Fragment, air: Air) -> Rgba? {
     at = local(pixel, reach)
-    belly_radii = vec2(0.68, 0.48).mix(vec2(0.98, 0.88), @fullness)
-    (belly, head) = (at + vec2(0.42 + belly_radii.x, 0), at - vec2(0.95, 0))
-    chest = limb(at, vec2(-0.5, 0), vec2(0.28, 0), 0.13, 0.3)
+    (belly, head, chest) = @parts_at(at)
+    belly_radii = @belly_radii()
     bands = smoothstep(0.55, 0.9, sin(belly.x / belly_radii.x * 7 + belly.y * belly.y * 3))
     amber = shell.mix(syrup.gold, smoothstep(0, 0.6, @fullness) * (1 - bands * 0.75))
-    outline = min(min(oval(belly, belly_radii), oval(head, vec2(0.46, 0.42))), chest)
 
     fall = unturn(shadow_offset, @facing) * 0.6
     var paint = shadow(oval(at - fall + vec2(0.4, 0), vec2(1.8, 0.5)), 0.35, 0.35)
     paint = coat(paint, shell * 0.75, air.cover(@distance_to_legs(at, air)))
-    paint = coat(paint, dark_shell, air.cover(outline - 0.07))
+    paint = coat(paint, dark_shell, air.cover(@outline(at)))
     paint = coat(paint, shell, air.cover(chest))
     paint =
       coat(paint, rounded(shell, head / 0.46, @facing), air.cover(oval(head, vec2(0.46, 0.42))))
@@ -50,6 +48,24 @@ pub AntFigure is Figure {
       coat(paint, rounded(amber, belly / belly_radii, @facing), air.cover(oval(belly, belly_radii)))
     air.lit(paint, glow: mix(0.3, 0.9, @fullness * smoothstep(-0.3, -0.6, at.x)))
   }
+}
+
+pub AntFigure is Body {
+  fn is_solid_at(self, spot: Vec2) -> Bool { @outline(spot * reach) < 0 }
+}
+
+fn AntFigure.belly_radii(self) -> Vec2 { vec2(0.68, 0.48).mix(vec2(0.98, 0.88), @fullness) }
+
+// The offsets from the middles of her belly and her head, and the distance to her chest.
+fn AntFigure.parts_at(self, at: Vec2) -> (Vec2, Vec2, F32) {
+  chest = limb(at, vec2(-0.5, 0), vec2(0.28, 0), 0.13, 0.3)
+  (at + vec2(0.42 + @belly_radii().x, 0), at - vec2(0.95, 0), chest)
+}
+
+// This takes in the dark line round her.
+fn AntFigure.outline(self, at: Vec2) -> F32 {
+  (belly, head, chest) = @parts_at(at)
+  min(min(oval(belly, @belly_radii()), oval(head, vec2(0.46, 0.42))), chest) - 0.07
 }
 
 // She walks on three legs at a time: the middle one of one side, and the outer two of the other.

@@ -1,12 +1,24 @@
 // Everything in the picture is a figure: a quad, and a shader that cuts a shape out of it.
 import gpu { Buffer }
 import graphics { Fragment, RenderPass }
-import shading { Quad, Rgba }
+import shading { Quad, Rgba, Vec2, vec2 }
 import ./air { Air }
 
 pub trait Figure {
   quad(self, air: Air) -> Quad
   color_at(self, pixel: Fragment, air: Air) -> Rgba?
+}
+
+// A creature that can be tapped. `spot` runs from -1 to 1 each way across its quad. Its legs,
+// feelers and shadow don't count.
+pub trait Body { is_solid_at(self, spot: Vec2) -> Bool }
+
+// Whether its body is drawn over this place.
+pub fn covers<T: Figure + Body>(figure: T, place: Vec2, air: Air) -> Bool {
+  quad = figure.quad(air)
+  offset = vec2((place - quad.center).dot(quad.across), (place - quad.center).dot(quad.down))
+  limit = vec2(quad.across.length_squared(), quad.down.length_squared())
+  offset.x.abs() < limit.x and offset.y.abs() < limit.y and figure.is_solid_at(offset / limit)
 }
 
 pub fn draw_buffer<T: Figure + Plain>(edit pass: RenderPass, figures: Buffer<T>, air: Air) {

@@ -4,7 +4,7 @@ import shading { Quad, Rgb, Rgba, Vec2, cos, direction, mix, rgb, sin, smoothste
 import ../life/caterpillars { Caterpillar }
 import ../rules/haggling { Temper }
 import ./air { Air, shadow_offset }
-import ./figure { Figure }
+import ./figure { Body, Figure }
 import ./shapes { coat, limb, local, mirrored, oval, rounded, shadow, unturn }
 
 table color_of(temper: Temper) -> Rgb {
@@ -18,6 +18,7 @@ pub data Larva { at: Vec2, facing: Vec2, scale: F32, color: Rgb, crawl: F32, fri
 
 const reach = vec2(1.6, 1)
 const segments = 9
+const face_radii = vec2(0.19, 0.22)
 const ink = rgb(0.03, 0.02, 0.03)
 
 pub fn Larva.of(it: Caterpillar) -> Larva {
@@ -36,36 +37,56 @@ pub Larva is Figure {
   fn quad(self, air: Air) -> Quad { air.quad(@at, @facing, reach * @scale) }
 
   fn color_at(self, pixel: Fragment, air: Air) -> Rgba? {
-    flat = local(pixel, reach)
-    at = flat - vec2(0, flat.x * flat.x * sin(@crawl * 0.23) * 0.24)
+    at = @unbend(local(pixel, reach))
     fall = unturn(shadow_offset, @facing)
     var paint = shadow(oval(at - fall / @scale, vec2(1.05, 0.33)), 0.12, 0.5)
-    for k in 0..segments {
-      paint = @coat_segment(paint, at, F32(k) / F32(segments - 1), air)
-    }
+    for k in 0..segments { paint = @coat_segment(paint, at, k, air) }
 
     air.lit(@coat_tentacles(@coat_head(paint, at, air), at, air), glow: 0.3)
   }
 }
 
-// `along` runs from 0 at the tail to 1 at the neck. A wave of swelling travels up the body.
-fn Larva.coat_segment(self, under: Rgba, at: Vec2, along: F32, air: Air) -> Rgba {
+pub Larva is Body {
+  fn is_solid_at(self, spot: Vec2) -> Bool {
+    at = @unbend(spot * reach)
+    for k in 0..segments {
+      (on_it, radii) = @on_segment(at, k)
+      if oval(on_it, radii) < 0 { return true }
+    }
+
+    oval(@on_face(at), face_radii) < 0
+  }
+}
+
+// Its body curls from side to side as it crawls.
+fn Larva.unbend(self, at: Vec2) -> Vec2 { at - vec2(0, at.x * at.x * sin(@crawl * 0.23) * 0.24) }
+
+// The offset from the middle of a segment, and its radii. They're counted from the tail, and a wave
+// of swelling travels up them.
+fn Larva.on_segment(self, at: Vec2, segment: Int) -> (Vec2, Vec2) {
+  along = F32(segment) / F32(segments - 1)
   wave = sin(@crawl - along * 5)
   width = 0.17 + sin(0.25 + along * 2.3) * 0.15 + wave * 0.012
-  (on_it, radii) = (at - vec2(mix(-0.82, 0.62, along) + wave * 0.025, 0), vec2(0.17, width))
-  spot = air.cover(((mirrored(on_it) - vec2(-0.06, width * 0.56)).length() - 0.03) * @scale)
+  (at - vec2(mix(-0.82, 0.62, along) + wave * 0.025, 0), vec2(0.17, width))
+}
+
+fn Larva.on_face(self, at: Vec2) -> Vec2 { at - vec2(0.83 + sin(@crawl * 3) * 0.012, 0) }
+
+fn Larva.coat_segment(self, under: Rgba, at: Vec2, segment: Int, air: Air) -> Rgba {
+  (on_it, radii) = @on_segment(at, segment)
+  spot = air.cover(((mirrored(on_it) - vec2(-0.06, radii.y * 0.56)).length() - 0.03) * @scale)
   skin = @color.mix(@color * @color * 0.45, max(spot, smoothstep(0.05, 0.02, on_it.y.abs()) * 0.6))
   color = rounded(skin, (on_it + vec2(0.04, 0)) / radii, @facing)
   coat(under, color, air.cover(oval(on_it, radii) * @scale))
 }
 
 fn Larva.coat_head(self, under: Rgba, at: Vec2, air: Air) -> Rgba {
-  face = at - vec2(0.83 + sin(@crawl * 3) * 0.012, 0)
+  face = @on_face(at)
   eye = mirrored(face) - vec2(0.06, 0.1)
   feeler = limb(mirrored(face), vec2(0.12, 0.08), vec2(0.28, 0.17), 0.018, 0.012)
   var paint = coat(under, ink, air.cover(feeler * @scale))
   skin = rounded(@color.mix(rgb(1, 0.55, 0.25), 0.4), face / 0.22, @facing)
-  paint = coat(paint, skin, air.cover(oval(face, vec2(0.19, 0.22)) * @scale))
+  paint = coat(paint, skin, air.cover(oval(face, face_radii) * @scale))
   paint = coat(paint, ink, air.cover((eye.length() - 0.052) * @scale))
   coat(paint, white, air.cover(((eye - vec2(0.014, 0.014)).length() - 0.014) * @scale))
 }
@@ -99,7 +120,7 @@ pub Chrysalis is Figure {
 
   fn color_at(self, pixel: Fragment, air: Air) -> Rgba? {
     at = local(pixel, reach)
-    radii = vec2(1, 0.34 + smoothstep(-1.1, 0.3, at.x) * 0.12)
+    radii = shell_radii(at)
     shell = oval(at, radii)
     wing = oval(mirrored(at) - vec2(0.22, 0.27), vec2(0.58, 0.24))
     rings = smoothstep(0.7, 1, cos(at.x * 34 + at.y * at.y * 40)) * smoothstep(0, 0.02, wing)
@@ -115,6 +136,13 @@ pub Chrysalis is Figure {
     air.lit(coat(paint, white, air.cover(silk * @scale) * 0.6), glow: @ripeness * 0.7)
   }
 }
+
+pub Chrysalis is Body {
+  fn is_solid_at(self, spot: Vec2) -> Bool { oval(spot * reach, shell_radii(spot * reach)) < 0 }
+}
+
+// It's wider toward its head.
+fn shell_radii(at: Vec2) -> Vec2 { vec2(1, 0.34 + smoothstep(-1.1, 0.3, at.x) * 0.12) }
 
 pub data Egg { at: Vec2, radius: F32, color: Rgb }
 
@@ -133,4 +161,9 @@ pub Egg is Figure {
     shell = rounded(@color * (0.95 + dimples), at, vec2(1, 0))
     air.lit(coat(under, shell, air.cover((at.length() - 1) * @radius)), glow: 0.2)
   }
+}
+
+// Its quad is twice its size.
+pub Egg is Body {
+  fn is_solid_at(self, spot: Vec2) -> Bool { spot.length() < 0.5 }
 }

@@ -1,8 +1,8 @@
-// Draws the world, from back to front.
+// Draws the world, from back to front, and says which creature is in front at a place.
 import browser
 import gpu { Buffer }
 import graphics { Frame, RenderPass }
-import shading { Camera2d, black, transparent }
+import shading { Camera2d, Vec2, black, transparent }
 import ../life/caterpillars { Caterpillar }
 import ../life/subjects { Subject }
 import ../life/vine
@@ -11,7 +11,7 @@ import ./air { Air }
 import ./ants { AntFigure }
 import ./blossoms { Blossom }
 import ./creepers
-import ./figure { draw, draw_buffer }
+import ./figure { covers, draw, draw_buffer }
 import ./foliage { Blade, LeafMark }
 import ./ground { Ground }
 import ./larvae { Chrysalis, Egg, Larva }
@@ -119,4 +119,23 @@ fn draw_labels(edit pass: RenderPass, world: World, air: Air) {
   wavering = world.ants.filter(ant => world.market.workers[ant.id].is_wavering())
   draw(edit pass, feeding.map(it => PriceTag.of(it, world.market)), air)
   draw(edit pass, wavering.map(Query.over), air)
+}
+
+// The creature that a tap picks. That's the one whose body is drawn on top there, or else the
+// nearest. Ants are drawn over the brood, and each over those before her.
+pub fn subject_at(place: Vec2, world: World) -> Subject? {
+  // Only the breeze matters here, and that's the same in any view.
+  air = Air.new(world.now.time(), Camera2d { top_left: Vec2.zero(), size: vine.garden_size }, 1)
+  if world.ants.last_where(ant => covers(AntFigure.of(ant), place, air)) is some(ant) {
+    return :ant(ant.id)
+  }
+
+  tenant = world.caterpillars.first_where(it => match it.stage {
+    :egg => covers(Egg.of(it), place, air)
+    :feeding => covers(Larva.of(it), place, air)
+    :chrysalis => covers(Chrysalis.of(it), place, air)
+    :gone => false
+  })
+
+  if tenant is some(it) { :caterpillar(it.leaf) } else { subjects.nearest(place, world) }
 }

@@ -52,7 +52,7 @@ fn blobs_of(world: World) -> List<Blob> {
 
 // Nothing under a body is picked, nor anything beside it. With no body near, the nearest is.
 fn expect_top_body_at(at: Vec2, world: World, blobs: [Blob]) {
-  picked = subjects.nearest(at, world)
+  picked = subject_at(at, world)
   near = blobs.filter(blob => blob.distance_to(at) < blob.most)
   if near.is_empty() { expect picked == subjects.nearest(at, world) }
   top = near.find_last_where(blob => blob.distance_to(at) < blob.least) else return
