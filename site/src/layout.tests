@@ -1,6 +1,6 @@
 // These look at where the panels are, in windows of every size.
 import shading { Camera2d, Vec2, vec2 }
-import test_tabs { BoundingBox, BrowserTab, css, open_blank_tab }
+import test_tabs { BoundingBox, BrowserTab, css, open_blank_tab, wait }
 import extra/gestures { Motion }
 import ./life/caterpillars { Caterpillar }
 import ./life/vine
@@ -285,4 +285,39 @@ test "on a small phone that's on its side, the ward's panel takes the ledger's p
     tab.click("Let go")
     expect tab.is_visible(css(".ledger"))
   }
+}
+
+// Opens the page on a touch screen, lets some time pass, and pauses with Adopt in hand.
+fn open_to_adopt(width: Int, height: Int, after: Duration) -> BrowserTab {
+  tab = open_blank_tab()
+  tab.add_touch_screen()
+  tabs.open_paused(tab, width, height)
+  tab.click("Pause")
+  wait(after)
+  tab.click("Pause")
+  tab.click("Adopt")
+  tab
+}
+
+// The step fails if anything else is in the way.
+fn touch(tab: BrowserTab, target: Str, x: F64, y: F64) {
+  tab.finger_down(target, x, y)
+  tab.finger_up()
+}
+
+fn touch_right_end(tab: BrowserTab, slider: Str) {
+  box = tab.bounding_box(slider)
+  touch(tab, slider, box.width - 4.0, box.height / 2.0)
+}
+
+test "on a phone, more guards can be ordered straight after three waves are refused" {
+  set_time_limit(3m)
+  tab = open_to_adopt(390, 800, 250ms)
+  for (x, y) in [(290.0, 530.0), (105.0, 461.0), (197.0, 472.0), (180.0, 613.0)] {
+    touch(tab, css("canvas"), x, y)
+  }
+
+  expect tab.is_visible("Ant 1 isn't needed. Your ward has all the guards that it wants.")
+  touch_right_end(tab, "Guards wanted")
+  expect tab.value("Guards wanted") == "5"
 }
