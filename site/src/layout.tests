@@ -3,10 +3,16 @@ import shading { Camera2d, Vec2, vec2 }
 import test_tabs { BoundingBox, BrowserTab, css, open_blank_tab, wait }
 import extra/gestures { Motion }
 import ./life/caterpillars { Caterpillar }
+import ./life/subjects { Subject }
 import ./life/vine
+import ./life/waving { Answer }
+import ./life/world { World }
 import ./page/camera { Camera }
+import ./page/wardship
 import ./paint/air { Air }
+import ./paint/scene
 import ./paint/tags { PriceTag }
+import ./rules/haggling { Orders }
 import ./tabs { Visit }
 
 with test_tabs
@@ -320,4 +326,109 @@ test "on a phone, more guards can be ordered straight after three waves are refu
   expect tab.is_visible("Ant 1 isn't needed. Your ward has all the guards that it wants.")
   touch_right_end(tab, "Guards wanted")
   expect tab.value("Guards wanted") == "5"
+}
+
+// No message may meet the ward's panel or the toolbar, and the newest has to be whole.
+fn faults_of_messages(tab: BrowserTab, newest: Str, width: Int, height: Int) -> List<Text> {
+  var faults = List<Text>()
+  boxes = tab.bounding_boxes(css(".toasts, .toast"))
+  for name in [".ward", ".controls"] {
+    panel = tab.bounding_box(css(name))
+    if boxes.any(box => do_overlap(box, panel)) { faults.push("a message meets {name}") }
+  }
+
+  if not tab.is_visible(newest)
+      or not boxes.all(box => is_inside(box, F64(width), F64(height)))
+      or tab.overflows_horizontally(css(".toasts, .toast")) {
+    faults.push("the newest message is cut off")
+  }
+
+  faults.map(fault => "{width}x{height}: {fault}")
+}
+
+// Waves some number of times to an ant who's in the open and gives a wanted answer, and returns the
+// message that she brings. The taps keep clear of the top of the window, where that may show.
+fn wave_often(
+  tab: BrowserTab,
+  twin: World,
+  camera: Camera,
+  times: Size,
+  is_wanted: fn(Answer) -> Bool,
+) -> Text {
+  canvas = tab.bounding_box(css("canvas"))
+  panels = tab.bounding_boxes(css(".panel"))
+  for ant in twin.ants {
+    var trial = copy twin
+    answer = trial.wave(ant.id) else panic("no feeding ward")
+    share = camera.share_at(ant.seen_at()).to_f64()
+    (x, y) = (share.x * canvas.width, share.y * canvas.height)
+    finger = BoundingBox { x: x - 15.0, y: y - 15.0, width: 30.0, height: 30.0 }
+    if is_wanted(answer)
+        and scene.subject_at(ant.seen_at(), twin) == Subject.ant(ant.id)
+        and is_inside(finger, canvas.width, canvas.height)
+        and finger.y > 64.0
+        and not panels.any(panel => do_overlap(panel, finger)) {
+      for _ in 0..times { touch(tab, css("canvas"), x, y) }
+      return wardship.excuse(ant.id, answer) else panic("no message")
+    }
+  }
+
+  panic("no such ant is in the open")
+}
+
+// Every leaf has a feeding caterpillar by then.
+fn after_two_seconds() -> World {
+  var world = World()
+  for _ in 0..120 { world.step() }
+
+  world
+}
+
+test "after ten refused waves, each leaf's sliders and its Let go are clear and take a touch" {
+  set_time_limit(12m)
+  (width, height) = each((390, 800), (320, 568), (667, 375), (844, 390), (960, 600))
+  (tab, start) = (open_to_adopt(width, height, 2s), after_two_seconds())
+  var camera = Camera(F64(width), F64(height))
+  for leaf in 0..vine.leaves.size {
+    var twin = copy start
+    twin.adopt(leaf)
+    tap_leaf(tab, edit camera, leaf, width, height)
+    newest = wave_often(tab, twin, camera, 10, answer => answer is :refused(_))
+    expect faults_of_messages(tab, newest, width, height) == []
+    for slider in ["Rate", "Guards wanted"] { touch_right_end(tab, slider) }
+    expect tab.texts(css(".orders b")) == ["6", "5"]
+    tab.tap("Let go")
+    expect tab.count(css(".ward")) == 0
+  }
+}
+
+// A guard's message is the longest. Leaf 7 is high on the left, and leaf 8 low on the right.
+test "the longest messages keep off the ward's panel and the toolbar, whatever the window's size" {
+  set_time_limit(12m)
+  leaf = each(7, 8)
+  tab = open_to_adopt(960, 600, 2s)
+  var camera = Camera(960.0, 600.0), twin = after_two_seconds(), faults = List<Text>()
+  twin.adopt(leaf)
+  twin.order(Orders { rate: 3, guards: 5 })
+  for _ in 0..60 { twin.step() }
+  tap_leaf(tab, edit camera, leaf, 960, 600)
+  tab.type("Rate", "3")
+  tab.type("Guards wanted", "5")
+  tab.click("Pause")
+  wait(1s)
+  tab.click("Pause")
+  newest = wave_often(tab, twin, camera, 3, answer => answer == :on_guard)
+
+  // On a phone, Look's card pushes the panel up as far as it ever goes.
+  tab.click("Look")
+  tap_leaf(tab, edit camera, leaf, 960, 600)
+  expect tab.is_visible(css(".inspector"))
+  for width in [320, 390, 568, 600, 601, 844, 1241, 1920] {
+    for height in [320, 568, 1080] {
+      tab.resize(width, height)
+      faults.append(faults_of_messages(tab, newest, width, height))
+    }
+  }
+
+  expect faults.join("\n") == ""
 }

@@ -190,11 +190,13 @@ test "a well guarded ward opens and sets the best, and adopting again replaces i
 
   visit.tab.click("Pause")
   visit.tab.set_gpu_drawing(false)
+  for _ in 0..3 { visit.tap(vec2(80, 80)) }
   for (width, height) in [(390, 800), (1920, 1080), (960, 600)] {
     visit.tab.resize(width, height)
     (panel, last) = (visit.tab.bounding_box(css(".ward")), visit.tab.bounding_box(css(".best")))
     expect last.y + last.height <= panel.y + panel.height
     expect not panel.overlaps(visit.tab.bounding_box(css(".controls")))
+    expect not panel.overlaps(visit.tab.bounding_box(css(".toasts")))
   }
 
   visit.tap(vine.leaves[5].center)
