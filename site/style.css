@@ -38,7 +38,26 @@ canvas {
 .controls [aria-pressed="true"] { color: #241703; background: #f5b02e; }
 .hint { margin: 0 2px 8px; font-size: 13px; }
 
-.toasts { --toasts-inset: 5rem 1rem auto auto; }
+/* Messages start over the title, newest first, and end above where a phone has the ward's panel. */
+.toasts { --toasts-inset: var(--inset) auto auto var(--inset); width: 300px; max-height: 138px; overflow: hidden; }
+
+.toast {
+  min-height: 46px;
+  margin: 0;
+  padding: 0 4px 0 12px;
+  gap: 4px;
+  border-color: #f5b02e;
+  box-shadow: none;
+  font-size: 13px;
+  line-height: 1.2;
+}
+
+/* The card and the ward's panel can come right up to the title, which leaves room for one. */
+main:has(.inspector) .toast ~ .toast { display: none; }
+
+@media (max-height: 599px) and (orientation: landscape) {
+  .toast ~ .toast { display: none; }
+}
 
 .title {
   top: var(--inset);
@@ -181,6 +200,7 @@ canvas {
 /* On a phone the panels are stacked above and below the vine. */
 @media (max-width: 600px) {
   .controls, .title { right: var(--inset); }
+  .toasts { width: calc(100vw - 2 * var(--inset)); }
   .controls .row { justify-content: space-between; }
   .ledger { top: 64px; bottom: auto; left: var(--inset); width: auto; }
   .chart { display: none; }

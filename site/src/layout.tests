@@ -323,7 +323,12 @@ test "on a phone, more guards can be ordered straight after three waves are refu
     touch(tab, css("canvas"), x, y)
   }
 
-  expect tab.is_visible("Ant 1 isn't needed. Your ward has all the guards that it wants.")
+  // The first was about Ant 1, and the newest is about Ant 37.
+  expect tab.texts(css(".toast")) == [37, 43, 1].map(
+    ant => "Ant {ant} isn't needed. Your ward has all the guards that it wants. ×"
+  )
+  (list, oldest) = (tab.bounding_box(css(".toasts")), tab.bounding_boxes(css(".toast"))[2])
+  expect oldest.y + oldest.height <= list.y + list.height
   touch_right_end(tab, "Guards wanted")
   expect tab.value("Guards wanted") == "5"
 }
@@ -337,7 +342,9 @@ fn faults_of_messages(tab: BrowserTab, newest: Str, width: Int, height: Int) -> 
     if boxes.any(box => do_overlap(box, panel)) { faults.push("a message meets {name}") }
   }
 
-  if not tab.is_visible(newest)
+  // The list comes first, and cuts off whatever doesn't fit. The newest is at its top.
+  if tab.texts(css(".toast"))[0] != "{newest} ×"
+      or boxes[1].y + boxes[1].height > boxes[0].y + boxes[0].height
       or not boxes.all(box => is_inside(box, F64(width), F64(height)))
       or tab.overflows_horizontally(css(".toasts, .toast")) {
     faults.push("the newest message is cut off")
@@ -357,6 +364,7 @@ fn wave_often(
 ) -> Text {
   canvas = tab.bounding_box(css("canvas"))
   panels = tab.bounding_boxes(css(".panel"))
+  under_messages = if canvas.height < 400.0 { 64.0 } else { 150.0 }
   for ant in twin.ants {
     var trial = copy twin
     answer = trial.wave(ant.id) else panic("no feeding ward")
@@ -366,7 +374,7 @@ fn wave_often(
     if is_wanted(answer)
         and scene.subject_at(ant.seen_at(), twin) == Subject.ant(ant.id)
         and is_inside(finger, canvas.width, canvas.height)
-        and finger.y > 64.0
+        and finger.y > under_messages
         and not panels.any(panel => do_overlap(panel, finger)) {
       for _ in 0..times { touch(tab, css("canvas"), x, y) }
       return wardship.excuse(ant.id, answer) else panic("no message")
@@ -420,11 +428,14 @@ test "the longest messages keep off the ward's panel and the toolbar, whatever t
   newest = wave_often(tab, twin, camera, 3, answer => answer == :on_guard)
 
   // On a phone, Look's card pushes the panel up as far as it ever goes.
-  tab.click("Look")
-  tap_leaf(tab, edit camera, leaf, 960, 600)
-  expect tab.is_visible(css(".inspector"))
+  if each(false, true) {
+    tab.click("Look")
+    tap_leaf(tab, edit camera, leaf, 960, 600)
+    expect tab.is_visible(css(".inspector"))
+  }
+
   for width in [320, 390, 568, 600, 601, 844, 1241, 1920] {
-    for height in [320, 568, 1080] {
+    for height in [320, 568, 600, 1080] {
       tab.resize(width, height)
       faults.append(faults_of_messages(tab, newest, width, height))
     }
