@@ -88,6 +88,12 @@ pub fn Ant.new(id: AntId, edit dice: Rng) -> Ant {
 }
 
 pub fn Ant.step(edit self, edit market: Market, around: Surroundings, edit dice: Rng) {
+  // No queue makes her write off the ward that she's waved to. She may when she asks for a post.
+  spec was = old self
+  claim before Market.apply(_, move) {
+    if move is :write_off(_, :leaf(ward)) and was.waved_to == ward { was.errand is :inquire(_, _) }
+  }
+
   if around.now.is_turn(@id) {
     @write_off_crowded_stops(edit market, around)
     market.apply(:reflect(@id))

@@ -19,7 +19,9 @@ pub fn Worker.is_full(self) -> Bool { @crop == crop_size }
 
 pub fn Worker.is_wavering(self) -> Bool { @doubt > 0 }
 
-pub fn Worker.is_steady(self) -> Bool { @post is not none and not @is_wavering() and not @is_full() }
+pub fn Worker.is_steady(self) -> Bool {
+  @post is not none and not @is_wavering() and not @is_full()
+}
 
 // One who fills while she's walking away just keeps walking.
 pub fn Worker.is_on_notice(self) -> Bool { @post is not none and @is_full() and not @is_wavering() }
