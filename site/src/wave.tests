@@ -195,6 +195,25 @@ test "a message says why a wave didn't set an ant on her way, and she's only mar
   }
 }
 
+test "a guard who's waved after three others has a question mark, and her card keeps the offer" {
+  set_time_limit(3m)
+  var visit = Visit()
+  adopt(edit visit, 2)
+  order(edit visit, Orders { rate: 6, guards: 5 })
+  visit.tab.set_gpu_drawing(false)
+  for id in [42, 40, 25, 33] {
+    visit.tap(visit.twin.ants[id].seen_at())
+    _ = visit.twin.wave(id)
+  }
+
+  visit.tab.click("Look")
+  visit.tap(visit.twin.ants[33].seen_at())
+  visit.pass(1s)
+  expect visit.tab.texts(css(".inspector p")) == ["Slowly walking away from Vetch."]
+  expect visit.tab.has_text(css(".inspector dl"), "6 from Sorrel")
+  expect visit.color_on_vine(visit.twin.ants[33].seen_at() + vec2(1.9, -2.1)).b > 230
+}
+
 test "with a feeding ward, a tap that picks no ant has the message that it always had" {
   set_time_limit(3m)
   visit = with_ward(Visit())
