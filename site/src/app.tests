@@ -189,7 +189,7 @@ test "the guide explains the tag's marks, notice, being overdue and nervous graz
   expect tab.has_text(
     css(".guide"),
     each(
-      "An orange arrow marks a raise in the last two seconds, and a green one a cut.",
+      "For two seconds after that changes, an arrow is orange for a rise, or green for a fall.",
       "A white one is walking away",
       "A blue dot is a full guard who has given notice.",
       "after 75 seconds is overdue, and haggles as a thrifty one does.",
@@ -209,6 +209,8 @@ test "the guide explains adopting and waving" {
       "When your ward has fed for 40 seconds, a wasp sets out for it",
       "While it's feeding, tap any ant with Adopt to wave her over",
       "Another caterpillar's guard hears you, but only leaves for better pay",
+      "One that you've waved doesn't count toward those three, and isn't put off by them.",
+      "a tap picks the one on top",
       "Only one that was yours from egg to opening can be your best.",
       "Adopt a leaf",
     ),

@@ -28,8 +28,9 @@ view Guide(on.close) {
     </p>
     <ul>
       <li>
-        <b class="syrup">"Drops"</b>" on a tag are what each guard gets, every three seconds. An "
-        "orange arrow marks a raise in the last two seconds, and a green one a cut."
+        <b class="syrup">"Drops"</b>" on a tag are what each guard gets, every three seconds. For "
+        "two seconds after that changes, an arrow is orange for a rise, or green for a fall. It falls "
+        "by itself if a payday leaves too little to cover it."
       </li>
       <li>
         <b class="guards">"Dots"</b>" are its guards, and empty rings are the ones it still wants. "
@@ -79,12 +80,18 @@ view Guide(on.close) {
       "wave her over, at no cost. She's marked in pink, hears its offer, and sets off to ask for a "
       "post, though better pay can turn her aside. She won't come if she's full, or if your ward "
       "offers nothing or has the guards that it wants. Another caterpillar's guard hears you, but "
-      "only leaves for better pay, and takes her usual five seconds."
+      "only leaves for better pay, and takes her usual five seconds, in which it can bid to keep her."
     </p>
     <p>
-      "Look shows any caterpillar's account of what it has grazed, paid and survived. When your "
-      "ward opens or is taken, a report compares it with the last ten wild lives. Only one that was "
-      "yours from egg to opening can be your best."
+      "Ants give up on a leaf that three others are on their way to. One that you've waved doesn't "
+      "count toward those three, and isn't put off by them. That lasts until she asks your ward for a "
+      "post, turns to another errand, or is content where she is. She still forgets an offer after "
+      "eight seconds, and gives up if she hears that there's no place."
+    </p>
+    <p>
+      "Where creatures overlap, a tap picks the one on top. Look shows any caterpillar's account of "
+      "what it has grazed, paid and survived. When your ward opens or is taken, a report compares it "
+      "with the last ten wild lives. Only one that was yours from egg to opening can be your best."
     </p>
     <p class="wide-only">
       "Without a mouse, tab to the vine. The arrows pan, + and - zoom, and Enter uses your tool in "
