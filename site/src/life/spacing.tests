@@ -1,4 +1,4 @@
-import ../rules/terms { leaf_count }
+import ./viewer { beset }
 import ./walking { Walker }
 import ./world { World }
 
@@ -27,11 +27,7 @@ test "ants are drawn apart, and near where they are, without jumping" {
   is_beset = each(false, true)
   var world = World(), heaped = 0, drawn = 0, astray = 0
   for count in 0..120 * 60 {
-    if is_beset and count % 600 == 0 {
-      world.spill_sugar(vine.leaves[count / 600 * 5 % leaf_count].center)
-      world.release_wasp(vine.leaves[count / 600 * 3 % leaf_count].center)
-    }
-
+    if is_beset and count % 600 == 0 { beset(edit world, count / 600) }
     was = world.ants.map(Ant.seen_at)
     world.step()
     expect world.ants.all(ant => (ant.seen_at() - was[ant.id]).length() < 1)

@@ -5,12 +5,9 @@ import ../rules/worker { Worker }
 import ./ants { Errand }
 import ./caterpillars { Account, Stage }
 import ./fixtures { bid }
+import ./viewer { Tap, beset, run }
 import ./walking { Walker }
 import ./waving { Refusal }
-
-fn World.run(edit self, seconds: Size) {
-  for _ in 0..seconds * tick.per_second { @step() }
-}
 
 test "most caterpillars have guards from the start" {
   world = World()
@@ -25,7 +22,7 @@ test "the first caterpillars' starting reserves count as grazed" {
 test "a guard stands on her caterpillar's leaf, and every other ant keeps to the vine" {
   var world = World()
   for _ in 0..60 {
-    world.run(1)
+    run(edit world, 1)
     for ant in world.ants {
       if world.market.workers[ant.id].post is some(leaf) {
         expect ant.errand == :guard and (ant.body.at - vine.leaves[leaf].center).length() < 11.5
@@ -50,39 +47,14 @@ test "each drop that's paid is seen to fly, and ends up in the nest" {
   expect seen == paid - paid_before and world.market.in_nest > 200
 }
 
-test "left to themselves, caterpillars are seldom unguarded, and the pay stays low" {
-  var world = World(), seen = 0, unguarded = 0, offered = 0
-  for _ in 0..600 {
-    world.run(1)
-    for it in world.caterpillars.filter(it => it.stage == :feeding and it.age > 5) {
-      seen += 1
-      if world.market.guards(it.leaf) == 0 { unguarded += 1 }
-      offered += world.market.purses[it.leaf].rate
-    }
-  }
-
-  expect unguarded < seen / 10 and seen * 11 / 10 < offered < seen * 5 / 2
-}
-
-// A count that only grew would in time get too coarse to change.
-test "no creature has a count in an F32 that grows with the world's age" {
-  var world = World()
-  world.run(20 * 60)
-  counts = world.ants.map(ant => ant.body.stride)
-    + world.caterpillars.flat_map(it => [it.age, it.roamed])
-    + world.wasps.flat_map(wasp => [wasp.age, wasp.timer])
-    + world.butterflies.flat_map(it => [it.age, it.lifetime, it.perched])
-  expect counts.all(count => count < 600)
-}
-
 test "a caterpillar bids up and gains guards while a wasp circles it, and bids down afterward" {
   var world = World()
   (rate, guards) = (world.market.purses[4].rate, world.market.guards(4))
   world.release_wasp(vine.leaves[4].center)
-  world.run(7)
+  run(edit world, 7)
   bid = world.market.purses[4].rate
   expect bid >= rate + 2 and world.market.guards(4) > guards
-  world.run(10)
+  run(edit world, 10)
   expect not world.caterpillars[4].is_hunted() and world.caterpillars[4].stage == :feeding
   expect world.market.purses[4].rate < bid
 }
@@ -102,7 +74,7 @@ fn does_hear(at: Vec2, caller: Caterpillar) -> Bool {
 test "an ant 31 units from the middle of an alarm's ring hears it, and one 33 away doesn't" {
   var world = World()
   world.release_wasp(vine.leaves[3].center)
-  world.run(1)
+  run(edit world, 1)
   ring = world.ripples.first_where(it => it.cause == :alarm) else panic("no alarm")
   for turn in 0..16 {
     outward = direction(F32(turn) * 0.39)
@@ -123,70 +95,14 @@ fn World.pay_on_the_left(self) -> Int { [1, 4, 6, 7].sum(leaf => Int(@market.pur
 test "spilled sugar tempts guards, drives up the pay nearby, and is carried home" {
   var sweet = World(), plain = World()
   sweet.spill_sugar(vec2(45, 61))
-  sweet.run(1)
-  plain.run(1)
+  run(edit sweet, 1)
+  run(edit plain, 1)
   expect sweet.wavering() >= plain.wavering() + 4
-  sweet.run(5)
-  plain.run(5)
+  run(edit sweet, 5)
+  run(edit plain, 5)
   expect sweet.pay_on_the_left() >= plain.pay_on_the_left() + 4
-  sweet.run(54)
+  run(edit sweet, 54)
   expect sweet.puddles.is_empty() and sweet.market.puddles.size == 0 and sweet.market.in_nest > 240
-}
-
-// A tap may be well outside the garden, since a window of another shape shows more than that.
-data Tap { is_wasp: Bool, x: i8, y: i8, ticks_after: u8 }
-
-fn World.take_tap(edit self, tap: Tap) {
-  at = vec2(80 + F32(tap.x) * 1.5, 50 + F32(tap.y))
-  if tap.is_wasp { @release_wasp(at) } else { @spill_sugar(at) }
-}
-
-fn expect_recovery(taps: [Tap]) {
-  var world = World()
-  for tap in taps {
-    world.take_tap(tap)
-    for _ in 0..tap.ticks_after / 4 { world.step() }
-  }
-
-  world.run(75)
-  expect world.wasps.all(wasp => wasp.age < 60)
-  expect world.caterpillars.count(it => it.stage != :gone) >= 4
-  expect world.ants.all(ant => (ant.body.at - vec2(80, 50)).length() < 80)
-}
-
-test "the vine recovers from whatever the viewer does" (taps: List<Tap>) {
-  set_time_limit(3m)
-  expect_recovery(taps)
-}
-
-// A generated input found this. The pack lost prey after prey to its own members, and stayed.
-test "the vine recovers from a pack of wasps that all go for the same caterpillar" {
-  wasps = [2, 2, 2, 4, 0, 0, 0, 0].map(x => Tap { is_wasp: true, x: i8(x), y: 0, ticks_after: 0 })
-  sugar = [35, 0, 0, 0].map(x => Tap { is_wasp: false, x: i8(x), y: 0, ticks_after: 0 })
-  expect_recovery(wasps + sugar)
-}
-
-// One seed's luck moves the ratio a good deal, so it's taken over several. It comes to about 1.6,
-// and would be about 1.3 if a deserted caterpillar grazed as well as a guarded one.
-test "caterpillars that are left in peace open into more wings than those beset by wasps and sugar" {
-  set_time_limit(6m)
-  var calm_wings = 0, beset_wings = 0
-  for seed in 1..=8 {
-    var calm = World(seed: seed), beset = World(seed: seed)
-    for round in 0..30 {
-      beset.spill_sugar(vine.leaves[round * 5 % leaf_count].center)
-      beset.release_wasp(vine.leaves[round * 3 % leaf_count].center)
-      calm.run(10)
-      beset.run(10)
-    }
-
-    expect calm.chronicle.wings > beset.chronicle.wings > 0
-    expect beset.chronicle.taken > calm.chronicle.taken + 10
-    calm_wings += calm.chronicle.wings
-    beset_wings += beset.chronicle.wings
-  }
-
-  expect calm_wings * 2 > beset_wings * 3
 }
 
 // This keeps its own count of the ticks for which each guard has been full or walking away.
@@ -199,8 +115,7 @@ test "no guard leaves without five seconds of warning, under wasps and sugar" {
       world.order(Orders { rate: round * 6 % 7, guards: 5 - round % 6 })
     }
 
-    world.spill_sugar(vine.leaves[round * 5 % leaf_count].center)
-    world.release_wasp(vine.leaves[round * 3 % leaf_count].center)
+    beset(edit world, round)
     for _ in 0..10 * tick.per_second {
       was = copy world.market.workers
       world.step()
@@ -415,57 +330,11 @@ test "the creatures and the market agree, whatever the viewer does" (taps: List<
   set_time_limit(3m)
   var world = World()
   for tap in taps {
-    world.take_tap(tap)
+    tap.land_on(edit world)
     world.audit(tap.ticks_after / 4)
   }
 
   world.audit(15 * tick.per_second)
-}
-
-// Sums up the dice's work, the market, and where every creature is.
-fn World.fingerprint(self) -> List<Int> {
-  places =
-    @ants.map(ant => ant.body.at) + @wasps.map(wasp => wasp.at) + @butterflies.map(it => it.at)
-  [
-    @chronicle.wings,
-    @chronicle.defended,
-    @chronicle.taken,
-    @market.grazed,
-    @market.in_nest,
-    @market.in_wasps,
-    places.sum(at => ((at.x + at.y * 3) * 100).to_int() else panic("a creature is nowhere")),
-  ]
-}
-
-// The figures are from the program as it was before anything could be adopted. A change that's
-// meant to alter how the vine plays has to take them afresh.
-test "until something is adopted, the vine plays exactly as it did" {
-  var calm = World(), beset = World(seed: 2)
-  for round in 0..30 {
-    beset.spill_sugar(vine.leaves[round * 5 % leaf_count].center)
-    beset.release_wasp(vine.leaves[round * 3 % leaf_count].center)
-    calm.run(10)
-    beset.run(10)
-  }
-
-  expect calm.fingerprint() == [2242, 9, 3, 8981, 3351, 99, 1107472]
-  expect beset.fingerprint() == [1675, 47, 19, 7878, 5441, 662, 1786464]
-}
-
-// These figures are from the program as it was before an ant could be waved over.
-test "until an ant is waved over, a vine with wards plays exactly as it did" {
-  var world = World(seed: 3)
-  for round in 0..30 {
-    world.adopt(round % leaf_count)
-    world.order(Orders { rate: round * 3 % 7, guards: round % 6 })
-    if round % 3 == 0 {
-      world.spill_sugar(vine.leaves[round * 5 % leaf_count].center)
-    }
-
-    world.run(10)
-  }
-
-  expect world.fingerprint() == [2157, 11, 5, 8177, 5163, 277, 2206693]
 }
 
 // A vine with one caterpillar, on leaf 2, whose guards are the first ants. Every ant waits in the
@@ -559,7 +428,7 @@ fn with_spare_guards() -> World {
   var world = World.with_lone(fed_for(10, :wary), reserve: 60, rate: 2, guards: 3)
   world.adopt(2)
   world.order(Orders { rate: 2, guards: 0 })
-  world.run(6)
+  run(edit world, 6)
   expect world.market.steady_guards(2) == 3 and world.market.workers[..3].all(ant => ant.crop == 4)
   world
 }
@@ -586,7 +455,7 @@ test "a ward's guards stay if its pay is on offer again before their sixth beats
   world.order(Orders { rate: 0, guards: 0 })
   world.run_until(it => it.market.workers[2].doubt == 5)
   world.order(Orders { rate: 2, guards: 0 })
-  world.run(3)
+  run(edit world, 3)
   expect world.market.steady_guards(2) == 3
 }
 
@@ -594,7 +463,7 @@ test "a ward that's let go haggles for itself from its next beat" {
   var world = World.with_lone(fed_for(59, :steady), reserve: 100, rate: 1, guards: 2)
   world.adopt(2)
   world.order(Orders { rate: 6, guards: 4 })
-  world.run(6)
+  run(edit world, 6)
   expect world.caterpillars[2].beats_held == 5 and world.market.steady_guards(2) == 2
   world.let_go()
   expect world.market.purses[2].rate == 6 and world.caterpillars[2].guards_wanted(world.market) == 4
@@ -653,7 +522,7 @@ fn with_unpaying_egg() -> World {
 test "a ward's wasp sets out when it has fed for 40 seconds, even at night, and takes it unguarded" {
   var world = with_unpaying_egg()
   world.run_until(it => it.caterpillars[2].stage == :feeding)
-  world.run(30)
+  run(edit world, 30)
   expect world.caterpillars[2].account(world.market) == Account { grazed: 60, reserve: 60 }
   expect world.run_until(it => not it.wasps.is_empty()) == 10 * 60
   expect day.is_night(world.now.time()) and world.wasps.size == 1
@@ -672,7 +541,7 @@ test "each leaf's wasp comes from the farther side, and goes for the ward first"
   var world = World()
   world.caterpillars[leaf] = Caterpillar { ..fed_for(39, :wary), leaf }
   world.adopt(leaf)
-  world.run(1)
+  run(edit world, 1)
   expect world.wasps.size == 1 and world.caterpillars[leaf].own_wasp == :sent
   expect world.wasps[0].at.x == if [0, 1, 4, 5, 6, 7].has(leaf) { 160 } else { 0 }
   expect world.run_until(it => it.wasps[0].intent != :stalk(leaf)) < 15 * 60
@@ -686,7 +555,7 @@ test "one that isn't a ward as its fortieth second ends never gets a wasp" {
   world.let_go()
   world.step()
   world.adopt(2)
-  world.run(40)
+  run(edit world, 40)
   expect world.wasps.is_empty() and world.caterpillars[2].own_wasp == :unsent
 }
 
@@ -698,12 +567,12 @@ test "a ward that has outlasted its wasp gets no second one when it's adopted ag
   world.caterpillars[2] = Caterpillar { ..fed_for(39, :steady), was_ward: true }
   bid(edit world.market, 2, 1)
   for ant in 0..4 { world.market.apply(:approach(ant, 2)) }
-  world.run(26)
+  run(edit world, 26)
   expect world.caterpillars[2].strikes_survived == 1 and world.wasps.is_empty()
   world.let_go()
-  world.run(1)
+  run(edit world, 1)
   expect world.adopt(2)
-  world.run(15)
+  run(edit world, 15)
   expect world.wasps.is_empty() and world.caterpillars[2].stage == :chrysalis
   world.run_until(it => it.caterpillars[2].stage == :gone)
   expect world.adoption.charge is :reporting(_) and world.adoption.best is none
@@ -714,7 +583,7 @@ fn with_waiting_wasp() -> World {
   var world = World.with_lone(fed_for(39, :steady))
   world.wasps = List.filled_by(10, k => Wasp { at: Vec2.zero(), timer: if k == 0 { 3 } else { 0 } })
   world.adopt(2)
-  world.run(2)
+  run(edit world, 2)
   expect world.wasps.size == 10 and world.caterpillars[2].own_wasp == :waiting
   world
 }
@@ -724,14 +593,14 @@ test "a ward's wasp waits for one of ten to go, and takes that place even if it'
   if each(false, true) { world.let_go() }
   world.run_until(it => it.wasps.all(wasp => wasp.timer < 4))
   expect world.wasps.size == 10 and world.wasps[9].intent == :stalk(2)
-  world.run(4)
+  run(edit world, 4)
   expect world.wasps.size == 1
 }
 
 test "a waiting wasp doesn't come for a chrysalis, or for the leaf's next tenant" {
   var world = with_waiting_wasp()
   world.caterpillars[2].become(each(:chrysalis, :gone))
-  world.run(5)
+  run(edit world, 5)
   expect world.wasps.is_empty()
   world.run_until(it => it.caterpillars[2].stage == :egg)
   expect world.caterpillars[2].own_wasp == :unsent
@@ -905,9 +774,9 @@ test "one who's already asking the ward for a post isn't sent back to its stalk"
 test "every ant can be waved over at once, and the ward only takes on those that it wants" {
   var world = with_ward(3, 5)
   for ant in 0..ant_count { expect world.wave(ant) == Answer.coming }
-  world.run(3)
+  run(edit world, 3)
   expect world.ants.all(ant => ant.errand == to_ward)
-  world.run(9)
+  run(edit world, 9)
   expect world.market.guards(2) == 5
 }
 
@@ -1052,7 +921,7 @@ test "the ants and the accounts treat a ward as any other, whatever the viewer d
   for deed in deeds {
     match deed {
       :wave(ant) => _ = world.wave(ant)
-      :tap(tap) => world.take_tap(tap)
+      :tap(tap) => tap.land_on(edit world)
       :adopt(leaf) => _ = world.adopt(leaf)
       :order(orders) => world.order(orders)
       :let_go => world.let_go()
@@ -1187,7 +1056,7 @@ test "a wave holds until it's spent, whatever the viewer does" (deeds: List<Deed
   for deed in deeds {
     match deed {
       :wave(ant) => watched.wave(ant)
-      :tap(tap) => watched.world.take_tap(tap)
+      :tap(tap) => tap.land_on(edit watched.world)
       :adopt(leaf) => _ = watched.world.adopt(leaf)
       :order(orders) => watched.world.order(orders)
       :let_go => watched.world.let_go()
