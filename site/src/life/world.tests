@@ -3,9 +3,10 @@ import ../rules/memory { Note }
 import ../rules/terms { Rate, Stop }
 import ../rules/worker { Worker }
 import ./ants { Errand }
+import ./audit { Audit, Deed, distance_to_stop }
 import ./caterpillars { Account, Stage }
 import ./fixtures { bid }
-import ./viewer { Tap, beset, run }
+import ./viewer { run }
 import ./walking { Walker }
 import ./waving { Refusal }
 
@@ -103,238 +104,6 @@ test "spilled sugar tempts guards, drives up the pay nearby, and is carried home
   expect sweet.pay_on_the_left() >= plain.pay_on_the_left() + 4
   run(edit sweet, 54)
   expect sweet.puddles.is_empty() and sweet.market.puddles.size == 0 and sweet.market.in_nest > 240
-}
-
-// This keeps its own count of the ticks for which each guard has been full or walking away.
-test "no guard leaves without five seconds of warning, under wasps and sugar" {
-  var world = World(), warned = List.filled(ant_count, 0), left_full = 0, left_with_room = 0
-  has_wards = each(false, true)
-  for round in 0..12 {
-    if has_wards {
-      world.adopt(round)
-      world.order(Orders { rate: round * 6 % 7, guards: 5 - round % 6 })
-    }
-
-    beset(edit world, round)
-    for _ in 0..10 * tick.per_second {
-      was = copy world.market.workers
-      world.step()
-      for ant, now in world.market.workers {
-        // The first round's guards may have begun their warnings before the count did.
-        if round > 0 and was[ant].post is not none and now.post != was[ant].post {
-          expect 5 * 60 <= warned[ant] <= 6 * 60
-          if now.crop == 18 { left_full += 1 } else { left_with_room += 1 }
-        }
-
-        // One who is talked round may be filled on the same tick, and her warning starts over.
-        if was[ant].doubt > 0 and now.doubt == 0 { warned[ant] = 0 }
-        is_going = now.post is not none and (now.crop == 18 or now.doubt > 0)
-        warned[ant] = if is_going { warned[ant] + 1 } else { 0 }
-      }
-    }
-  }
-
-  expect left_full > 20 and left_with_room > 20
-}
-
-// This keeps its own record of the rates that each leaf offered during each tick.
-test "every rate that an ant remembers was on offer just as long ago as she thinks" {
-  var world = World(), offers = Set<(Int, LeafId, Int)>(), checked = 0
-  start = world.now.count
-  for _ in 0..60 * tick.per_second {
-    before = world.market.purses.map(purse => Int(purse.rate))
-    world.step()
-    for leaf, purse in world.market.purses {
-      offers.add((world.now.count, leaf, before[leaf]))
-      offers.add((world.now.count, leaf, purse.rate))
-    }
-
-    for worker in world.market.workers {
-      for note in worker.memory.notes {
-        :leaf(leaf) = note.stop else continue
-        learned = world.now.count - note.age
-        if note.rate == 0 or learned <= start { continue }
-        expect offers.has((learned, leaf, note.rate))
-        checked += 1
-      }
-    }
-  }
-
-  expect checked > 10_000
-}
-
-fn distance_to_stop(ant: Ant, stop: Stop) -> F32 {
-  (ant.body.at - vine.joints[vine.joint_of(stop)].at).length()
-}
-
-// The market takes an ant's word for where she is, so this looks at where she stood.
-fn World.audit_places(self, was: Market) {
-  for ant in @ants {
-    (before, after) = (was.workers[ant.id], @market.workers[ant.id])
-    if before.post is none and after.post is some(leaf) {
-      expect (ant.body.at - vine.leaves[leaf].center).length() < 8
-    }
-
-    if after.post is none and after.crop > before.crop {
-      expect was.puddles.any((joint, _) => distance_to_stop(ant, :puddle(joint)) < 6)
-    }
-
-    if after.crop < before.crop { expect (ant.body.at - vine.nest).length() < 2 }
-  }
-}
-
-// It also takes her word for what she has just heard or written off. `colony` is the ants as they
-// were before this tick.
-fn World.audit_news(self, was: Market, colony: [Ant]) {
-  for ant in @ants {
-    for note in @market.workers[ant.id].memory.notes {
-      if note.age > 0 { continue }
-      is_heard = distance_to_stop(ant, note.stop) < if note.stop is :leaf(_) { 32 } else { 34 }
-      if note.rate > 0 {
-        expect is_heard or @is_touching_one_who_knows(ant, note)
-      } else {
-        queue = colony.count(other => other.id != ant.id and other.errand == :travel(note.stop))
-        is_crowded = note.stop is :leaf(_) and queue >= 3
-        expect is_crowded or (is_heard and @has_no_place_at(note.stop, was))
-      }
-    }
-  }
-}
-
-// A ring that has just begun takes in the ants who got its news, and no others but by a tip. An ant
-// with three notes on other stops may have had no room for it.
-fn World.audit_rings(self) {
-  for ring in @ripples {
-    if ring.progress > 0 { continue }
-    stop = @subject_of(ring) else continue
-    for ant in @ants {
-      memory = @market.workers[ant.id].memory
-      news = memory.notes.first_where(note => note.stop == stop and note.age == 0 and note.rate > 0)
-      if (ant.body.at - ring.at).length() < ring.cause.reach {
-        expect news is not none or (memory.notes.size == 3 and memory.note_on(stop) is none)
-      } else if news is some(note) {
-        expect @is_touching_one_who_knows(ant, note)
-      }
-    }
-  }
-}
-
-// No two leaves have the same beat. A puddle that has just been drained has no news.
-fn World.subject_of(self, ring: Ripple) -> Stop? {
-  match ring.cause {
-    :alarm => :leaf(@caterpillars.filter(it => @now.is_turn(it.leaf))[0].leaf)
-    :scent => {
-      puddle = @puddles.min_by(it => (it.at() - ring.at).length()) else panic("no puddle")
-      if @market.puddles.has(puddle.joint) { :puddle(puddle.joint) } else { none }
-    }
-    :clash | :snatch | :opening => none
-  }
-}
-
-fn World.is_touching_one_who_knows(self, ant: Ant, note: Note) -> Bool {
-  @ants.any(other => {
-    other.id != ant.id
-      and (other.body.at - ant.body.at).length() < 4
-      and @market.workers[other.id].memory.notes.has(note)
-  })
-}
-
-// Guards come and go within a tick, so this counts all who were there with room for any of it.
-fn World.has_no_place_at(self, stop: Stop, was: Market) -> Bool {
-  match stop {
-    :puddle(joint) => not @market.puddles.has(joint)
-    :leaf(leaf) => {
-      guards = @ants.count(ant => {
-        (before, after) = (was.workers[ant.id], @market.workers[ant.id])
-        (before.post == leaf or after.post == leaf) and before.crop < 18
-      })
-
-      (tenant, purse) = (@caterpillars[leaf], @market.purses[leaf])
-      is_overdue = tenant.age > 75 and purse.reserve < 90
-      usual = if is_overdue { 1 } else { tenant.temper.usual_guards }
-      purse.rate == 0 or guards >= (tenant.heeded?.guards else usual)
-    }
-  }
-}
-
-// Takes some ticks, and checks from outside that the creatures and the market tell the same story.
-fn World.audit(edit self, ticks: Size) {
-  for _ in 0..ticks {
-    (was, colony, stages) = (copy @market, copy @ants, @caterpillars.map(it => it.stage))
-    (accounts, defended) = (@caterpillars.map(it => it.account(was)), @chronicle.defended)
-    @step()
-    @audit_places(was)
-    @audit_news(was, colony)
-    @audit_rings()
-    var (opened, taken, survived) = (0, 0, 0)
-    for leaf, purse in @market.purses {
-      stage = @caterpillars[leaf].stage
-      var (grazed, paid) = (accounts[leaf].grazed, accounts[leaf].paid)
-      mouthfuls: List<Int> = if was.guards(leaf) > 0 { [0, 20, 40] } else { [20, 40] }
-      if stages[leaf] == :feeding and mouthfuls.has((@now.count + leaf * 37) % 60) { grazed += 1 }
-      for ant, worker in @market.workers {
-        if worker.post == leaf { paid += worker.crop - was.workers[ant].crop }
-      }
-
-      kept = grazed - paid
-      account = @caterpillars[leaf].account(@market)
-      if stages[leaf] == :feeding {
-        survived += account.strikes_survived - accounts[leaf].strikes_survived
-      }
-
-      if stage == :gone and stages[leaf] == :chrysalis {
-        opened += kept
-        expect @butterflies.count(it => it.birthplace == @caterpillars[leaf].at()) == kept / 2
-      } else if stage == :gone and stages[leaf] == :feeding {
-        taken += kept
-      } else {
-        expect (account.grazed, account.paid, purse.reserve) == (grazed, paid, kept)
-      }
-
-      if stage == :egg { expect account == Account {} }
-      if stage != :feeding { expect purse.rate == 0 }
-      if stage is :egg | :gone { expect purse.reserve == 0 }
-
-      // No guard is left over from the leaf's last tenant.
-      if stage == :feeding and stages[leaf] == :egg { expect @market.guards(leaf) == 0 }
-    }
-
-    expect @market.in_wings == was.in_wings + opened and @market.in_wasps == was.in_wasps + taken
-    expect survived == @chronicle.defended - defended
-  }
-}
-
-test "a reserve only goes to its guards, to its wings, or to the wasp that takes it" {
-  var world = World()
-  for leaf in 0..leaf_count {
-    world.release_wasp(vine.leaves[leaf].center)
-    world.spill_sugar(vine.leaves[leaf].center)
-    world.audit(5 * tick.per_second)
-  }
-
-  expect world.market.in_wings > 0 and world.market.in_wasps > 0
-}
-
-test "the rings show who hears, on whichever tick a wasp comes" {
-  start = World()
-  for ticks in 0..60 {
-    var world = copy start
-    for _ in 0..ticks { world.step() }
-    world.release_wasp(vine.leaves[3].center)
-    world.audit(61)
-    expect world.ripples.any(it => it.cause == :alarm)
-  }
-}
-
-test "the creatures and the market agree, whatever the viewer does" (taps: List<Tap>) {
-  set_time_limit(3m)
-  var world = World()
-  for tap in taps {
-    tap.land_on(edit world)
-    world.audit(tap.ticks_after / 4)
-  }
-
-  world.audit(15 * tick.per_second)
 }
 
 // A vine with one caterpillar, on leaf 2, whose guards are the first ants. Every ant waits in the
@@ -887,59 +656,24 @@ test "there's no waving to a ward that's an egg, a chrysalis, awaited or let go"
   expect world.wave(9) is none and world.market == was.market and world.ants == was.ants
 }
 
-type Deed = wave(AntId) | tap(Tap) | adopt(LeafId) | order(Orders) | let_go | wait(seconds: Rate)
-
-// Audits some ticks. A ward has to heed the latest orders at each beat, and a report has to agree
-// with the account and with where the reserve went.
-fn World.audit_ward(edit self, ticks: Size) {
-  for _ in 0..ticks {
-    (charge, was) = (copy @adoption.charge, copy @market)
-    @audit(1)
-    expect @wasps.size <= 10
-    :raising(ward) = charge else continue
-    (tenant, before) = (@caterpillars[ward.leaf], was.purses[ward.leaf])
-    expect tenant.was_ward and (tenant.stage == :gone) == (@adoption.charge is :reporting(_))
-    if @adoption.charge is :reporting(report) {
-      account = report.ending.account
-      expect 0 <= account.grazed - before.grazed <= 1 and 0 <= account.paid - before.paid <= 6
-      expect account.reserve <= @market.in_wings + @market.in_wasps - was.in_wings - was.in_wasps
-      if report.ending.outcome is :opened(wings) { expect wings == before.reserve / 2 }
-    } else if tenant.stage == :feeding and tenant.ticks_fed > 0 and @now.is_turn(ward.leaf) {
-      purse = @market.purses[ward.leaf]
-      expect purse.rate == min(ward.orders.rate, purse.reserve)
-      expect tenant.guards_wanted(@market) == ward.orders.guards
-    }
-  }
-}
-
 test "the ants and the accounts treat a ward as any other, whatever the viewer does" (
   deeds: List<Deed>,
 ) {
   set_time_limit(6m)
-  var world = World()
-  world.adopt(2)
-  for deed in deeds {
-    match deed {
-      :wave(ant) => _ = world.wave(ant)
-      :tap(tap) => tap.land_on(edit world)
-      :adopt(leaf) => _ = world.adopt(leaf)
-      :order(orders) => world.order(orders)
-      :let_go => world.let_go()
-      :wait(seconds) => world.audit_ward(seconds * 25)
-    }
-  }
-
-  world.audit_ward(5 * tick.per_second)
+  var audit = Audit()
+  audit.world.adopt(2)
+  audit.play(deeds)
+  audit.run(5 * tick.per_second)
 }
 
 test "ward after ward is audited from egg to report, under orders that keep changing" {
   set_time_limit(3m)
-  var world = World(), dice = random.new(7), fates = Set<Bool>()
+  var audit = Audit(), dice = random.new(7), fates = Set<Bool>()
   for round in 0..120 {
-    if world.adoption.charge is :reporting(report) { fates.add(report.ending.wings() > 0) }
-    world.adopt(round % leaf_count)
-    world.order(Orders { rate: dice.below(7), guards: dice.below(6) })
-    world.audit_ward(3 * tick.per_second)
+    if audit.world.adoption.charge is :reporting(report) { fates.add(report.ending.wings() > 0) }
+    audit.world.adopt(round % leaf_count)
+    audit.world.order(Orders { rate: dice.below(7), guards: dice.below(6) })
+    audit.run(3 * tick.per_second)
   }
 
   expect fates.size == 2
@@ -947,137 +681,44 @@ test "ward after ward is audited from egg to report, under orders that keep chan
 
 test "the audit holds while ant after ant is waved to ward after ward, and each answer is given" {
   set_time_limit(3m)
-  var world = World(), dice = random.new(7), answers = Set<Answer?>()
+  var audit = Audit(), dice = random.new(7), answers = Set<Answer?>()
   for round in 0..40 {
-    world.adopt(round % leaf_count)
-    world.order(Orders { rate: dice.below(7), guards: dice.below(6) })
-    if round % 5 == 0 { world.spill_sugar(vine.leaves[round % leaf_count].center) }
+    audit.world.adopt(round % leaf_count)
+    audit.world.order(Orders { rate: dice.below(7), guards: dice.below(6) })
+    if round % 5 == 0 {
+      audit.world.spill_sugar(vine.leaves[round % leaf_count].center)
+    }
+
     for _ in 0..20 {
-      answers.add(world.wave(dice.below(ant_count)))
-      world.audit_ward(9)
-      for ant in world.ants {
-        expect (ant.errand == :guard) == (world.market.workers[ant.id].post is not none)
-      }
+      answers.add(audit.wave(dice.below(ant_count)))
+      audit.run(9)
     }
   }
 
   expect answers.size == 7
 }
 
-// A world, and a record of its own of the waves that aren't spent, with the leaf that each was to.
-// The counts say how much the audit has seen.
-data Watched {
-  world: World,
-  waves: Map<AntId, LeafId> = Map(),
-  walked_off: Int = 0,
-  set_off: Int = 0,
-}
-
-fn Watched.wave(edit self, ant: AntId) {
-  ward = @world.feeding_ward() else return
-  if @world.wave(ant) is some(:coming | :on_guard) { @waves[ant] = ward.leaf }
-}
-
-fn Watched.audit(edit self, ticks: Size) {
-  for _ in 0..ticks {
-    (was, colony) = (copy @world.market, copy @world.ants)
-    @world.step()
-    @audit_queues(was, colony)
-    for ant, leaf in copy @waves {
-      @audit_wave(ant, leaf, was)
-      if @is_spent(colony[ant], leaf, was) { _ = @waves.swap_remove(ant) }
-    }
-
-    expect @world.ants.all(ant => ant.waved_to == @waves.get(ant.id))
-  }
-}
-
-// Only ants who aren't waved to a leaf make its queue, and only they are put off by it.
-fn Watched.audit_queues(self, was: Market, colony: [Ant]) {
-  for ant in colony {
-    if not @world.now.is_turn(ant.id) { continue }
-    memory = @world.market.workers[ant.id].memory
-    for note in was.workers[ant.id].memory.notes {
-      :leaf(leaf) = note.stop else continue
-      queue = colony.filter(it => it.errand == :travel(note.stop) and @waves.get(it.id) != leaf)
-      if queue.size >= 3 and ant.errand != :travel(note.stop) and @waves.get(ant.id) != leaf {
-        // She may have heard of it again since, or made room for other news and then had a tip.
-        expect memory.note_on(note.stop)?.age is none | some(0) or memory.notes.size == 3
-      } else if memory.notes.has(Note { stop: note.stop, rate: 0 }) {
-        expect @world.has_no_place_at(note.stop, was)
-          and distance_to_stop(@world.ants[ant.id], note.stop) < 32
-      }
-    }
-  }
-}
-
-fn Watched.audit_wave(edit self, ant: AntId, leaf: LeafId, was: Market) {
-  (ward, before, after) = (Stop.leaf(leaf), was.workers[ant], @world.market.workers[ant])
-
-  // She only gives up if she hears that there's no place.
-  if after.memory.notes.has(Note { stop: ward, rate: 0 }) {
-    expect distance_to_stop(@world.ants[ant], ward) < 32 and @world.has_no_place_at(ward, was)
-  }
-
-  host = before.post else return
-  offer = before.memory.note_on(ward) else return
-  if not @world.now.is_turn(ant) or before.crop == 18 or offer.age + 1 == 8 * 60 { return }
-
-  // A caterpillar that shares her beat may have just bid to keep her.
-  if offer.rate > was.purses[host].rate and not @world.now.is_turn(host) {
-    expect if before.doubt < 5 { after.doubt == before.doubt + 1 } else { after.post is none }
-    if before.doubt == 0 { @walked_off += 1 }
-  }
-
-  is_best = offer.rate > 0 and before.memory.notes.all(note => note.rate <= offer.rate)
-  if after.post is none and is_best {
-    expect @world.ants[ant].errand == :travel(ward)
-    @set_off += 1
-  }
-}
-
-// `ant` is as she was before this tick.
-fn Watched.is_spent(self, ant: Ant, leaf: LeafId, was: Market) -> Bool {
-  (errand, worker) = (@world.ants[ant.id].errand, @world.market.workers[ant.id])
-  if ant.errand is :inquire(_, _) { return errand is not :inquire(_, _) }
-  if worker.post is none {
-    return errand != :travel(:leaf(leaf)) and errand is not :inquire(_, _)
-  }
-
-  @world.now.is_turn(ant.id) and worker.doubt == 0 and was.workers[ant.id].crop < 18
-}
-
 test "a wave holds until it's spent, whatever the viewer does" (deeds: List<Deed>) {
   set_time_limit(3m)
-  var watched = Watched { world: World() }
-  watched.world.adopt(2)
-  watched.world.order(Orders { rate: 4, guards: 5 })
-  watched.audit(tick.per_second)
-  for deed in deeds {
-    match deed {
-      :wave(ant) => watched.wave(ant)
-      :tap(tap) => tap.land_on(edit watched.world)
-      :adopt(leaf) => _ = watched.world.adopt(leaf)
-      :order(orders) => watched.world.order(orders)
-      :let_go => watched.world.let_go()
-      :wait(seconds) => watched.audit(seconds * 25)
-    }
-  }
-
-  watched.audit(7 * tick.per_second)
+  var audit = Audit()
+  audit.world.adopt(2)
+  audit.world.order(Orders { rate: 4, guards: 5 })
+  audit.run(tick.per_second)
+  audit.play(deeds)
+  audit.run(7 * tick.per_second)
 }
 
 test "a wave holds until it's spent, for crowds that are waved to each leaf at each rate" {
   set_time_limit(3m)
-  var watched = Watched { world: World() }, dice = random.new(7)
+  var audit = Audit(), dice = random.new(7)
   for round in 0..leaf_count * 6 {
-    watched.world.let_go()
-    watched.world.adopt(round % leaf_count)
-    watched.world.order(Orders { rate: round % 6 + 1, guards: 5 })
-    watched.audit(tick.per_second)
-    for _ in 0..20 { watched.wave(dice.below(ant_count)) }
-    watched.audit(6 * tick.per_second)
+    audit.world.let_go()
+    audit.world.adopt(round % leaf_count)
+    audit.world.order(Orders { rate: round % 6 + 1, guards: 5 })
+    audit.run(tick.per_second)
+    for _ in 0..20 { audit.wave(dice.below(ant_count)) }
+    audit.run(6 * tick.per_second)
   }
 
-  expect watched.walked_off > 100 and watched.set_off > 30
+  expect audit.walked_off > 100 and audit.set_off > 30
 }
