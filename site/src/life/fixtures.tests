@@ -1,4 +1,5 @@
 // Helpers for the tests that set up a few creatures by hand, so that retuning can't move them.
+import ../rules/haggling { Temper }
 import ../rules/market { Market }
 import ../rules/terms { AntId, LeafId, Rate, leaf_count }
 import ./caterpillars { Caterpillar }
@@ -11,6 +12,18 @@ pub fn feeding_brood() -> List<Caterpillar> {
     temper: :steady,
     stage: :feeding,
   })
+}
+
+// The caterpillar on leaf 2, which is Sorrel, when it has fed for this long.
+pub fn fed_for(time: Duration, temper: Temper = :steady) -> Caterpillar {
+  Caterpillar {
+    leaf: 2,
+    number: 2,
+    temper,
+    stage: :feeding,
+    age: F32(time.ms()) / 1000,
+    ticks_fed: time.ms() * 60 / 1000,
+  }
 }
 
 // Gives a caterpillar 100 more drops, and has it offer this rate.

@@ -24,6 +24,8 @@ import ./wages { Droplet }
 import ./wasps { Wasp }
 import ./waving { Answer }
 
+part world/wards
+
 // The world runs for this long before it's shown, so that the first guards are at their posts.
 const settling_seconds = 12
 const most_wasps = 10
@@ -81,30 +83,6 @@ pub fn World.release_wasp(edit self, at: Vec2) -> ignorable Bool {
 // Returns false if the vine can hold no more.
 pub fn World.spill_sugar(edit self, at: Vec2) -> ignorable Bool {
   spills.pour(edit @puddles, edit @market, at)
-}
-
-// Returns false if there's a ward already, or one is awaited.
-pub fn World.adopt(edit self, leaf: LeafId) -> ignorable Bool {
-  claim identical(@market, old @market) and identical(@ants, old @ants)
-
-  @adoption.adopt(edit @caterpillars[leaf], @market)
-}
-
-pub fn World.order(edit self, orders: Orders) {
-  claim identical(self, World { ..old self, adoption: @adoption })
-
-  @adoption.order(orders, @caterpillars)
-}
-
-pub fn World.let_go(edit self) {
-  claim identical(self, World { ..old self, adoption: @adoption }) and @adoption.charge == :nobody
-
-  @adoption.let_go()
-}
-
-pub fn World.feeding_ward(self) -> Caterpillar? {
-  :raising(ward) = @adoption.charge else return none
-  if @caterpillars[ward.leaf].stage == :feeding { @caterpillars[ward.leaf] } else { none }
 }
 
 // Returns none if there's no feeding ward to wave her over to.
@@ -253,22 +231,6 @@ fn World.step_wasps(edit self) {
 
   // This comes last, so that one who's waiting gets a place before the viewer can fill it.
   for edit prey in @caterpillars { send_own_wasp(edit prey, edit @wasps) }
-}
-
-fn send_own_wasp(edit prey: Caterpillar, edit about: List<Wasp>) {
-  spec was = old prey
-  claim if was.own_wasp == :waiting and was.stage == :feeding and old about.size < 10 {
-    prey.own_wasp == :sent
-      and about.size == old about.size + 1
-      and about[about.size - 1].intent == :stalk(was.leaf)
-  } else {
-    identical(prey, was) and identical(about, old about)
-  }
-
-  if prey.own_wasp == :waiting and prey.stage == :feeding and about.size < most_wasps {
-    about.push(Wasp.sent_for(prey))
-    prey.own_wasp = :sent
-  }
 }
 
 fn World.step_ripples(edit self, alarms: [Vec2]) {
