@@ -2,13 +2,14 @@ import shading { vec2 }
 import test_tabs { css, open_blank_tab, open_tab, wait }
 import ./life/vine
 import ./page/words
-import ./tabs { Visit, is_gold, is_green, is_soil }
+import ./tabs { Visit, is_gold, is_green, is_soil, press_often }
 
 with test_tabs
 
 test "the picture comes back after the GPU is lost" {
   set_time_limit(3m)
   visit = Visit()
+  visit.tab.set_gpu_drawing(true)
   visit.tab.lose_gpu(missing_for: 1s)
   wait(3s)
   expect is_green(visit.color(vine.leaves[0].place(vec2(10, 0.8))))
@@ -24,8 +25,7 @@ test "a tap brings a wasp, which circles the nearest caterpillar" {
   set_time_limit(3m)
   var visit = Visit()
   expect visit.tab.is_visible("Tap near a caterpillar, and watch its price climb.")
-  visit.tap(vec2(110, 30))
-  visit.twin.release_wasp(vec2(110, 30))
+  visit.release_wasp(vec2(110, 30))
   visit.pass(3s)
   expect visit.shows_wasp(visit.twin.wasps[0])
 }
@@ -35,28 +35,27 @@ test "with the sugar tool, a tap leaves a puddle on the stem" {
   var visit = Visit()
   visit.tab.click("Sugar")
   expect visit.tab.is_visible("Tap a stem to tempt the guards away.")
-  visit.twin.spill_sugar(vec2(100, 44))
-  beside_stem = visit.twin.puddles[0].at() + vec2(1.5, 0.5)
+  beside_stem = vine.joints[vine.nearest_joint(vec2(100, 44))].at + vec2(1.5, 0.5)
   expect not is_gold(visit.color_on_vine(beside_stem))
-  visit.tap(vec2(100, 44))
+  visit.spill_sugar(vec2(100, 44))
   visit.pass(1s)
   expect is_gold(visit.color_on_vine(beside_stem))
 }
 
 test "the wheel zooms in, and a drag pans" {
   set_time_limit(3m)
-  visit = Visit()
+  var visit = Visit()
   expect is_soil(visit.color(vec2(80, 98)))
   visit.tab.point_at(css("canvas"), 300.0, 60.0)
   visit.tab.scroll_by(css("canvas"), 0.0, -300.0)
-  wait(250ms)
+  visit.pass(250ms)
   expect not is_soil(visit.color(vec2(80, 98)))
 
   visit.tab.point_at(css("canvas"), 600.0, 550.0)
   visit.tab.pointer_down()
   visit.tab.point_at(css("canvas"), 600.0, 20.0)
   visit.tab.pointer_up()
-  wait(250ms)
+  visit.pass(250ms)
   expect is_soil(visit.color(vec2(80, 98)))
 }
 
@@ -78,8 +77,8 @@ test "a caterpillar can be picked out with the keys alone, as the guide says" {
   tab.press("l")
   tab.press_in(css("canvas"), "enter")
   expect tab.count(css(".inspector")) == 0
-  for _ in 0..9 { tab.press_in(css("canvas"), "+") }
-  for _ in 0..6 { tab.press_in(css("canvas"), "up") }
+  press_often(tab, "+", 9)
+  press_often(tab, "up", 6)
   tab.press_in(css("canvas"), "enter")
   expect tab.texts(css(".inspector h2")) == ["Thyme the Thrifty"]
   tab.click("Guide")
@@ -89,27 +88,22 @@ test "a caterpillar can be picked out with the keys alone, as the guide says" {
 test "the world stops while it's paused, and runs three times as fast on request" {
   set_time_limit(3m)
   var visit = Visit()
-  visit.tap(vec2(110, 30))
-  visit.twin.release_wasp(vec2(110, 30))
-  visit.tab.click("Pause")
-  wait(1s)
-  visit.tab.click("Pause")
-  visit.tab.click("Go faster")
+  visit.release_wasp(vec2(110, 30))
+  visit.toggle_pause()
+  visit.skip(1s)
+  visit.toggle_pause()
+  visit.toggle_speed()
   visit.pass(1s)
-  for _ in 0..120 { visit.twin.step() }
   expect visit.shows_wasp(visit.twin.wasps[0])
 }
 
 test "a wasp or sugar that's brought while the world is paused shows at once" {
   set_time_limit(6m)
   var visit = Visit()
-  visit.tab.click("Pause")
-  visit.tap(vec2(110, 30))
-  visit.twin.release_wasp(vec2(110, 30))
-  visit.tab.click("Sugar")
-  visit.tap(vec2(100, 44))
-  visit.twin.spill_sugar(vec2(100, 44))
-  wait(250ms)
+  visit.toggle_pause()
+  visit.release_wasp(vec2(110, 30))
+  visit.spill_sugar(vec2(100, 44))
+  visit.pass(250ms)
   expect visit.shows_wasp(visit.twin.wasps[0])
   expect is_gold(visit.color_on_vine(visit.twin.puddles[0].at() + vec2(0.8, 0.3)))
 }
@@ -121,10 +115,7 @@ test "the ledger and the news follow the world" {
   expect visit.tab.texts(css(".ledger dd"))[..3] == ["0", "0", "0"]
   expect visit.tab.count(css(".news")) == 0
 
-  for leaf in [1, 9, 11] {
-    visit.tap(vine.leaves[leaf].center)
-    visit.twin.release_wasp(vine.leaves[leaf].center)
-  }
+  for leaf in [1, 9, 11] { visit.release_wasp(vine.leaves[leaf].center) }
 
   visit.pass(21s)
   (story, brood) = (visit.twin.chronicle, visit.twin.caterpillars)
@@ -143,8 +134,7 @@ test "the ledger and the news follow the world" {
 test "the look tool rings a caterpillar and shows its card, until that's closed" {
   set_time_limit(3m)
   var visit = Visit()
-  visit.tab.click("Look")
-  visit.tap(visit.twin.caterpillars[9].at())
+  visit.look_at(visit.twin.caterpillars[9].at())
   visit.pass(250ms)
   (it, purse) = (visit.twin.caterpillars[9], visit.twin.market.purses[9])
   expect visit.tab.texts(css(".inspector h2")) == ["Teasel the Thrifty"]
@@ -159,14 +149,11 @@ test "the look tool rings a caterpillar and shows its card, until that's closed"
 test "a followed ant has a dotted line to a stop that she remembers" {
   set_time_limit(12m)
   var visit = Visit()
-  visit.tab.click("Sugar")
-  visit.tap(vec2(45, 61))
-  visit.twin.spill_sugar(vec2(45, 61))
+  visit.spill_sugar(vec2(45, 61))
   visit.pass(1s)
   ant = visit.twin.ants.find_where(it => visit.twin.market.workers[it.id].post == 6)
     else panic("none")
-  visit.tab.click("Look")
-  visit.tap(visit.twin.ants[ant].seen_at())
+  visit.look_at(visit.twin.ants[ant].seen_at())
   visit.pass(250ms)
   expect visit.tab.texts(css(".inspector h2")) == ["Ant {ant + 1}"]
   (from, to) = (visit.twin.ants[ant].seen_at(), visit.twin.puddles[0].at())

@@ -231,8 +231,7 @@ test "a wild wasp comes by, in yellow and black" {
 test "a hunted caterpillar's alarm spreads as a red ring" {
   set_time_limit(3m)
   var visit = Visit()
-  visit.tap(vine.leaves[3].center)
-  visit.twin.release_wasp(vine.leaves[3].center)
+  visit.release_wasp(vine.leaves[3].center)
   visit.pass(1s)
   ring = Ring.of(visit.twin.ripples.first_where(it => it.cause == :alarm) else panic("no alarm"))
   redness = List.filled_by(
@@ -251,10 +250,7 @@ test "a hunted caterpillar's alarm spreads as a red ring" {
 test "a wasp is seen to carry off the caterpillar that she catches" {
   set_time_limit(12m)
   var visit = Visit()
-  for leaf in [0, 1, 4, 7, 9, 12] {
-    visit.tap(vine.leaves[leaf].center)
-    visit.twin.release_wasp(vine.leaves[leaf].center)
-  }
+  for leaf in [0, 1, 4, 7, 9, 12] { visit.release_wasp(vine.leaves[leaf].center) }
 
   visit.pass_until(world => world.wasps.any(wasp => wasp.prize is not none and wasp.timer > 0.5))
   prize = visit.twin.wasps.filter_map(wasps.prize_of)[0]

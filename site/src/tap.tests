@@ -1,36 +1,27 @@
 // These tap on creatures, to see which one is picked.
-import shading { vec2 }
-import test_tabs { TestColor, css, wait }
-import ./tabs { Visit, is_russet }
+import test_tabs { TestColor, css }
+import ./rules/haggling { Orders }
+import ./tabs { Visit, is_russet, press_often }
 
 with test_tabs
 
-fn tap_pixel(visit: Visit, x: Int, y: Int) { visit.tap(vec2(F32(x), F32(y)) / F32(tabs.scale)) }
-
 // The name on the card, after a tap with Look.
 fn picked_at(visit: Visit, x: Int, y: Int) -> Text {
-  tap_pixel(visit, x, y)
+  visit.choose("Look")
+  visit.tap_pixel(F64(x), F64(y))
   visit.tab.texts(css(".inspector h2")).join("")
-}
-
-fn pause_and_look(visit: Visit) {
-  visit.tab.set_gpu_drawing(false)
-  visit.tab.click("Pause")
-  visit.tab.click("Look")
 }
 
 test "a tap on a guard's head picks her and not her caterpillar, to look at or to wave to" {
   set_time_limit(3m)
-  visit = Visit()
-  pause_and_look(visit)
+  var visit = Visit()
+  visit.toggle_pause()
   expect picked_at(visit, 117, 333) == "Ant 34"
   expect picked_at(visit, 98, 308) == "Vetch the Steady"
   expect picked_at(visit, 112, 325) == "Ant 34"
-  visit.tab.click("Adopt")
-  tap_pixel(visit, 850, 300)
-  visit.tab.type("Rate", "6")
-  visit.tab.type("Guards wanted", "5")
-  tap_pixel(visit, 112, 325)
+  visit.adopt(2)
+  visit.order(Orders { rate: 6, guards: 5 })
+  visit.tap_pixel(112.0, 325.0)
   expect visit.tab.is_visible("Ant 34 isn't needed. Your ward has all the guards that it wants.")
 }
 
@@ -38,7 +29,7 @@ test "a guard who's walking over her caterpillar is picked there, and it's picke
   set_time_limit(3m)
   var visit = Visit()
   visit.pass(1.75s)
-  pause_and_look(visit)
+  visit.toggle_pause()
   expect picked_at(visit, 175, 151) == "Ant 14"
   expect picked_at(visit, 182, 165) == "Lupin the Steady"
 }
@@ -57,14 +48,10 @@ test "zoomed right in, each patch that shows an ant picks one, and each of Lupin
   set_time_limit(6m)
   var visit = Visit()
   visit.pass(1.75s)
-  pause_and_look(visit)
-  for (key, times) in [("+", 9), ("left", 22), ("up", 15)] {
-    for _ in 0..times { visit.tab.press_in(css("canvas"), key) }
-  }
-
-  visit.tab.set_gpu_drawing(true)
-  wait(250ms)
-  visit.tab.set_gpu_drawing(false)
+  visit.toggle_pause()
+  visit.tab.focus(css("canvas"))
+  for (key, times) in [("+", 9), ("left", 22), ("up", 15)] { press_often(visit.tab, key, times) }
+  visit.pass(250ms)
   var on_ants = 0, on_lupin = 0
   for x in 320..600 by 24 {
     for y in 100..460 by 24 {

@@ -1,12 +1,10 @@
 // These adopt a caterpillar on the page.
 import shading { vec2 }
-import test_tabs
-import test_tabs { BrowserTab, css, open_blank_tab }
+import test_tabs { BrowserTab, css }
 import ./life/adoption { Report }
-import ./life/vine
 import ./page/words
 import ./rules/haggling { Orders }
-import ./tabs { Visit }
+import ./tabs { Visit, press_often }
 
 with test_tabs
 
@@ -18,10 +16,9 @@ test "the adopted leaf is marked, and a message explains each tap that adopts no
   visit.tap(vec2(80, 80))
   expect visit.tab.is_visible("There's nothing to adopt there. Tap one of the big, dark leaves.")
   expect not visit.shows_mark(7)
-  visit.tap(vine.leaves[7].center)
-  visit.twin.adopt(7)
+  visit.adopt(7)
   expect not visit.tab.is_visible("You already have a ward. Let it go to adopt another.")
-  visit.tap(vine.leaves[8].center)
+  visit.adopt(8)
   expect visit.tab.is_visible("You already have a ward. Let it go to adopt another.")
   visit.pass(250ms)
   expect visit.shows_mark(7) and not visit.shows_mark(8)
@@ -32,14 +29,10 @@ fn orders_on(tab: BrowserTab) -> List<Text> { tab.texts(css(".orders span")) }
 test "the panel follows the ward with any tool, and its orders reach it until it's let go" {
   set_time_limit(6m)
   var visit = Visit()
-  visit.tab.click("Adopt")
-  visit.tap(vine.leaves[5].center)
-  visit.twin.adopt(5)
+  visit.adopt(5)
   expect visit.tab.texts(css(".ward p")) == ["An egg. Its wasp sets out 40 s after it hatches."]
   expect visit.tab.texts(css(".ward h2")) == [words.full_name_of(visit.twin.caterpillars[5])]
-  visit.tab.type("Rate", "5")
-  visit.tab.type("Guards wanted", "4")
-  visit.twin.order(Orders { rate: 5, guards: 4 })
+  visit.order(Orders { rate: 5, guards: 4 })
   visit.tab.click("Look")
   visit.pass_until(world => world.caterpillars[5].ticks_fed >= 8 * 60)
   (it, market) = (visit.twin.caterpillars[5], copy visit.twin.market)
@@ -54,8 +47,7 @@ test "the panel follows the ward with any tool, and its orders reach it until it
 
   visit.tap(it.at())
   expect visit.tab.has_text(css(".inspector p"), "Going by your orders.")
-  visit.tab.click("Let go")
-  visit.twin.let_go()
+  visit.let_go()
   visit.pass(1s)
   expect visit.tab.count(css(".ward")) == 0 and not visit.shows_mark(5)
   expect not visit.tab.has_text(css(".inspector p"), "Going by your orders.")
@@ -63,36 +55,19 @@ test "the panel follows the ward with any tool, and its orders reach it until it
 
 test "both orders can be set with a mouse or a finger, while the world is paused" {
   set_time_limit(3m)
-  is_touch = each(false, true)
-  tab = open_blank_tab()
-  if is_touch { tab.add_touch_screen() }
-  tabs.open_paused(tab, 390, 800)
-  tab.click("Adopt")
-  for (target, x, y) in [
-    (css("canvas"), 215.0, 350.0), ("Rate", 158.0, 12.0), ("Guards wanted", 4.0, 12.0),
-  ] {
-    if is_touch {
-      tab.finger_down(target, x, y)
-      tab.finger_up()
-    } else {
-      tab.point_at(target, x, y)
-      tab.pointer_down()
-      tab.pointer_up()
-    }
-  }
-
-  expect orders_on(tab) == ["Rate 6", "Guards wanted 0"]
-}
-
-fn press_often(tab: BrowserTab, key: Str, times: Size) {
-  for _ in 0..times { tab.press(key) }
+  var visit = Visit.open(390, 800, is_touch: each(false, true))
+  visit.toggle_pause()
+  visit.choose("Adopt")
+  visit.tap_pixel(215.0, 350.0)
+  visit.tap_on("Rate", 158.0, 12.0)
+  visit.tap_on("Guards wanted", 4.0, 12.0)
+  expect orders_on(visit.tab) == ["Rate 6", "Guards wanted 0"]
 }
 
 test "with the keys alone, a chrysalis's leaf is adopted, and its next egg is given orders" {
   set_time_limit(12m)
   var visit = Visit()
   visit.pass_until(world => world.caterpillars[0].stage == :chrysalis)
-  visit.tab.set_gpu_drawing(false)
   visit.tab.press("a")
   visit.tab.press("tab")
   press_often(visit.tab, "+", 9)
@@ -111,7 +86,6 @@ test "with the keys alone, a chrysalis's leaf is adopted, and its next egg is gi
   visit.pass_until(world => world.caterpillars[0].stage == :gone)
   expect visit.tab.texts(css(".ward p")) == ["Waiting for an egg."]
   visit.pass_until(world => world.caterpillars[0].stage == :egg)
-  visit.tab.set_gpu_drawing(false)
   egg = visit.twin.caterpillars[0]
   expect visit.tab.texts(css(".ward h2")) == [words.full_name_of(egg)]
   expect orders_on(visit.tab) == ["Rate 1", "Guards wanted {egg.temper.usual_guards}"]
@@ -127,9 +101,7 @@ test "with the keys alone, a chrysalis's leaf is adopted, and its next egg is gi
 test "a ward's chrysalis has no orders to give" {
   set_time_limit(3m)
   var visit = Visit()
-  visit.tab.click("Adopt")
-  visit.tap(vine.leaves[0].center)
-  visit.twin.adopt(0)
+  visit.adopt(0)
   expect orders_on(visit.tab).size == 2
   visit.pass(4s)
   expect visit.tab.texts(css(".ward p")) == ["Safe in a chrysalis, which takes no orders."]
@@ -138,12 +110,8 @@ test "a ward's chrysalis has no orders to give" {
 
 // Adopts the one egg that's there as the page opens, and follows it until its life ends.
 fn raise_the_egg(edit visit: Visit, orders: Orders) -> Report {
-  visit.tab.click("Adopt")
-  visit.tap(vine.leaves[5].center)
-  visit.twin.adopt(5)
-  visit.tab.type("Rate", "{orders.rate}")
-  visit.tab.type("Guards wanted", "{orders.guards}")
-  visit.twin.order(orders)
+  visit.adopt(5)
+  visit.order(orders)
   visit.pass_until(world => world.caterpillars[5].ticks_fed >= 30 * 60)
   expect visit.tab.texts(css(".ward p")) == ["Its wasp sets out in 10 seconds."]
   if orders.rate == 0 {
@@ -171,7 +139,6 @@ test "a ward that pays nothing is taken, and its report stays until it's dismiss
   expect visit.tab.texts(css(".ward li")) == ["Grazed {grazed}", "Paid 0", "Strikes survived 0"]
   expect not visit.shows_mark(5)
 
-  visit.tab.set_gpu_drawing(false)
   visit.tap(vec2(80, 80))
   visit.tab.click(css(".ward button", text: "Dismiss"))
   expect visit.tab.count(css(".ward")) == 0
@@ -188,8 +155,7 @@ test "a well guarded ward opens and sets the best, and adopting again replaces i
   expect visit.tab.texts(css(".ward li b"))
     == ["{account.grazed}", "{account.paid}", "{account.strikes_survived}"]
 
-  visit.tab.click("Pause")
-  visit.tab.set_gpu_drawing(false)
+  visit.toggle_pause()
   for _ in 0..3 { visit.tap(vec2(80, 80)) }
   for (width, height) in [(390, 800), (1920, 1080), (960, 600)] {
     visit.tab.resize(width, height)
@@ -199,6 +165,6 @@ test "a well guarded ward opens and sets the best, and adopting again replaces i
     expect not panel.overlaps(visit.tab.bounding_box(css(".toasts")))
   }
 
-  visit.tap(vine.leaves[5].center)
+  visit.adopt(5)
   expect visit.tab.texts(css(".ward p")) == ["Waiting for an egg."]
 }

@@ -1,6 +1,6 @@
 // These wave ants over on the page.
 import shading { Vec2, vec2 }
-import test_tabs { css, wait }
+import test_tabs { css }
 import ./life/ants { Ant }
 import ./life/caterpillars { Stage }
 import ./life/subjects { Subject }
@@ -11,7 +11,7 @@ import ./page/wardship
 import ./page/words
 import ./paint/scene
 import ./rules/haggling { Orders }
-import ./tabs { Visit, is_pink, is_russet }
+import ./tabs { Visit, answer_of, is_pink, is_russet, press_often }
 
 with test_tabs
 
@@ -19,53 +19,17 @@ const leaf_hint = "Tap a leaf to raise its caterpillar yourself."
 const ant_hint = "Tap an ant to wave her over to your ward."
 const has_a_ward = "You already have a ward. Let it go to adopt another."
 
-fn adopt(edit visit: Visit, leaf: Int) {
-  visit.tab.click("Adopt")
-  visit.tap(vine.leaves[leaf].center)
-  visit.twin.adopt(leaf)
-}
-
-// Gives orders, and waits for the ward to heed them.
-fn order(edit visit: Visit, orders: Orders) {
-  visit.tab.type("Rate", "{orders.rate}")
-  visit.tab.type("Guards wanted", "{orders.guards}")
-  visit.twin.order(orders)
-  visit.pass(1s)
-}
-
 // The ward is on leaf 2, at the far right. It offers 3, and is short of guards.
 fn with_ward(take visit: Visit) -> Visit {
-  adopt(edit visit, 2)
-  order(edit visit, Orders { rate: 3, guards: 5 })
+  visit.adopt(2)
+  visit.order(Orders { rate: 3, guards: 5 })
+  visit.pass(1s)
   visit
-}
-
-fn answer_of(ant: Ant, twin: World) -> Answer? {
-  var trial = copy twin
-  trial.wave(ant.id)
-}
-
-// The ant farthest left who would give this answer, of those who can be tapped clear of the panels.
-fn find_ant(twin: World, answer: Answer) -> Ant? {
-  twin.ants
-    .filter(ant => {
-      at = ant.seen_at()
-      is_clear = at.y < 82 and (at.x > 53 or at.y < 56)
-      is_clear
-        and scene.subject_at(at, twin) == Subject.ant(ant.id)
-        and answer_of(ant, twin) == answer
-    })
-    .min_by(ant => ant.seen_at().x)
 }
 
 fn on_her_way(twin: World) -> Text { "On her way to {words.name_of(twin.caterpillars[2])}." }
 
 fn offer_of_three(twin: World) -> Text { "3 from {words.name_of(twin.caterpillars[2])}" }
-
-// The toasts that show, from the oldest, without their closing buttons.
-fn messages(visit: Visit) -> List<Text> {
-  visit.tab.texts(css(".toasts [data-kind]")).reversed().map(toast => toast.replace(" ×", ""))
-}
 
 // Whether the ward's pink is ahead of her, behind her and on both sides, as she's drawn now.
 fn is_marked(visit: Visit, id: Int) -> Bool {
@@ -78,14 +42,12 @@ fn is_marked(visit: Visit, id: Int) -> Bool {
 test "a click or a touch waves a far ant over, with no message and at no cost to the ward" {
   set_time_limit(6m)
   var visit = with_ward(Visit(is_touch: each(false, true)))
-  visit.tab.set_gpu_drawing(false)
-  ant = find_ant(visit.twin, :coming) else panic("no free ant")
+  ant = visit.clearing().find_ant(visit.twin, answer => answer == :coming) else panic("no free ant")
   figures = visit.tab.texts(css(".ward dd"))
   expect ant.seen_at().x < 70 and ant.errand != :travel(:leaf(2))
-  visit.tap(ant.seen_at())
-  expect messages(visit).is_empty() and visit.tab.texts(css(".ward dd")) == figures
-  visit.tab.click("Look")
-  visit.tap(ant.seen_at())
+  visit.wave(ant.id)
+  expect visit.messages().is_empty() and visit.tab.texts(css(".ward dd")) == figures
+  visit.look_at(ant.seen_at())
   expect visit.tab.texts(css(".inspector p")) == [on_her_way(visit.twin)]
   expect visit.tab.has_text(css(".inspector dl"), offer_of_three(visit.twin))
 }
@@ -93,15 +55,12 @@ test "a click or a touch waves a far ant over, with no message and at no cost to
 test "the mark follows her for two seconds by the viewer's clock, though the world goes faster" {
   set_time_limit(6m)
   var visit = with_ward(Visit())
-  ant = find_ant(visit.twin, :coming) else panic("no free ant")
+  ant = visit.clearing().find_ant(visit.twin, answer => answer == :coming) else panic("no free ant")
   expect not is_marked(visit, ant.id)
-  visit.tab.set_gpu_drawing(false)
-  visit.tab.click("Go faster")
-  visit.tap(ant.seen_at())
-  _ = visit.twin.wave(ant.id)
+  visit.toggle_speed()
+  visit.wave(ant.id)
   for (frames, is_shown) in [(6, true), (3, false)] {
     visit.pass(250ms * frames)
-    for _ in 0..frames * 30 { visit.twin.step() }
     expect is_marked(visit, ant.id) == is_shown
   }
 }
@@ -127,23 +86,20 @@ fn find_displaced_ant(twin: World) -> Ant? {
   })
 }
 
-fn press_often(visit: Visit, key: Str, times: F32) {
-  for _ in 0..times.to_int_clamped(0, 99) { visit.tab.press(key) }
-}
-
 test "with the keys alone, an ant is waved from a paused crowd, and only moves when the world does" {
   set_time_limit(12m)
   var visit = with_ward(Visit())
   visit.pass_until(world => find_displaced_ant(world) is not none)
   ant = find_displaced_ant(visit.twin) else panic("no crowd")
-  visit.tab.set_gpu_drawing(false)
   visit.tab.press("p")
-  for _ in 0..3 { visit.tab.press("shift+tab") }
+  visit.is_paused = true
+  press_often(visit.tab, "shift+tab", 3)
   expect visit.tab.is_focused(css("canvas"))
   arrows = arrows_to(ant.seen_at())
-  press_often(visit, "+", 9)
-  press_often(visit, if arrows.x < 0 { "left" } else { "right" }, arrows.x.abs())
-  press_often(visit, if arrows.y < 0 { "up" } else { "down" }, arrows.y.abs())
+  (across, down) = (arrows.x.abs().to_int_clamped(0, 99), arrows.y.abs().to_int_clamped(0, 99))
+  press_often(visit.tab, "+", 9)
+  press_often(visit.tab, if arrows.x < 0 { "left" } else { "right" }, across)
+  press_often(visit.tab, if arrows.y < 0 { "up" } else { "down" }, down)
   for key in ["enter", "l", "enter", "0"] { visit.tab.press(key) }
   _ = visit.twin.wave(ant.id)
   expect visit.tab.texts(css(".inspector h2")) == ["Ant {ant.id + 1}"]
@@ -153,10 +109,7 @@ test "with the keys alone, an ant is waved from a paused crowd, and only moves w
 
   // The twin takes no steps here, so she's found where she stood.
   for (time, is_shown) in [(1.5s, true), (750ms, false)] {
-    visit.tab.set_gpu_drawing(false)
-    wait(time - 250ms)
-    visit.tab.set_gpu_drawing(true)
-    wait(250ms)
+    visit.pass(time)
     for other in visit.twin.ants {
       if (other.body.at - ant.body.at).length() > 10 { continue }
       expect is_marked(visit, other.id) == (is_shown and other.id == ant.id)
@@ -166,6 +119,7 @@ test "with the keys alone, an ant is waved from a paused crowd, and only moves w
   }
 
   visit.tab.press("p")
+  visit.is_paused = false
   visit.pass(1s)
   moved = visit.twin.ants[ant.id]
   expect (moved.body.at - ant.body.at).length() > 5
@@ -182,13 +136,13 @@ test "a message says why a wave didn't set an ant on her way, and she's only mar
     (Answer.refused(:no_offer), Orders { rate: 0, guards: 5 }),
     (Answer.refused(:full), Orders { rate: 3, guards: 5 }),
   ] {
-    order(edit visit, orders)
-    visit.pass_until(world => find_ant(world, answer) is not none)
-    ant = find_ant(visit.twin, answer) else panic("no such ant")
-    visit.tab.set_gpu_drawing(false)
-    visit.tap(ant.seen_at())
-    _ = visit.twin.wave(ant.id)
-    expect messages(visit) == [wardship.excuse(ant.id, answer) else panic("no excuse")]
+    visit.order(orders)
+    visit.pass(1s)
+    clearing = visit.clearing()
+    visit.pass_until(world => clearing.find_ant(world, it => it == answer) is not none)
+    ant = clearing.find_ant(visit.twin, it => it == answer) else panic("no such ant")
+    visit.wave(ant.id)
+    expect visit.messages() == [wardship.excuse(ant.id, answer) else panic("no excuse")]
     visit.tab.click("Dismiss")
     visit.pass(250ms)
     expect is_marked(visit, ant.id) == (answer == :on_guard)
@@ -198,16 +152,11 @@ test "a message says why a wave didn't set an ant on her way, and she's only mar
 test "a guard who's waved after three others has a question mark, and her card keeps the offer" {
   set_time_limit(3m)
   var visit = Visit()
-  adopt(edit visit, 2)
-  order(edit visit, Orders { rate: 6, guards: 5 })
-  visit.tab.set_gpu_drawing(false)
-  for id in [42, 40, 25, 33] {
-    visit.tap(visit.twin.ants[id].seen_at())
-    _ = visit.twin.wave(id)
-  }
-
-  visit.tab.click("Look")
-  visit.tap(visit.twin.ants[33].seen_at())
+  visit.adopt(2)
+  visit.order(Orders { rate: 6, guards: 5 })
+  visit.pass(1s)
+  for id in [42, 40, 25, 33] { visit.wave(id) }
+  visit.look_at(visit.twin.ants[33].seen_at())
   visit.pass(1s)
   expect visit.tab.texts(css(".inspector p")) == ["Slowly walking away from Vetch."]
   expect visit.tab.has_text(css(".inspector dl"), "6 from Sorrel")
@@ -217,12 +166,11 @@ test "a guard who's waved after three others has a question mark, and her card k
 test "with a feeding ward, a tap that picks no ant has the message that it always had" {
   set_time_limit(3m)
   visit = with_ward(Visit())
-  visit.tab.set_gpu_drawing(false)
   expect visit.twin.market.guards(3) > 0
   visit.tap(visit.twin.caterpillars[3].at())
   visit.tap(vec2(80, 10))
-  expect messages(visit)
-    == [has_a_ward, "There's nothing to adopt there. Tap one of the big, dark leaves."]
+  expect visit.messages()
+    == ["There's nothing to adopt there. Tap one of the big, dark leaves.", has_a_ward]
 }
 
 // As the page opens, leaf 5 has an egg, and leaf 0 is three seconds from a chrysalis.
@@ -230,19 +178,17 @@ test "while the ward is an egg or a chrysalis, a tap on an ant is a tap on her l
   set_time_limit(6m)
   (leaf, stage) = each<(Int, Stage)>((5, :egg), (0, :chrysalis))
   var visit = Visit()
-  adopt(edit visit, leaf)
+  visit.adopt(leaf)
   visit.pass_until(world => world.caterpillars[leaf].stage == stage)
-  visit.tab.set_gpu_drawing(false)
   id = visit.twin.market.workers.find_where(worker => worker.post == 3) else panic("no guard")
   at = visit.twin.ants[id].seen_at()
-  visit.tab.click("Look")
-  visit.tap(at)
+  visit.look_at(at)
   card = visit.tab.texts(css(".inspector"))
   expect visit.tab.texts(css(".inspector h2")) == ["Ant {id + 1}"]
   visit.tab.click("Adopt")
   visit.tap(at)
-  expect messages(visit) == [has_a_ward] and visit.tab.texts(css(".inspector")) == card
-  visit.tab.click("Let go")
+  expect visit.messages() == [has_a_ward] and visit.tab.texts(css(".inspector")) == card
+  visit.let_go()
   visit.tap(at)
   expect visit.tab.texts(css(".ward h2")) == ["Thyme the Thrifty"]
   expect visit.tab.texts(css(".inspector")) == card
@@ -251,13 +197,13 @@ test "while the ward is an egg or a chrysalis, a tap on an ant is a tap on her l
 test "the hint offers a wave just while the ward is feeding" {
   set_time_limit(6m)
   var visit = Visit()
-  adopt(edit visit, 5)
+  visit.adopt(5)
   expect visit.tab.texts(css(".hint")) == [leaf_hint]
   visit.pass_until(world => world.caterpillars[5].stage == :feeding)
   expect visit.tab.texts(css(".hint")) == [ant_hint]
-  visit.tab.click("Let go")
+  visit.let_go()
   expect visit.tab.texts(css(".hint")) == [leaf_hint]
-  adopt(edit visit, 8)
+  visit.adopt(8)
   expect visit.tab.texts(css(".hint")) == [ant_hint]
   visit.tab.click("Sugar")
   expect visit.tab.texts(css(".hint")) == ["Tap a stem to tempt the guards away."]

@@ -1,7 +1,6 @@
 // The audit steps a world, and checks from outside after every tick that the creatures and the
 // market tell the same story. It spells each rule out, and calls none of the code that applies it.
 import ../rules/haggling { Orders }
-import ../rules/market { Market }
 import ../rules/memory { Note }
 import ../rules/terms { AntId, LeafId, Rate, Stop, ant_count, leaf_count }
 import ./ants { Ant }
