@@ -70,6 +70,17 @@ test "the keys choose tools, and an eleventh wasp is refused" {
   expect tab.is_visible("That's enough wasps for now.")
 }
 
+test "a fourth spill in one place is refused" {
+  set_time_limit(3m)
+  var visit = Visit.open(960, 600)
+  visit.skip(250ms)
+  visit.toggle_pause()
+  for _ in 0..3 { visit.spill_sugar(vec2(100, 44)) }
+  expect visit.messages().is_empty()
+  visit.spill_sugar(vec2(100, 44))
+  expect visit.messages() == ["Let the ants drink some of that first."]
+}
+
 test "a caterpillar can be picked out with the keys alone, as the guide says" {
   tab = open_blank_tab()
   tab.resize(960, 600)

@@ -278,6 +278,21 @@ test "on a phone, more guards can be ordered straight after three waves are refu
   expect visit.tab.value("Guards wanted") == "5"
 }
 
+test "three messages show, but only the newest while Look's card is up" {
+  set_time_limit(3m)
+  var visit = Visit.open(960, 600)
+  visit.skip(250ms)
+  visit.toggle_pause()
+  visit.choose("Adopt")
+  for _ in 0..4 { visit.tap_pixel(480.0, 60.0) }
+  expect visit.messages().size == 3
+  visit.choose("Look")
+  visit.tap_pixel(98.0, 308.0)
+  expect visit.messages().size == 1
+  visit.tab.click("Stop following")
+  expect visit.messages().size == 3
+}
+
 // No message may meet the ward's panel or the toolbar, and the newest has to be whole.
 fn faults_of_messages(visit: Visit, newest: Str, width: Int, height: Int) -> List<Text> {
   tab = visit.tab

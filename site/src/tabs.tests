@@ -23,10 +23,12 @@ const frames_per_second = 4
 
 // The world is the same on every run. So `twin`, which takes the same steps as the page's own,
 // says where each thing should be in the picture. A method that changes the page's world changes
-// the twin too.
+// the twin too. Taps are aimed by `window` and `camera`, so a test that resizes the tab or moves
+// its view by hand has to put it back first.
 pub data Visit {
   tab: BrowserTab,
   twin: World,
+  window: BoundingBox,
   camera: Camera,
   is_touch: Bool,
   is_paused: Bool = false,
@@ -42,7 +44,8 @@ pub fn Visit.open(width: Int, height: Int, is_touch: Bool = false) -> Visit {
   tab.set_frame_rate(frames_per_second)
   tab.visit("/")
   tab.set_gpu_drawing(false)
-  Visit { tab, twin: World(), camera: Camera(F64(width), F64(height)), is_touch }
+  window = BoundingBox { x: 0.0, y: 0.0, width: F64(width), height: F64(height) }
+  Visit { tab, twin: World(), window, camera: Camera(window.width, window.height), is_touch }
 }
 
 // The usual window, after its first frame.
@@ -108,17 +111,17 @@ pub fn Visit.tap_pixel(self, x: F64, y: F64) { @tap_on(css("canvas"), x, y) }
 
 // Taps a place in the garden.
 pub fn Visit.tap(self, at: Vec2) {
-  (share, window) = (@camera.share_at(at).to_f64(), @tab.bounding_box(css("canvas")))
-  @tap_pixel(share.x * window.width, share.y * window.height)
+  share = @camera.share_at(at).to_f64()
+  @tap_pixel(share.x * @window.width, share.y * @window.height)
 }
 
 // A phone's opening view leaves out the garden's sides, so this pans to the leaf if it must.
 pub fn Visit.tap_leaf(edit self, leaf: LeafId) {
-  (center, width) = (vine.leaves[leaf].center, @tab.bounding_box(css("canvas")).width)
+  center = vine.leaves[leaf].center
   while (@camera.share_at(center).x - 0.5).abs() > 0.45 {
     is_left = @camera.share_at(center).x < 0.5
     @tab.press_in(css("canvas"), if is_left { "left" } else { "right" })
-    @camera.follow(Motion { x: 0.0, y: 0.0, dx: width * if is_left { 0.1 } else { -0.1 } })
+    @camera.follow(Motion { x: 0.0, y: 0.0, dx: @window.width * if is_left { 0.1 } else { -0.1 } })
   }
 
   @tap(center)
@@ -182,9 +185,12 @@ pub fn is_inside(box: BoundingBox, width: F64, height: F64) -> Bool {
 pub data Clearing { camera: Camera, window: BoundingBox, covered: List<BoundingBox> }
 
 pub fn Visit.clearing(self) -> Clearing {
-  window = @tab.bounding_box(css("canvas"))
-  messages = BoundingBox { ..window, height: if window.height < 400.0 { 64.0 } else { 150.0 } }
-  Clearing { camera: @camera, window, covered: @tab.bounding_boxes(css(".panel")) + [messages] }
+  messages = BoundingBox { ..@window, height: if @window.height < 400.0 { 64.0 } else { 150.0 } }
+  Clearing {
+    camera: @camera,
+    window: @window,
+    covered: @tab.bounding_boxes(css(".panel")) + [messages],
+  }
 }
 
 // The ant farthest left who can be tapped, of those who'd give a wanted answer to a wave.

@@ -1,4 +1,5 @@
 // These tap on creatures, to see which one is picked.
+import shading { vec2 }
 import test_tabs { TestColor, css }
 import ./rules/haggling { Orders }
 import ./tabs { Visit, is_russet, press_often }
@@ -32,6 +33,16 @@ test "a guard who's walking over her caterpillar is picked there, and it's picke
   visit.toggle_pause()
   expect picked_at(visit, 175, 151) == "Ant 14"
   expect picked_at(visit, 182, 165) == "Lupin the Steady"
+}
+
+test "a tap goes through a wasp, to the caterpillar under her" {
+  set_time_limit(3m)
+  var visit = Visit()
+  visit.toggle_pause()
+  visit.release_wasp(vec2(98, 308) / 6)
+  visit.pass(250ms)
+  expect visit.shows_wasp(visit.twin.wasps[0])
+  expect picked_at(visit, 98, 308) == "Vetch the Steady"
 }
 
 fn is_cream(seen: TestColor) -> Bool { seen.r > seen.g > seen.b > 150 }

@@ -98,6 +98,17 @@ test "with the keys alone, a chrysalis's leaf is adopted, and its next egg is gi
   expect orders_on(visit.tab) == ["Rate 4", "Guards wanted {egg.temper.usual_guards - 1}"]
 }
 
+test "a ward that has only just hatched starts with an order of nothing" {
+  set_time_limit(3m)
+  var visit = Visit.open(960, 600)
+  visit.skip(2.25s)
+  visit.toggle_pause()
+  visit.adopt(5)
+  expect visit.tab.texts(css(".ward h2")) == ["Bryony the Wary"]
+  expect visit.tab.texts(css(".ward dd"))[..2] == ["1", "0"]
+  expect orders_on(visit.tab) == ["Rate 0", "Guards wanted 3"]
+}
+
 test "a ward's chrysalis has no orders to give" {
   set_time_limit(3m)
   var visit = Visit()

@@ -163,7 +163,32 @@ test "a guard who's waved after three others has a question mark, and her card k
   expect visit.color_on_vine(visit.twin.ants[33].seen_at() + vec2(1.9, -2.1)).b > 230
 }
 
-test "with a feeding ward, a tap that picks no ant has the message that it always had" {
+test "a waved guard still comes when the ward has been let go, and her card follows her there" {
+  set_time_limit(3m)
+  var visit = Visit.open(960, 600)
+  visit.skip(250ms)
+  visit.adopt(2)
+  visit.order(Orders { rate: 6, guards: 5 })
+  visit.skip(1s)
+  visit.toggle_pause()
+  visit.wave(33)
+  visit.let_go()
+  visit.look_at(visit.twin.ants[33].seen_at())
+  visit.toggle_pause()
+  for (time, doing) in [
+    (1s, "Slowly walking away from Vetch."),
+    (4.75s, "On her way to Sorrel."),
+    (10s, "Guarding Sorrel."),
+  ] {
+    visit.skip(time)
+    expect visit.tab.texts(css(".inspector p")) == [doing]
+  }
+
+  expect visit.tab.texts(css(".inspector dt"))[1] == "Her pay"
+  expect visit.tab.texts(css(".inspector dd"))[1] == "3 drops"
+}
+
+test "with a feeding ward, a tap that picks no ant is a tap on a leaf or on nothing" {
   set_time_limit(3m)
   visit = with_ward(Visit())
   expect visit.twin.market.guards(3) > 0
