@@ -91,7 +91,7 @@ fn room_for_tag(leaf: vine.Leaf, view: Camera2d, width: Int, height: Int) -> Bou
     rate: 6,
     steady: 5,
     on_notice: 0,
-    wavering: 0,
+    walking_away: 0,
     places: 5,
     trend: 1,
   }

@@ -44,7 +44,7 @@ fn belly_of(ant: Ant) -> Vec2 { ant.seen_at() - ant.body.facing * 1.65 }
 fn is_in_full_view(ant: Ant, part: Vec2, twin: World) -> Bool {
   beads = twin.droplets.filter_map(droplet => Bead.in_flight(droplet, twin))
   not is_near(part, vine.nest, 5)
-    and not twin.market.workers[ant.id].is_wavering()
+    and not twin.market.workers[ant.id].is_walking_away()
     and not twin.ants.any(other => other.id != ant.id and is_near(other.seen_at(), part, 4))
     and not beads.any(bead => is_near(bead.at, part, 2))
     and not vine.leaves.any(leaf => is_near(tags.place_on(leaf), part, 3.5))
@@ -66,9 +66,9 @@ fn shown_tags(twin: World) -> List<tags.PriceTag> {
 
 // Bubbles and wasps are drawn over the tags.
 fn tags_in_full_view(twin: World) -> List<tags.PriceTag> {
-  wavering = twin.ants.filter(ant => twin.market.workers[ant.id].is_wavering())
+  walking_away = twin.ants.filter(ant => twin.market.workers[ant.id].is_walking_away())
   shown_tags(twin).filter(tag => {
-    not wavering.any(ant => is_near(tags.Query.over(ant).at, tag.at, 5))
+    not walking_away.any(ant => is_near(tags.Query.over(ant).at, tag.at, 5))
       and not twin.wasps.any(wasp => is_near(wasp.at, tag.at, 9))
   })
 }
@@ -188,7 +188,7 @@ test "each price tag has a drop for each that's paid, and a dot for each guard" 
     tag = tags.place_on(vine.leaves[it.leaf])
     drops = runs_along(visit, tag - vec2(0, 0.45), is_gold)
     dots = runs_along(visit, tag + vec2(0, 0.95), seen => seen.r > 235 and 110 < seen.g < 145)
-    expect drops == market.purses[it.leaf].rate and dots == market.steady_guards(it.leaf)
+    expect drops == market.purses[it.leaf].rate and dots == market.guards_who_are(it.leaf, :steady)
   }
 }
 
@@ -197,7 +197,7 @@ test "a guard on notice has a blue dot, and one who's walking away a white one" 
   var visit = Visit()
   visit.pass_until(world => {
     clear = tags_in_full_view(world)
-    clear.any(tag => tag.on_notice > 0) and clear.any(tag => tag.wavering > 0)
+    clear.any(tag => tag.on_notice > 0) and clear.any(tag => tag.walking_away > 0)
   })
 
   for tag in tags_in_full_view(visit.twin) {
@@ -206,17 +206,17 @@ test "a guard on notice has a blue dot, and one who's walking away a white one" 
     })
 
     expect F32(dots.count(is_blue)) == tag.on_notice
-    expect F32(dots.count(seen => seen.r > 235 and seen.b > 235)) == tag.wavering
+    expect F32(dots.count(seen => seen.r > 235 and seen.b > 235)) == tag.walking_away
   }
 }
 
-test "a wavering guard has a bubble over her" {
+test "a guard who's walking away has a bubble over her" {
   set_time_limit(3m)
   var visit = Visit()
   visit.pass(5s)
-  wavering = visit.twin.ants.filter(ant => visit.twin.market.workers[ant.id].is_wavering())
-  expect not wavering.is_empty()
-  for ant in wavering {
+  walking_away = visit.twin.ants.filter(ant => visit.twin.market.workers[ant.id].is_walking_away())
+  expect not walking_away.is_empty()
+  for ant in walking_away {
     expect visit.color_on_vine(ant.seen_at() + vec2(1.9, -2.1)).b > 230
   }
 }

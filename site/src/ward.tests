@@ -36,7 +36,7 @@ test "the panel follows the ward with any tool, and its orders reach it until it
   visit.tab.click("Look")
   visit.pass_until(world => world.caterpillars[5].ticks_fed >= 8 * 60)
   (it, market) = (visit.twin.caterpillars[5], copy visit.twin.market)
-  (reserve, steady) = (market.purses[5].reserve, market.steady_guards(5))
+  (reserve, steady) = (market.purses[5].reserve, market.guards_who_are(5, :steady))
   going = market.guards(5) - steady
   expect market.purses[5].paid > 0 and going > 0
   expect visit.tab.texts(css(".ward dt")) == ["Reserve", "Guards", "Fed", "Butterflies"]

@@ -17,7 +17,7 @@ import ./walking { Walker }
 
 const running_speed: F32 = 13
 const leaf_speed: F32 = 8
-const wavering_speed: F32 = 2
+const walking_away_speed: F32 = 2
 
 // An ant with this many drops goes home rather than search, if she knows of no pay.
 const heavy_load = 12
@@ -99,7 +99,7 @@ pub fn Ant.step(edit self, edit market: Market, around: Surroundings, edit dice:
     market.apply(:reflect(@id))
 
     // A wave is spent once she's content with her post, turns to another errand, or has asked.
-    if market.workers[@id].is_steady() { @waved_to = none }
+    if market.workers[@id].standing() == :steady { @waved_to = none }
   }
 
   @belly = mix(@belly, F32(market.workers[@id].crop), tick.seconds * 1.5)
@@ -223,8 +223,8 @@ fn Ant.inquire(
 
 fn Ant.guard(edit self, brood: [Caterpillar], market: Market, now: Tick) -> Bool {
   leaf = market.workers[@id].post else return true
-  if market.workers[@id].is_wavering() {
-    _ = @body.walk_to(vine.joints[@body.joint].at, wavering_speed)
+  if market.workers[@id].is_walking_away() {
+    _ = @body.walk_to(vine.joints[@body.joint].at, walking_away_speed)
   } else if brood[leaf].is_hunted() {
     @face_threat(brood[leaf], @station(brood[leaf], market, now))
   } else if @body.walk_to(@station(brood[leaf], market, now), leaf_speed) {

@@ -57,11 +57,13 @@ fn Lone.run_until(edit self, is_done: fn(Lone) -> Bool) -> ignorable Int {
   panic("it didn't happen within a minute")
 }
 
-test "a tempted guard wavers within a second, and leaves five seconds after that" (id: AntId) {
+test "a tempted guard starts to walk within a second, and leaves five seconds after that" (
+  id: AntId,
+) {
   var lone = Lone.on_guard(id)
   bid(edit lone.market, 7, 3)
   lone.market.apply(:hear(id, :leaf(7)))
-  expect lone.run_until(it => it.worker().is_wavering()) <= 60
+  expect lone.run_until(it => it.worker().is_walking_away()) <= 60
   expect lone.run_until(it => it.worker().post is none) == 5 * 60
   expect lone.ant.errand == :travel(:leaf(7))
 }
@@ -132,7 +134,7 @@ test "a guard isn't tempted by a leaf that three others are on their way to" {
     lone.market.apply(:hear(0, :leaf(7)))
     lone.queues[7] = queue
     lone.run_until(it => it.count == 60)
-    expect lone.worker().is_wavering() == (queue == 2)
+    expect lone.worker().is_walking_away() == (queue == 2)
   }
 }
 
@@ -153,9 +155,9 @@ test "a waved guard stays if she hears that there's no place, and goes home if s
   var lone = Lone.on_guard(0)
   lone.tempt(4)
   (lone.ant.waved_to, lone.queues[7]) = (7, 9)
-  lone.run_until(it => it.worker().is_wavering())
+  lone.run_until(it => it.worker().is_walking_away())
   if is_full { fill(edit lone.market, 0) } else { lone.market.apply(:write_off(0, :leaf(7))) }
-  lone.run_until(it => not it.worker().is_wavering())
+  lone.run_until(it => not it.worker().is_walking_away())
   expect lone.ant.errand == (if is_full { :go_home } else { :guard }) and lone.ant.waved_to is none
 }
 

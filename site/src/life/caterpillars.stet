@@ -168,7 +168,7 @@ fn length_for(reserve: Size) -> F32 { 4 + (F32(min(reserve, 225)) / 225).sqrt() 
 pub fn Caterpillar.outlook(self, market: Market) -> Outlook {
   claim result.steady
     == market.workers.count(ant => ant.post == @leaf and ant.doubt == 0 and ant.crop < 18)
-  claim result.wavering
+  claim result.tempted
     == market.workers.count(ant => ant.post == @leaf and ant.doubt > 0 and ant.crop < 18)
   claim result.is_hunted == (@stage == :feeding and @fright > 0)
   claim result.beats_held == @beats_held
@@ -179,8 +179,8 @@ pub fn Caterpillar.outlook(self, market: Market) -> Outlook {
 
   Outlook {
     temper: if @is_overdue(market) { :thrifty } else { @temper },
-    steady: market.steady_guards(@leaf),
-    wavering: market.tempted_guards(@leaf),
+    steady: market.guards_who_are(@leaf, :steady),
+    tempted: market.guards_who_are(@leaf, :tempted),
     is_hunted: @is_hunted(),
     beats_held: @beats_held,
   }
@@ -204,7 +204,8 @@ pub fn Caterpillar.asking_rate(self, market: Market) -> Rate {
   spec steady = market.workers.count(ant => ant.post == @leaf and ant.doubt == 0 and ant.crop < 18)
   claim result == if steady < @guards_wanted(market) { market.purses[@leaf].rate } else { 0 }
 
-  if market.steady_guards(@leaf) < @guards_wanted(market) { market.purses[@leaf].rate } else { 0 }
+  has_a_place = market.guards_who_are(@leaf, :steady) < @guards_wanted(market)
+  if has_a_place { market.purses[@leaf].rate } else { 0 }
 }
 
 fn Caterpillar.haggle(edit self, edit market: Market, orders: Orders?) {

@@ -91,7 +91,8 @@ test "a guard on notice counts against a strike, and so does her replacement" {
   var hunt = Hunt(1), dice = random.new(1)
   fill(edit hunt.market, 0)
   hunt.market.apply(:reflect(0))
-  expect hunt.market.workers[0].is_on_notice() and 554 <= hunt.catches(1, edit dice) <= 646
+  expect hunt.market.workers[0].standing() == :on_notice
+    and 554 <= hunt.catches(1, edit dice) <= 646
   hunt.market.apply(:approach(1, 3))
   expect 209 <= hunt.catches(2, edit dice) <= 291
 }

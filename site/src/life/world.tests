@@ -117,7 +117,7 @@ test "no more than ten wasps come at once" {
   expect List.filled_by(11, _ => world.release_wasp(vec2(80, 50))).count(came => came) == 10
 }
 
-fn World.wavering(self) -> Int { @market.workers.count(Worker.is_wavering) }
+fn World.walking_away(self) -> Int { @market.workers.count(Worker.is_walking_away) }
 
 fn World.pay_on_the_left(self) -> Int { [1, 4, 6, 7].sum(leaf => Int(@market.purses[leaf].rate)) }
 
@@ -126,7 +126,7 @@ test "spilled sugar tempts guards, drives up the pay nearby, and is carried home
   sweet.spill_sugar(vec2(45, 61))
   run(edit sweet, 1)
   run(edit plain, 1)
-  expect sweet.wavering() >= plain.wavering() + 4
+  expect sweet.walking_away() >= plain.walking_away() + 4
   run(edit sweet, 5)
   run(edit plain, 5)
   expect sweet.pay_on_the_left() >= plain.pay_on_the_left() + 4

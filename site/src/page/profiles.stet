@@ -40,7 +40,7 @@ fn of_caterpillar(it: Caterpillar, market: Market) -> Profile {
       guards = Fact { label: "Steady guards", value: "{outlook.steady}, and wants {wanted}" }
       var doing: Text = "Going by your orders."
       if it.heeded is none {
-        doing = mood(outlook.is_hunted, outlook.is_short(), outlook.wavering > 0)
+        doing = mood(outlook.is_hunted, outlook.is_short(), outlook.tempted > 0)
         if it.is_overdue(market) { doing += " Overdue, so economizing." }
       }
 
@@ -80,13 +80,13 @@ fn other_offers(worker: Worker, world: World) -> Text {
 
 fn errand_of(ant: Ant, world: World) -> Text {
   worker = world.market.workers[ant.id]
-  if worker.post is some(leaf) {
+  if worker.post is some(leaf) and worker.standing() is some(standing) {
     host = name_of_stop(:leaf(leaf), world)
-    return match (worker.is_wavering(), worker.is_full()) {
-      (false, false) => "Guarding {host}."
-      (false, true) => "Guarding {host}, but full and about to go."
-      (true, false) => "Slowly walking away from {host}."
-      (true, true) => "Full, and slowly walking away from {host}."
+    return match standing {
+      :steady => "Guarding {host}."
+      :on_notice => "Guarding {host}, but full and about to go."
+      :tempted => "Slowly walking away from {host}."
+      :departing => "Full, and slowly walking away from {host}."
     }
   }
 

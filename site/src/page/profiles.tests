@@ -77,7 +77,7 @@ test "a full guard's profile says that she's going, and takes no more pay" {
   for _ in 0..120 * 60 {
     world.step()
     for ant, worker in world.market.workers {
-      if worker.crop < 18 or worker.is_wavering() != is_walking { continue }
+      if worker.crop < 18 or worker.is_walking_away() != is_walking { continue }
       host = name_of_stop(:leaf(worker.post else continue), world)
       profile = of_ant(world.ants[ant], world)
       expect profile.facts[..2].map(fact => fact.value) == ["18 of 18 drops", "no more"]

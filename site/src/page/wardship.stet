@@ -35,7 +35,7 @@ fn seconds_to_wasp(ward: Caterpillar) -> Int {
 
 // Guards who are walking away or on notice are counted apart, as they are against its orders.
 pub fn figures(ward: Caterpillar, market: Market) -> List<Fact> {
-  (reserve, steady) = (market.purses[ward.leaf].reserve, market.steady_guards(ward.leaf))
+  (reserve, steady) = (market.purses[ward.leaf].reserve, market.guards_who_are(ward.leaf, :steady))
   going = market.guards(ward.leaf) - steady
   [
     Fact { label: "Reserve", value: "{reserve}" },

@@ -116,9 +116,9 @@ fn draw_trade(edit pass: RenderPass, world: World, air: Air) {
 
 fn draw_labels(edit pass: RenderPass, world: World, air: Air) {
   feeding = world.caterpillars.filter(it => it.stage == :feeding)
-  wavering = world.ants.filter(ant => world.market.workers[ant.id].is_wavering())
+  walking_away = world.ants.filter(ant => world.market.workers[ant.id].is_walking_away())
   draw(edit pass, feeding.map(it => PriceTag.of(it, world.market)), air)
-  draw(edit pass, wavering.map(Query.over), air)
+  draw(edit pass, walking_away.map(Query.over), air)
 }
 
 // The creature that a tap picks. That's the one whose body is drawn on top there, or else the

@@ -21,7 +21,7 @@ pub data PriceTag {
   rate: F32,
   steady: F32,
   on_notice: F32,
-  wavering: F32,
+  walking_away: F32,
   places: F32,
   trend: F32,
 }
@@ -39,17 +39,18 @@ pub fn place_on(leaf: vine.Leaf) -> Vec2 {
 }
 
 pub fn PriceTag.of(caterpillar: Caterpillar, market: Market) -> PriceTag {
-  outlook = caterpillar.outlook(market)
+  leaf = caterpillar.leaf
+  steady = market.guards_who_are(leaf, :steady)
+  on_notice = market.guards_who_are(leaf, :on_notice)
+  walking_away = market.guards_who_are(leaf, :tempted) + market.guards_who_are(leaf, :departing)
   wanted = caterpillar.guards_wanted(market)
-  defenders = market.defenders(caterpillar.leaf)
-  (on_notice, wavering) = (defenders - outlook.steady, market.guards(caterpillar.leaf) - defenders)
   PriceTag {
-    at: place_on(vine.leaves[caterpillar.leaf]),
-    rate: F32(market.purses[caterpillar.leaf].rate),
-    steady: F32(outlook.steady),
+    at: place_on(vine.leaves[leaf]),
+    rate: F32(market.purses[leaf].rate),
+    steady: F32(steady),
     on_notice: F32(on_notice),
-    wavering: F32(wavering),
-    places: F32(max(wanted, outlook.steady + wavering) + on_notice),
+    walking_away: F32(walking_away),
+    places: F32(max(wanted, steady + walking_away) + on_notice),
     trend: if caterpillar.ticks_since_change < arrow_ticks {
       F32(caterpillar.last_change)
     } else {
@@ -84,7 +85,7 @@ pub PriceTag is Figure {
       coat(paint, rgb(1, 0.24, 0.08), air.cover(dot))
     } else if place < @steady + @on_notice {
       coat(paint, rgb(0.06, 0.45, 1), air.cover(dot))
-    } else if place < @steady + @on_notice + @wavering {
+    } else if place < @steady + @on_notice + @walking_away {
       coat(paint, white, air.cover(dot))
     } else if place < @places {
       coat(paint, rgb(0.5, 0.55, 0.55), air.cover((dot + 0.07).abs() - 0.07))

@@ -7,7 +7,12 @@ import ../rules/terms { LeafId, ant_count, leaf_count }
 // Its orange, blue and white dots, and its rings.
 fn dots_of(caterpillar: Caterpillar, market: Market) -> List<F32> {
   tag = PriceTag.of(caterpillar, market)
-  [tag.steady, tag.on_notice, tag.wavering, tag.places - tag.steady - tag.on_notice - tag.wavering]
+  [
+    tag.steady,
+    tag.on_notice,
+    tag.walking_away,
+    tag.places - tag.steady - tag.on_notice - tag.walking_away,
+  ]
 }
 
 test "a guard on notice has a dot of her own, and her place has a ring until it's taken" {

@@ -18,12 +18,12 @@ const beats_before_calming = 2
 // hold out for its few places.
 const top_advertised_rate = 3
 
-// `steady` guards are staying, and `wavering` ones have begun to walk away. A full guard is
-// neither, since no offer would keep her. `beats_held` is how long the rate has stood.
+// `steady` and `tempted` count its guards of each standing. Full ones are left out, since no offer
+// would keep them. `beats_held` is how long the rate has stood.
 pub data Outlook {
   temper: Temper,
   steady: Size,
-  wavering: Size = 0,
+  tempted: Size = 0,
   is_hunted: Bool = false,
   beats_held: Size = 0,
 }
@@ -50,9 +50,7 @@ pub fn next_rate(rate: Rate, outlook: Outlook) -> Rate {
 
   // It pays more for a wasp, and to call back a guard that it needs.
   claim if outlook.is_hunted and is_short { result == min(rate + 1, top_rate) }
-  claim if outlook.wavering > 0 and is_short and rate < outlook.temper.ceiling {
-    result == rate + 1
-  }
+  claim if outlook.tempted > 0 and is_short and rate < outlook.temper.ceiling { result == rate + 1 }
 
   // It tries a lower rate once it has had enough guards for a while.
   claim if not outlook.is_hunted and not is_short and outlook.beats_held >= 5 {
@@ -60,7 +58,7 @@ pub fn next_rate(rate: Rate, outlook: Outlook) -> Rate {
   }
 
   // It never cuts the pay under a wasp, or while a guard that it needs is walking away.
-  claim if outlook.is_hunted or (is_short and outlook.wavering > 0) { result >= rate }
+  claim if outlook.is_hunted or (is_short and outlook.tempted > 0) { result >= rate }
 
   // It never bids for guards that it doesn't need, or past its ceiling unless there's a wasp.
   claim if not is_short { result <= max(rate, 1) }
@@ -75,7 +73,7 @@ pub fn next_rate(rate: Rate, outlook: Outlook) -> Rate {
   }
 
   needs_guards = outlook.is_short()
-  if needs_guards and outlook.wavering > 0 {
+  if needs_guards and outlook.tempted > 0 {
     return if rate < outlook.temper.ceiling { rate + 1 } else { rate }
   }
 

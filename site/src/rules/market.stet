@@ -3,7 +3,7 @@
 import ./memory { Note }
 import ./promises
 import ./terms { AntId, LeafId, Rate, Stop, ant_count, leaf_count }
-import ./worker { Worker }
+import ./worker { Standing, Worker }
 
 const puddle_rate = 4
 
@@ -106,21 +106,16 @@ pub fn Market.apply(edit self, move: Move) {
   }
 }
 
-// All who guard this caterpillar, including those who are on notice or have begun to walk away.
+// All who guard this caterpillar, whatever their standing.
 pub fn Market.guards(self, leaf: LeafId) -> Int { @workers.count(ant => ant.post == leaf) }
 
 // Those who stand their ground against a wasp, whether they're steady or on notice.
 pub fn Market.defenders(self, leaf: LeafId) -> Int {
-  @workers.count(ant => ant.post == leaf and not ant.is_wavering())
+  @workers.count(ant => ant.post == leaf and not ant.is_walking_away())
 }
 
-pub fn Market.steady_guards(self, leaf: LeafId) -> Int {
-  @workers.count(ant => ant.post == leaf and not ant.is_wavering() and not ant.is_full())
-}
-
-// Those who are walking away, and whom an offer could still bring back.
-pub fn Market.tempted_guards(self, leaf: LeafId) -> Int {
-  @workers.count(ant => ant.post == leaf and ant.is_wavering() and not ant.is_full())
+pub fn Market.guards_who_are(self, leaf: LeafId, standing: Standing) -> Int {
+  @workers.count(ant => ant.post == leaf and ant.standing() == standing)
 }
 
 // A puddle that's nearly dry only offers what's left.

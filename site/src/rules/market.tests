@@ -53,7 +53,7 @@ test "a tempted guard takes five beats to walk away" {
   var market = guarded(10, 2)
   market.tempt(0)
   market.wait(5)
-  expect market.guards(2) == 1 and market.steady_guards(2) == 0
+  expect market.guards(2) == 1 and market.guards_who_are(2, :steady) == 0
   market.wait(1)
   expect market.guards(2) == 0
 }
@@ -64,7 +64,7 @@ test "a matching offer at the last moment brings her back" {
   market.wait(5)
   market.apply(:offer(2, 3))
   market.wait(1)
-  expect market.steady_guards(2) == 1
+  expect market.guards_who_are(2, :steady) == 1
 }
 
 test "a full guard leaves the best rate, and takes her pay to the nest" {
@@ -94,8 +94,8 @@ test "a guard who fills stays five beats without pay, whoever offers what, and g
   for _ in 0..5 {
     market.wait(1)
     market.apply(:pay(0))
-    expect market.workers[0].is_on_notice() and market.defenders(2) == 1
-    expect market.steady_guards(2) == 0 and market.tempted_guards(2) == 0
+    expect market.workers[0].standing() == :on_notice and market.defenders(2) == 1
+    expect market.guards_who_are(2, :steady) == 0 and market.guards_who_are(2, :tempted) == 0
   }
 
   market.wait(1)
@@ -107,11 +107,14 @@ test "a guard who fills after two beats of doubt leaves at her fourth from then,
   market.apply(:offer(2, 2))
   market.tempt(0)
   market.wait(2)
-  expect market.tempted_guards(2) == 1
+  expect market.guards_who_are(2, :tempted) == 1
   market.apply(:pay(0))
   market.apply(:offer(2, 3))
   for _ in 0..4 {
-    expect market.guards(2) == 1 and market.defenders(2) == 0 and market.tempted_guards(2) == 0
+    expect market.guards_who_are(2, :departing) == 1
+    expect market.guards(2) == 1
+      and market.defenders(2) == 0
+      and market.guards_who_are(2, :tempted) == 0
     market.wait(1)
   }
 

@@ -17,14 +17,23 @@ pub data Worker {
 
 pub fn Worker.is_full(self) -> Bool { @crop == crop_size }
 
-pub fn Worker.is_wavering(self) -> Bool { @doubt > 0 }
+// Every guard has just one of these. No offer keeps a full one, whether she's `on_notice` at her
+// station, or `departing` because she filled while she was walking away.
+pub type Standing = steady | on_notice | tempted | departing
 
-pub fn Worker.is_steady(self) -> Bool {
-  @post is not none and not @is_wavering() and not @is_full()
+table standing_of(is_walking_away: Bool, is_full: Bool) -> Standing {
+  false | false => :steady
+  false | true  => :on_notice
+  true  | false => :tempted
+  true  | true  => :departing
 }
 
-// One who fills while she's walking away just keeps walking.
-pub fn Worker.is_on_notice(self) -> Bool { @post is not none and @is_full() and not @is_wavering() }
+pub fn Worker.is_walking_away(self) -> Bool { @doubt > 0 }
+
+// A free ant has none.
+pub fn Worker.standing(self) -> Standing? {
+  if @post is none { none } else { standing_of(@is_walking_away(), @is_full()) }
+}
 
 // She won't work for nothing, but a tie isn't worth the walk.
 fn Worker.is_content_with(self, leaf: LeafId, rate: Rate) -> Bool {
@@ -40,13 +49,14 @@ pub fn Worker.consider_offer(edit self, leaf: LeafId, rate: Rate) {
 // `rate` is what her caterpillar pays now.
 pub fn Worker.consider_leaving(edit self, rate: Rate) {
   leaf = @post else return
-  if @is_on_notice() {
+  is_on_notice = @standing() == :on_notice
+  if is_on_notice {
     @notice += 1
   } else {
     @doubt = if not @is_full() and @is_content_with(leaf, rate) { 0 } else { @doubt + 1 }
   }
 
-  warning = if @is_on_notice() { @notice } else { @doubt }
+  warning = if is_on_notice { @notice } else { @doubt }
   if warning > patience { (@post, @doubt, @notice) = (none, 0, 0) }
 }
 

@@ -54,7 +54,8 @@ fn with_spare_guards() -> World {
   world.adopt(2)
   world.order(Orders { rate: 2, guards: 0 })
   run(edit world, 6)
-  expect world.market.steady_guards(2) == 3 and world.market.workers[..3].all(ant => ant.crop == 4)
+  expect world.market.guards_who_are(2, :steady) == 3
+    and world.market.workers[..3].all(ant => ant.crop == 4)
   world
 }
 
@@ -81,7 +82,7 @@ test "a ward's guards stay if its pay is on offer again before their sixth beats
   world.run_until(it => it.market.workers[2].doubt == 5)
   world.order(Orders { rate: 2, guards: 0 })
   run(edit world, 3)
-  expect world.market.steady_guards(2) == 3
+  expect world.market.guards_who_are(2, :steady) == 3
 }
 
 test "a ward that's let go haggles for itself from its next beat" {
@@ -89,7 +90,7 @@ test "a ward that's let go haggles for itself from its next beat" {
   world.adopt(2)
   world.order(Orders { rate: 6, guards: 4 })
   run(edit world, 6)
-  expect world.caterpillars[2].beats_held == 5 and world.market.steady_guards(2) == 2
+  expect world.caterpillars[2].beats_held == 5 and world.market.guards_who_are(2, :steady) == 2
   world.let_go()
   expect world.market.purses[2].rate == 6 and world.caterpillars[2].guards_wanted(world.market) == 4
   world.run_to_beat_of(2)

@@ -251,7 +251,7 @@ test "waving three far ants doesn't keep the near ones from Lupin" {
   }
 
   world.run_to(5.25)
-  expect world.market.steady_guards(7) >= 4
+  expect world.market.guards_who_are(7, :steady) >= 4
 }
 
 test "an ant writes off a ward that three are on their way to, unless one of them is waved" {
