@@ -48,8 +48,6 @@ pub data Ant {
 
 pub fn Ant.seen_at(self) -> Vec2 { @body.at + @aside }
 
-fn Ant.is_waved_to(self, stop: Stop) -> Bool { stop is :leaf(leaf) and @waved_to == leaf }
-
 // What an ant can sense. `queues` has the number of ants on their way to each leaf, apart from any
 // who are waved there.
 pub data Surroundings { now: Tick, brood: [Caterpillar], queues: [Int] }
@@ -64,23 +62,41 @@ pub fn queues(colony: [Ant]) -> List<Int> {
 
   var counts = List.filled(leaf_count, 0)
   for ant in colony {
-    if ant.errand is :travel(:leaf(leaf)) and ant.waved_to != leaf { counts[leaf] += 1 }
+    if ant.errand is :travel(:leaf(leaf)) and ant.minds_queue_at(leaf) { counts[leaf] += 1 }
   }
 
   counts
 }
 
-// The best stop that she remembers, of those that are worth the walk.
-fn Surroundings.prospect(self, worker: Worker) -> Note? {
-  worker.memory.notes.first_where(note => note.rate > 0 and not @is_crowded(note.stop))
+// This is all that a wave changes, besides breaking a tie in `prospect`. Until it's spent, the
+// ward's queue is nothing to her: she doesn't count toward it, and it doesn't put her off.
+fn Ant.minds_queue_at(self, leaf: LeafId) -> Bool { @waved_to != leaf }
+
+// A wave is spent once she has asked for a post, turns to another errand, or is content with her
+// post at a beat. `finished` is the errand that she has given up for a new one in this tick, if
+// any.
+fn Ant.is_wave_spent(self, ward: LeafId, finished: Errand?, worker: Worker, now: Tick) -> Bool {
+  has_asked = finished is some(:inquire(_, _))
+  has_turned_aside = finished is not none and @errand != :travel(:leaf(ward))
+  is_content = now.is_turn(@id) and worker.standing() == :steady
+  has_asked or has_turned_aside or is_content
 }
 
-fn Surroundings.is_outbid(self, stop: Stop, worker: Worker) -> Bool {
-  @prospect(worker) is some(note) and note.rate > worker.memory.rate_at(stop)
+fn Ant.finds_crowded(self, stop: Stop, around: Surroundings) -> Bool {
+  stop is :leaf(leaf) and around.queues[leaf] >= long_queue and @minds_queue_at(leaf)
 }
 
-fn Surroundings.is_crowded(self, stop: Stop) -> Bool {
-  stop is :leaf(leaf) and @queues[leaf] >= long_queue
+// The best stop that she remembers, of those that are worth the walk. A tie goes to the ward that
+// she's waved to.
+fn Ant.prospect(self, worker: Worker, around: Surroundings) -> Note? {
+  notes = worker.memory.notes
+  best = try notes.first_where(note => note.rate > 0 and not @finds_crowded(note.stop, around))
+  ward = @waved_to else return best
+  notes.first_where(note => note.stop == :leaf(ward) and note.rate == best.rate) else best
+}
+
+fn Ant.has_better_prospect(self, stop: Stop, worker: Worker, around: Surroundings) -> Bool {
+  @prospect(worker, around) is some(note) and note.rate > worker.memory.rate_at(stop)
 }
 
 pub fn Ant.new(id: AntId, edit dice: Rng) -> Ant {
@@ -97,9 +113,6 @@ pub fn Ant.step(edit self, edit market: Market, around: Surroundings, edit dice:
   if around.now.is_turn(@id) {
     @write_off_crowded_stops(edit market, around)
     market.apply(:reflect(@id))
-
-    // A wave is spent once she's content with her post, turns to another errand, or has asked.
-    if market.workers[@id].standing() == :steady { @waved_to = none }
   }
 
   @belly = mix(@belly, F32(market.workers[@id].crop), tick.seconds * 1.5)
@@ -116,21 +129,22 @@ pub fn Ant.step(edit self, edit market: Market, around: Surroundings, edit dice:
     }
   }
 
+  finished = if is_done { some(@errand) } else { none }
   if is_done {
     @errand = @next_errand(market.workers[@id], around, edit dice)
-    if not (@errand is :travel(stop) and @is_waved_to(stop)) { @waved_to = none }
+  }
+
+  if @waved_to is some(ward) and @is_wave_spent(ward, finished, market.workers[@id], around.now) {
+    @waved_to = none
   }
 }
 
-// A place that others will reach first is no reason to leave a post, or to turn one down, unless
-// she has been waved over to it.
+// A place that others will reach first is no reason to leave a post, or to turn one down.
 fn Ant.write_off_crowded_stops(self, edit market: Market, around: Surroundings) {
   claim timetable.passes_no_time()
 
   for note in copy market.workers[@id].memory.notes {
-    if around.is_crowded(note.stop)
-        and @errand != :travel(note.stop)
-        and not @is_waved_to(note.stop) {
+    if @finds_crowded(note.stop, around) and @errand != :travel(note.stop) {
       market.apply(:write_off(@id, note.stop))
     }
   }
@@ -164,13 +178,7 @@ fn Ant.next_errand(self, worker: Worker, around: Surroundings, edit dice: Rng) -
 
   if worker.post is not none { return :guard }
   if worker.is_full() { return :go_home }
-  if @waved_to is some(ward)
-      and worker.memory.rate_at(:leaf(ward)) > 0
-      and not around.is_outbid(:leaf(ward), worker) {
-    return :travel(:leaf(ward))
-  }
-
-  if around.prospect(worker) is some(note) { return :travel(note.stop) }
+  if @prospect(worker, around) is some(note) { return :travel(note.stop) }
   if worker.crop >= heavy_load or dice.chance(0.15) { return :go_home }
 
   // With nothing to go on, she tries the nearer of two leaves.
@@ -183,7 +191,7 @@ fn Ant.distance_to(self, leaf: LeafId) -> F32 { (vine.leaves[leaf].center - @bod
 // Each errand's function takes one step of it, and returns true when it's time to choose another.
 
 fn Ant.travel(edit self, stop: Stop, worker: Worker, around: Surroundings) -> Bool {
-  if around.now.is_turn(@id) and around.is_outbid(stop, worker) { return true }
+  if around.now.is_turn(@id) and @has_better_prospect(stop, worker, around) { return true }
 
   // Some ants are quicker than others, which keeps them from marching in step.
   if not @body.follow_vine(vine.joint_of(stop), running_speed + F32(@id % 5) * 0.6) { return false }
@@ -217,7 +225,6 @@ fn Ant.inquire(
     market.apply(:write_off(@id, :leaf(host.leaf)))
   }
 
-  @waved_to = none
   true
 }
 
@@ -262,7 +269,7 @@ fn Ant.drink(edit self, joint: Int, edit market: Market, around: Surroundings) -
   if @body.walk_to(rim, leaf_speed) { @body.turn_to(middle - @body.at) }
 
   worker = market.workers[@id]
-  worker.is_full() or around.is_outbid(:puddle(joint), worker)
+  worker.is_full() or @has_better_prospect(:puddle(joint), worker, around)
 }
 
 fn Ant.go_home(edit self, edit market: Market, edit dice: Rng) -> Bool {
