@@ -61,7 +61,9 @@ fn heaped_ants(twin: World) -> List<Ant> {
 }
 
 fn shown_tags(twin: World) -> List<tags.PriceTag> {
-  twin.caterpillars.filter(it => it.stage == :feeding).map(it => tags.PriceTag.of(it, twin.market))
+  twin.caterpillars
+    .filter(it => it.stage == :feeding)
+    .map(it => tags.PriceTag.of(it, twin.market, twin.trends[it.leaf]))
 }
 
 // Bubbles and wasps are drawn over the tags.

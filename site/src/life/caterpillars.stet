@@ -34,8 +34,6 @@ pub data Caterpillar {
   stage: Stage = :egg,
   age: F32 = 0,
   beats_held: Size = 0,
-  last_change: Int = 0,  // This is 1 if its rate last went up, and -1 if it went down.
-  ticks_since_change: Size = 0,
   fright: F32 = 0,             // The seconds until it calms down.
   threat: Vec2 = Vec2.zero(),  // Where it last saw a wasp.
   length: F32 = 3,
@@ -218,22 +216,6 @@ fn Caterpillar.haggle(edit self, edit market: Market, orders: Orders?) {
   before = market.purses[@leaf].rate
   market.apply(:offer(@leaf, orders?.rate else haggling.next_rate(before, @outlook(market))))
   @beats_held = if market.purses[@leaf].rate == before { @beats_held + 1 } else { 0 }
-}
-
-// Takes in how far its rate has moved in this tick, by haggling or otherwise. That's only for its
-// tag's arrow.
-pub fn Caterpillar.watch_rate(edit self, change: Int) {
-  claim identical(self, Caterpillar {
-    ..old self,
-    last_change: @last_change,
-    ticks_since_change: @ticks_since_change,
-  })
-
-  if change == 0 {
-    @ticks_since_change += 1
-  } else {
-    (@last_change, @ticks_since_change) = (change.clamp(-1, 1), 0)
-  }
 }
 
 // It wanders slowly about the middle of its leaf.

@@ -19,6 +19,7 @@ import ./spacing
 import ./spills { Puddle }
 import ./tick { Tick }
 import ./timetable
+import ./trends { Trend }
 import ./vine
 import ./wages { Droplet }
 import ./wasps { Wasp }
@@ -41,14 +42,22 @@ pub type World {
   pub readonly wasps: List<Wasp> = [],
   pub readonly puddles: List<Puddle> = [],
   pub readonly ripples: List<Ripple> = [],
+  pub readonly trends: List<Trend> = List.filled(leaf_count, Trend {}),
   pub readonly chronicle: Chronicle = Chronicle(),
   pub readonly adoption: Adoption = Adoption(),
   dice: Rng,
 }
   claim @ants.size == ant_count and every id, ant in @ants { ant.id == id }
   claim @wasps.size <= 10
+  claim @trends.size == leaf_count
+  // The trends start up to date, and only fall behind the market partway through a tick.
+  claim every pub method {
+    if trends.are_up_to_date(old @trends, old @market) { trends.are_up_to_date(@trends, @market) }
+  }
 
 pub fn World.new(seed: Int = 1) -> World {
+  claim trends.are_up_to_date(result.trends, result.market)
+
   var market = Market(), dice = random.new(seed)
   brood = List.filled_by(leaf_count, leaf => founder(leaf, edit market))
   colony = List.filled_by(ant_count, id => Ant.new(id, edit dice))
@@ -111,19 +120,18 @@ pub fn World.step(edit self) {
     timetable.has_each_beat(count, ant_count) and timetable.has_each_payday(count, ant_count)
   }
 
-  // Whatever moves a rate, its caterpillar has the way that it went by the end of the tick.
-  claim if succeeds {
-    every it in @caterpillars {
-      (was, now) = ((old @market).purses[it.leaf].rate, @market.purses[it.leaf].rate)
+  // Whatever moves a rate, its leaf's trend has the way that it went by the end of the tick.
+  claim if succeeds and trends.are_up_to_date(old @trends, old @market) {
+    every leaf: LeafId {
+      (was, now) = ((old @market).purses[leaf].rate, @market.purses[leaf].rate)
       if now == was {
-        it.ticks_since_change > 0
+        @trends[leaf].ticks_since_change > 0
       } else {
-        it.ticks_since_change == 0 and it.last_change == if now > was { 1 } else { -1 }
+        @trends[leaf] == Trend { rate: now, direction: if now > was { 1 } else { -1 } }
       }
     }
   }
 
-  rates = @market.purses.map(purse => purse.rate)
   @pass_time()
   @step_caterpillars()
   alarms = @step_ants()
@@ -134,7 +142,7 @@ pub fn World.step(edit self) {
   @adoption.step(edit @caterpillars, @market)
   @step_ripples(alarms)
   @chronicle.step(@caterpillars, @market, @now)
-  for edit it in @caterpillars { it.watch_rate(@market.purses[it.leaf].rate - rates[it.leaf]) }
+  trends.step(edit @trends, @market)
 }
 
 fn World.pass_time(edit self) {

@@ -117,7 +117,7 @@ fn draw_trade(edit pass: RenderPass, world: World, air: Air) {
 fn draw_labels(edit pass: RenderPass, world: World, air: Air) {
   feeding = world.caterpillars.filter(it => it.stage == :feeding)
   walking_away = world.ants.filter(ant => world.market.workers[ant.id].is_walking_away())
-  draw(edit pass, feeding.map(it => PriceTag.of(it, world.market)), air)
+  draw(edit pass, feeding.map(it => PriceTag.of(it, world.market, world.trends[it.leaf])), air)
   draw(edit pass, walking_away.map(Query.over), air)
 }
 

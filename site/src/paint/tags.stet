@@ -5,6 +5,7 @@ import shading { Quad, Rgba, Vec2, clamp, rgb, round, transparent, vec2, white }
 import ../life/ants { Ant }
 import ../life/caterpillars { Caterpillar }
 import ../life/tick
+import ../life/trends { Trend }
 import ../life/vine
 import ../rules/market { Market }
 import ./air { Air }
@@ -38,7 +39,7 @@ pub fn place_on(leaf: vine.Leaf) -> Vec2 {
   leaf.center + vec2(0, if leaf.facing.y > 0.3 { 9.2 } else { -9.2 })
 }
 
-pub fn PriceTag.of(caterpillar: Caterpillar, market: Market) -> PriceTag {
+pub fn PriceTag.of(caterpillar: Caterpillar, market: Market, trend: Trend) -> PriceTag {
   leaf = caterpillar.leaf
   steady = market.guards_who_are(leaf, :steady)
   on_notice = market.guards_who_are(leaf, :on_notice)
@@ -51,11 +52,7 @@ pub fn PriceTag.of(caterpillar: Caterpillar, market: Market) -> PriceTag {
     on_notice: F32(on_notice),
     walking_away: F32(walking_away),
     places: F32(max(wanted, steady + walking_away) + on_notice),
-    trend: if caterpillar.ticks_since_change < arrow_ticks {
-      F32(caterpillar.last_change)
-    } else {
-      0
-    },
+    trend: if trend.ticks_since_change < arrow_ticks { F32(trend.direction) } else { 0 },
   }
 }
 

@@ -6,7 +6,7 @@ import ../rules/terms { LeafId, ant_count, leaf_count }
 
 // Its orange, blue and white dots, and its rings.
 fn dots_of(caterpillar: Caterpillar, market: Market) -> List<F32> {
-  tag = PriceTag.of(caterpillar, market)
+  tag = PriceTag.of(caterpillar, market, Trend {})
   [
     tag.steady,
     tag.on_notice,
@@ -50,13 +50,14 @@ test "a ward's tag has a ring for each guard that's ordered, and a plain arrow f
     ward.step(edit market, Tick { count }, orders: Orders { rate, guards })
   }
 
-  ward.watch_rate(market.purses[2].rate - 3)
+  var seen = Trend { rate: 3 }
+  seen.watch(market.purses[2].rate)
   expect dots_of(ward, market) == [0, 0, 0, F32(guards)]
-  expect PriceTag.of(ward, market).trend == F32(trend)
+  expect PriceTag.of(ward, market, seen).trend == F32(trend)
 }
 
 fn tag_on(leaf: Int, world: World) -> PriceTag {
-  PriceTag.of(world.caterpillars[leaf], world.market)
+  PriceTag.of(world.caterpillars[leaf], world.market, world.trends[leaf])
 }
 
 test "Sorrel's arrow turns green when a payday cuts its rate, and orange when it rises again" {
@@ -127,6 +128,6 @@ test "a tag and its arrow fit their quad, at any rate and number of guards" {
   bid(edit market, 2, each(1..=6))
   for ant in 0..ant_count {
     market.apply(:approach(ant, 2))
-    expect PriceTag.of(feeding_brood()[2], market).half_width() + 2.2 <= reach.x
+    expect PriceTag.of(feeding_brood()[2], market, Trend {}).half_width() + 2.2 <= reach.x
   }
 }
