@@ -152,7 +152,7 @@ test "the look tool rings a caterpillar and shows its card, until that's closed"
   expect visit.tab.texts(css(".inspector dd"))[0] == "{purse.reserve} drops"
   expect visit.tab.texts(css(".account li"))
     == ["Grazed {purse.grazed}", "Paid {purse.paid}", "Strikes survived 0"]
-  expect visit.color_on_vine(it.at() + vec2(0, it.length / 2 + 1.2)).b > 220
+  expect visit.color_on_vine(it.at() + vec2(0, it.body.length / 2 + 1.2)).b > 220
   visit.tab.click("Stop following")
   expect visit.tab.count(css(".inspector")) == 0
 }

@@ -1,7 +1,7 @@
 // These look at where the panels are, in windows of every size.
 import shading { Camera2d, Vec2, vec2 }
 import test_tabs { BoundingBox, BrowserTab, css, open_blank_tab }
-import ./life/caterpillars { Caterpillar }
+import ./life/caterpillars { Body, Caterpillar }
 import ./life/vine
 import ./life/waving { Answer }
 import ./page/camera { Camera }
@@ -161,7 +161,7 @@ test "no panel covers a tag in any window from 960x600 up, and from 4:3 to 21:9"
 fn room_for_ward(leaf: Int, view: Camera2d, width: Int) -> BoundingBox {
   var first = vine.leaves[leaf].center, last = vine.leaves[leaf].center
   for seconds in 0..400 {
-    ward = Caterpillar { leaf, number: leaf, temper: :wary, roamed: F32(seconds) }
+    ward = Caterpillar { leaf, number: leaf, temper: :wary, body: Body { roamed: F32(seconds) } }
     half = (ward.facing() * 5.75).abs() + vec2(2, 2)
     (first, last) = (first.min(ward.at() - half), last.max(ward.at() + half))
   }

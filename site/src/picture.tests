@@ -18,7 +18,7 @@ with test_tabs
 
 fn flank(visit: Visit, leaf: Int) -> TestColor {
   it = visit.twin.caterpillars[leaf]
-  visit.color_on_vine(it.at() + vec2(0.03, -0.06).rotate(it.facing()) * it.length)
+  visit.color_on_vine(it.at() + vec2(0.03, -0.06).rotate(it.facing()) * it.body.length)
 }
 
 // Thrifty caterpillars are lime, steady ones cream, and wary ones lilac.

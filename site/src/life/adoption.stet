@@ -61,7 +61,7 @@ pub fn Adoption.adopt(edit self, edit tenant: Caterpillar, market: Market) -> Bo
     @charge is :raising(ward)
       and ward.leaf == was.leaf
       and ward.is_from_egg == (was.stage == :egg)
-      and tenant.was_ward
+      and tenant.wardship.was_ward
       and ward.orders.rate == (if was.stage == :egg { 1 } else { market.purses[was.leaf].rate })
       and ward.orders.guards == was.guards_wanted(market)
   } else {
@@ -82,7 +82,7 @@ pub fn Adoption.adopt(edit self, edit tenant: Caterpillar, market: Market) -> Bo
 fn Adoption.take_in(edit self, edit tenant: Caterpillar, market: Market) {
   rate = if tenant.stage == :egg { 1 } else { market.purses[tenant.leaf].rate }
   orders = Orders { rate, guards: tenant.guards_wanted(market) }
-  (tenant.heeded, tenant.was_ward) = (orders, true)
+  (tenant.wardship.heeded, tenant.wardship.was_ward) = (orders, true)
   @charge = :raising(Ward { leaf: tenant.leaf, orders, is_from_egg: tenant.stage == :egg })
 }
 
@@ -140,7 +140,7 @@ pub fn Adoption.record(edit self, event: Event) {
   }
 
   // The mean is of the last ten finished lives that were never wards.
-  claim if is_end and not event.who.was_ward {
+  claim if is_end and not event.who.wardship.was_ward {
     @wild_wings == was.wild_wings[max(was.wild_wings.size - 9, 0)..] + [wings]
   } else {
     @wild_wings == was.wild_wings
@@ -156,7 +156,7 @@ pub fn Adoption.record(edit self, event: Event) {
     @charge = :reporting(Report { ending: event, wild_mean: rounded_mean(@wild_wings) })
   }
 
-  if not event.who.was_ward {
+  if not event.who.wardship.was_ward {
     @wild_wings.push(event.wings())
     if @wild_wings.size > lives_compared { _ = @wild_wings.remove(0) }
   }

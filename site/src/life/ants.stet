@@ -243,9 +243,9 @@ fn Ant.guard(edit self, brood: [Caterpillar], market: Market, now: Tick) -> Bool
 
 // She keeps her jaws toward the wasp, and lunges when it comes close.
 fn Ant.face_threat(edit self, host: Caterpillar, station: Vec2) {
-  lunge = smoothstep(7, 3, (host.threat - host.at()).length()) * 0.6
-  if @body.walk_to(station.mix(host.threat, lunge), leaf_speed * (1 + lunge * 2)) {
-    @body.turn_to(host.threat - @body.at)
+  lunge = smoothstep(7, 3, (host.alarm.threat - host.at()).length()) * 0.6
+  if @body.walk_to(station.mix(host.alarm.threat, lunge), leaf_speed * (1 + lunge * 2)) {
+    @body.turn_to(host.alarm.threat - @body.at)
   }
 }
 
@@ -254,7 +254,7 @@ fn Ant.station(self, host: Caterpillar, market: Market, now: Tick) -> Vec2 {
   rank = market.workers[..@id].count(other => other.post == host.leaf)
   shift = sin(F32((now.count + @id * 53) / 200 % 1000) * 2.4) * 0.45
   angle = (F32(rank) / F32(market.guards(host.leaf)) + 0.25) * tau + shift
-  host.at() + (direction(angle) * vec2(host.length / 2 + 2.2, 4.1)).rotate(host.facing())
+  host.at() + (direction(angle) * vec2(host.body.length / 2 + 2.2, 4.1)).rotate(host.facing())
 }
 
 // A puddle pays on the same days that a caterpillar would, so their rates can be compared.

@@ -172,7 +172,7 @@ fn Audit.has_no_place_at(self, stop: Stop, was: World) -> Bool {
       (tenant, purse) = (@world.caterpillars[leaf], @world.market.purses[leaf])
       is_overdue = tenant.age > 75 and purse.reserve < 90
       usual = if is_overdue { 1 } else { tenant.temper.usual_guards }
-      purse.rate == 0 or guards >= (tenant.heeded?.guards else usual)
+      purse.rate == 0 or guards >= (tenant.wardship.heeded?.guards else usual)
     }
   }
 }
@@ -226,7 +226,7 @@ fn Audit.check_ward(self, was: World) {
   :raising(ward) = was.adoption.charge else return
   (market, charge) = (@world.market, @world.adoption.charge)
   (tenant, before) = (@world.caterpillars[ward.leaf], was.market.purses[ward.leaf])
-  expect tenant.was_ward and (tenant.stage == :gone) == (charge is :reporting(_))
+  expect tenant.wardship.was_ward and (tenant.stage == :gone) == (charge is :reporting(_))
   if charge is :reporting(report) {
     account = report.ending.account
     ended = market.in_wings + market.in_wasps - was.market.in_wings - was.market.in_wasps

@@ -25,25 +25,39 @@ pub type OwnWasp = unsent | waiting | sent
 
 pub type Stage = egg | feeding | chrysalis | gone
 
-// There's always one of these for each leaf, and it's `gone` while the leaf is empty. `number`
-// tells it from the others that have lived there, and `age` is the seconds spent in this stage.
+// `fright` is the seconds until it calms down, and `threat` is where it last saw a wasp.
+pub data Alarm { fright: F32 = 0, threat: Vec2 = Vec2.zero() }
+
+// Its size and its place on its leaf. These are more than show, since guards and wasps steer by
+// them.
+pub data Body { length: F32 = 3, roamed: F32 = 0 }
+
+// What being a ward has left with it, which outlasts being let go. `heeded` has the orders that it
+// goes by until its next beat.
+pub data Wardship { was_ward: Bool = false, heeded: Orders? = none, own_wasp: OwnWasp = :unsent }
+
+// There's always one of these for each leaf, and it's `gone` while the leaf is empty.
+//
+// Three counts run together while it feeds, and none can stand in for another. `age` starts over at
+// each stage. `ticks_fed` is kept in the chrysalis, and is exact, so that a ward's wasp falls due
+// on the very tick. `body.roamed` starts from nothing even in the first caterpillars, who are given
+// an age, so going by another count would move them.
 pub data Caterpillar {
   leaf: LeafId,
-  number: Size,
+  number: Size,  // This tells it from the others that have lived on its leaf.
   temper: Temper,
   stage: Stage = :egg,
-  age: F32 = 0,
-  beats_held: Size = 0,
-  fright: F32 = 0,             // The seconds until it calms down.
-  threat: Vec2 = Vec2.zero(),  // Where it last saw a wasp.
-  length: F32 = 3,
-  roamed: F32 = 0,
-  eaten: F32 = 0,  // The share of its leaf's edge that has been bitten away.
+  age: F32 = 0,  // The seconds spent in this stage.
   ticks_fed: Size = 0,
+  eaten: F32 = 0,  // The share of its leaf that's bitten away. No egg is laid until that regrows.
   strikes_survived: Size = 0,
-  was_ward: Bool = false,
-  own_wasp: OwnWasp = :unsent,
-  heeded: Orders? = none,  // The orders that it goes by until its next beat.
+
+  // The beats for which its own haggling has left the rate alone. A payday that cuts the rate
+  // starts its leaf's Trend over, but not this, or being short of drops would delay its next bid.
+  beats_held: Size = 0,
+  alarm: Alarm = Alarm {},
+  body: Body = Body {},
+  wardship: Wardship = Wardship {},
 }
 
 // The story of one life so far. When that ends, `reserve` is what goes into wings or to the wasp.
@@ -83,16 +97,16 @@ pub fn Caterpillar.step(edit self, edit market: Market, now: Tick, orders: Order
   claim @temper == old @temper
 
   // New orders, or the end of them, take effect on its beat and at no other time.
-  claim @heeded == if is_time { orders } else { old @heeded }
+  claim @wardship.heeded == if is_time { orders } else { old @wardship.heeded }
 
   // Its wasp falls due if it's a ward on the tick that ends its fortieth second of feeding, and at
   // no other time.
   claim @ticks_fed == old @ticks_fed + if old @stage == :feeding { 1 } else { 0 }
-  claim @own_wasp
+  claim @wardship.own_wasp
     == if old @stage == :feeding and @ticks_fed == 40 * 60 and orders is not none {
       OwnWasp.waiting
     } else {
-      old @own_wasp
+      old @wardship.own_wasp
     }
 
   // What it asks on its beat stands until the next, or until it seals itself in.
@@ -107,7 +121,7 @@ pub fn Caterpillar.step(edit self, edit market: Market, now: Tick, orders: Order
       old @temper
     }
 
-    outlook = Outlook { ..(old self).outlook(old market), temper, is_hunted: @fright > 0 }
+    outlook = Outlook { ..(old self).outlook(old market), temper, is_hunted: @alarm.fright > 0 }
     asked = haggling.next_rate(was.rate, outlook)
     market.purses[home].rate == min(asked, market.purses[home].reserve)
   } else {
@@ -115,7 +129,7 @@ pub fn Caterpillar.step(edit self, edit market: Market, now: Tick, orders: Order
   }
 
   @age += tick.seconds
-  @fright = max(@fright - tick.seconds, 0)
+  @alarm.fright = max(@alarm.fright - tick.seconds, 0)
   match @stage {
     :egg => if @age > egg_seconds { @become(:feeding) }
     :feeding => @feed(edit market, now, orders)
@@ -126,9 +140,11 @@ pub fn Caterpillar.step(edit self, edit market: Market, now: Tick, orders: Order
 
 pub fn Caterpillar.become(edit self, stage: Stage) { (@stage, @age) = (stage, 0) }
 
-pub fn Caterpillar.frighten(edit self, wasp: Vec2) { (@fright, @threat) = (calming_seconds, wasp) }
+pub fn Caterpillar.frighten(edit self, wasp: Vec2) {
+  @alarm = Alarm { fright: calming_seconds, threat: wasp }
+}
 
-pub fn Caterpillar.is_hunted(self) -> Bool { @stage == :feeding and @fright > 0 }
+pub fn Caterpillar.is_hunted(self) -> Bool { @stage == :feeding and @alarm.fright > 0 }
 
 pub fn Caterpillar.is_overdue(self, market: Market) -> Bool {
   @stage == :feeding and @age > feeding_seconds and market.purses[@leaf].reserve < least_reserve
@@ -146,11 +162,11 @@ fn Caterpillar.feed(edit self, edit market: Market, now: Tick, orders: Orders?) 
   if now.is_turn(@leaf) { @haggle(edit market, orders) }
 
   @ticks_fed += 1
-  if @ticks_fed == ticks_until_its_wasp and orders is not none { @own_wasp = :waiting }
+  if @ticks_fed == ticks_until_its_wasp and orders is not none { @wardship.own_wasp = :waiting }
 
   reserve = market.purses[@leaf].reserve
-  @length = mix(@length, length_for(reserve), tick.seconds * 3)
-  @roamed += tick.seconds
+  @body.length = mix(@body.length, length_for(reserve), tick.seconds * 3)
+  @body.roamed += tick.seconds
   @eaten = min(@age / feeding_seconds, 1)
 
   // A chrysalis is too hard for a wasp, so it has no more need of guards.
@@ -168,7 +184,7 @@ pub fn Caterpillar.outlook(self, market: Market) -> Outlook {
     == market.workers.count(ant => ant.post == @leaf and ant.doubt == 0 and ant.crop < 18)
   claim result.tempted
     == market.workers.count(ant => ant.post == @leaf and ant.doubt > 0 and ant.crop < 18)
-  claim result.is_hunted == (@stage == :feeding and @fright > 0)
+  claim result.is_hunted == (@stage == :feeding and @alarm.fright > 0)
   claim result.beats_held == @beats_held
 
   // One that's overdue haggles as a thrifty one does.
@@ -186,13 +202,13 @@ pub fn Caterpillar.outlook(self, market: Market) -> Outlook {
 
 pub fn Caterpillar.guards_wanted(self, market: Market) -> GuardsWanted {
   // Neither an alarm nor being overdue changes what a ward wants.
-  claim if @heeded is some(orders) {
+  claim if @wardship.heeded is some(orders) {
     result == orders.guards
   } else {
     result == haggling.guards_wanted(@outlook(market).temper, @is_hunted())
   }
 
-  if @heeded is some(orders) { return orders.guards }
+  if @wardship.heeded is some(orders) { return orders.guards }
   outlook = @outlook(market)
   haggling.guards_wanted(outlook.temper, outlook.is_hunted)
 }
@@ -212,7 +228,7 @@ fn Caterpillar.haggle(edit self, edit market: Market, orders: Orders?) {
   claim market.purses[@leaf].rate == min(asked, was.reserve)
   claim @beats_held == if market.purses[@leaf].rate == was.rate { old @beats_held + 1 } else { 0 }
 
-  @heeded = orders
+  @wardship.heeded = orders
   before = market.purses[@leaf].rate
   market.apply(:offer(@leaf, orders?.rate else haggling.next_rate(before, @outlook(market))))
   @beats_held = if market.purses[@leaf].rate == before { @beats_held + 1 } else { 0 }
@@ -220,11 +236,11 @@ fn Caterpillar.haggle(edit self, edit market: Market, orders: Orders?) {
 
 // It wanders slowly about the middle of its leaf.
 pub fn Caterpillar.at(self) -> Vec2 {
-  drift = @roamed * 0.11 + F32(@number % 100)
+  drift = @body.roamed * 0.11 + F32(@number % 100)
   vine.leaves[@leaf].place(vec2(sin(drift) * 1.2 - 1, sin(drift * 1.7) * 0.9))
 }
 
 pub fn Caterpillar.facing(self) -> Vec2 {
-  turn = sin(@roamed * 0.13 + F32(@number % 100) * 2.1) * 0.75
+  turn = sin(@body.roamed * 0.13 + F32(@number % 100) * 2.1) * 0.75
   vine.leaves[@leaf].facing.rotate(direction(turn))
 }

@@ -18,7 +18,7 @@ test "an egg hatches, grazes three drops a second for 75 seconds with a guard, a
   live_for(edit caterpillar, edit market, 4)
   expect caterpillar.stage == :egg and market.purses[0].reserve == 0
   live_for(edit caterpillar, edit market, 75)
-  expect caterpillar.stage == :feeding and caterpillar.length > 11
+  expect caterpillar.stage == :feeding and caterpillar.body.length > 11
   live_for(edit caterpillar, edit market, 10)
   expect caterpillar.stage == :chrysalis
   expect market.purses[0].reserve == 225 and market.purses[0].rate == 0
@@ -122,7 +122,7 @@ fn wary_at(age: F32) -> Caterpillar {
 
 test "a wary caterpillar with 60 drops haggles as a thrifty one once it has fed for 75 seconds" {
   for (age, fright, wanted, rate) in [(70, 0, 3, 3), (80, 0, 1, 2), (80, 2, 3, 4)] {
-    var caterpillar = Caterpillar { ..wary_at(F32(age)), fright: F32(fright) }
+    var caterpillar = Caterpillar { ..wary_at(F32(age)), alarm: Alarm { fright: F32(fright) } }
     var market = with_reserve(60)
     outlook = caterpillar.outlook(market)
     expect haggling.guards_wanted(outlook.temper, outlook.is_hunted) == wanted

@@ -37,7 +37,7 @@ fn with_rumor() -> Market {
 test "a caterpillar's call carries 20 units, and its alarm 32" {
   colony = standing(vine.joints[vine.leaves[2].joint].at, [19, 26, 31, 36.5])
   var caller = feeding_brood()[2], market = Market()
-  if each(false, true) { caller.heeded = Orders { rate: 3, guards: 1 } }
+  if each(false, true) { caller.wardship.heeded = Orders { rate: 3, guards: 1 } }
   bid(edit market, 2, 3)
   chat(edit market, colony, [caller], 60)
   expect rates_known(market, colony, :leaf(2)) == [3, 0, 0, 0]

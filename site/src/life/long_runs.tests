@@ -25,7 +25,7 @@ test "no creature has a count in an F32 that grows with the world's age" {
   var world = World()
   run(edit world, 20 * 60)
   counts = world.ants.map(ant => ant.body.stride)
-    + world.caterpillars.flat_map(it => [it.age, it.roamed])
+    + world.caterpillars.flat_map(it => [it.age, it.body.roamed])
     + world.wasps.flat_map(wasp => [wasp.age, wasp.timer])
     + world.butterflies.flat_map(it => [it.age, it.lifetime, it.perched])
   expect counts.all(count => count < 600)

@@ -17,7 +17,7 @@ pub fn Subject.at(self, world: World) -> Vec2 {
 
 pub fn Subject.radius(self, world: World) -> F32 {
   match self {
-    :caterpillar(leaf) => world.caterpillars[leaf].length / 2 + 1.2
+    :caterpillar(leaf) => world.caterpillars[leaf].body.length / 2 + 1.2
     :ant(_) => 3
   }
 }

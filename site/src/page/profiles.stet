@@ -39,7 +39,7 @@ fn of_caterpillar(it: Caterpillar, market: Market) -> Profile {
       pay = Fact { label: "Pays each guard", value: drops(purse.rate) }
       guards = Fact { label: "Steady guards", value: "{outlook.steady}, and wants {wanted}" }
       var doing: Text = "Going by your orders."
-      if it.heeded is none {
+      if it.wardship.heeded is none {
         doing = mood(outlook.is_hunted, outlook.is_short(), outlook.tempted > 0)
         if it.is_overdue(market) { doing += " Overdue, so economizing." }
       }

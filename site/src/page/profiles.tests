@@ -1,4 +1,5 @@
 import shading
+import ../life/caterpillars { Alarm, Wardship }
 import ../rules/haggling { Orders }
 import ../rules/memory { Note }
 
@@ -11,13 +12,19 @@ test "a caterpillar's profile has its reserve, its rate and its guards" {
   calm = of_caterpillar(vetch, market)
   expect (calm.name, calm.doing) == ("Vetch the Steady", "Calling to passing ants.")
   expect calm.facts.map(fact => fact.value) == ["20 drops", "3 drops", "1, and wants 2"]
-  hunted = of_caterpillar(Caterpillar { ..vetch, fright: 1 }, market)
+  hunted = of_caterpillar(Caterpillar { ..vetch, alarm: Alarm { fright: 1 } }, market)
   expect hunted.doing == "A wasp! Bidding for more guards."
   expect hunted.facts[2].value == "1, and wants 4"
   overdue = of_caterpillar(Caterpillar { ..vetch, age: 80 }, market)
   expect overdue.name == "Vetch the Steady" and overdue.facts[2].value == "1, and wants 1"
   expect overdue.doing == "Well guarded, and paying as little as it dares. Overdue, so economizing."
-  ward = Caterpillar { ..vetch, age: 80, fright: 1, heeded: Orders { rate: 3, guards: 5 } }
+  ward = Caterpillar {
+    ..vetch,
+    age: 80,
+    alarm: Alarm { fright: 1 },
+    wardship: Wardship { heeded: Orders { rate: 3, guards: 5 } },
+  }
+
   expect of_caterpillar(ward, market).doing == "Going by your orders."
   expect of_caterpillar(ward, market).facts[2].value == "1, and wants 5"
 }

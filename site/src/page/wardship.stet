@@ -15,14 +15,14 @@ pub fn status(ward: Caterpillar, market: Market) -> Text {
   }
 
   if ward.stage == :chrysalis { return "Safe in a chrysalis, which takes no orders." }
-  if ward.own_wasp == :waiting { return "Its wasp is waiting for another to go." }
+  if ward.wardship.own_wasp == :waiting { return "Its wasp is waiting for another to go." }
   if ward.ticks_fed < ticks_until_its_wasp {
     return "Its wasp sets out in {seconds_to_wasp(ward).with_noun("second", "seconds")}."
   }
 
   if ward.is_hunted() { return "A wasp is near!" }
   if ward.is_overdue(market) { return "Overdue. A chrysalis takes {least_reserve} drops." }
-  if ward.own_wasp == :sent {
+  if ward.wardship.own_wasp == :sent {
     "Its wasp has set out."
   } else {
     "It's past the age for a wasp of its own."

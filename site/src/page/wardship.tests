@@ -1,4 +1,4 @@
-import ../life/caterpillars { Account }
+import ../life/caterpillars { Account, Alarm, Wardship }
 import ../life/events { Event, Outcome }
 import ../life/fixtures { fed_for }
 
@@ -8,18 +8,31 @@ expect told(Caterpillar { ..fed_for(0s), stage: :egg })
   == "An egg. Its wasp sets out 40 s after it hatches."
 
 expect told(fed_for(30s)) == "Its wasp sets out in 10 seconds."
-expect told(Caterpillar { ..fed_for(39.99s), fright: 1 }) == "Its wasp sets out in 1 second."
+
+expect told(Caterpillar { ..fed_for(39.99s), alarm: Alarm { fright: 1 } })
+  == "Its wasp sets out in 1 second."
+
 expect told(fed_for(40s)) == "It's past the age for a wasp of its own."
 
-expect told(Caterpillar { ..fed_for(40s), own_wasp: :waiting })
+expect told(Caterpillar { ..fed_for(40s), wardship: Wardship { own_wasp: :waiting } })
   == "Its wasp is waiting for another to go."
 
-expect told(Caterpillar { ..fed_for(40s), own_wasp: :sent }) == "Its wasp has set out."
-expect told(Caterpillar { ..fed_for(47s), own_wasp: :sent, fright: 1 }) == "A wasp is near!"
+expect told(Caterpillar { ..fed_for(40s), wardship: Wardship { own_wasp: :sent } })
+  == "Its wasp has set out."
+
+expect told(Caterpillar {
+  ..fed_for(47s),
+  wardship: Wardship { own_wasp: :sent },
+  alarm: Alarm { fright: 1 },
+}) == "A wasp is near!"
+
 expect told(fed_for(80s)) == "Overdue. A chrysalis takes 90 drops."
 
-expect told(Caterpillar { ..fed_for(75s), stage: :chrysalis, own_wasp: :waiting })
-  == "Safe in a chrysalis, which takes no orders."
+expect told(Caterpillar {
+  ..fed_for(75s),
+  stage: :chrysalis,
+  wardship: Wardship { own_wasp: :waiting },
+}) == "Safe in a chrysalis, which takes no orders."
 
 test "a ward's figures are its reserve, its guards, its whole seconds fed and its butterflies" {
   var market = Market()

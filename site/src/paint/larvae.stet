@@ -22,14 +22,14 @@ const face_radii = vec2(0.19, 0.22)
 const ink = rgb(0.03, 0.02, 0.03)
 
 pub fn Larva.of(it: Caterpillar) -> Larva {
-  crawl = it.roamed * 2.6 + F32(it.number % 100)
+  crawl = it.body.roamed * 2.6 + F32(it.number % 100)
   Larva {
     at: it.at(),
     facing: it.facing(),
-    scale: it.length / 2,
+    scale: it.body.length / 2,
     color: color_of(it.temper),
     crawl,
-    fright: min(it.fright, 1),
+    fright: min(it.alarm.fright, 1),
   }
 }
 
@@ -109,7 +109,7 @@ pub fn Chrysalis.of(it: Caterpillar) -> Chrysalis {
   Chrysalis {
     at: it.at(),
     facing: it.facing().rotate(direction(sin(it.age * 14) * sin(it.age).powi(8) * 0.05)),
-    scale: it.length * mix(0.5, 0.42, smoothstep(0, 2, it.age)),
+    scale: it.body.length * mix(0.5, 0.42, smoothstep(0, 2, it.age)),
     color: color_of(it.temper).mix(rgb(0.62, 0.36, 0.08), smoothstep(0, 3, it.age)),
     ripeness: smoothstep(3, caterpillars.ripening_seconds, it.age),
   }

@@ -26,14 +26,14 @@ fn blobs_of(world: World) -> List<Blob> {
   air = Air.new(world.now.time(), Camera2d { top_left: Vec2.zero(), size: vine.garden_size }, 600)
   brood = world.caterpillars.filter(it => it.stage != :gone).map(it => {
     (at, spine) =
-      (air.sway(it.at()), it.facing() * if it.stage == :egg { 0 } else { it.length * 0.25 })
-    least = if it.stage == :egg { 0.29 } else { it.length * 0.06 }
+      (air.sway(it.at()), it.facing() * if it.stage == :egg { 0 } else { it.body.length * 0.25 })
+    least = if it.stage == :egg { 0.29 } else { it.body.length * 0.06 }
     Blob {
       subject: :caterpillar(it.leaf),
       tail: at - spine,
       head: at + spine,
       least,
-      most: it.length * 0.41,
+      most: it.body.length * 0.41,
     }
   })
 

@@ -17,7 +17,7 @@ pub data Bead { at: Vec2, radius: F32 }
 pub fn Bead.in_flight(droplet: Droplet, world: World) -> Bead? {
   if droplet.progress < 0 { return none }
   (payer, guard) = (world.caterpillars[droplet.from], world.ants[droplet.to])
-  gland = payer.at() - payer.facing() * (payer.length * 0.28)
+  gland = payer.at() - payer.facing() * (payer.body.length * 0.28)
   flown = smoothstep(0.2, 1, droplet.progress)
   Bead {
     at: gland.mix(guard.seen_at() + guard.body.facing * 1.2, flown)

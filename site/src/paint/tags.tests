@@ -1,3 +1,4 @@
+import ../life/caterpillars { Alarm }
 import ../life/fixtures { bid, feeding_brood, fill }
 import ../life/tick { Tick }
 import ../life/world { World }
@@ -38,7 +39,7 @@ test "an overdue caterpillar's tag has a ring for each guard that it now wants" 
   overdue = Caterpillar { ..feeding_brood()[2], temper: :wary, age: 80 }
   expect dots_of(Caterpillar { ..overdue, age: 70 }, Market()) == [0, 0, 0, 3]
   expect dots_of(overdue, Market()) == [0, 0, 0, 1]
-  expect dots_of(Caterpillar { ..overdue, fright: 1 }, Market()) == [0, 0, 0, 3]
+  expect dots_of(Caterpillar { ..overdue, alarm: Alarm { fright: 1 } }, Market()) == [0, 0, 0, 3]
 }
 
 test "a ward's tag has a ring for each guard that's ordered, and a plain arrow for any jump" {
@@ -85,7 +86,9 @@ fn audit_arrows(edit world: World, edit shown: [List<F32>], ticks: Size) -> igno
       earlier = rates.last_where(rate => rate != tag.rate) else tag.rate
       if it.stage == :feeding {
         expect tag.trend == if tag.rate > earlier { 1 } else if tag.rate < earlier { -1 } else { 0 }
-        if tag.rate < rates[119] and it.heeded is none and not world.now.is_turn(leaf) { cuts += 1 }
+        if tag.rate < rates[119] and it.wardship.heeded is none and not world.now.is_turn(leaf) {
+          cuts += 1
+        }
       }
 
       _ = rates.remove(0)

@@ -27,16 +27,16 @@ pub fn World.feeding_ward(self) -> Caterpillar? {
 
 fn send_own_wasp(edit prey: Caterpillar, edit about: List<Wasp>) {
   spec was = old prey
-  claim if was.own_wasp == :waiting and was.stage == :feeding and old about.size < 10 {
-    prey.own_wasp == :sent
+  claim if was.wardship.own_wasp == :waiting and was.stage == :feeding and old about.size < 10 {
+    prey.wardship.own_wasp == :sent
       and about.size == old about.size + 1
       and about[about.size - 1].intent == :stalk(was.leaf)
   } else {
     identical(prey, was) and identical(about, old about)
   }
 
-  if prey.own_wasp == :waiting and prey.stage == :feeding and about.size < most_wasps {
+  if prey.wardship.own_wasp == :waiting and prey.stage == :feeding and about.size < most_wasps {
     about.push(Wasp.sent_for(prey))
-    prey.own_wasp = :sent
+    prey.wardship.own_wasp = :sent
   }
 }

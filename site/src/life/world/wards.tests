@@ -1,5 +1,5 @@
 import ../audit { Audit, Deed }
-import ../caterpillars { Account }
+import ../caterpillars { Account, Alarm, Wardship }
 import ../fixtures { bid, fed_for }
 import ../viewer { run }
 
@@ -100,7 +100,7 @@ test "a ward that's let go haggles for itself from its next beat" {
 test "orders start at what it pays and wants, alarmed or not, and at a rate of 1 for an egg" {
   (tenant, rate, guards) = each(
     (fed_for(20s, temper: :wary), 3, 3),
-    (Caterpillar { ..fed_for(20s, temper: :wary), fright: 1 }, 3, 5),
+    (Caterpillar { ..fed_for(20s, temper: :wary), alarm: Alarm { fright: 1 } }, 3, 5),
     (fed_for(80s, temper: :wary), 3, 1),
     (Caterpillar { ..fed_for(0s), stage: :egg }, 1, 2),
   )
@@ -124,7 +124,9 @@ test "an awaited ward can be let go, and its egg is then no ward" {
   world.adopt(2)
   world.let_go()
   world.run_until(it => it.caterpillars[2].stage == :feeding)
-  expect world.adoption.leaf() is none and world.caterpillars[2].heeded is none and world.adopt(3)
+  expect world.adoption.leaf() is none
+    and world.caterpillars[2].wardship.heeded is none
+    and world.adopt(3)
 }
 
 test "a ward's chrysalis takes no orders, and passes on its temper" {
@@ -159,7 +161,7 @@ test "a ward's wasp sets out when it has fed for 40 seconds, even at night, and 
   expect account == Account { grazed: lost, reserve: lost } and lost == world.market.grazed
   expect report.ending.outcome == :taken(0) and report.ending.wings() == 0 and world.wasps.size == 1
   world.run_until(it => it.caterpillars[2].stage == :egg)
-  expect world.adoption.leaf() is none and world.caterpillars[2].heeded is none
+  expect world.adoption.leaf() is none and world.caterpillars[2].wardship.heeded is none
   expect world.caterpillars[2].account(world.market) == Account {}
 }
 
@@ -169,7 +171,7 @@ test "each leaf's wasp comes from the farther side, and goes for the ward first"
   world.caterpillars[leaf] = Caterpillar { ..fed_for(39s, temper: :wary), leaf }
   world.adopt(leaf)
   run(edit world, 1)
-  expect world.wasps.size == 1 and world.caterpillars[leaf].own_wasp == :sent
+  expect world.wasps.size == 1 and world.caterpillars[leaf].wardship.own_wasp == :sent
   expect world.wasps[0].at.x == if [0, 1, 4, 5, 6, 7].has(leaf) { 160 } else { 0 }
   expect world.run_until(it => it.wasps[0].intent != :stalk(leaf)) < 15 * 60
   expect world.wasps[0].intent == :dive(leaf)
@@ -183,7 +185,7 @@ test "one that isn't a ward as its fortieth second ends never gets a wasp" {
   world.step()
   world.adopt(2)
   run(edit world, 40)
-  expect world.wasps.is_empty() and world.caterpillars[2].own_wasp == :unsent
+  expect world.wasps.is_empty() and world.caterpillars[2].wardship.own_wasp == :unsent
 }
 
 test "a ward that has outlasted its wasp gets no second one when it's adopted again" {
@@ -191,7 +193,7 @@ test "a ward that has outlasted its wasp gets no second one when it's adopted ag
   world.adopt(2)
 
   // This skips to its last second before the wasp, with guards enough to be sure of beating her.
-  world.caterpillars[2] = Caterpillar { ..fed_for(39s), was_ward: true }
+  world.caterpillars[2] = Caterpillar { ..fed_for(39s), wardship: Wardship { was_ward: true } }
   bid(edit world.market, 2, 1)
   for ant in 0..4 { world.market.apply(:approach(ant, 2)) }
   run(edit world, 26)
@@ -211,7 +213,7 @@ fn with_waiting_wasp() -> World {
   world.wasps = List.filled_by(10, k => Wasp { at: Vec2.zero(), timer: if k == 0 { 3 } else { 0 } })
   world.adopt(2)
   run(edit world, 2)
-  expect world.wasps.size == 10 and world.caterpillars[2].own_wasp == :waiting
+  expect world.wasps.size == 10 and world.caterpillars[2].wardship.own_wasp == :waiting
   world
 }
 
@@ -230,7 +232,7 @@ test "a waiting wasp doesn't come for a chrysalis, or for the leaf's next tenant
   run(edit world, 5)
   expect world.wasps.is_empty()
   world.run_until(it => it.caterpillars[2].stage == :egg)
-  expect world.caterpillars[2].own_wasp == :unsent
+  expect world.caterpillars[2].wardship.own_wasp == :unsent
 }
 
 // Leaf 5 has the only egg as the page opens.
