@@ -8,6 +8,7 @@ import ./events { Event }
 import ./tick
 import ./vine
 
+const most_wasps = 10
 const alarming_distance: F32 = 16
 const circle_radius: F32 = 9.5
 const circling_seconds: F32 = 7
@@ -54,6 +55,13 @@ pub fn Wasp.new(at: Vec2, brood: [Caterpillar]) -> Wasp {
 pub fn Wasp.sent_for(ward: Caterpillar) -> Wasp {
   (place, width) = (ward.at(), vine.garden_size.x)
   Wasp { at: vec2(if place.x < width / 2 { width } else { 0 }, place.y), intent: :stalk(ward.leaf) }
+}
+
+// Every wasp comes in this way. Returns false if there are too many about already.
+pub fn admit(edit about: List<Wasp>, take newcomer: Wasp) -> Bool {
+  if about.size >= most_wasps { return false }
+  about.push(newcomer)
+  true
 }
 
 pub fn Wasp.is_gone(self) -> Bool { @intent == :leave and @timer > 6 }

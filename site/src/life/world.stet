@@ -29,7 +29,6 @@ part world/wards, world/waves
 
 // The world runs for this long before it's shown, so that the first guards are at their posts.
 const settling_seconds = 12
-const most_wasps = 10
 const ticks_between_wild_wasps = 45 * tick.per_second
 
 pub type World {
@@ -84,9 +83,7 @@ fn founder(leaf: LeafId, edit market: Market) -> Caterpillar {
 
 // Returns false if there are too many about already.
 pub fn World.release_wasp(edit self, at: Vec2) -> ignorable Bool {
-  if @wasps.size >= most_wasps { return false }
-  @wasps.push(Wasp(at, @caterpillars))
-  true
+  wasps.admit(edit @wasps, Wasp(at, @caterpillars))
 }
 
 // Returns false if the vine can hold no more.

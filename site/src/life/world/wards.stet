@@ -35,8 +35,6 @@ fn send_own_wasp(edit prey: Caterpillar, edit about: List<Wasp>) {
     identical(prey, was) and identical(about, old about)
   }
 
-  if prey.wardship.own_wasp == :waiting and prey.stage == :feeding and about.size < most_wasps {
-    about.push(Wasp.sent_for(prey))
-    prey.wardship.own_wasp = :sent
-  }
+  if prey.wardship.own_wasp != :waiting or prey.stage != :feeding { return }
+  if wasps.admit(edit about, Wasp.sent_for(prey)) { prey.wardship.own_wasp = :sent }
 }
