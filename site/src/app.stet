@@ -9,7 +9,7 @@ import ./page/ledger { Ledger, News }
 import ./page/session
 import ./page/stage { Stage }
 import ./page/toolbar { Toolbar }
-import ./page/ward { WardPanel }
+import ./page/ward_panel { WardPanel }
 
 view Page() {
   var listener = shortcuts.Listener()

@@ -1,7 +1,7 @@
 import shading { vec2 }
 import test_tabs { css, open_blank_tab, open_tab, wait }
 import ./life/vine
-import ./page/words
+import ./page/headlines
 import ./tabs { Visit, is_gold, is_green, is_soil, press_often }
 
 with test_tabs
@@ -139,7 +139,7 @@ test "the ledger and the news follow the world" {
   ]
   wary = brood.count(it => it.temper == :wary and it.stage != :gone)
   expect visit.tab.texts(css(".tempers li"))[2] == "{wary} wary"
-  expect visit.tab.texts(css(".news")) == [words.headline(story.news else panic("no news"))]
+  expect visit.tab.texts(css(".news")) == [headlines.of(story.news else panic("no news"))]
 }
 
 test "the look tool rings a caterpillar and shows its card, until that's closed" {

@@ -5,7 +5,7 @@ import ./life/caterpillars { Body, Caterpillar }
 import ./life/vine
 import ./life/waving { Answer }
 import ./page/camera { Camera }
-import ./page/wardship
+import ./page/messages
 import ./paint/air { Air }
 import ./paint/tags { PriceTag }
 import ./rules/haggling { Orders }
@@ -318,7 +318,7 @@ fn faults_of_messages(visit: Visit, newest: Str, width: Int, height: Int) -> Lis
 fn wave_often(edit visit: Visit, times: Size, is_wanted: fn(Answer) -> Bool) -> Text {
   ant = visit.clearing().find_ant(visit.twin, is_wanted) else panic("no such ant is in the open")
   answers = List.filled_by(times, _ => visit.wave(ant.id))
-  wardship.excuse(ant.id, answers[times - 1]) else panic("no message")
+  messages.for_wave(ant.id, answers[times - 1]) else panic("no message")
 }
 
 // Every leaf has a feeding caterpillar after two seconds.

@@ -2,7 +2,7 @@
 import shading { vec2 }
 import test_tabs { BrowserTab, css }
 import ./life/adoption { Report }
-import ./page/words
+import ./page/names
 import ./rules/haggling { Orders }
 import ./tabs { Visit, press_often }
 
@@ -31,7 +31,7 @@ test "the panel follows the ward with any tool, and its orders reach it until it
   var visit = Visit()
   visit.adopt(5)
   expect visit.tab.texts(css(".ward p")) == ["An egg. Its wasp sets out 40 s after it hatches."]
-  expect visit.tab.texts(css(".ward h2")) == [words.full_name_of(visit.twin.caterpillars[5])]
+  expect visit.tab.texts(css(".ward h2")) == [names.full_name_of(visit.twin.caterpillars[5])]
   visit.order(Orders { rate: 5, guards: 4 })
   visit.tab.click("Look")
   visit.pass_until(world => world.caterpillars[5].ticks_fed >= 8 * 60)
@@ -87,7 +87,7 @@ test "with the keys alone, a chrysalis's leaf is adopted, and its next egg is gi
   expect visit.tab.texts(css(".ward p")) == ["Waiting for an egg."]
   visit.pass_until(world => world.caterpillars[0].stage == :egg)
   egg = visit.twin.caterpillars[0]
-  expect visit.tab.texts(css(".ward h2")) == [words.full_name_of(egg)]
+  expect visit.tab.texts(css(".ward h2")) == [names.full_name_of(egg)]
   expect orders_on(visit.tab) == ["Rate 1", "Guards wanted {egg.temper.usual_guards}"]
   press_often(visit.tab, "tab", 2)
   visit.tab.press("p")

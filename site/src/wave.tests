@@ -7,8 +7,8 @@ import ./life/subjects { Subject }
 import ./life/vine
 import ./life/waving { Answer }
 import ./life/world { World }
-import ./page/wardship
-import ./page/words
+import ./page/messages
+import ./page/names
 import ./paint/scene
 import ./rules/haggling { Orders }
 import ./tabs { Visit, answer_of, is_pink, is_russet, press_often }
@@ -27,9 +27,9 @@ fn with_ward(take visit: Visit) -> Visit {
   visit
 }
 
-fn on_her_way(twin: World) -> Text { "On her way to {words.name_of(twin.caterpillars[2])}." }
+fn on_her_way(twin: World) -> Text { "On her way to {names.name_of(twin.caterpillars[2])}." }
 
-fn offer_of_three(twin: World) -> Text { "3 from {words.name_of(twin.caterpillars[2])}" }
+fn offer_of_three(twin: World) -> Text { "3 from {names.name_of(twin.caterpillars[2])}" }
 
 // Whether the ward's pink is ahead of her, behind her and on both sides, as she's drawn now.
 fn is_marked(visit: Visit, id: Int) -> Bool {
@@ -142,7 +142,7 @@ test "a message says why a wave didn't set an ant on her way, and she's only mar
     visit.pass_until(world => clearing.find_ant(world, it => it == answer) is not none)
     ant = clearing.find_ant(visit.twin, it => it == answer) else panic("no such ant")
     visit.wave(ant.id)
-    expect visit.messages() == [wardship.excuse(ant.id, answer) else panic("no excuse")]
+    expect visit.messages() == [messages.for_wave(ant.id, answer) else panic("no message")]
     visit.tab.click("Dismiss")
     visit.pass(250ms)
     expect is_marked(visit, ant.id) == (answer == :on_guard)

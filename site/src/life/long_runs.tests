@@ -2,8 +2,8 @@
 import shading { vec2 }
 import ../rules/haggling { Orders }
 import ../rules/terms { leaf_count }
-import ./vine
 import ./viewer { Tap, beset, run }
+import ./vine
 import ./world { World }
 
 test "left to themselves, caterpillars are seldom unguarded, and the pay stays low" {

@@ -3,8 +3,9 @@ import ../life/caterpillars { Caterpillar }
 import ../life/chronicle { samples_kept }
 import ../rules/haggling { Temper }
 import ../rules/terms { top_rate }
+import ./headlines
+import ./names
 import ./session
-import ./words
 
 const chart_height = 28.0
 
@@ -59,6 +60,6 @@ pub view Ledger() {
 
 pub view News() {
   if session.world.chronicle.news is some(event) {
-    <p class="panel news">{words.headline(event)}</p>
+    <p class="panel news">{headlines.of(event)}</p>
   }
 }

@@ -6,7 +6,7 @@ import ../life/world { World }
 import ../rules/market { Market }
 import ../rules/terms { Stop, crop_size }
 import ../rules/worker { Worker }
-import ./words { name_of }
+import ./names { name_of }
 
 pub data Fact { key label: Text, value: Text }
 pub data Profile { name: Text, doing: Text, facts: List<Fact> = [], account: Account? = none }
@@ -21,7 +21,7 @@ pub fn of(subject: Subject, world: World) -> Profile {
 fn drops(count: Int) -> Text { count.with_noun("drop", "drops") }
 
 fn of_caterpillar(it: Caterpillar, market: Market) -> Profile {
-  (name, purse) = (words.full_name_of(it), market.purses[it.leaf])
+  (name, purse) = (names.full_name_of(it), market.purses[it.leaf])
   reserve = Fact { label: "Reserve", value: drops(purse.reserve) }
   account = it.account(market)
   match it.stage {
@@ -68,7 +68,7 @@ fn of_ant(ant: Ant, world: World) -> Profile {
   }
 
   facts.push(Fact { label: "Remembers", value: other_offers(worker, world) })
-  Profile { name: words.name_of_ant(ant.id), doing: errand_of(ant, world), facts }
+  Profile { name: names.name_of_ant(ant.id), doing: errand_of(ant, world), facts }
 }
 
 fn other_offers(worker: Worker, world: World) -> Text {

@@ -10,7 +10,8 @@ import ../paint/marks { Marks }
 import ../paint/scene
 import ../rules/haggling { Orders }
 import ./camera { Camera }
-import ./wardship
+import ./messages
+import ./ward_facts
 
 pub type Tool = wasp | sugar | look | adopt
 
@@ -73,10 +74,8 @@ pub fn use_tool(at: Vec2) {
       @subject = scene.subject_at(at, @world)
       @is_subject_on_right = at.x > view.top_left.x + view.size.x / 2
     }
-    :wasp => if not @world.release_wasp(at) { toasts.show("That's enough wasps for now.") }
-    :sugar => if not @world.spill_sugar(at) {
-      toasts.show("Let the ants drink some of that first.")
-    }
+    :wasp => if not @world.release_wasp(at) { toasts.show(messages.too_many_wasps) }
+    :sugar => if not @world.spill_sugar(at) { toasts.show(messages.too_much_sugar) }
     :adopt => if not wave(at) { adopt(at) }
   }
 }
@@ -86,20 +85,11 @@ fn wave(at: Vec2) -> Bool {
   some(:ant(ant)) = scene.subject_at(at, @world) else return false
   answer = @world.wave(ant) else return false
   if answer is not :refused(_) { @waved.add(ant) }
-  if wardship.excuse(ant, answer) is some(excuse) { toasts.show(excuse) }
+  if messages.for_wave(ant, answer) is some(message) { toasts.show(message) }
   true
 }
 
 fn adopt(at: Vec2) {
-  leaf = foliage.leaf_at(at)
-    else return toasts.show("There's nothing to adopt there. Tap one of the big, dark leaves.")
-
-  if @world.adopt(leaf) { return }
-  toasts.show(
-    if @world.adoption.charge is :awaiting(_) {
-      "You're already waiting for an egg. Let go to adopt another."
-    } else {
-      "You already have a ward. Let it go to adopt another."
-    }
-  )
+  leaf = foliage.leaf_at(at) else return toasts.show(messages.nothing_to_adopt)
+  if not @world.adopt(leaf) { toasts.show(messages.for_adoption(@world.adoption.charge)) }
 }

@@ -1,6 +1,5 @@
-// The sentences that the page says about the world.
+// What the page calls each caterpillar and ant.
 import ../life/caterpillars { Caterpillar }
-import ../life/events { Event }
 import ../rules/terms { AntId, leaf_count }
 
 // Each leaf has three names of its own, which its tenants take in turn.
@@ -26,13 +25,3 @@ pub proof fn names_tell_them_apart(one: Caterpillar, other: Caterpillar) {
 }
 
 pub fn name_of_ant(ant: AntId) -> Text { "Ant {ant + 1}" }
-
-pub fn headline(event: Event) -> Text {
-  name = name_of(event.who)
-  match event.outcome {
-    :opened(wings) => "{name} opened into {wings} butterflies."
-    :defended(guards) => "{name}'s {guards.with_noun("guard", "guards")} drove off a wasp."
-    :taken(0) => "A wasp took {name}, who had no steady guard."
-    :taken(guards) => "A wasp got past {guards.with_noun("guard", "guards")} and took {name}."
-  }
-}

@@ -1,13 +1,11 @@
-// What the page says of the viewer's ward.
+// The sentences and figures on the ward's panel and its report.
 import ../life/adoption { Best, Report }
 import ../life/butterflies { drops_per_butterfly }
 import ../life/caterpillars { Caterpillar, least_reserve, ticks_until_its_wasp }
 import ../life/tick
-import ../life/waving { Answer }
 import ../rules/market { Market }
-import ../rules/terms { AntId }
+import ./names { name_of }
 import ./profiles { Fact }
-import ./words { name_of }
 
 pub fn status(ward: Caterpillar, market: Market) -> Text {
   if ward.stage == :egg {
@@ -46,20 +44,6 @@ pub fn figures(ward: Caterpillar, market: Market) -> List<Fact> {
     Fact { label: "Fed", value: "{ward.ticks_fed / tick.per_second} s" },
     Fact { label: "Butterflies", value: "{reserve / drops_per_butterfly}" },
   ]
-}
-
-// Why a wave didn't set her on her way, unless it did.
-pub fn excuse(ant: AntId, answer: Answer) -> Text? {
-  name = words.name_of_ant(ant)
-  match answer {
-    :coming => none
-    :on_guard =>
-      "{name} heard, but guards another leaf. She leaves slowly, and only for better pay."
-    :refused(:own_guard) => "{name} is your ward's guard already."
-    :refused(:full) => "{name} is full, and can't take any more pay."
-    :refused(:no_offer) => "{name} won't come, because your ward offers nothing."
-    :refused(:no_place) => "{name} isn't needed. Your ward has all the guards that it wants."
-  }
 }
 
 pub fn results(report: Report) -> List<Fact> {

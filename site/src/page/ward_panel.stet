@@ -3,11 +3,12 @@ import ../life/adoption { Report, Ward }
 import ../life/vine
 import ../rules/haggling { Orders, most_guards_wanted }
 import ../rules/terms { LeafId, top_rate }
+import ./headlines
 import ./inspector { AccountLine }
+import ./names
 import ./profiles { Fact }
 import ./session
-import ./wardship
-import ./words
+import ./ward_facts
 
 pub view WardPanel() {
   match session.world.adoption.charge {
@@ -42,9 +43,9 @@ view Card(leaf: LeafId, title: Str, closer: Str, children: view()) {
 view Raising(ward: Ward) {
   live it = session.world.caterpillars[ward.leaf]
 
-  <Card leaf={ward.leaf} title={words.full_name_of(@it)} closer="Let go">
-    <p>{wardship.status(@it, session.world.market)}</p>
-    <Figures facts={wardship.figures(@it, session.world.market)}/>
+  <Card leaf={ward.leaf} title={names.full_name_of(@it)} closer="Let go">
+    <p>{ward_facts.status(@it, session.world.market)}</p>
+    <Figures facts={ward_facts.figures(@it, session.world.market)}/>
     if @it.stage != :chrysalis {
       <div class="orders">
         <Order
@@ -67,11 +68,11 @@ view Raising(ward: Ward) {
 view Reporting(report: Report) {
   live it = report.ending.who
 
-  <Card leaf={@it.leaf} title={words.full_name_of(@it)} closer="Dismiss">
-    <p role="status">{words.headline(report.ending)}</p>
-    <Figures facts={wardship.results(report)}/>
+  <Card leaf={@it.leaf} title={names.full_name_of(@it)} closer="Dismiss">
+    <p role="status">{headlines.of(report.ending)}</p>
+    <Figures facts={ward_facts.results(report)}/>
     <AccountLine account={report.ending.account}/>
-    if session.world.adoption.best is some(best) { <p class="best">{wardship.boast(best)}</p> }
+    if session.world.adoption.best is some(best) { <p class="best">{ward_facts.boast(best)}</p> }
   </Card>
 }
 
