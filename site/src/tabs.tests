@@ -1,5 +1,5 @@
 // Helpers for the tests that open the page, act on it as a viewer would, and look at its picture.
-import shading { Camera2d, Vec2, vec2 }
+import shading { Vec2, vec2 }
 import test_tabs { BoundingBox, BrowserTab, TestColor, css, open_blank_tab, wait }
 import extra/gestures { Motion }
 import ./life/ants { Ant }
@@ -10,7 +10,7 @@ import ./life/wasps { Wasp }
 import ./life/waving { Answer }
 import ./life/world { World }
 import ./page/camera { Camera }
-import ./paint/air { Air }
+import ./paint/breeze { Breeze }
 import ./paint/scene
 import ./rules/haggling { Orders }
 import ./rules/terms { AntId, LeafId }
@@ -219,8 +219,7 @@ pub fn Visit.color(self, at: Vec2) -> TestColor {
 
 // The color at a place on the vine, wherever the breeze has moved that to.
 pub fn Visit.color_on_vine(self, at: Vec2) -> TestColor {
-  whole = Camera2d { top_left: Vec2.zero(), size: vine.garden_size }
-  @color(Air.new(@twin.now.time(), whole, 600).sway(at))
+  @color(Breeze.at(@twin.now.time()).sway(at))
 }
 
 pub fn is_green(seen: TestColor) -> Bool { seen.g > Int(seen.r) + 25 and seen.g > Int(seen.b) + 25 }

@@ -1,10 +1,20 @@
 // The light and the breeze, which every shader shares so that the parts look like one place.
-import shading { Camera2d, Quad, Rgb, Rgba, Vec2, rgb, sin, smoothstep, vec2 }
+import shading { Camera2d, Rgb, Rgba, Vec2, rgb, smoothstep, vec2 }
 import ../life/day
-import ../life/vine
+import ./breeze { Breeze }
 
-// `pixel` is the size of one of the screen's pixels, in the garden's units.
-pub data Air { time: F32, view: Camera2d, pixel: F32, sun: Vec2, night: F32, dusk: F32, light: Rgb }
+// The shaders keep `time` by the breeze's clock. `pixel` is the size of one of the screen's pixels,
+// in the garden's units.
+pub data Air {
+  breeze: Breeze,
+  time: F32,
+  view: Camera2d,
+  pixel: F32,
+  sun: Vec2,
+  night: F32,
+  dusk: F32,
+  light: Rgb,
+}
 
 // The color that plants fade to with distance.
 pub const haze_color = rgb(0.3, 0.48, 0.2)
@@ -17,9 +27,10 @@ pub fn Air.new(time: F64, view: Camera2d, pixels_high: Int) -> Air {
   dusk = smoothstep(0.85, 0.2, sun.y)
   light = rgb(1.05, 1.02, 0.92).mix(rgb(1.1, 0.76, 0.6), dusk).mix(rgb(0.2, 0.3, 0.6), night)
 
-  // An F32 is too coarse for a large time, so the shaders' clock starts over every few hours.
+  wind = Breeze.at(time)
   Air {
-    time: F32(time % 20_000.0),
+    breeze: wind,
+    time: wind.time,
     view,
     pixel: view.size.y / F32(pixels_high),
     sun,
@@ -27,18 +38,6 @@ pub fn Air.new(time: F64, view: Camera2d, pixels_high: Int) -> Air {
     dusk,
     light,
   }
-}
-
-// Where the breeze has moved a point of the vine to. The root stays still.
-pub fn Air.sway(self, at: Vec2) -> Vec2 {
-  reach = smoothstep(5, 80, (at - vine.nest).length())
-  gust = vec2(sin(@time * 0.7 + at.y * 0.03), sin(@time * 0.9 + at.x * 0.035) * 0.8)
-  at + gust * (reach * 0.55)
-}
-
-// The quad for something that sways with the vine. `reach` is half its length and half its width.
-pub fn Air.quad(self, at: Vec2, facing: Vec2, reach: Vec2) -> Quad {
-  Quad { center: @sway(at), across: facing * reach.x, down: facing.perpendicular() * reach.y }
 }
 
 // How much of a pixel is covered by a shape whose edge is this far away.

@@ -5,7 +5,8 @@ import ../life/ants { Ant }
 import ../life/vine
 import ../rules/terms { crop_size }
 import ./air { Air, shadow_offset }
-import ./figure { Body, Figure }
+import ./breeze { Breeze }
+import ./figure { Figure, Solid }
 import ./shapes { coat, limb, local, mirrored, oval, rounded, shadow, unturn }
 import ./syrup
 
@@ -27,7 +28,7 @@ pub fn AntFigure.of(ant: Ant) -> AntFigure {
 }
 
 pub AntFigure is Figure {
-  fn quad(self, air: Air) -> Quad { air.quad(@at, @facing, reach * @scale) }
+  fn quad(self, air: Air) -> Quad { @quad_in(air.breeze) }
 
   fn color_at(self, pixel: Fragment, air: Air) -> Rgba? {
     at = local(pixel, reach)
@@ -50,7 +51,9 @@ pub AntFigure is Figure {
   }
 }
 
-pub AntFigure is Body {
+pub AntFigure is Solid {
+  fn quad_in(self, breeze: Breeze) -> Quad { breeze.quad(@at, @facing, reach * @scale) }
+
   fn is_solid_at(self, spot: Vec2) -> Bool { @outline(spot * reach) < 0 }
 }
 

@@ -10,7 +10,7 @@ pub data Blossom { at: Vec2, facing: Vec2, radius: F32, chance: F32 }
 
 pub Blossom is Figure {
   fn quad(self, air: Air) -> Quad {
-    air.quad(@at, @facing, vec2(0.95, 1.1) * (@radius * (1 - air.night * 0.35)))
+    air.breeze.quad(@at, @facing, vec2(0.95, 1.1) * (@radius * (1 - air.night * 0.35)))
   }
 
   fn color_at(self, pixel: Fragment, air: Air) -> Rgba? {

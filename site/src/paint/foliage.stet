@@ -22,7 +22,7 @@ pub fn Blade.under(caterpillar: Caterpillar) -> Blade {
 }
 
 pub Blade is Figure {
-  fn quad(self, air: Air) -> Quad { air.quad(@center, @facing, reach * @scale) }
+  fn quad(self, air: Air) -> Quad { air.breeze.quad(@center, @facing, reach * @scale) }
 
   fn color_at(self, pixel: Fragment, air: Air) -> Rgba? {
     at = local(pixel, reach)
@@ -86,7 +86,7 @@ pub fn LeafMark.round(leaf: vine.Leaf) -> LeafMark {
 }
 
 pub LeafMark is Figure {
-  fn quad(self, air: Air) -> Quad { air.quad(@center, @facing, reach) }
+  fn quad(self, air: Air) -> Quad { air.breeze.quad(@center, @facing, reach) }
 
   fn color_at(self, pixel: Fragment, air: Air) -> Rgba? {
     // It runs just inside the edge, since `outline` is rough outside the lobes.

@@ -4,13 +4,35 @@ import shading { Quad, Rgb, Rgba, Vec2, cos, direction, mix, rgb, sin, smoothste
 import ../life/caterpillars { Caterpillar }
 import ../rules/haggling { Temper }
 import ./air { Air, shadow_offset }
-import ./figure { Body, Figure }
+import ./breeze { Breeze }
+import ./figure { Figure, Solid, covers }
 import ./shapes { coat, limb, local, mirrored, oval, rounded, shadow, unturn }
 
 table color_of(temper: Temper) -> Rgb {
   :thrifty => rgb(0.72, 0.86, 0.12)
   :steady  => rgb(1, 0.88, 0.66)
   :wary    => rgb(0.78, 0.45, 0.92)
+}
+
+// The figure for a leaf's tenant, both to draw and to tap.
+pub type Tenant = egg(Egg) | larva(Larva) | chrysalis(Chrysalis) | nobody
+
+pub fn Tenant.of(it: Caterpillar) -> Tenant {
+  match it.stage {
+    :egg => :egg(Egg.of(it))
+    :feeding => :larva(Larva.of(it))
+    :chrysalis => :chrysalis(Chrysalis.of(it))
+    :gone => :nobody
+  }
+}
+
+pub fn Tenant.is_over(self, place: Vec2, breeze: Breeze) -> Bool {
+  match self {
+    :egg(egg) => covers(egg, place, breeze)
+    :larva(larva) => covers(larva, place, breeze)
+    :chrysalis(chrysalis) => covers(chrysalis, place, breeze)
+    :nobody => false
+  }
 }
 
 // These shaders measure in halves of the body's length, which is `scale`, with the head toward x.
@@ -34,7 +56,7 @@ pub fn Larva.of(it: Caterpillar) -> Larva {
 }
 
 pub Larva is Figure {
-  fn quad(self, air: Air) -> Quad { air.quad(@at, @facing, reach * @scale) }
+  fn quad(self, air: Air) -> Quad { @quad_in(air.breeze) }
 
   fn color_at(self, pixel: Fragment, air: Air) -> Rgba? {
     at = @unbend(local(pixel, reach))
@@ -46,7 +68,9 @@ pub Larva is Figure {
   }
 }
 
-pub Larva is Body {
+pub Larva is Solid {
+  fn quad_in(self, breeze: Breeze) -> Quad { breeze.quad(@at, @facing, reach * @scale) }
+
   fn is_solid_at(self, spot: Vec2) -> Bool {
     at = @unbend(spot * reach)
     for k in 0..segments {
@@ -105,7 +129,7 @@ fn Larva.coat_tentacles(self, under: Rgba, at: Vec2, air: Air) -> Rgba {
 // `ripeness` runs from 0 to 1, as the blue of the wings begins to show through.
 pub data Chrysalis { at: Vec2, facing: Vec2, scale: F32, color: Rgb, ripeness: F32 }
 
-pub fn Chrysalis.of(it: Caterpillar) -> Chrysalis {
+fn Chrysalis.of(it: Caterpillar) -> Chrysalis {
   Chrysalis {
     at: it.at(),
     facing: it.facing().rotate(direction(sin(it.age * 14) * sin(it.age).powi(8) * 0.05)),
@@ -116,7 +140,7 @@ pub fn Chrysalis.of(it: Caterpillar) -> Chrysalis {
 }
 
 pub Chrysalis is Figure {
-  fn quad(self, air: Air) -> Quad { air.quad(@at, @facing, reach * @scale) }
+  fn quad(self, air: Air) -> Quad { @quad_in(air.breeze) }
 
   fn color_at(self, pixel: Fragment, air: Air) -> Rgba? {
     at = local(pixel, reach)
@@ -137,7 +161,9 @@ pub Chrysalis is Figure {
   }
 }
 
-pub Chrysalis is Body {
+pub Chrysalis is Solid {
+  fn quad_in(self, breeze: Breeze) -> Quad { breeze.quad(@at, @facing, reach * @scale) }
+
   fn is_solid_at(self, spot: Vec2) -> Bool { oval(spot * reach, shell_radii(spot * reach)) < 0 }
 }
 
@@ -146,13 +172,13 @@ fn shell_radii(at: Vec2) -> Vec2 { vec2(1, 0.34 + smoothstep(-1.1, 0.3, at.x) * 
 
 pub data Egg { at: Vec2, radius: F32, color: Rgb }
 
-pub fn Egg.of(it: Caterpillar) -> Egg {
+fn Egg.of(it: Caterpillar) -> Egg {
   color = white.mix(color_of(it.temper), smoothstep(1, 5, it.age))
   Egg { at: it.at(), radius: 0.3 + smoothstep(0, 0.4, it.age) * 0.9, color }
 }
 
 pub Egg is Figure {
-  fn quad(self, air: Air) -> Quad { Quad.square(air.sway(@at), @radius * 2) }
+  fn quad(self, air: Air) -> Quad { @quad_in(air.breeze) }
 
   fn color_at(self, pixel: Fragment, air: Air) -> Rgba? {
     at = local(pixel, vec2(2, 2))
@@ -164,6 +190,8 @@ pub Egg is Figure {
 }
 
 // Its quad is twice its size.
-pub Egg is Body {
+pub Egg is Solid {
+  fn quad_in(self, breeze: Breeze) -> Quad { Quad.square(breeze.sway(@at), @radius * 2) }
+
   fn is_solid_at(self, spot: Vec2) -> Bool { spot.length() < 0.5 }
 }

@@ -39,7 +39,7 @@ const radii = vec2(3.4, 2.3)
 const reach = radii + vec2(1.3, 1.3)
 
 pub AntMark is Figure {
-  fn quad(self, air: Air) -> Quad { air.quad(@at, @facing, reach) }
+  fn quad(self, air: Air) -> Quad { air.breeze.quad(@at, @facing, reach) }
 
   fn color_at(self, pixel: Fragment, air: Air) -> Rgba? {
     transparent.mix(foliage.ward_line(oval(local(pixel, reach), radii).abs(), air), @strength)

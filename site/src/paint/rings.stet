@@ -30,7 +30,7 @@ pub fn Ring.of(ripple: Ripple) -> Ring {
 }
 
 pub Ring is Figure {
-  fn quad(self, air: Air) -> Quad { Quad.square(air.sway(@at), @radius + 1) }
+  fn quad(self, air: Air) -> Quad { Quad.square(air.breeze.sway(@at), @radius + 1) }
 
   fn color_at(self, pixel: Fragment, air: Air) -> Rgba? {
     at = local(pixel, vec2(1, 1) * (@radius + 1))

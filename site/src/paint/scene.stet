@@ -10,11 +10,12 @@ import ../life/world { World }
 import ./air { Air }
 import ./ants { AntFigure }
 import ./blossoms { Blossom }
+import ./breeze { Breeze }
 import ./creepers
 import ./figure { covers, draw, draw_buffer }
 import ./foliage { Blade, LeafMark }
 import ./ground { Ground }
-import ./larvae { Chrysalis, Egg, Larva }
+import ./larvae { Chrysalis, Egg, Larva, Tenant }
 import ./marks { Marks }
 import ./meadow
 import ./motes
@@ -101,10 +102,21 @@ fn Scenery.draw_vine(self, edit pass: RenderPass, world: World, air: Air) {
   }
 }
 
+// Each kind has its own shader, so they're drawn a kind at a time.
 fn draw_brood(edit pass: RenderPass, brood: [Caterpillar], air: Air) {
-  draw(edit pass, brood.filter(it => it.stage == :egg).map(Egg.of), air)
-  draw(edit pass, brood.filter(it => it.stage == :feeding).map(Larva.of), air)
-  draw(edit pass, brood.filter(it => it.stage == :chrysalis).map(Chrysalis.of), air)
+  var eggs = List<Egg>(), feeding = List<Larva>(), chrysalises = List<Chrysalis>()
+  for it in brood {
+    match Tenant.of(it) {
+      :egg(egg) => eggs.push(egg)
+      :larva(larva) => feeding.push(larva)
+      :chrysalis(chrysalis) => chrysalises.push(chrysalis)
+      :nobody => {}
+    }
+  }
+
+  draw(edit pass, eggs, air)
+  draw(edit pass, feeding, air)
+  draw(edit pass, chrysalises, air)
 }
 
 fn draw_trade(edit pass: RenderPass, world: World, air: Air) {
@@ -124,18 +136,11 @@ fn draw_labels(edit pass: RenderPass, world: World, air: Air) {
 // The creature that a tap picks. That's the one whose body is drawn on top there, or else the
 // nearest. Ants are drawn over the brood, and each over those before her.
 pub fn subject_at(place: Vec2, world: World) -> Subject? {
-  // Only the breeze matters here, and that's the same in any view.
-  air = Air.new(world.now.time(), Camera2d { top_left: Vec2.zero(), size: vine.garden_size }, 1)
-  if world.ants.last_where(ant => covers(AntFigure.of(ant), place, air)) is some(ant) {
+  breeze = Breeze.at(world.now.time())
+  if world.ants.last_where(ant => covers(AntFigure.of(ant), place, breeze)) is some(ant) {
     return :ant(ant.id)
   }
 
-  tenant = world.caterpillars.first_where(it => match it.stage {
-    :egg => covers(Egg.of(it), place, air)
-    :feeding => covers(Larva.of(it), place, air)
-    :chrysalis => covers(Chrysalis.of(it), place, air)
-    :gone => false
-  })
-
+  tenant = world.caterpillars.first_where(it => Tenant.of(it).is_over(place, breeze))
   if tenant is some(it) { :caterpillar(it.leaf) } else { subjects.nearest(place, world) }
 }

@@ -23,10 +23,10 @@ fn Blob.distance_to(self, at: Vec2) -> F32 { shapes.limb(at, @tail, @head, 0, 0)
 
 // From the bottom up. An ant who's going down into the nest is too small to be sure of.
 fn blobs_of(world: World) -> List<Blob> {
-  air = Air.new(world.now.time(), Camera2d { top_left: Vec2.zero(), size: vine.garden_size }, 600)
+  breeze = Breeze.at(world.now.time())
   brood = world.caterpillars.filter(it => it.stage != :gone).map(it => {
     (at, spine) =
-      (air.sway(it.at()), it.facing() * if it.stage == :egg { 0 } else { it.body.length * 0.25 })
+      (breeze.sway(it.at()), it.facing() * if it.stage == :egg { 0 } else { it.body.length * 0.25 })
     least = if it.stage == :egg { 0.29 } else { it.body.length * 0.06 }
     Blob {
       subject: :caterpillar(it.leaf),
@@ -38,7 +38,7 @@ fn blobs_of(world: World) -> List<Blob> {
   })
 
   brood + world.ants.map(ant => {
-    (at, facing) = (air.sway(ant.seen_at()), ant.body.facing)
+    (at, facing) = (breeze.sway(ant.seen_at()), ant.body.facing)
     least: F32 = if (ant.body.at - vine.nest).length() > 3.2 { 0.12 } else { 0 }
     Blob {
       subject: :ant(ant.id),

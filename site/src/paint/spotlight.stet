@@ -15,7 +15,7 @@ pub fn Halo.round(subject: Subject, world: World) -> Halo {
 }
 
 pub Halo is Figure {
-  fn quad(self, air: Air) -> Quad { Quad.square(air.sway(@at), @radius + 1) }
+  fn quad(self, air: Air) -> Quad { Quad.square(air.breeze.sway(@at), @radius + 1) }
 
   fn color_at(self, pixel: Fragment, air: Air) -> Rgba? {
     band = (local(pixel, vec2(1, 1) * (@radius + 1)).length() - @radius).abs() - 0.2
@@ -38,10 +38,10 @@ pub fn threads(subject: Subject, world: World) -> List<Thread> {
 }
 
 pub Thread is Figure {
-  fn quad(self, air: Air) -> Quad { Quad.stroke(air.sway(@from), air.sway(@to), 1) }
+  fn quad(self, air: Air) -> Quad { Quad.stroke(air.breeze.sway(@from), air.breeze.sway(@to), 1) }
 
   fn color_at(self, pixel: Fragment, air: Air) -> Rgba? {
-    along = (pixel.position_2d() - air.sway(@to)).length() / dot_spacing + air.time
+    along = (pixel.position_2d() - air.breeze.sway(@to)).length() / dot_spacing + air.time
     dot = vec2((fract(along) - 0.5) * dot_spacing, pixel.uv.y * 2 - 1).length() - @dot_radius
     coat(coat(transparent, black, air.cover(dot - 0.14) * 0.7), white, air.cover(dot))
   }

@@ -36,11 +36,11 @@ fn Stroke.coat(self, width: F32, lift: F32, color: Rgb) -> Stroke {
 
 pub Stroke is Figure {
   fn quad(self, air: Air) -> Quad {
-    Quad.stroke(air.sway(@from), air.sway(@to), @radius + air.pixel)
+    Quad.stroke(air.breeze.sway(@from), air.breeze.sway(@to), @radius + air.pixel)
   }
 
   fn color_at(self, pixel: Fragment, air: Air) -> Rgba? {
-    edge = limb(pixel.position_2d(), air.sway(@from), air.sway(@to), @radius, @radius)
+    edge = limb(pixel.position_2d(), air.breeze.sway(@from), air.breeze.sway(@to), @radius, @radius)
     air.lit(@color.opaque() * air.cover(edge))
   }
 }

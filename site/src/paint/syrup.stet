@@ -27,7 +27,7 @@ pub fn Bead.in_flight(droplet: Droplet, world: World) -> Bead? {
 }
 
 pub Bead is Figure {
-  fn quad(self, air: Air) -> Quad { Quad.square(air.sway(@at), @radius * 3) }
+  fn quad(self, air: Air) -> Quad { Quad.square(air.breeze.sway(@at), @radius * 3) }
 
   fn color_at(self, pixel: Fragment, air: Air) -> Rgba? {
     at = local(pixel, vec2(3, 3))
@@ -59,7 +59,7 @@ pub data Glob { at: Vec2, radius: F32 }
 pub fn Glob.of(puddle: Puddle) -> Glob { Glob { at: puddle.at(), radius: puddle.radius } }
 
 pub Glob is Figure {
-  fn quad(self, air: Air) -> Quad { Quad.square(air.sway(@at), @radius * 2.4) }
+  fn quad(self, air: Air) -> Quad { Quad.square(air.breeze.sway(@at), @radius * 2.4) }
 
   fn color_at(self, pixel: Fragment, air: Air) -> Rgba? {
     at = local(pixel, vec2(2.4, 2.4))

@@ -64,7 +64,7 @@ fn PriceTag.half_width(self) -> F32 {
 }
 
 pub PriceTag is Figure {
-  fn quad(self, air: Air) -> Quad { air.quad(@at, vec2(1, 0), reach) }
+  fn quad(self, air: Air) -> Quad { air.breeze.quad(@at, vec2(1, 0), reach) }
 
   fn color_at(self, pixel: Fragment, air: Air) -> Rgba? {
     at = local(pixel, reach)
@@ -113,7 +113,7 @@ pub data Query { at: Vec2 }
 pub fn Query.over(ant: Ant) -> Query { Query { at: ant.seen_at() + vec2(1.2, -2.4) } }
 
 pub Query is Figure {
-  fn quad(self, air: Air) -> Quad { Quad.square(air.sway(@at), 1.7) }
+  fn quad(self, air: Air) -> Quad { Quad.square(air.breeze.sway(@at), 1.7) }
 
   fn color_at(self, pixel: Fragment, air: Air) -> Rgba? {
     at = local(pixel, vec2(1.7, 1.7))

@@ -37,7 +37,7 @@ pub fn prize_of(wasp: Wasp) -> Larva? {
 }
 
 pub WaspFigure is Figure {
-  fn quad(self, air: Air) -> Quad { air.quad(@at, @facing, reach * @scale) }
+  fn quad(self, air: Air) -> Quad { air.breeze.quad(@at, @facing, reach * @scale) }
 
   fn color_at(self, pixel: Fragment, air: Air) -> Rgba? {
     at = local(pixel, reach)

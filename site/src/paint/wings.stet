@@ -26,7 +26,7 @@ pub fn Wings.of(it: Butterfly) -> Wings {
 }
 
 pub Wings is Figure {
-  fn quad(self, air: Air) -> Quad { air.quad(@at, @facing, reach * @scale) }
+  fn quad(self, air: Air) -> Quad { air.breeze.quad(@at, @facing, reach * @scale) }
 
   fn color_at(self, pixel: Fragment, air: Air) -> Rgba? {
     body = mirrored(local(pixel, reach))
