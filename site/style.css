@@ -6,7 +6,26 @@
   --radius: 10px;
   --font-size: 14px;
   --font-heading: "Iowan Old Style", Palatino, Georgia, serif;
+
+  /* Every panel is fixed to the window, so these offsets are all that keeps one off another. */
   --inset: 12px;
+
+  /* From the top. One message is no taller than the title, and three end above the ward's outline.
+     On a phone, the ledger also ends above --under-messages. */
+  --under-title: calc(var(--inset) + 52px);
+  --message-height: 46px;
+  --messages-height: calc(3 * var(--message-height));
+  --ward-outline: 2px;
+  --under-messages: calc(var(--inset) + var(--messages-height) + var(--ward-outline));
+
+  /* From the bottom. A window up to 500px high has no hint or chart, so both panels are short. */
+  --over-toolbar: calc(var(--inset) + 92px);
+  --over-ledger: calc(var(--inset) + 136px);
+  --over-short-toolbar: calc(var(--inset) + 60px);
+  --over-short-ledger: calc(var(--inset) + 64px);
+
+  /* On a phone, the news stands on the toolbar. */
+  --over-news: calc(var(--over-toolbar) + 32px);
 }
 
 html, body { height: 100%; overflow: hidden; }
@@ -20,6 +39,8 @@ canvas {
   cursor: crosshair;
   outline-offset: -3px;
 }
+
+/* ---- The title, the toolbar, the news, the ledger, the guide and Look's card ---- */
 
 .panel {
   position: fixed;
@@ -37,27 +58,6 @@ canvas {
 .controls .row { --gap: 4px; flex-wrap: nowrap; }
 .controls [aria-pressed="true"] { color: #241703; background: #f5b02e; }
 .hint { margin: 0 2px 8px; font-size: 13px; }
-
-/* Messages start over the title, newest first, and end above where a phone has the ward's panel. */
-.toasts { --toasts-inset: var(--inset) auto auto var(--inset); width: 300px; max-height: 138px; overflow: hidden; }
-
-.toast {
-  min-height: 46px;
-  margin: 0;
-  padding: 0 4px 0 12px;
-  gap: 4px;
-  border-color: #f5b02e;
-  box-shadow: none;
-  font-size: 13px;
-  line-height: 1.2;
-}
-
-/* The card and the ward's panel can come right up to the title, which leaves room for one. */
-main:has(.inspector) .toast ~ .toast { display: none; }
-
-@media (max-height: 599px) and (orientation: landscape) {
-  .toast ~ .toast { display: none; }
-}
 
 .title {
   top: var(--inset);
@@ -114,7 +114,7 @@ main:has(.inspector) .toast ~ .toast { display: none; }
 .guards { color: #ff8a50; }
 
 .inspector { top: var(--inset); right: var(--inset); width: 270px; font-size: 13px; }
-.inspector.on-left { top: 64px; right: auto; left: var(--inset); }
+.inspector.on-left { top: var(--under-title); right: auto; left: var(--inset); }
 .inspector header, .ward header { display: flex; justify-content: space-between; align-items: center; }
 .inspector h2, .ward h2 { margin: 0; font-size: 17px; }
 .inspector p, .ward p { margin: 0 0 6px; color: #ffc94a; }
@@ -138,34 +138,10 @@ main:has(.inspector) .toast ~ .toast { display: none; }
 .account li { margin: 0; }
 .account b { color: #f4f1e4; }
 
-/* The ward's panel stands on the ledger or the toolbar, and stops short of the middle leaf's tag. */
-.ward {
-  --floor: 148px;
-  right: var(--inset);
-  bottom: var(--floor);
-  width: min(290px, 50vw - 5.5vh - var(--inset));
-  max-height: calc(100dvh - 64px - var(--floor));
-  overflow-y: auto;
-  padding-block: 7px;
-  font-size: 13px;
-  line-height: 1.3;
-  box-shadow: 0 0 0 2px #ff38a2, 0 2px 12px rgb(0 0 0 / 0.25);
-}
-
-.ward.on-left { --floor: 104px; right: auto; left: var(--inset); }
-.ward header { gap: 6px; }
-.ward header button { flex: none; }
-.ward p { margin-block: 2px 4px; }
-.ward .best { margin-bottom: 0; color: #6fbcff; }
-.ward .figures { flex-wrap: wrap; gap: 0 8px; }
-.ward .figures dd { font-size: 15px; white-space: nowrap; }
-.orders { display: grid; grid-template-columns: 1fr 1fr; gap: 16px; margin-top: 5px; }
-.orders label { gap: 0; font-size: 13px; font-weight: normal; }
-.orders b { color: #ffc94a; font-size: 15px; }
-.orders input { width: 100%; min-width: 0; height: 24px; margin: 0; }
+/* ---- The same panels in smaller windows ---- */
 
 @media (max-width: 1240px) {
-  .inspector { top: 64px; }
+  .inspector { top: var(--under-title); }
   .news { inset: var(--inset) var(--inset) auto auto; translate: none; }
 }
 
@@ -199,13 +175,13 @@ main:has(.inspector) .toast ~ .toast { display: none; }
 
 /* On a phone the panels are stacked above and below the vine. */
 @media (max-width: 600px) {
+  :root { --phone-width: calc(100vw - 2 * var(--inset)); }
   .controls, .title { right: var(--inset); }
-  .toasts { width: calc(100vw - 2 * var(--inset)); }
   .controls .row { justify-content: space-between; }
-  .ledger { top: 64px; bottom: auto; left: var(--inset); width: auto; }
+  .ledger { top: var(--under-title); bottom: auto; left: var(--inset); width: auto; }
   .chart { display: none; }
-  .inspector, .inspector.on-left { inset: 64px var(--inset) auto; width: auto; background: #0e2020; }
-  .news { inset: auto auto 104px 50%; translate: -50%; font-size: 13px; }
+  .inspector, .inspector.on-left { inset: var(--under-title) var(--inset) auto; width: auto; background: #0e2020; }
+  .news { inset: auto auto var(--over-toolbar) 50%; translate: -50%; font-size: 13px; }
 }
 
 @media (max-height: 500px) {
@@ -214,29 +190,85 @@ main:has(.inspector) .toast ~ .toast { display: none; }
 
 /* Without its hint, a phone's toolbar is lower, and the news follows it down. */
 @media (max-width: 600px) and (max-height: 500px) {
-  .news { bottom: 72px; }
+  .news { bottom: var(--over-short-toolbar); }
 }
 
-/* A window this low can't stack the card over the ward's panel, so they take a side each. */
-@media (max-height: 599px) and (orientation: landscape) {
-  main:has(.ward) .inspector { inset: 64px auto auto var(--inset); width: min(270px, 50vw - 16px); }
-  main:has(.ward.on-left) .inspector { inset: 64px var(--inset) auto auto; }
+/* ---- The ward's panel ---- */
+
+/* It stands on the ledger or the toolbar, and stops short of the middle leaf's tag. */
+.ward {
+  --floor: var(--over-ledger);
+  right: var(--inset);
+  bottom: var(--floor);
+  width: min(290px, 50vw - 5.5vh - var(--inset));
+  max-height: calc(100dvh - var(--under-title) - var(--floor));
+  overflow-y: auto;
+  padding-block: 7px;
+  font-size: 13px;
+  line-height: 1.3;
+  box-shadow: 0 0 0 var(--ward-outline) #ff38a2, 0 2px 12px rgb(0 0 0 / 0.25);
 }
+
+.ward.on-left { --floor: var(--over-toolbar); right: auto; left: var(--inset); }
+.ward header { gap: 6px; }
+.ward header button { flex: none; }
+.ward p { margin-block: 2px 4px; }
+.ward .best { margin-bottom: 0; color: #6fbcff; }
+.ward .figures { flex-wrap: wrap; gap: 0 8px; }
+.ward .figures dd { font-size: 15px; white-space: nowrap; }
+.orders { display: grid; grid-template-columns: 1fr 1fr; gap: 16px; margin-top: 5px; }
+.orders label { gap: 0; font-size: 13px; font-weight: normal; }
+.orders b { color: #ffc94a; font-size: 15px; }
+.orders input { width: 100%; min-width: 0; height: 24px; margin: 0; }
 
 @media (max-height: 500px) and (min-width: 601px) {
-  .ward, .ward.on-left { --floor: 76px; }
+  .ward, .ward.on-left { --floor: var(--over-short-ledger); }
 }
 
 /* A small phone on its side has no room for the ledger as well. */
 @media (max-width: 600px) and (orientation: landscape) {
-  .ward, .ward.on-left { --floor: 108px; background: #0e2020; z-index: 1; }
+  .ward, .ward.on-left { --floor: calc(var(--over-toolbar) + 4px); background: #0e2020; z-index: 1; }
   main:has(.ward) .ledger { display: none; }
 }
 
-/* On a phone that's upright, the ward's panel goes above or below its leaf. */
+/* On a phone that's upright, it goes above or below its leaf. Above, it makes way for Look's card by
+   moving up to the title, and the card goes under it. */
 @media (max-width: 600px) and (orientation: portrait) {
-  .ward, .ward.on-left { inset: auto var(--inset) 136px; width: auto; max-height: calc(43dvh - 136px); }
-  .ward.at-top { top: 152px; bottom: auto; max-height: calc(60dvh - 152px); }
-  main:has(.inspector) .ward.at-top { top: 64px; max-height: 160px; background: #0e2020; z-index: 1; }
-  main:has(.ward.at-top) .inspector { top: 230px; }
+  main { --raised-height: 160px; }
+  .ward, .ward.on-left { inset: auto var(--inset) var(--over-news); width: auto; max-height: calc(43dvh - var(--over-news)); }
+  .ward.at-top { top: var(--under-messages); bottom: auto; max-height: calc(60dvh - var(--under-messages)); }
+  main:has(.inspector) .ward.at-top { top: var(--under-title); max-height: var(--raised-height); background: #0e2020; z-index: 1; }
+  main:has(.ward.at-top) .inspector { top: calc(var(--under-title) + var(--raised-height) + 6px); }
 }
+
+/* A window this low can't stack the card over the ward's panel, so they take a side each. The panel
+   can come right up to the title, which leaves room for only the newest message. */
+@media (max-height: 599px) and (orientation: landscape) {
+  main:has(.ward) .inspector { inset: var(--under-title) auto auto var(--inset); width: min(270px, 50vw - 16px); }
+  main:has(.ward.on-left) .inspector { inset: var(--under-title) var(--inset) auto auto; }
+  .toast ~ .toast { display: none; }
+}
+
+/* ---- Messages ---- */
+
+/* They start over the title, newest first, and span a phone as the title does. */
+.toasts {
+  --toasts-inset: var(--inset) auto auto var(--inset);
+  width: var(--phone-width, 300px);
+  max-height: var(--messages-height);
+  overflow: hidden;
+}
+
+.toast {
+  min-height: var(--message-height);
+  margin: 0;
+  padding: 0 4px 0 12px;
+  gap: 4px;
+  border-color: #f5b02e;
+  box-shadow: none;
+  font-size: 13px;
+  line-height: 1.2;
+}
+
+/* Look's card can come right up to the title too, and leaves room for only the newest. */
+main:has(.inspector) .toast ~ .toast { display: none; }
