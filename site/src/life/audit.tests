@@ -1,5 +1,5 @@
 // The audit steps a world, and checks from outside after every tick that the creatures and the
-// market tell the same story. It spells each rule out, and calls none of the code that applies it.
+// market tell the same story. It spells each rule out for itself.
 import ../rules/haggling { Orders }
 import ../rules/memory { Note }
 import ../rules/terms { AntId, LeafId, Rate, Stop, ant_count, leaf_count }

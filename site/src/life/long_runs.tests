@@ -107,12 +107,12 @@ fn World.fingerprint(self) -> List<Int> {
   ]
 }
 
-test "until something is adopted, the vine plays exactly as it did" {
+test "a vine with no ward plays exactly as recorded, in peace and when it's beset" {
   expect after_peace(1).fingerprint() == [2242, 9, 3, 8981, 3351, 99, 1107472]
   expect after_siege(2).fingerprint() == [1675, 47, 19, 7878, 5441, 662, 1786464]
 }
 
-test "until an ant is waved over, a vine with wards plays exactly as it did" {
+test "a vine with wards and no waves plays exactly as recorded" {
   var world = World(seed: 3)
   for round in 0..30 {
     world.adopt(round % leaf_count)
