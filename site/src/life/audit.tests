@@ -101,7 +101,7 @@ fn Audit.check_news(self, was: World) {
 }
 
 // A ring that has just begun takes in the ants who got its news, and no others but by a tip. An ant
-// with three notes on other stops may have had no room for it.
+// with three notes on other stops may have had no room for it, and then had older news as a tip.
 fn Audit.check_rings(self) {
   for ring in @world.ripples {
     if ring.progress > 0 { continue }
@@ -110,7 +110,9 @@ fn Audit.check_rings(self) {
       memory = @world.market.workers[ant.id].memory
       news = memory.notes.first_where(note => note.stop == stop and note.age == 0 and note.rate > 0)
       if (ant.body.at - ring.at).length() < ring.cause.reach {
-        expect news is not none or (memory.notes.size == 3 and memory.note_on(stop) is none)
+        has_only_a_tip =
+          memory.note_on(stop) is not some(older) or @is_touching_one_who_knows(ant, older)
+        expect news is not none or (memory.notes.size == 3 and has_only_a_tip)
       } else if news is some(note) {
         expect @is_touching_one_who_knows(ant, note)
       }
@@ -304,8 +306,7 @@ test "the rings show who hears, on whichever tick a wasp comes" {
   }
 }
 
-test "the creatures and the market agree, whatever the viewer does" (taps: List<Tap>) {
-  set_time_limit(3m)
+fn audit_taps(taps: [Tap]) {
   var audit = Audit()
   for tap in taps {
     tap.land_on(edit audit.world)
@@ -313,6 +314,30 @@ test "the creatures and the market agree, whatever the viewer does" (taps: List<
   }
 
   audit.run(15 * tick.per_second)
+}
+
+test "the creatures and the market agree, whatever the viewer does" (taps: List<Tap>) {
+  set_time_limit(3m)
+  audit_taps(taps)
+}
+
+// A generated input found this. In one tick Ant 37 hears an alarm, a scent crowds that out of her
+// memory, and a neighbor tells her the same leaf's older rate.
+test "they agree when an ant loses a ring's news in the tick that she hears it" {
+  taps: List<(Bool, i8, i8, u8)> = [
+    (false, -34, 0, 28), (true, -87, -74, 248), (false, 0, 34, 60), (true, -57, 45, 240),
+    (true, 0, -29, 132), (true, 100, -31, 132), (false, -23, -21, 68), (true, 103, 59, 24),
+    (false, 25, -4, 32), (true, 0, -39, 236), (true, 114, 26, 128), (true, 0, 94, 24),
+    (false, -22, 6, 140), (false, 0, -19, 88), (true, -12, -38, 52), (true, -30, 87, 40),
+    (false, -22, -6, 144), (false, -29, 0, 116), (false, 0, -11, 80), (false, 0, -11, 212),
+    (false, 35, 0, 236), (false, 0, 0, 80), (false, 0, 0, 76), (false, 0, 0, 164),
+    (false, 0, 0, 36), (false, 0, 0, 112), (false, 0, 0, 64), (false, 0, 0, 220),
+    (false, 0, 0, 240), (false, 0, 0, 76), (false, 0, 0, 120), (false, 0, 0, 68),
+    (false, 0, 0, 248), (false, 0, 0, 164), (false, 0, 0, 180), (true, 2, 0, 180),
+    (false, 0, 0, 148), (false, 0, 0, 48), (false, 0, 0, 232), (false, 0, 0, 148),
+    (false, 0, 0, 36), (false, 0, 0, 196), (false, 0, 0, 204),
+  ]
+  audit_taps(taps.map(((is_wasp, x, y, ticks_after)) => Tap { is_wasp, x, y, ticks_after }))
 }
 
 // This keeps its own count of the ticks for which each guard has been full or walking away.
